@@ -1,0 +1,36 @@
+// The names, weights and times that every other module uses.
+import zone
+
+// A trough, a machine, a trial plot or a basket's ticket.
+pub type Name = Text where is_name(it), "has to be letters, digits, '-', '_', '.' or '/'"
+
+pub fn is_name(text: Str) -> Bool {
+  not text.is_empty()
+    and text.bytes.all(byte => byte.is_letter() or byte.is_digit() or byte is '-' | '_' | '.' | '/')
+}
+
+// These two ranges are far beyond any factory's, and only keep nonsense out of the arithmetic.
+pub type Grams = Int where 1 <= it <= 1_000_000_000
+pub type Minutes = Int where 0 <= it <= 1_000_000
+
+// Sri Lanka keeps this offset from UTC all year.
+pub const estate_offset = 330m
+
+pub fn minutes(count: Minutes) -> Duration { count * 1m }
+
+pub fn show_time(at: Moment) -> Text { zone.format("%F %R", at + estate_offset) }
+
+// For a time within a few days of now.
+pub fn show_day_time(at: Moment) -> Text { zone.format("%a %R", at + estate_offset) }
+
+pub fn show_minutes(count: Int) -> Text {
+  if count < 60 { "{count}m" } else { "{count / 60}h{(count % 60).zero_pad(2)}m" }
+}
+
+pub fn show_grams(grams: Int) -> Text { "{grams.with_commas()} g" }
+
+expect show_time(Moment.epoch()) == "1970-01-01 05:30"
+expect show_day_time(Moment.epoch() + 19h) == "Fri 00:30"
+expect show_minutes(59) == "59m" and show_minutes(65) == "1h05m"
+expect show_grams(12_500) == "12,500 g"
+expect is_name("TRI-2025/4") and not is_name("") and not is_name("a b") and not is_name("a\n")
