@@ -51,4 +51,4 @@ pub fn parse(source: [u8]) -> Layout {
   layout
 }
 
-pub fn Layout.has_machine(self, name: Str) -> Bool { @rollers.has(name) or @dryers.has(name) }
+pub fn Layout.has_machine(self, name: Name) -> Bool { @rollers.has(name) or @dryers.has(name) }

@@ -1,0 +1,108 @@
+// All that's in the factory, and the only ways in which that can change.
+import ./layout { Layout }
+import ./lots { Basket, Lot }
+import ./units { Grams, Name, show_grams }
+
+// The grams of fresh leaf that a plot has sent, and how many of them are in lots that have left.
+pub data Account { received: Int = 0, finished: Int = 0 }
+
+// Why a report wasn't accepted. It's sent back to whoever made it.
+pub data Refusal { reason: Text }
+
+pub type Factory {
+  pub readonly layout: Layout,
+  pub readonly now: Moment,
+  // The baskets that are waiting for a trough, oldest first.
+  pub readonly queue: List<Basket> = [],
+  pub readonly lots: List<Lot> = [],
+  pub readonly accounts: Map<Text, Account> = Map(),
+  pub readonly lots_opened: Int = 0,
+}
+  // Every gram that a plot sent is in the queue, in a lot or finished.
+  claim every plot, account in @accounts {
+    account.received
+      == account.finished
+        + @queue.sum(basket => if basket.plot == plot { basket.grams } else { 0 })
+        + @lots.sum(lot => if lot.plot == plot { lot.fresh_grams } else { 0 })
+  }
+  claim every basket in @queue { @accounts.has(basket.plot) }
+  claim every lot in @lots { @accounts.has(lot.plot) }
+  // No two lots are in the same place.
+  claim every i in 0..@lots.size {
+    every j in 0..@lots.size { i == j or not @lots[i].shares_place_with(@lots[j]) }
+  }
+
+pub fn Factory.new(layout: Layout, now: Moment) -> Factory { Factory { layout, now } }
+
+// Moves the clock on, and closes the troughs that have been open for long enough.
+pub fn Factory.advance(edit self, now: Moment) {
+  require now >= @now
+
+  @now = now
+  for index in 0..@lots.size {
+    if @lots[index].stage is :filling and @lots[index].closes_at() <= now {
+      @lots[index].close(now)
+    }
+  }
+}
+
+fn Factory.has_ticket(self, ticket: Str) -> Bool {
+  @queue.any(basket => basket.ticket == ticket)
+    or @lots.any(lot => lot.baskets.any(basket => basket.ticket == ticket))
+}
+
+pub fn Factory.receive(edit self, ticket: Name, plot: Name, grams: Grams) {
+  claim fails == old (@has_ticket(ticket) or grams > @layout.trough_grams)
+  claim if fails { identical(self, old self) }
+  claim if succeeds {
+    @queue == old @queue + [Basket { ticket, plot, grams, arrived: @now }]
+      and @accounts.get(plot)?.received == ((old @accounts).get(plot)?.received else 0) + grams
+  }
+
+  if @has_ticket(ticket) { fail Refusal { reason: "basket {ticket} is already here" } }
+  if grams > @layout.trough_grams {
+    fail Refusal { reason: "a trough only holds {show_grams(@layout.trough_grams)}" }
+  }
+
+  @accounts.get_or_insert(plot, Account {}).received += grams
+  @queue.push(Basket { ticket, plot, grams, arrived: @now })
+}
+
+// Puts as many of the queued baskets in troughs as it can, oldest first.
+pub fn Factory.fill_troughs(edit self) {
+  var position = 0
+  while position < @queue.size {
+    if not @place(position) { position += 1 }
+  }
+}
+
+// Moves one basket from the queue to a lot. Returns false if it has to go on waiting.
+fn Factory.place(edit self, position: Size) -> Bool {
+  require position < @queue.size
+
+  basket = @queue[position]
+  if @lots.find_where(lot => lot.stage is :filling and lot.plot == basket.plot) is some(open) {
+    if @lots[open].add(basket, @layout.trough_grams) {
+      _ = @queue.remove(position)
+      return true
+    }
+
+    @lots[open].close(@now)
+  }
+
+  trough = @free_trough() else return false
+  @lots_opened += 1
+  @lots.push(Lot.new(@lots_opened, trough, @layout.recipe, basket, @now))
+  _ = @queue.remove(position)
+  true
+}
+
+fn Factory.free_trough(self) -> Name? {
+  claim if result is some(trough) {
+    every lot in @lots { not (lot.is_in_trough() and lot.trough == trough) }
+  }
+
+  @layout.troughs.first_where(trough => {
+    not @lots.any(lot => lot.is_in_trough() and lot.trough == trough)
+  })
+}

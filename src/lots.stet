@@ -1,0 +1,75 @@
+// One lot of leaf, on its way from a trough to the dryer.
+import ./layout { Recipe }
+import ./units { Grams, Name, minutes }
+
+pub data Basket { ticket: Name, plot: Name, grams: Grams, arrived: Moment }
+
+// A lot goes through all of these, in order. `queued` is its first basket's wait for a trough.
+pub type Stage = queued | filling | withering | ready | rolling | resting | drying | finished
+
+pub type Lot {
+  pub readonly number: Int,
+  pub readonly plot: Name,
+  pub readonly trough: Name,
+  // A lot keeps the recipe that it began with, even if the layout is changed.
+  pub readonly recipe: Recipe,
+  pub readonly baskets: List<Basket>,
+  pub readonly fresh_grams: Grams,
+  pub readonly stage: Stage,
+  // When each stage began, up to the present one.
+  pub readonly began: List<Moment>,
+}
+  // Leaf from different trial plots never shares a lot.
+  claim every basket in @baskets { basket.plot == @plot }
+  claim @fresh_grams == @baskets.sum(basket => basket.grams)
+  claim @began.size == Int(@stage) + 1
+
+pub fn Lot.new(number: Int, trough: Name, recipe: Recipe, first: Basket, now: Moment) -> Lot {
+  Lot {
+    number,
+    plot: first.plot,
+    trough,
+    recipe,
+    baskets: [first],
+    fresh_grams: first.grams,
+    stage: :filling,
+    began: [first.arrived, now],
+  }
+}
+
+pub fn Lot.label(self) -> Text { "L{@number}" }
+
+// When its present stage began.
+pub fn Lot.since(self) -> Moment { @began[Int(@stage)] }
+
+pub fn Lot.is_in_trough(self) -> Bool { @stage is :filling | :withering | :ready }
+
+pub fn Lot.shares_place_with(self, other: Lot) -> Bool {
+  @is_in_trough() and other.is_in_trough() and @trough == other.trough
+}
+
+fn Lot.enter(edit self, stage: Stage, at: Moment) {
+  proved require Int(stage) == Int(@stage) + 1
+
+  @stage = stage
+  @began.push(at)
+}
+
+// Returns false if the basket doesn't fit.
+pub fn Lot.add(edit self, basket: Basket, trough_grams: Grams) -> Bool {
+  proved require @stage is :filling and basket.plot == @plot
+
+  if @fresh_grams + basket.grams > trough_grams { return false }
+  @baskets.push(basket)
+  @fresh_grams += basket.grams
+  true
+}
+
+pub fn Lot.closes_at(self) -> Moment { @began[Int(Stage.filling)] + minutes(@recipe.fill_minutes) }
+
+// Takes no more baskets. If the worker was stopped, that may have been due before now.
+pub fn Lot.close(edit self, now: Moment) {
+  proved require @stage is :filling
+
+  @enter(:withering, min(now, @closes_at()))
+}
