@@ -1,7 +1,8 @@
 // All that's in the factory, and the only ways in which that can change.
 import ./layout { Layout }
-import ./lots { Basket, Lot }
+import ./lots { Basket, Lot, Stage }
 import ./units { Grams, Name, show_grams }
+import ./withering
 
 // The grams of fresh leaf that a plot has sent, and how many of them are in lots that have left.
 pub data Account { received: Int = 0, finished: Int = 0 }
@@ -34,7 +35,7 @@ pub type Factory {
 
 pub fn Factory.new(layout: Layout, now: Moment) -> Factory { Factory { layout, now } }
 
-// Moves the clock on, and closes the troughs that have been open for long enough.
+// Moves the clock on, and ends the filling and the withering that have had their time.
 pub fn Factory.advance(edit self, now: Moment) {
   require now >= @now
 
@@ -43,6 +44,8 @@ pub fn Factory.advance(edit self, now: Moment) {
     if @lots[index].stage is :filling and @lots[index].closes_at() <= now {
       @lots[index].close(now)
     }
+
+    if @lots[index].is_withered(now) { @lots[index].end_withering(now) }
   }
 }
 
@@ -105,4 +108,45 @@ fn Factory.free_trough(self) -> Name? {
   @layout.troughs.first_where(trough => {
     not @lots.any(lot => lot.is_in_trough() and lot.trough == trough)
   })
+}
+
+// Takes a reading of the net weight of the leaf in a trough.
+pub fn Factory.weigh(edit self, trough: Name, grams: Grams) {
+  claim if fails { identical(self, old self) }
+
+  if not @layout.troughs.has(trough) { fail Refusal { reason: "there's no trough {trough}" } }
+  index = @lots.find_where(lot => lot.is_in_trough() and lot.trough == trough)
+    else fail Refusal { reason: "{trough} is empty" }
+
+  if @lots[index].stage is :filling { fail Refusal { reason: "{trough} is still filling" } }
+  fresh_grams = @lots[index].fresh_grams
+  if not withering.is_plausible(grams, fresh_grams) {
+    fail Refusal {
+      reason: "{show_grams(fresh_grams)} of leaf can't weigh {show_grams(grams)}: check the scale",
+    }
+  }
+
+  @lots[index].weigh(grams, @now)
+  if @lots[index].is_withered(@now) { @lots[index].end_withering(@now) }
+}
+
+// Returns the position of the lot that a report names, which has to be at this stage.
+fn Factory.find_lot(self, number: Int, stage: Stage) -> Size {
+  index = @lots.find_where(lot => lot.number == number)
+    else fail Refusal { reason: "L{number} isn't in the factory" }
+
+  found = @lots[index].stage
+  if found != stage {
+    fail Refusal { reason: "L{number} is {found.name}, not {stage.name}" }
+  }
+
+  index
+}
+
+// Takes a person's word that a lot has withered, as when its scale has failed.
+pub fn Factory.call_ready(edit self, number: Int) {
+  claim if fails { identical(self, old self) }
+
+  index = @find_lot(number, :withering)
+  @lots[index].end_withering(@now)
 }

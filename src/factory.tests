@@ -37,3 +37,51 @@ test "a basket isn't counted twice, or taken if no trough could hold it" {
     reason: "a trough only holds 50,000 g",
   }
 }
+
+// 10 kg of leaf, which began to wither at 07:30.
+fn withering_at(since_dawn: Duration) -> Factory {
+  var factory = with_baskets([("P1", 10_000)])
+  factory.advance(dawn + since_dawn)
+  factory
+}
+
+test "it takes two readings in a row, in different minutes, to make a lot ready" {
+  var factory = withering_at(15h)
+  for minute, grams in [5_000, 5_501, 5_500] {
+    factory.advance(dawn + 15h + minute * 1m)
+    for _ in 0..2 { factory.weigh("T1", grams) }
+    expect factory.lots[0].stage == :withering
+  }
+
+  factory.advance(dawn + 16h)
+  factory.weigh("T1", 5_500)
+  expect factory.lots[0].stage == :ready and not factory.lots[0].is_ready_by_hand
+}
+
+test "leaf that dries early is ready once it has had the shortest wither" {
+  var factory = withering_at(5h)
+  factory.weigh("T1", 5_500)
+  factory.advance(dawn + 689m)
+  factory.weigh("T1", 5_400)
+  expect factory.lots[0].stage == :withering
+  factory.advance(dawn + 690m)
+  expect factory.lots[0].stage == :ready
+}
+
+test "a reading that can't be right is refused" {
+  var factory = withering_at(1h)
+  expect factory.weigh("T1", 9_000) fails Refusal { reason: "T1 is still filling" }
+  factory.advance(dawn + 2h)
+  expect factory.weigh("T2", 9_000) fails Refusal { reason: "T2 is empty" }
+  expect factory.weigh("T3", 9_000) fails Refusal { reason: "there's no trough T3" }
+  expect factory.weigh("T1", each(2_200, 11_001)) fails Refusal { .. }
+  factory.weigh("T1", each(2_201, 11_000))
+}
+
+test "a person can call a withering lot ready" {
+  var factory = withering_at(12h)
+  factory.call_ready(1)
+  expect factory.lots[0].stage == :ready and factory.lots[0].is_ready_by_hand
+  expect factory.call_ready(1) fails Refusal { reason: "L1 is ready, not withering" }
+  expect factory.call_ready(2) fails Refusal { reason: "L2 isn't in the factory" }
+}

@@ -1,6 +1,7 @@
 // One lot of leaf, on its way from a trough to the dryer.
 import ./layout { Recipe }
 import ./units { Grams, Name, minutes }
+import ./withering { Reading }
 
 pub data Basket { ticket: Name, plot: Name, grams: Grams, arrived: Moment }
 
@@ -18,6 +19,9 @@ pub type Lot {
   pub readonly stage: Stage,
   // When each stage began, up to the present one.
   pub readonly began: List<Moment>,
+  pub readonly readings: List<Reading> = [],
+  // Whether a person called it ready, when the scale hadn't.
+  pub readonly is_ready_by_hand: Bool = false,
 }
   // Leaf from different trial plots never shares a lot.
   claim every basket in @baskets { basket.plot == @plot }
@@ -72,4 +76,34 @@ pub fn Lot.close(edit self, now: Moment) {
   proved require @stage is :filling
 
   @enter(:withering, min(now, @closes_at()))
+}
+
+// A second reading in the same minute replaces the first, so one that's sent twice counts once.
+pub fn Lot.weigh(edit self, grams: Grams, now: Moment) {
+  proved require withering.is_plausible(grams, @fresh_grams)
+
+  if @readings.last()?.at == now { _ = @readings.pop() }
+  @readings.push(Reading { at: now, grams })
+}
+
+// Withering is chemical too, so leaf that has lost its water early still gets the shortest time.
+pub fn Lot.is_withered(self, now: Moment) -> Bool {
+  @stage is :withering
+    and now - @since() >= minutes(@recipe.wither_min_minutes)
+    and withering.has_reached_target(@readings, @fresh_grams, @recipe)
+}
+
+pub fn Lot.end_withering(edit self, now: Moment) {
+  proved require @stage is :withering
+
+  @is_ready_by_hand = not @is_withered(now)
+  @enter(:ready, now)
+}
+
+// Returns when a withering lot should be ready, or none if it isn't drying. One that's overdue may
+// be ready at any minute.
+pub fn Lot.ready_estimate(self, now: Moment) -> Moment? {
+  require @stage is :withering
+
+  max(now + 1m, try withering.estimate(@readings, @fresh_grams, @recipe, @since()))
 }

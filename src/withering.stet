@@ -1,0 +1,68 @@
+// Follows a trough's falling weight, and predicts when it will reach its target.
+import ./layout { Recipe, dry_matter_percent }
+import ./units { Grams, minutes }
+
+pub data Reading { at: Moment, grams: Grams }
+
+// The air changes through the day, so only recent readings say how fast leaf is drying.
+const trend_window = 3h
+
+// Over a shorter time, the scale's noise would be most of the trend.
+const shortest_trend = 30m
+
+// Leaf that would take longer than this has stopped withering, and isn't given a time.
+const furthest_estimate = 48h
+
+// A weight outside of these is the scale's fault. Leaf can't lose more than its water, and damp
+// air adds only a little.
+pub fn is_plausible(grams: Grams, fresh_grams: Grams) -> Bool {
+  fresh_grams * dry_matter_percent < grams * 100 <= fresh_grams * 110
+}
+
+// It takes two readings in a row, so that one knock on the scale can't send wet leaf to a roller.
+pub fn has_reached_target(readings: [Reading], fresh_grams: Grams, recipe: Recipe) -> Bool {
+  readings.size >= 2 and readings.last_items(2)
+    .all(reading => { reading.grams * 100 <= fresh_grams * recipe.wither_percent })
+}
+
+// Returns when leaf that began to wither at `start` should be ready, or none if it isn't drying.
+pub fn estimate(readings: [Reading], fresh_grams: Grams, recipe: Recipe, start: Moment) -> Moment? {
+  earliest = start + minutes(recipe.wither_min_minutes)
+  if has_reached_target(readings, fresh_grams, recipe) { return earliest }
+
+  recent = recent_readings(readings)
+  if recent.is_empty() or recent[recent.size - 1].at - recent[0].at < shortest_trend {
+    return start + minutes((recipe.wither_min_minutes + recipe.wither_max_minutes) / 2)
+  }
+
+  max(earliest, try extrapolate(recent, fresh_grams, recipe))
+}
+
+// Returns the readings in the trend's window, and the one before them, in case they're sparse.
+fn recent_readings(readings: [Reading]) -> [Reading] {
+  latest = readings.last() else return readings
+  readings[readings.find_last_where(reading => reading.at <= latest.at - trend_window) else 0..]
+}
+
+// Leaf loses a steady share of the water that it still has, so the logarithm of that water falls
+// in a straight line. This fits the line by least squares, and follows it down to the target.
+fn extrapolate(readings: [Reading], fresh_grams: Grams, recipe: Recipe) -> Moment? {
+  latest = readings[readings.size - 1].at
+  points = readings.map(reading => {
+    (F64((reading.at - latest) / 1m), log_water(reading.grams * 100, fresh_grams))
+  })
+
+  mean_minute = points.sum(point => point.0) / F64(points.size)
+  mean_water = points.sum(point => point.1) / F64(points.size)
+  slope = points.sum(point => (point.0 - mean_minute) * (point.1 - mean_water))
+    / points.sum(point => (point.0 - mean_minute).powi(2))
+  if slope >= 0.0 { return none }
+
+  target_water = log_water(fresh_grams * recipe.wither_percent, fresh_grams)
+  minutes_left = max(mean_minute + (target_water - mean_water) / slope, 0.0)
+  latest + (try minutes_left.round().to_int(0, furthest_estimate / 1m)) * 1m
+}
+
+fn log_water(centigrams: Int, fresh_grams: Grams) -> F64 {
+  F64(centigrams - fresh_grams * dry_matter_percent).ln()
+}
