@@ -1,11 +1,15 @@
 // All that's in the factory, and the only ways in which that can change.
+part machines
+
+import ./bookings { Booking, Slot }
 import ./layout { Layout }
 import ./lots { Basket, Lot, Stage }
-import ./units { Grams, Name, show_grams }
+import ./units { Grams, Minutes, Name, minutes, show_grams }
 import ./withering
 
-// The grams of fresh leaf that a plot has sent, and how many of them are in lots that have left.
-pub data Account { received: Int = 0, finished: Int = 0 }
+// The grams of fresh leaf that a plot has sent, how many of them are in lots that have left, and
+// the grams of tea that those lots made.
+pub data Account { received: Int = 0, finished: Int = 0, made: Int = 0 }
 
 // Why a report wasn't accepted. It's sent back to whoever made it.
 pub data Refusal { reason: Text }
@@ -18,6 +22,8 @@ pub type Factory {
   pub readonly lots: List<Lot> = [],
   pub readonly accounts: Map<Text, Account> = Map(),
   pub readonly lots_opened: Int = 0,
+  // When each machine that has reported a delay expects to be free.
+  pub readonly delays: Map<Text, Moment> = Map(),
 }
   // Every gram that a plot sent is in the queue, in a lot or finished.
   claim every plot, account in @accounts {

@@ -1,4 +1,4 @@
-import ./samples { dawn, with_baskets }
+import ./samples { dawn, evening, small_layout, with_baskets, with_ready_lots }
 
 fn Factory.contents(self) -> List<Text> {
   @lots.map(lot => "{lot.trough} {lot.plot} {lot.fresh_grams} {lot.stage.name}")
@@ -84,4 +84,66 @@ test "a person can call a withering lot ready" {
   expect factory.lots[0].stage == :ready and factory.lots[0].is_ready_by_hand
   expect factory.call_ready(1) fails Refusal { reason: "L1 is ready, not withering" }
   expect factory.call_ready(2) fails Refusal { reason: "L2 isn't in the factory" }
+}
+
+// The default recipe rolls for 30 minutes, rests for 120 and dries for 25.
+fn booked(start: Moment, roller: Name = "R1", dryer: Name = "D1", gap: Duration = 150m) -> Booking {
+  Booking {
+    roll: Slot { machine: roller, from: start, until: start + 30m },
+    dry: Slot { machine: dryer, from: start + gap, until: start + gap + 25m },
+  }
+}
+
+test "a lot is rolled, rested and dried, and its grams go to its plot's account" {
+  var factory = with_ready_lots(1)
+  factory.rebook([booked(evening)])
+  expect factory.start_rolling(0)
+  factory.advance(evening + 30m)
+  factory.end_rolling(1)
+  factory.advance(evening + 149m)
+  factory.rebook([booked(evening, gap: 149m)])
+  expect not factory.start_drying(0)
+
+  factory.advance(evening + 150m)
+  factory.rebook([booked(evening)])
+  expect factory.start_drying(0)
+  expect factory.end_drying(1, 10_001) fails Refusal { .. }
+  factory.end_drying(1, 2_300)
+  factory.remove_finished()
+  expect factory.lots.is_empty()
+  expect factory.accounts.get("P1") == Account { received: 10_000, finished: 10_000, made: 2_300 }
+}
+
+test "rolling doesn't start on a bad plan" {
+  var factory = with_ready_lots(2)
+  plan: List<Booking?> = match each(0..6) {
+    0 => [none, none]
+    1 => [booked(evening + 1m), none]
+    2 => [booked(evening, gap: 149m), none]
+    3 => [booked(evening, gap: 151m), none]
+    4 => [booked(evening, dryer: "D9"), none]
+    else => [booked(evening), booked(evening + 24m)]
+  }
+
+  factory.rebook(plan)
+  expect not factory.start_rolling(0)
+}
+
+test "rolling waits for a delayed roller, and for a dryer that would still be delayed" {
+  var factory = with_ready_lots(1)
+  factory.rebook([booked(evening)])
+  factory.delay("R1", 1)
+  expect not factory.start_rolling(0)
+  factory.delay("R1", 0)
+  factory.delay("D1", 151)
+  expect not factory.start_rolling(0)
+  factory.delay("D1", 150)
+  expect factory.start_rolling(0)
+  expect factory.delay("T1", 5) fails Refusal { reason: "there's no roller or dryer T1" }
+}
+
+test "two lots can't be started on one roller" {
+  var factory = with_ready_lots(2, small_layout(dryers: ["D1", "D2"]))
+  factory.rebook([booked(evening), booked(evening, dryer: "D2")])
+  expect factory.start_rolling(0) and not factory.start_rolling(1)
 }

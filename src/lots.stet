@@ -1,4 +1,5 @@
 // One lot of leaf, on its way from a trough to the dryer.
+import ./bookings { Booking, Slot }
 import ./layout { Recipe }
 import ./units { Grams, Name, minutes }
 import ./withering { Reading }
@@ -22,11 +23,24 @@ pub type Lot {
   pub readonly readings: List<Reading> = [],
   // Whether a person called it ready, when the scale hadn't.
   pub readonly is_ready_by_hand: Bool = false,
+  pub readonly booking: Booking? = none,
+  // The machines that it really went into, and what came out.
+  pub readonly roller: Name? = none,
+  pub readonly dryer: Name? = none,
+  pub readonly made_grams: Grams? = none,
 }
   // Leaf from different trial plots never shares a lot.
   claim every basket in @baskets { basket.plot == @plot }
   claim @fresh_grams == @baskets.sum(basket => basket.grams)
   claim @began.size == Int(@stage) + 1
+  // Once rolling has begun, a booking can be moved, but never taken away.
+  claim if Int(@stage) >= Int(Stage.rolling) { @booking is not none and @roller is not none }
+  claim if Int(@stage) >= Int(Stage.drying) { @dryer is not none }
+  claim if @stage is :finished { @made_grams is not none }
+  // There's no other way for a lot to get past `ready`.
+  claim every method except [start_rolling] {
+    if (old self).is_in_trough() { @is_in_trough() }
+  }
 
 pub fn Lot.new(number: Int, trough: Name, recipe: Recipe, first: Basket, now: Moment) -> Lot {
   Lot {
@@ -49,14 +63,13 @@ pub fn Lot.since(self) -> Moment { @began[Int(@stage)] }
 pub fn Lot.is_in_trough(self) -> Bool { @stage is :filling | :withering | :ready }
 
 pub fn Lot.shares_place_with(self, other: Lot) -> Bool {
-  @is_in_trough() and other.is_in_trough() and @trough == other.trough
+  (@is_in_trough() and other.is_in_trough() and @trough == other.trough)
+    or (@stage is :rolling and other.stage is :rolling and @roller == other.roller)
+    or (@stage is :drying and other.stage is :drying and @dryer == other.dryer)
 }
 
-fn Lot.enter(edit self, stage: Stage, at: Moment) {
-  proved require Int(stage) == Int(@stage) + 1
-
-  @stage = stage
-  @began.push(at)
+pub fn Lot.is_in_machine(self, machine: Name) -> Bool {
+  (@stage is :rolling and @roller == machine) or (@stage is :drying and @dryer == machine)
 }
 
 // Returns false if the basket doesn't fit.
@@ -75,7 +88,8 @@ pub fn Lot.closes_at(self) -> Moment { @began[Int(Stage.filling)] + minutes(@rec
 pub fn Lot.close(edit self, now: Moment) {
   proved require @stage is :filling
 
-  @enter(:withering, min(now, @closes_at()))
+  @began.push(min(now, @closes_at()))
+  @stage = :withering
 }
 
 // A second reading in the same minute replaces the first, so one that's sent twice counts once.
@@ -97,7 +111,8 @@ pub fn Lot.end_withering(edit self, now: Moment) {
   proved require @stage is :withering
 
   @is_ready_by_hand = not @is_withered(now)
-  @enter(:ready, now)
+  @began.push(now)
+  @stage = :ready
 }
 
 // Returns when a withering lot should be ready, or none if it isn't drying. One that's overdue may
@@ -106,4 +121,47 @@ pub fn Lot.ready_estimate(self, now: Moment) -> Moment? {
   require @stage is :withering
 
   max(now + 1m, try withering.estimate(@readings, @fresh_grams, @recipe, @since()))
+}
+
+// Whether it's booked into a dryer for any part of this slot.
+pub fn Lot.counts_on(self, slot: Slot) -> Bool {
+  @stage is not :finished and @booking is some(booking) and booking.dry.clashes_with(slot)
+}
+
+pub fn Lot.book(edit self, booking: Booking?) {
+  require booking is not none or @is_in_trough()
+
+  @booking = booking
+}
+
+// Only `Factory.start_rolling` may call this, since a lot can't tell if its dryer is assured.
+pub fn Lot.start_rolling(edit self, roller: Name, now: Moment) {
+  proved require @stage is :ready and @booking is not none
+
+  @roller = roller
+  @began.push(now)
+  @stage = :rolling
+}
+
+pub fn Lot.end_rolling(edit self, now: Moment) {
+  proved require @stage is :rolling
+
+  @began.push(now)
+  @stage = :resting
+}
+
+pub fn Lot.start_drying(edit self, dryer: Name, now: Moment) {
+  proved require @stage is :resting
+
+  @dryer = dryer
+  @began.push(now)
+  @stage = :drying
+}
+
+pub fn Lot.end_drying(edit self, made_grams: Grams, now: Moment) {
+  proved require @stage is :drying
+
+  @made_grams = made_grams
+  @began.push(now)
+  @stage = :finished
 }

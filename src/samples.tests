@@ -25,3 +25,17 @@ pub fn with_baskets(baskets: [(Name, Int)], layout: Layout = small_layout()) -> 
 
   factory
 }
+
+// When `with_ready_lots` leaves its factory.
+pub const evening = dawn + 15h
+
+// Has a lot of 10 kg from each of P1, P2 and so on. They're all ready, and none is booked.
+pub fn with_ready_lots(count: Int, layout: Layout = small_layout()) -> Factory {
+  var factory = with_baskets(List.filled_by(count, index => (Name("P{index + 1}"), 10_000)), layout)
+  for now in [evening - 1m, evening] {
+    factory.advance(now)
+    for trough in layout.troughs[..count] { factory.weigh(trough, 5_500) }
+  }
+
+  factory
+}
