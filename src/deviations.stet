@@ -1,0 +1,74 @@
+// How a lot has strayed from its recipe. This is worked out from the lot's own times and weights
+// whenever it's needed, so there's no mark that a step could forget to set.
+import json { Json }
+import ./layout { Recipe }
+import ./lots { Lot, Stage }
+import ./units { Grams, show_grams, show_minutes }
+
+pub type Deviation = too_short(Miss) | too_long(Miss) | off_target(WitherMiss) | ready_by_hand
+
+pub data Miss { stage: Stage, minutes: Int, limit_minutes: Int }
+pub data WitherMiss { grams: Grams, target_grams: Int }
+
+pub Deviation is Json { tag = :member("kind") }
+
+// The fewest and the most minutes that a stage may take.
+fn allowed_minutes(stage: Stage, recipe: Recipe) -> (Int, Int)? {
+  slack = recipe.tolerance_minutes
+  match stage {
+    :queued => (0, recipe.queue_minutes)
+    :withering => (recipe.wither_min_minutes, recipe.wither_max_minutes)
+    :ready => (0, recipe.ready_minutes)
+    :rolling => (recipe.roll_minutes - slack, recipe.roll_minutes + slack)
+    :resting => (recipe.rest_minutes, recipe.rest_minutes + slack)
+    :drying => (recipe.dry_minutes - slack, recipe.dry_minutes + slack)
+    :filling | :finished => none
+  }
+}
+
+// A stage that's still going on is marked as soon as it has taken too long.
+fn of_stage(lot: Lot, stage: Stage, now: Moment) -> Deviation? {
+  (fewest, most) = try allowed_minutes(stage, lot.recipe)
+  began = try lot.began.get(Int(stage))
+  ended = lot.began.get(Int(stage) + 1)
+  minutes = ((ended else now) - began) / 1m
+  if minutes > most {
+    return :too_long(Miss { stage, minutes, limit_minutes: most })
+  }
+
+  if ended is none or minutes >= fewest { return none }
+  :too_short(Miss { stage, minutes, limit_minutes: fewest })
+}
+
+pub fn of_timing(lot: Lot, now: Moment) -> List<Deviation> {
+  Stage.all.filter_map(stage => of_stage(lot, stage, now))
+}
+
+pub fn of_withering(lot: Lot) -> List<Deviation> {
+  var found = List<Deviation>()
+  if lot.is_ready_by_hand { found.push(:ready_by_hand) }
+  if not lot.is_in_trough() and lot.readings.last() is some(last) {
+    target_centigrams = lot.fresh_grams * lot.recipe.wither_percent
+    error_centigrams = (last.grams * 100 - target_centigrams).abs()
+    if error_centigrams > lot.fresh_grams * lot.recipe.wither_tolerance_percent {
+      found.push(:off_target(WitherMiss {
+        grams: last.grams,
+        target_grams: target_centigrams / 100,
+      }))
+    }
+  }
+
+  found
+}
+
+pub fn all(lot: Lot, now: Moment) -> List<Deviation> { of_timing(lot, now) + of_withering(lot) }
+
+// The words stay the same while an overrun grows, so they also tell one deviation from another.
+pub fn Deviation.describe(self) -> Text {
+  match self {
+    :too_short(miss) => "{miss.stage.name} for under {show_minutes(miss.limit_minutes)}"
+    :too_long(miss) => "{miss.stage.name} for over {show_minutes(miss.limit_minutes)}"
+    :off_target(miss) => "withered to {show_grams(miss.grams)}, not {show_grams(miss.target_grams)}"
+    :ready_by_hand => "called ready by hand"
+  }
+}

@@ -1,0 +1,85 @@
+// The record that's kept of each finished lot.
+import json { Json }
+import ./deviations { Deviation }
+import ./layout { Recipe }
+import ./lots { Basket, Lot, Stage }
+import ./units { Grams, Name }
+import ./withering { Reading }
+
+pub data Record {
+  lot: Text,
+  plot: Name,
+  trough: Name,
+  roller: Name,
+  dryer: Name,
+  missed_timing: Bool,
+  deviations: List<Deviation>,
+  weights: Weights,
+  timings: List<Timing>,
+  recipe: Recipe,
+  baskets: List<Basket>,
+  readings: List<Reading>,
+}
+
+// `withered_grams` is the trough's last reading, if it had one.
+pub data Weights { fresh_grams: Grams, withered_grams: Grams?, made_grams: Grams, lost_grams: Int }
+pub data Timing { stage: Stage, began: Moment, ended: Moment, minutes: Int }
+
+pub Record is Json
+
+spec fn minutes_in(lot: Lot, stage: Stage) -> Int {
+  require Int(stage) + 1 < lot.began.size
+
+  (lot.began[Int(stage) + 1] - lot.began[Int(stage)]) / 1m
+}
+
+spec fn kept_its_timing(lot: Lot) -> Bool {
+  require lot.stage is :finished
+
+  recipe = lot.recipe
+  slack = recipe.tolerance_minutes
+  0 <= minutes_in(lot, :queued) <= recipe.queue_minutes
+    and recipe.wither_min_minutes <= minutes_in(lot, :withering) <= recipe.wither_max_minutes
+    and 0 <= minutes_in(lot, :ready) <= recipe.ready_minutes
+    and -slack <= minutes_in(lot, :rolling) - recipe.roll_minutes <= slack
+    and 0 <= minutes_in(lot, :resting) - recipe.rest_minutes <= slack
+    and -slack <= minutes_in(lot, :drying) - recipe.dry_minutes <= slack
+}
+
+pub fn of(lot: Lot) -> Record {
+  require lot.stage is :finished
+
+  // A lot that missed its timing is always marked, and no other is.
+  claim result.missed_timing == not kept_its_timing(lot)
+
+  // The record is of one plot's baskets, and all of their grams are either tea or lost.
+  claim result.baskets == lot.baskets
+    and every basket in result.baskets { basket.plot == result.plot }
+  claim result.weights.made_grams + result.weights.lost_grams
+    == result.baskets.sum(basket => basket.grams)
+
+  made_grams = lot.made_grams else panic("a finished lot has been weighed")
+  missed = deviations.of_timing(lot, lot.since())
+  Record {
+    lot: lot.label(),
+    plot: lot.plot,
+    trough: lot.trough,
+    roller: lot.roller else panic("a finished lot has been rolled"),
+    dryer: lot.dryer else panic("a finished lot has been dried"),
+    missed_timing: not missed.is_empty(),
+    deviations: missed + deviations.of_withering(lot),
+    weights: Weights {
+      fresh_grams: lot.fresh_grams,
+      withered_grams: lot.readings.last()?.grams,
+      made_grams,
+      lost_grams: lot.fresh_grams - made_grams,
+    },
+    timings: List.filled_by(Int(Stage.finished), index => {
+      (began, ended) = (lot.began[index], lot.began[index + 1])
+      Timing { stage: Stage.all[index], began, ended, minutes: (ended - began) / 1m }
+    }),
+    recipe: lot.recipe,
+    baskets: lot.baskets,
+    readings: lot.readings,
+  }
+}
