@@ -1,0 +1,64 @@
+// The lines that the gate, the scales, the machines and the crew send to the worker.
+import ./factory { Factory, Refusal }
+import ./planner
+import ./units { Grams, Minutes, Name }
+
+// A machine names the lot that it has finished, so that sending that twice can't end the next one.
+pub type Report =
+  | basket(ticket: Name, plot: Name, grams: Grams)
+  | weight(trough: Name, grams: Grams)
+  | ready(lot: Int)
+  | rolled(lot: Int)
+  | dried(lot: Int, grams: Grams)
+  | delay(machine: Name, length: Minutes)
+
+const forms = "basket TICKET PLOT GRAMS, weight TROUGH GRAMS, ready LOT, rolled LOT, "
+  + "dried LOT GRAMS or delay MACHINE MINUTES"
+
+pub fn parse(line: [u8]) -> Report {
+  text = line.utf8() else fail Refusal { reason: "the line isn't UTF-8" }
+  match text.words().list() {
+    ["basket", ticket, plot, grams] => :basket(name_of(ticket), name_of(plot), grams_of(grams))
+    ["weight", trough, grams] => :weight(name_of(trough), grams_of(grams))
+    ["ready", lot] => :ready(lot_of(lot))
+    ["rolled", lot] => :rolled(lot_of(lot))
+    ["dried", lot, grams] => :dried(lot_of(lot), grams_of(grams))
+    ["delay", machine, length] => :delay(name_of(machine), minutes_of(length))
+    else => fail Refusal { reason: "expected {forms}" }
+  }
+}
+
+fn name_of(word: Str) -> Name {
+  Name.of(word) else fail Refusal { reason: "a name is letters, digits, '-', '_', '.' and '/'" }
+}
+
+fn grams_of(word: Str) -> Grams {
+  if word.parse_digits(10) is some(number) and Grams.of(number) is some(grams) { return grams }
+  fail Refusal { reason: "grams are a whole number from 1 to 1000000000" }
+}
+
+fn minutes_of(word: Str) -> Minutes {
+  if word.parse_digits(10) is some(number) and Minutes.of(number) is some(length) { return length }
+  fail Refusal { reason: "minutes are a whole number from 0 to 1000000" }
+}
+
+fn lot_of(word: Str) -> Int {
+  if word.strip_prefix("L") is some(digits) and digits.to_int() is some(number) { return number }
+  fail Refusal { reason: "a lot is L and its number, such as L7" }
+}
+
+// Acts on a report, and on all that follows from it. One that's refused changes nothing.
+pub fn apply(edit factory: Factory, report: Report) {
+  claim if fails { identical(factory, old factory) }
+
+  match report {
+    :basket(ticket, plot, grams) => factory.receive(ticket, plot, grams)
+    :weight(trough, grams) => factory.weigh(trough, grams)
+    :ready(lot) => factory.call_ready(lot)
+    :rolled(lot) => factory.end_rolling(lot)
+    :dried(lot, grams) => factory.end_drying(lot, grams)
+    :delay(machine, length) => factory.delay(machine, length)
+  }
+
+  planner.settle(edit factory)
+}

@@ -1,0 +1,38 @@
+import ./samples { with_ready_lots }
+
+test "each kind of report is read" {
+  expect parse("basket B1 TRI-2025 12500") == :basket("B1", "TRI-2025", 12_500)
+  expect parse("  weight\tT1  900 ") == :weight("T1", 900)
+  expect parse("ready L1") == :ready(1)
+  expect parse("rolled L20") == :rolled(20)
+  expect parse("dried L3 2300") == :dried(3, 2_300)
+  expect parse("delay D1 0") == :delay("D1", 0)
+}
+
+test "a malformed report is refused" {
+  line = each(
+    "",
+    "basket B1 P1",
+    "basket B1 P1 5 5",
+    "basket B1 P1 0",
+    "basket B1 P1 -5",
+    "weight T1 1.5",
+    "basket B1 P\u{1b} 5",
+    "weight T1 99999999999999999999",
+    "rolled 1",
+    "rolled L",
+    "delay D1 1000001",
+  )
+
+  expect parse(line) fails Refusal { .. }
+  expect parse([0xff]) fails Refusal { reason: "the line isn't UTF-8" }
+}
+
+test "a roller's report that's sent twice doesn't end the next lot" {
+  var factory = with_ready_lots(2)
+  planner.settle(edit factory)
+  factory.advance(factory.now + 30m)
+  apply(edit factory, :rolled(1))
+  expect apply(edit factory, :rolled(1)) fails Refusal { reason: "L1 is resting, not rolling" }
+  expect factory.lots.map(lot => lot.stage) == [:resting, :rolling]
+}
