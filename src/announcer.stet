@@ -1,0 +1,118 @@
+// Tells the floor what to do and what has changed, by comparing the factory with what it last said.
+// Orders begin with a word in capitals. A new Announcer has said nothing, so after a restart it
+// repeats the orders that still stand.
+import ./bookings { Booking, Slot }
+import ./deviations
+import ./factory { Factory }
+import ./lots { Lot, Stage }
+import ./units { show_day_time, show_grams }
+
+pub type Announcer {
+  lots: Map<Int, Told> = Map(),
+  queued_tickets: Set<Text> = Set(),
+  overdue_machines: Set<Text> = Set(),
+}
+
+// What has been said about one lot.
+type Told {
+  basket_count: Size = 0,
+  stage: Stage = :filling,
+  booking: Booking? = none,
+  marks: Set<Text> = Set(),
+}
+
+pub fn Announcer.new() -> Announcer { Announcer {} }
+
+// Returns a line for each thing that's new since the last call.
+pub fn Announcer.news(edit self, factory: Factory) -> List<Text> {
+  var lines = List<Text>()
+  for machine in factory.layout.rollers + factory.layout.dryers {
+    if not factory.is_overdue(machine) {
+      @overdue_machines.swap_remove(machine)
+    } else if @overdue_machines.add(machine) {
+      lines.push("{machine} is overdue, and has to report its lot or a delay")
+    }
+  }
+
+  for lot in factory.lots {
+    @lots.get_or_insert(lot.number, Told {}).catch_up(lot, factory.now, edit lines)
+    if lot.stage is :finished { _ = @lots.swap_remove(lot.number) }
+  }
+
+  for basket in factory.queue {
+    if not @queued_tickets.has(basket.ticket) {
+      lines.push("{basket.ticket} of plot {basket.plot} waits for a trough")
+    }
+  }
+
+  @queued_tickets = Set.of(factory.queue.map(basket => Text(basket.ticket)))
+  lines
+}
+
+fn Told.catch_up(edit self, lot: Lot, now: Moment, edit lines: List<Text>) {
+  if lot.is_in_trough() and lot.baskets.size > @basket_count {
+    tickets = lot.baskets[@basket_count..].map(basket => basket.ticket).join(", ")
+    lines.push("LOAD {tickets} into {lot.trough} for {lot.label()}, of plot {lot.plot}")
+    @basket_count = lot.baskets.size
+  }
+
+  if lot.stage != @stage {
+    lines.push(describe_stage(lot))
+    @stage = lot.stage
+
+    // The order to roll names the dryer.
+    if lot.stage is :rolling { @booking = lot.booking }
+  }
+
+  for deviation in deviations.all(lot, now) {
+    mark = deviation.describe()
+    if @marks.add(mark) { lines.push("{lot.label()} is marked: {mark}") }
+  }
+
+  if booking_news(lot, @booking, now) is some(line) {
+    lines.push("{lot.label()} {line}")
+    @booking = lot.booking
+  }
+}
+
+fn describe_stage(lot: Lot) -> Text {
+  label = lot.label()
+  since = show_day_time(lot.since())
+  match (lot.stage, lot.booking, lot.made_grams) {
+    (:rolling, some(booking), _) => {
+      "ROLL {label} from {lot.trough} on {booking.roll.machine} at {since}, for {show(booking.dry)}"
+    }
+    (:drying, some(booking), _) => "DRY {label} in {booking.dry.machine} at {since}"
+    (:resting, _, _) => "{label} is resting from {since}"
+    (:finished, _, some(made_grams)) => {
+      "{label} is finished: {show_grams(lot.fresh_grams)} of leaf made {show_grams(made_grams)}"
+    }
+    else => "{label} is {lot.stage.name} in {lot.trough}"
+  }
+}
+
+fn booking_news(lot: Lot, told: Booking?, now: Moment) -> Text? {
+  if lot.stage is :drying | :finished { return none }
+  booking = lot.booking else {
+    return if told is none { none } else { "has lost its booking, since it isn't losing weight" }
+  }
+
+  slots = if lot.is_in_trough() {
+    "{show(booking.roll)}, then {show(booking.dry)}"
+  } else {
+    show(booking.dry)
+  }
+
+  before = told else return "is booked: {slots}"
+  if is_worth_telling(lot, before, booking, now) { "is rebooked: {slots}" } else { none }
+}
+
+// Estimates move with every reading. The further off a lot's next step is, the more it has to move
+// before anyone needs to hear of it, and the machines don't matter while it's withering.
+fn is_worth_telling(lot: Lot, told: Booking, booking: Booking, now: Moment) -> Bool {
+  (was, next) = if lot.is_in_trough() { (told.roll, booking.roll) } else { (told.dry, booking.dry) }
+  if lot.stage is not :withering and was.machine != next.machine { return true }
+  (next.from - was.from).abs() >= max(5m, (next.from - now) / 10)
+}
+
+fn show(slot: Slot) -> Text { "{slot.machine} at {show_day_time(slot.from)}" }

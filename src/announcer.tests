@@ -1,0 +1,49 @@
+import ./planner
+import ./reports
+import ./samples { evening, with_baskets, with_ready_lots }
+
+test "each basket is sent to its trough, or told to wait, once" {
+  factory = with_baskets([("P1", 1_000), ("P2", 1_000), ("P3", 1_000), ("P1", 1_000)])
+  var announcer = Announcer()
+  expect announcer.news(factory) == [
+    "LOAD B0, B3 into T1 for L1, of plot P1",
+    "LOAD B1 into T2 for L2, of plot P2",
+    "B2 of plot P3 waits for a trough",
+  ]
+  expect announcer.news(factory).is_empty()
+}
+
+test "a booking is announced again only when it has moved enough to matter" {
+  var factory = with_ready_lots(1), announcer = Announcer()
+  planner.settle(edit factory)
+  expect announcer.news(factory) == ["ROLL L1 from T1 on R1 at Fri 21:00, for D1 at Fri 23:30"]
+  reports.apply(edit factory, :delay("D1", 160))
+  expect announcer.news(factory).is_empty()
+  reports.apply(edit factory, :delay("D1", 170))
+  expect announcer.news(factory) == ["L1 is rebooked: D1 at Fri 23:50"]
+}
+
+test "an overdue machine and a lot's mark are each announced once" {
+  var factory = with_ready_lots(1), announcer = Announcer(), lines = List<Text>()
+  for minute in 0..45 {
+    factory.advance(evening + minute * 1m)
+    planner.settle(edit factory)
+    lines.append(announcer.news(factory))
+  }
+
+  expect lines[1..] == [
+    "R1 is overdue, and has to report its lot or a delay",
+    "L1 is marked: rolling for over 40m",
+    "L1 is rebooked: D1 at Fri 23:43",
+  ]
+}
+
+test "a lot that stops withering loses its booking" {
+  var factory = with_baskets([("P1", 10_000)]), announcer = Announcer()
+  factory.advance(evening - 1h)
+  reports.apply(edit factory, :weight("T1", 9_000))
+  _ = announcer.news(factory)
+  factory.advance(evening)
+  reports.apply(edit factory, :weight("T1", 9_000))
+  expect announcer.news(factory) == ["L1 has lost its booking, since it isn't losing weight"]
+}
