@@ -111,8 +111,9 @@ fn booking_news(lot: Lot, told: Booking?, now: Moment) -> Text? {
 // before anyone needs to hear of it, and the machines don't matter while it's withering.
 fn is_worth_telling(lot: Lot, told: Booking, booking: Booking, now: Moment) -> Bool {
   (was, next) = if lot.is_in_trough() { (told.roll, booking.roll) } else { (told.dry, booking.dry) }
-  if lot.stage is not :withering and was.machine != next.machine { return true }
-  (next.from - was.from).abs() >= max(5m, (next.from - now) / 10)
+  moved = (next.from - was.from).abs()
+  if lot.stage is :withering { return moved >= max(30m, (next.from - now) / 10) }
+  was.machine != next.machine or moved >= max(5m, (next.from - now) / 10)
 }
 
 fn show(slot: Slot) -> Text { "{slot.machine} at {show_day_time(slot.from)}" }

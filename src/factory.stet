@@ -41,6 +41,11 @@ pub type Factory {
 
 pub fn Factory.new(layout: Layout, now: Moment) -> Factory { Factory { layout, now } }
 
+// Whether there's nothing that time could change.
+pub fn Factory.is_at_rest(self) -> Bool {
+  @lots.is_empty() and @queue.is_empty() and @delays.all((_, free_at) => free_at <= @now)
+}
+
 // Moves the clock on, and ends the filling and the withering that have had their time.
 pub fn Factory.advance(edit self, now: Moment) {
   require now >= @now

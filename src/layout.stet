@@ -37,10 +37,6 @@ pub Layout is Json
 
 pub data BadLayout { reason: Text }
 
-BadLayout is Shown {
-  fn text(self) -> Text { @reason }
-}
-
 pub fn parse(source: [u8]) -> Layout {
   layout = json.decode_strict<Layout>(source) catch e { fail BadLayout { reason: "{e}" } }
   var seen = Set<Text>()
