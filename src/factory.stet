@@ -1,6 +1,7 @@
 // All that's in the factory, and the only ways in which that can change.
 part machines
 
+import bytes { Bytes }
 import ./bookings { Booking, Slot }
 import ./layout { Layout }
 import ./lots { Basket, Lot, Stage }
@@ -26,6 +27,7 @@ pub type Factory {
   pub readonly delays: Map<Text, Moment> = Map(),
 }
   // Every gram that a plot sent is in the queue, in a lot or finished.
+  // allow(slow-guard): an estate has few plots, and only the worker writes this state.
   claim every plot, account in @accounts {
     account.received
       == account.finished
@@ -35,9 +37,12 @@ pub type Factory {
   claim every basket in @queue { @accounts.has(basket.plot) }
   claim every lot in @lots { @accounts.has(lot.plot) }
   // No two lots are in the same place.
+  // allow(slow-guard): there are about as many lots as troughs and machines.
   claim every i in 0..@lots.size {
     every j in 0..@lots.size { i == j or not @lots[i].shares_place_with(@lots[j]) }
   }
+
+pub Factory is Bytes { is_saved = true }
 
 pub fn Factory.new(layout: Layout, now: Moment) -> Factory { Factory { layout, now } }
 

@@ -1,4 +1,5 @@
 // One lot of leaf, on its way from a trough to the dryer.
+import bytes { Bytes }
 import ./bookings { Booking, Slot }
 import ./layout { Recipe }
 import ./units { Grams, Name, minutes }
@@ -41,6 +42,8 @@ pub type Lot {
   claim every method except [start_rolling] {
     if (old self).is_in_trough() { @is_in_trough() }
   }
+
+pub Lot is Bytes
 
 pub fn Lot.new(number: Int, trough: Name, recipe: Recipe, first: Basket, now: Moment) -> Lot {
   Lot {

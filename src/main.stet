@@ -4,26 +4,28 @@ import error
 import io
 import system
 import ./factory
+import ./folder { Folder }
 import ./layout { Layout }
 import ./lots
 import ./replay
+import ./stations
+import ./worker
 
 // Every lot that rolls has passed the factory's test of its dryer.
 claim never uses lots.Lot.start_rolling except [factory.Factory.start_rolling]
+
+const refused_exit_code = 3
 
 // Moves tea leaf through withering, rolling and drying.
 data Options { command: Command }
 
 type Command =
+  | run(folder: cli.File)  // run the worker, with the layout.json in this folder
+  // send the worker a report, or each line of the input
+  | send(folder: cli.File, report: List<Text>)
   | replay(layout: cli.File, log: cli.File)  // print what the worker would do with a log of reports
 
 Options is cli.Cli { command as "COMMAND" }
-
-fn read_layout(path: Path) -> Layout {
-  layout.parse(io.read(path)) catch layout.BadLayout(bad) {
-    fail error.other("{path.display()}: {system.unquoted_line(bad.reason)}")
-  }
-}
 
 fn replay_log(plant: Layout, path: Path) {
   log = io.read_text(path)
@@ -32,9 +34,30 @@ fn replay_log(plant: Layout, path: Path) {
   }
 }
 
+fn send(home: Folder, words: [Text]) -> u8 {
+  var link = stations.Link(home.socket()), exit_code: u8 = 0
+  each_report(words, report => {
+    answer = link.ask(report)
+    io.write_stdout("{answer}\n")
+    if answer != stations.accepted { exit_code = refused_exit_code }
+  })
+
+  exit_code
+}
+
+fn each_report<E>(words: [Text], handle: fn([u8]) fails E) {
+  if words.is_empty() {
+    io.each_stdin_line(line => if not line.trim().is_empty() { handle(line) })
+  } else {
+    handle(words.join(" ").replace("\n", " "))
+  }
+}
+
 fn run(command: Command) -> u8 {
   match command {
-    :replay(layout_file, log) => replay_log(read_layout(layout_file.path()), log.path())
+    :run(top) => worker.run(Folder(top.path()))
+    :send(top, words) => return send(Folder(top.path()), words)
+    :replay(layout_file, log) => replay_log(folder.read_layout(layout_file.path()), log.path())
   }
 
   0

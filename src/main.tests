@@ -1,5 +1,11 @@
 // These tests run the real main on a simulated machine.
-import server/scenarios { CommandResult, run_command, write_file }
+import json
+import tasks
+import server/scenarios {
+  CommandResult, HostProcess, becomes_true, read_file, remove_file, run_command, start_command,
+  write_file,
+}
+import ./records { Record }
 
 const example_layout: [u8] = embed "../examples/layout.json"
 const example_log: [u8] = embed "../examples/day.log"
@@ -36,5 +42,137 @@ test "a bad layout is reported" with scenarios {
   with_tool(() => {
     write_file("layout.json", example_layout.replace("D2", "D1"))
     expect run_command("replay layout.json day.log") == failure(`"layout.json": D1 is named twice`)
+  })
+}
+
+// A lot is ready 4 minutes after it opens, and then takes 2, 3 and 2 minutes.
+const quick_layout = """
+  \{"troughs": ["T1", "T2", "T3", "T4"], "trough_grams": 50000, "rollers": ["R1"], "dryers": ["D1"],
+   "recipe": \{"fill_minutes": 2, "wither_min_minutes": 2, "wither_max_minutes": 10,
+     "roll_minutes": 2, "rest_minutes": 3, "dry_minutes": 2, "tolerance_minutes": 1}}
+  """
+
+fn start_worker() -> HostProcess {
+  process = start_command("run f")
+  expect becomes_true(5s, () => run_command("send f hello").exit_code == 3)
+  process
+}
+
+fn with_worker(scene: fn(HostProcess)) {
+  scenarios.run(main, autostart: false, files: [("f/layout.json", quick_layout)], () => {
+    scene(start_worker())
+  })
+}
+
+fn tell(report: Str) {
+  expect run_command("send f {report}") == CommandResult { stdout: "ok\n" }
+}
+
+fn wait_to_hear(process: HostProcess, text: Str) {
+  expect becomes_true(5m, () => process.stdout().contains(text))
+}
+
+fn record_of(lot: Str) -> Record {
+  json.decode<Record>(read_file("f/records/{lot}.json") else panic("there's no record"))
+}
+
+// Leaves L1 on the roller.
+fn roll_first_lot(process: HostProcess) {
+  tell("basket B1 P1 10000")
+  wait_to_hear(process, "L1 is withering")
+  tell("weight T1 5500")
+  scenarios.wait(1m)
+  tell("weight T1 5450")
+  wait_to_hear(process, "ROLL L1")
+}
+
+test "the worker takes a lot from the gate to its record" with scenarios {
+  with_worker(process => {
+    roll_first_lot(process)
+    scenarios.wait(2m)
+    tell("rolled L1")
+    wait_to_hear(process, "DRY L1 in D1")
+    scenarios.wait(2m)
+    tell("dried L1 2300")
+    record = record_of("L1")
+    expect record.timings.map(timing => timing.minutes) == [0, 2, 2, 0, 2, 3, 2]
+    expect record.deviations.is_empty() and record.weights.lost_grams == 7_700
+  })
+}
+
+test "a lot whose rest ran out while the worker was down is dried, and marked" with scenarios {
+  with_worker(process => {
+    roll_first_lot(process)
+    scenarios.wait(2m)
+    tell("rolled L1")
+    process.signal(:kill)
+    scenarios.wait(20m)
+    second = start_worker()
+    wait_to_hear(second, "DRY L1")
+    wait_to_hear(second, "L1 is marked: resting for over 4m")
+    scenarios.wait(2m)
+    tell("dried L1 2300")
+    expect record_of("L1").missed_timing
+  })
+}
+
+test "a worker that's restarted repeats the orders that stand" with scenarios {
+  with_worker(process => {
+    roll_first_lot(process)
+    process.signal(:term)
+    expect process.wait_for_exit(1s) == 143
+    expect start_worker().stdout().contains("ROLL L1")
+  })
+}
+
+test "stations that send at once are all answered, and each basket is taken once" with scenarios {
+  with_worker(process => {
+    _silent = start_command("send f")
+    baskets = List.filled_by(12, index => "basket B{index} P{index % 3} 1000\n").join("")
+    answers = tasks.map_index(4, _ => run_command("send f", input: baskets).stdout).join("")
+    expect answers.count("ok\n") == 12 and answers.count("is already here\n") == 36
+    for index in 0..12 { expect process.stdout().count("LOAD B{index} into") == 1 }
+  })
+}
+
+test "a refused report has its own exit code, and doesn't stop the ones after it" with scenarios {
+  with_worker(_ => {
+    expect run_command("send f", input: "weight T1 5\n\nbasket B1 P1 5\n")
+      == CommandResult { exit_code: 3, stdout: "refused: T1 is empty\nok\n" }
+  })
+}
+
+test "an endless line ends only its own station" with scenarios {
+  with_worker(_ => {
+    expect run_command("send f", input: "x".repeat(5_000)).exit_code == 1
+    tell("basket B1 P1 5")
+  })
+}
+
+test "a second worker doesn't start" with scenarios {
+  with_worker(_ => {
+    expect run_command("run f") == failure("another worker is using f")
+    tell("basket B1 P1 5")
+  })
+}
+
+test "a worker that can't save stops, without accepting the report or giving an order"
+    with scenarios {
+  with_worker(process => {
+    scenarios.set_disk_fault(:full)
+    answer = run_command("send f basket B1 P1 5")
+    expect answer.exit_code == 1 and answer.stdout == ""
+    expect process.wait_for_exit(1s) == 1 and process.stdout() == ""
+  })
+}
+
+test "a worker doesn't start afresh over damaged or missing state" with scenarios {
+  with_worker(process => {
+    process.signal(:kill)
+    write_file("f/state", "nonsense")
+    expect run_command("run f") == failure("the saved state is damaged")
+    remove_file("f/state")
+    write_file("f/records/L1.json", "")
+    expect run_command("run f") == failure("there are records, but no saved state")
   })
 }

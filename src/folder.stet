@@ -1,0 +1,48 @@
+// The folder that a worker keeps: its layout, its saved state and the finished lots' records.
+import bytes
+import error
+import io
+import json
+import system
+import ./factory { Factory }
+import ./layout { Layout }
+import ./records { Record }
+
+pub type Folder { top: Path }
+
+pub fn Folder.new(top: Path) -> Folder { Folder { top } }
+pub fn Folder.socket(self) -> Path { "{@top}/socket" }
+
+pub fn read_layout(path: Path) -> Layout {
+  layout.parse(io.read(path)) catch layout.BadLayout(bad) {
+    fail error.other("{path.display()}: {system.unquoted_line(bad.reason)}")
+  }
+}
+
+pub fn Folder.layout(self) -> Layout { read_layout("{@top}/layout.json") }
+
+// The system releases the lock however this process ends.
+pub fn Folder.lock(self) -> io.Lock {
+  io.lock("{@top}/", 0s) catch io.Error { reason: :busy, .. } {
+    fail error.other("another worker is using {@top.display()}")
+  }
+}
+
+// Returns none if no worker has run here yet.
+pub fn Folder.load(self) -> Factory? {
+  saved = io.read("{@top}/state") catch io.Error { reason: :missing, .. } {
+    // Starting afresh would number lots from 1 again, and replace their records.
+    if io.exists("{@top}/records") { fail error.other("there are records, but no saved state") }
+    return none
+  }
+
+  bytes.try_decode<Factory>(saved) else fail error.other("the saved state is damaged")
+}
+
+pub fn Folder.save(self, factory: Factory) { io.save("{@top}/state", bytes.encode(factory)) }
+
+// It's safe to do this again after a crash.
+pub fn Folder.file_record(self, record: Record) {
+  io.make_folders("{@top}/records")
+  io.save("{@top}/records/{record.lot}.json", json.pretty(json.encode(record)) + "\n")
+}
