@@ -46,6 +46,32 @@ pub Factory is Bytes { is_saved = true }
 
 pub fn Factory.new(layout: Layout, now: Moment) -> Factory { Factory { layout, now } }
 
+// Takes up an edited layout, unless that would leave some leaf with nowhere to be.
+pub fn Factory.refit(edit self, layout: Layout) {
+  claim if fails { identical(self, old self) }
+
+  for lot in @lots {
+    is_housed = match lot.stage {
+      :queued | :resting | :finished => true
+      :filling | :withering | :ready => layout.troughs.has(lot.trough)
+      :rolling => layout.rollers.any(roller => lot.is_in_machine(roller))
+      :drying => layout.dryers.any(dryer => lot.is_in_machine(dryer))
+    }
+
+    if not is_housed {
+      fail Refusal {
+        reason: "the layout leaves out the place where {lot.label()} is {lot.stage.name}",
+      }
+    }
+  }
+
+  if @queue.first_where(basket => basket.grams > layout.trough_grams) is some(basket) {
+    fail Refusal { reason: "the layout's troughs are too small for basket {basket.ticket}" }
+  }
+
+  @layout = layout
+}
+
 // Whether there's nothing that time could change.
 pub fn Factory.is_at_rest(self) -> Bool {
   @lots.is_empty() and @queue.is_empty() and @delays.all((_, free_at) => free_at <= @now)
@@ -53,8 +79,10 @@ pub fn Factory.is_at_rest(self) -> Bool {
 
 // Moves the clock on, and ends the filling and the withering that have had their time.
 pub fn Factory.advance(edit self, now: Moment) {
-  require now >= @now
+  require now >= @now or @is_at_rest()
 
+  // If the clock goes back, a delay that's over mustn't begin again.
+  if @is_at_rest() { @delays.clear() }
   @now = now
   for index in 0..@lots.size {
     if @lots[index].stage is :filling and @lots[index].closes_at() <= now {

@@ -147,3 +147,14 @@ test "two lots can't be started on one roller" {
   factory.rebook([booked(evening), booked(evening, dryer: "D2")])
   expect factory.start_rolling(0) and not factory.start_rolling(1)
 }
+
+test "a new layout has to have a place for all the leaf" {
+  var factory = with_ready_lots(2)
+  factory.receive("B9", "P9", 20_000)
+  factory.rebook([booked(evening), none])
+  expect factory.start_rolling(0)
+  expect factory.refit(small_layout(troughs: ["T1"])) fails Refusal { .. }
+  expect factory.refit(small_layout(rollers: ["R2"], dryers: ["R1"])) fails Refusal { .. }
+  expect factory.refit(Layout { ..small_layout(), trough_grams: 19_999 }) fails Refusal { .. }
+  factory.refit(small_layout(troughs: ["T2"], dryers: ["D2"]))
+}

@@ -176,3 +176,36 @@ test "a worker doesn't start afresh over damaged or missing state" with scenario
     expect run_command("run f") == failure("there are records, but no saved state")
   })
 }
+
+test "after a restart, a lot keeps its own recipe and uses the new layout's dryer" with scenarios {
+  with_worker(process => {
+    roll_first_lot(process)
+    process.signal(:kill)
+    write_file("f/layout.json", quick_layout.replace("R1", "R2"))
+    expect run_command("run f") == failure("the layout leaves out the place where L1 is rolling")
+
+    write_file(
+      "f/layout.json",
+      quick_layout.replace("D1", "D2").replace(`"rest_minutes": 3`, `"rest_minutes": 60`),
+    )
+    second = start_worker()
+    tell("rolled L1")
+    wait_to_hear(second, "DRY L1 in D2")
+  })
+}
+
+test "a rest still ends if the clock is set back" with scenarios {
+  with_worker(process => {
+    roll_first_lot(process)
+    tell("rolled L1")
+    scenarios.move_clock(-24h)
+    wait_to_hear(process, "DRY L1")
+    expect process.stderr().contains("the clock has gone back")
+
+    // With the factory empty, the next lot has the system's time.
+    tell("dried L1 2300")
+    tell("basket B2 P1 10000")
+    lines = process.stdout().lines()
+    expect lines[lines.size - 1] < lines[0]
+  })
+}

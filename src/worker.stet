@@ -2,6 +2,7 @@
 import error
 import io
 import net
+import system
 import tasks
 import server/mailbox
 import ./announcer { Announcer }
@@ -13,13 +14,23 @@ import ./reports
 import ./stations { Desk }
 import ./units { show_time }
 
-type Worker { folder: Folder, factory: Factory, announcer: Announcer }
+type Worker {
+  folder: Folder,
+  factory: Factory,
+  announcer: Announcer,
+  // How far the factory's time is ahead of the system's clock, since that was set back.
+  ahead: Duration = 0s,
+}
 
 // Every change is saved as it's made, so it's safe to end this by any signal.
 pub fn run(home: Folder) {
   _lock = home.lock()
   layout = home.layout()
-  factory = home.load() else Factory(layout, Clock.now().round_down(1m))
+  var factory = home.load() else Factory(layout, Clock.now().round_down(1m))
+  factory.refit(layout) catch Refusal(refusal) {
+    fail error.other("{system.unquoted_line(refusal.reason)}")
+  }
+
   var worker = Worker { folder: home, factory, announcer: Announcer() }
   listener = net.listen_at(home.socket())
   with Desk = mailbox.new() {
@@ -32,15 +43,33 @@ pub fn run(home: Folder) {
 fn Worker.work(edit self) {
   @tick()
   while not tasks.is_canceled() {
-    match tasks.limit_waits(@factory.now + 1m - Clock.now(), () => mailbox.receive(Desk)) {
+    now = @read_clock()
+    match tasks.limit_waits(min(@factory.now + 1m - now, 1m), () => mailbox.receive(Desk)) {
       some((ticket, line)) => Desk.reply(ticket, @answer(line))
       none => if not tasks.is_canceled() { @tick() }
     }
   }
 }
 
+// Leaf goes on resting when the clock is set back, so the factory's time runs on from where it was.
+// It goes back to the system's once the factory is empty.
+fn Worker.read_clock(edit self) -> Moment {
+  system_time = Clock.now()
+  if @factory.is_at_rest() {
+    @ahead = 0s
+  } else if system_time + @ahead < @factory.now {
+    @ahead = @factory.now - system_time
+    Log.line(
+      "the clock has gone back, so times are {@ahead} ahead of it until the factory is empty"
+    )
+  }
+
+  system_time + @ahead
+}
+
 fn Worker.tick(edit self) {
-  @factory.advance(Clock.now().round_down(1m))
+  now = @read_clock()
+  @factory.advance(now.round_down(1m))
   planner.settle(edit @factory)
   @commit()
 }
@@ -49,7 +78,8 @@ fn Worker.answer(edit self, line: [u8]) -> Text {
   // A report isn't accepted until it's on the disk.
   claim if succeeds and result == "ok" { Worker.commit returned _ }
 
-  if Clock.now().round_down(1m) != @factory.now { @tick() }
+  now = @read_clock()
+  if now.round_down(1m) != @factory.now { @tick() }
   reports.apply(edit @factory, reports.parse(line)) catch Refusal(refusal) {
     return stations.refused(refusal.reason)
   }
