@@ -1,7 +1,7 @@
 // Tells the floor what to do and what has changed, by comparing the factory with what it last said.
 // Orders begin with a word in capitals. A new Announcer has said nothing, so after a restart it
 // repeats the orders that still stand.
-import ./bookings { Booking, Slot }
+import ./bookings { Booking }
 import ./deviations
 import ./factory { Factory }
 import ./lots { Lot, Stage }
@@ -80,7 +80,7 @@ fn describe_stage(lot: Lot) -> Text {
   since = show_day_time(lot.since())
   match (lot.stage, lot.booking, lot.made_grams) {
     (:rolling, some(booking), _) => {
-      "ROLL {label} from {lot.trough} on {booking.roll.machine} at {since}, for {show(booking.dry)}"
+      "ROLL {label} from {lot.trough} on {booking.roll.machine} at {since}, for {booking.dry.show()}"
     }
     (:drying, some(booking), _) => "DRY {label} in {booking.dry.machine} at {since}"
     (:resting, _, _) => "{label} is resting from {since}"
@@ -98,9 +98,9 @@ fn booking_news(lot: Lot, told: Booking?, now: Moment) -> Text? {
   }
 
   slots = if lot.is_in_trough() {
-    "{show(booking.roll)}, then {show(booking.dry)}"
+    "{booking.roll.show()}, then {booking.dry.show()}"
   } else {
-    show(booking.dry)
+    booking.dry.show()
   }
 
   before = told else return "is booked: {slots}"
@@ -115,5 +115,3 @@ fn is_worth_telling(lot: Lot, told: Booking, booking: Booking, now: Moment) -> B
   if lot.stage is :withering { return moved >= max(30m, (next.from - now) / 10) }
   was.machine != next.machine or moved >= max(5m, (next.from - now) / 10)
 }
-
-fn show(slot: Slot) -> Text { "{slot.machine} at {show_day_time(slot.from)}" }

@@ -1,5 +1,5 @@
 // The times that a lot has been promised on the machines.
-import ./units { Name }
+import ./units { Name, show_day_time }
 
 // A machine is taken from `from`, and is free again at `until`.
 pub data Slot { machine: Name, from: Moment, until: Moment }
@@ -10,3 +10,5 @@ pub data Booking { roll: Slot, dry: Slot }
 pub fn Slot.clashes_with(self, other: Slot) -> Bool {
   @machine == other.machine and @from < other.until and other.from < @until
 }
+
+pub fn Slot.show(self) -> Text { "{@machine} at {show_day_time(@from)}" }

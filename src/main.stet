@@ -3,6 +3,7 @@ import cli
 import error
 import io
 import system
+import ./board
 import ./factory
 import ./folder { Folder }
 import ./layout { Layout }
@@ -23,6 +24,7 @@ type Command =
   | run(folder: cli.File)  // run the worker, with the layout.json in this folder
   // send the worker a report, or each line of the input
   | send(folder: cli.File, report: List<Text>)
+  | status(folder: cli.File)                 // show the lots, and where each plot's grams are
   | replay(layout: cli.File, log: cli.File)  // print what the worker would do with a log of reports
 
 Options is cli.Cli { command as "COMMAND" }
@@ -32,6 +34,14 @@ fn replay_log(plant: Layout, path: Path) {
   io.with_stdout(print => replay.run(plant, log, print)) catch replay.BadLine(bad) {
     fail error.other("line {bad.number}: {system.unquoted_line(bad.reason)}")
   }
+}
+
+fn show_status(home: Folder) {
+  var saved = home.load() else fail error.other("no worker has run in that folder")
+
+  // A lot that has just finished is still in the saved state.
+  saved.remove_finished()
+  io.write_stdout(board.show(saved))
 }
 
 fn send(home: Folder, words: [Text]) -> u8 {
@@ -57,6 +67,7 @@ fn run(command: Command) -> u8 {
   match command {
     :run(top) => worker.run(Folder(top.path()))
     :send(top, words) => return send(Folder(top.path()), words)
+    :status(top) => show_status(Folder(top.path()))
     :replay(layout_file, log) => replay_log(folder.read_layout(layout_file.path()), log.path())
   }
 

@@ -209,3 +209,14 @@ test "a rest still ends if the clock is set back" with scenarios {
     expect lines[lines.size - 1] < lines[0]
   })
 }
+
+test "the status can be read whether or not the worker is running" with scenarios {
+  with_worker(process => {
+    tell("basket B1 P1 10000")
+    running = run_command("status f")
+    expect running.stdout.contains("P1        10,000       0   10,000         0         0")
+    process.signal(:kill)
+    expect run_command("status f") == running
+    expect run_command("status g") == failure("no worker has run in that folder")
+  })
+}

@@ -1,0 +1,28 @@
+import ./reports
+import ./samples { evening, small_layout, with_baskets }
+
+test "the board shows each lot, each delay, and where each plot's grams are" {
+  var factory =
+    with_baskets([("P2", 10_000), ("P1", 8_000), ("P3", 700), ("P4", 900)], small_layout())
+  factory.advance(evening)
+  for line in ["weight T2 4801", "ready L1", "delay D1 200"] {
+    reports.apply(edit factory, reports.parse(line))
+  }
+
+  expect show(factory).lines() == [
+    "As of 2027-01-08 21:00",
+    "",
+    "Lot  Plot  Trough  Stage      Since      Weight  Ready      Roller           Dryer            Marks",
+    "L1   P2    T1      rolling    Fri 21:00                     R1 at Fri 21:00  D1 at Sat 00:20  called ready by hand",
+    "L2   P1    T2      withering  Fri 07:30  61%     Fri 22:30  R1 at Fri 22:30  D1 at Sat 01:00",
+    "L3   P3    T1      filling    Fri 21:00                                                       queued for over 2h00m",
+    "",
+    "D1 is delayed until 2027-01-09 00:20.",
+    "",
+    "Plot  Received g  Queued  In lots  Finished  Tea made",
+    "P1         8,000       0    8,000         0         0",
+    "P2        10,000       0   10,000         0         0",
+    "P3           700       0      700         0         0",
+    "P4           900     900        0         0         0",
+  ]
+}
