@@ -220,3 +220,41 @@ test "the status can be read whether or not the worker is running" with scenario
     expect run_command("status g") == failure("no worker has run in that folder")
   })
 }
+
+// Sends a report as a careful station would, with a worker restarted whenever there's no answer.
+// Returns whether the worker said that it had taken it.
+fn send_until_answered(report: Str) -> Bool {
+  for _ in 0..3 {
+    answer = run_command("send f {report}")
+    if answer.exit_code is 0 | 3 { return answer.exit_code == 0 }
+    _ = start_command("run f")
+    scenarios.wait(1s)
+  }
+
+  false
+}
+
+test "whatever fails, an accepted report is kept, and a finished lot has its record"
+    with scenarios {
+  with_worker(process => {
+    roll_first_lot(process)
+    tell("rolled L1")
+    wait_to_hear(process, "DRY L1")
+    reports = ["basket B2 P2 700", "dried L1 2300"]
+    accepted = simulate(() => reports.map(report => send_until_answered(report)))
+
+    scenarios.power_loss()
+    _ = start_worker()
+    for index, report in reports {
+      // If it was kept, it's refused now as a repeat.
+      exit_code = run_command("send f {report}").exit_code
+      expect exit_code == 3 or (exit_code == 0 and not accepted[index])
+    }
+
+    expect record_of("L1").weights.made_grams == 2_300
+    expect run_command("status f").stdout.lines().last_items(2) == [
+      "P1        10,000       0        0    10,000     2,300",
+      "P2           700       0      700         0         0",
+    ]
+  })
+}
