@@ -21,8 +21,10 @@ pub fn serve(listener: net.Conn) {
   tasks.workers(
     () => listener.next_client(),
     station => {
-      answer_lines(station) catch e {
-        if not tasks.is_canceled() { Log.line("a station left: {e}") }
+      answer_lines(station) catch _ {
+        if not tasks.is_canceled() {
+          Log.line("lost a station: it hung up early, or sent too long a line")
+        }
       }
     },
   )
