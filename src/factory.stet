@@ -36,6 +36,10 @@ pub type Factory {
   }
   claim every basket in @queue { @accounts.has(basket.plot) }
   claim every lot in @lots { @accounts.has(lot.plot) }
+  // Only a basket's arrival changes what a plot has sent.
+  claim every method except [receive] {
+    every plot, account in old @accounts { @accounts.get(plot)?.received == account.received }
+  }
   // No two lots are in the same place.
   // allow(slow-guard): there are about as many lots as troughs and machines.
   claim every i in 0..@lots.size {
@@ -104,6 +108,10 @@ pub fn Factory.receive(edit self, ticket: Name, plot: Name, grams: Grams) {
   claim if succeeds {
     @queue == old @queue + [Basket { ticket, plot, grams, arrived: @now }]
       and @accounts.get(plot)?.received == ((old @accounts).get(plot)?.received else 0) + grams
+  }
+
+  claim every other, account in old @accounts {
+    if other != plot { @accounts.get(other) == account }
   }
 
   if @has_ticket(ticket) { fail Refusal { reason: "basket {ticket} is already here" } }

@@ -76,7 +76,8 @@ fn Worker.tick(edit self) {
 
 fn Worker.answer(edit self, line: [u8]) -> Text {
   // A report isn't accepted until it's on the disk.
-  claim if succeeds and result == "ok" { Worker.commit returned _ }
+  claim if succeeds and result == "ok" { reports.apply returned _ and Worker.commit never failed }
+  claim after reports.apply(_, _) returned _ { Worker.commit called }
 
   now = @read_clock()
   if now.round_down(1m) != @factory.now { @tick() }
