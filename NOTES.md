@@ -15,3 +15,33 @@
 4. No trough, roller or dryer is given two lots at once.
 5. A lot that missed its timing is always marked.
 6. A report that was answered `ok` is never lost, and every finished lot gets its record.
+
+## Other rules
+- Everything is timed in whole minutes of the clock.
+- A basket is never split, so one that's heavier than a trough's load is refused. One that doesn't
+  fit in its plot's open trough closes that trough, and opens the next.
+- Baskets that find no trough wait in order of arrival, without holding up plots that have one open.
+- A ticket is refused while its leaf is in the factory, so a basket is safe to send twice until its
+  lot finishes. After that the ticket can be used again.
+- Names are ASCII letters, digits and `-_./`, and case matters: `p7` and `P7` are different plots.
+- Withering is timed from when the trough closes, and readings before then are refused. So is a
+  reading of 22% of the fresh weight or less, or of more than 110%.
+- A later reading in the same minute replaces the earlier one.
+- A lot is ready when its last two readings are at or under the target, and it has had the shortest
+  wither. An estimate alone never makes it ready, so a lot with a dead scale needs `ready`.
+- The estimate comes from the last three hours of readings. Until they span half an hour, it's the
+  middle of the recipe's range. A lot that would need over 48 more hours is stalled, and isn't booked.
+- Rolled leaf has first call on the dryers. The other lots are booked in the order that they're ready.
+- A machine that keeps a lot past its time, and hasn't reported a delay, is overdue. Nothing is
+  rolled for an overdue dryer, and nothing at all while a rolled lot is counting on one.
+- A delay replaces the machine's last one, and stands even if its lot comes out sooner.
+- A rebooking is announced once it has moved by a tenth of the time left, and by at least 5 minutes
+  (30 while withering), or once a withered lot's next machine changes. `status` has the exact plan.
+- Made tea that weighs more than the fresh leaf did is refused.
+- A lot keeps the recipe that it was opened with. The worker won't start on a layout that leaves
+  out a trough or a machine that has leaf in it, or whose troughs are too small for a queued basket.
+- If the clock is set back, the factory's time runs on from where it was, until the factory is empty.
+- The worker exits with 1 if it can't save or print. It won't start if its state is damaged, or is
+  missing while there are records.
+- A line of over 4,096 bytes ends that station's connection, and one that's cut off is ignored.
+- `status` shows the last saved state, which a running worker saves at least every minute.
