@@ -12,8 +12,10 @@ import ./replay
 import ./stations
 import ./worker
 
-// Every lot that rolls has passed the factory's test of its dryer.
+// Every lot that rolls has passed the factory's test of its dryer, and every lot that dries has
+// passed its test of the rest.
 claim never uses lots.Lot.start_rolling except [factory.Factory.start_rolling]
+claim never uses lots.Lot.start_drying except [factory.Factory.start_drying]
 
 const refused_exit_code = 3
 
