@@ -1,7 +1,9 @@
 // Runs a small factory through generated reports, and judges it as someone on the floor would.
+import bytes
+import random
 import ./bookings { Slot }
 import ./factory { Factory, Refusal }
-import ./layout { Recipe }
+import ./layout { Layout, Recipe }
 import ./lots { Stage }
 import ./planner
 import ./records
@@ -20,6 +22,11 @@ type Step =
   | end_rolling
   | end_drying
   | delay(is_dryer: Bool, is_second: Bool, length: Short)
+  | restart(hours_down: Few, minutes_down: Short, Edit)
+
+// What the operator writes in the layout while the worker is down.
+data Edit { recipe: Few, troughs: Pick, has_small_troughs: Bool, rollers: Pick, dryers: Pick }
+type Pick = first | second | both
 
 // Every stage is a few minutes long, so that a short list of steps keeps all the machines busy.
 const recipe = Recipe {
@@ -31,6 +38,32 @@ const recipe = Recipe {
   rest_minutes: 6,
   dry_minutes: 5,
   tolerance_minutes: 1,
+}
+
+// A lot on the second overtakes one on the first, and one on the third is still in its dryer when
+// a lot on the second has been rolled and rested.
+const recipes = [
+  recipe,
+  Recipe { ..recipe, queue_minutes: 5, roll_minutes: 1, rest_minutes: 2, dry_minutes: 2 },
+  Recipe { ..recipe, fill_minutes: 4, rest_minutes: 11, dry_minutes: 8, tolerance_minutes: 3 },
+]
+
+fn Pick.from(self, first: Name, second: Name) -> List<Name> {
+  match self {
+    :first => [first]
+    :second => [second]
+    :both => [first, second]
+  }
+}
+
+fn Edit.layout(self) -> Layout {
+  Layout {
+    troughs: @troughs.from("T0", "T1") + ["T2"],
+    trough_grams: if @has_small_troughs { 30_000 } else { 50_000 },
+    rollers: @rollers.from("R1", "R2"),
+    dryers: @dryers.from("D1", "D2"),
+    recipe: recipes[@recipe],
+  }
 }
 
 type Floor {
@@ -49,10 +82,19 @@ fn Floor.send(edit self, report: Report) {
   @inspect()
 }
 
-fn Floor.tick(edit self) {
-  @factory.advance(@factory.now + 1m)
+fn Floor.tick(edit self, length: Duration = 1m) {
+  @factory.advance(@factory.now + length)
   planner.settle(edit @factory)
   @inspect()
+}
+
+// Starts again from the saved state. If the new layout is refused, the old one is put back.
+fn Floor.restart(edit self, time_down: Duration, layout: Layout) {
+  saved = bytes.try_decode<Factory>(bytes.encode(@factory)) else panic("the state can't be read")
+  expect saved == @factory
+  @factory = saved
+  @factory.refit(layout) catch Refusal(_) {}
+  @tick(time_down)
 }
 
 fn Floor.oldest(self, stage: Stage) -> Int {
@@ -64,7 +106,7 @@ fn Floor.take_step(edit self, step: Step) {
     :basket(plot, size) => {
       @tickets += 1
       grams = 10_000 + 15_000 * size
-      @unrecorded["B{@tickets}"] = ("P{plot}", grams)
+      if grams <= @factory.layout.trough_grams { @unrecorded["B{@tickets}"] = ("P{plot}", grams) }
       @send(:basket("B{@tickets}", "P{plot}", grams))
     }
     :wait(length) => for _ in 0..length { @tick() }
@@ -82,6 +124,7 @@ fn Floor.take_step(edit self, step: Step) {
         :delay((if is_dryer { "D" } else { "R" }) + (if is_second { "2" } else { "1" }), length)
       )
     }
+    :restart(hours, minutes, change) => @restart(hours * 1h + minutes * 1m, change.layout())
   }
 }
 
@@ -103,8 +146,14 @@ fn check_plan(factory: Factory) {
   var slots = List<Slot>()
   for lot in factory.lots {
     booking = lot.booking else continue
-    if lot.is_in_trough() { expect booking.dry.from == booking.roll.from + 9m }
-    if lot.is_in_trough() or lot.stage is :rolling { slots.push(booking.roll) }
+    lead = (lot.recipe.roll_minutes + lot.recipe.rest_minutes) * 1m
+    if lot.is_in_trough() { expect booking.dry.from == booking.roll.from + lead }
+    if lot.is_in_trough() or lot.stage is :rolling {
+      expect factory.layout.rollers.has(booking.roll.machine)
+      slots.push(booking.roll)
+    }
+
+    expect factory.layout.dryers.has(booking.dry.machine)
     slots.push(booking.dry)
 
     // Whatever was due has been started.
@@ -128,9 +177,20 @@ fn Floor.run_smoothly(edit self) {
   for lot in copy @factory.lots {
     elapsed = @factory.now - lot.since()
     if lot.stage is :withering { @send(:ready(lot.number)) }
-    if lot.stage is :rolling and elapsed >= 3m { @send(:rolled(lot.number)) }
-    if lot.stage is :drying and elapsed >= 5m { @send(:dried(lot.number, 2_000)) }
+    if lot.stage is :rolling and elapsed >= lot.recipe.roll_minutes * 1m {
+      @send(:rolled(lot.number))
+    }
+
+    if lot.stage is :drying and elapsed >= lot.recipe.dry_minutes * 1m {
+      @send(:dried(lot.number, 2_000))
+    }
   }
+}
+
+fn Floor.finish_every_lot(edit self) {
+  for _ in 0..30 + 20 * @tickets { @run_smoothly() }
+  expect @unrecorded.is_empty()
+  for _, account in @factory.accounts { expect account.finished == account.received }
 }
 
 fn floor_with(two_rollers: Bool, two_dryers: Bool) -> Floor {
@@ -153,9 +213,42 @@ test "whatever happens, no machine is booked twice, and every basket ends in one
     for step in [first, second, third] { floor.take_step(step) }
   }
 
-  for _ in 0..30 + 20 * floor.tickets { floor.run_smoothly() }
-  expect floor.unrecorded.is_empty()
-  for _, account in floor.factory.accounts { expect account.finished == account.received }
+  floor.finish_every_lot()
+}
+
+fn draw_edit(edit rng: random.Rng) -> Edit {
+  Edit {
+    recipe: rng.below(3),
+    troughs: Pick.all[rng.below(3)],
+    has_small_troughs: rng.below(4) == 0,
+    rollers: Pick.all[rng.below(3)],
+    dryers: Pick.all[rng.below(3)],
+  }
+}
+
+fn draw_step(edit rng: random.Rng) -> Step {
+  match rng.below(16) {
+    0..=3 => :basket(rng.below(3), rng.below(3))
+    4 | 5 => :wait(rng.below(5))
+    6 | 7 => :weigh(rng.below(3), rng.below(4) > 0)
+    8 => :call_ready
+    9 => :end_rolling
+    10 => :end_drying
+    11 | 12 => :delay(rng.below(2) == 0, rng.below(2) == 0, rng.below(16))
+    13 | 14 => :restart(0, rng.below(3), draw_edit(edit rng))
+    else => :restart(rng.below(3), rng.below(16), draw_edit(edit rng))
+  }
+}
+
+// A generated list is short and all upsets, so it seldom has several recipes in the machines.
+test "the same holds of a long run, with smooth minutes between its upsets" (seed: u64) {
+  var floor = floor_with(true, true), rng = random.new(seed)
+  for _ in 0..100 {
+    floor.take_step(draw_step(edit rng))
+    for _ in 0..rng.below(3) { floor.run_smoothly() }
+  }
+
+  floor.finish_every_lot()
 }
 
 test "if the machines keep to their times, no rolled leaf waits a minute for its dryer" (
@@ -174,4 +267,26 @@ test "if the machines keep to their times, no rolled leaf waits a minute for its
       if lot.stage is :resting { expect floor.factory.now - lot.since() < 6m }
     }
   }
+}
+
+test "nor does rolled leaf wait if each lot has a recipe of its own" (
+  two_rollers: Bool,
+  two_dryers: Bool,
+  arrivals: [(Few, Few, Few); 10],
+) {
+  var floor = floor_with(two_rollers, two_dryers)
+  for minute in 0..150 {
+    if minute % 2 == 0 and arrivals.get(minute / 2) is some((plot, size, choice)) {
+      floor.restart(0m, Layout { ..floor.factory.layout, recipe: recipes[choice] })
+      floor.take_step(:basket(plot, size))
+    }
+
+    floor.run_smoothly()
+    for lot in floor.factory.lots {
+      rest = lot.recipe.rest_minutes * 1m
+      if lot.stage is :resting { expect floor.factory.now - lot.since() < rest }
+    }
+  }
+
+  expect floor.unrecorded.is_empty()
 }
