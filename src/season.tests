@@ -1,7 +1,9 @@
 // Runs a small factory through generated reports, and judges it as someone on the floor would.
 import bytes
 import random
+import ./announcer { Announcer }
 import ./bookings { Slot }
+import ./crew { Crew }
 import ./factory { Factory, Refusal }
 import ./layout { Layout, Recipe }
 import ./lots { Stage }
@@ -68,17 +70,21 @@ fn Edit.layout(self) -> Layout {
 
 type Floor {
   factory: Factory,
+  announcer: Announcer,
+  crew: Crew,
   // Each accepted basket's ticket, with its plot and grams, until it turns up in a record.
   unrecorded: Map<Text, (Text, Int)> = Map(),
   tickets: Int = 0,
 }
 
 fn Floor.new(rollers: List<Name>, dryers: List<Name>) -> Floor {
-  Floor { factory: Factory.new(small_layout(["T0", "T1", "T2"], rollers, dryers, recipe), dawn) }
+  layout = small_layout(["T0", "T1", "T2"], rollers, dryers, recipe)
+  Floor { factory: Factory(layout, dawn), announcer: Announcer(), crew: Crew(layout) }
 }
 
 fn Floor.send(edit self, report: Report) {
-  reports.apply(edit @factory, report) catch Refusal(_) {}
+  reports.apply(edit @factory, report) catch Refusal(_) { return @inspect() }
+  @crew.note(report, @factory.now)
   @inspect()
 }
 
@@ -93,7 +99,9 @@ fn Floor.restart(edit self, time_down: Duration, layout: Layout) {
   saved = bytes.try_decode<Factory>(bytes.encode(@factory)) else panic("the state can't be read")
   expect saved == @factory
   @factory = saved
+  @announcer = Announcer()
   @factory.refit(layout) catch Refusal(_) {}
+  @crew.take_up(@factory.layout)
   @tick(time_down)
 }
 
@@ -129,10 +137,12 @@ fn Floor.take_step(edit self, step: Step) {
 }
 
 fn Floor.inspect(edit self) {
+  for line in @announcer.news(@factory) { @crew.hear(line, @factory.now) }
   for lot in @factory.lots {
     expect lot.fresh_grams <= 50_000
     if lot.stage is not :finished { continue }
     record = records.of(lot)
+    @crew.check_record(record)
     for basket in record.baskets {
       expect @unrecorded.swap_remove(basket.ticket) == (record.plot, basket.grams)
     }
@@ -190,7 +200,9 @@ fn Floor.run_smoothly(edit self) {
 fn Floor.finish_every_lot(edit self) {
   for _ in 0..30 + 20 * @tickets { @run_smoothly() }
   expect @unrecorded.is_empty()
-  for _, account in @factory.accounts { expect account.finished == account.received }
+  for plot, account in @factory.accounts {
+    expect account.finished == account.received and @crew.tea_made.get(plot) == account.made
+  }
 }
 
 fn floor_with(two_rollers: Bool, two_dryers: Bool) -> Floor {
