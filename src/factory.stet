@@ -45,6 +45,20 @@ pub type Factory {
   claim every i in 0..@lots.size {
     every j in 0..@lots.size { i == j or not @lots[i].shares_place_with(@lots[j]) }
   }
+  // Each lot is in a place that the layout has, however that's edited.
+  // allow(slow-guard): as above.
+  claim every lot in @lots {
+    (if lot.stage is :filling | :withering | :ready { @layout.troughs.has(lot.trough) })
+      and (if lot.stage is :rolling { lot.roller is some(roller) and @layout.rollers.has(roller) })
+      and if lot.stage is :drying { lot.dryer is some(dryer) and @layout.dryers.has(dryer) }
+  }
+  claim every method except [refit] { @layout == old @layout }
+  // A delay stands until it's over, or its machine reports another.
+  claim every method except [delay] {
+    every machine, free_at in old @delays {
+      if free_at > old @now { @delays.get(machine) == free_at }
+    }
+  }
 
 pub Factory is Bytes { is_saved = true }
 
@@ -53,6 +67,7 @@ pub fn Factory.new(layout: Layout, now: Moment) -> Factory { Factory { layout, n
 // Takes up an edited layout, unless that would leave some leaf with nowhere to be.
 pub fn Factory.refit(edit self, layout: Layout) {
   claim if fails { identical(self, old self) }
+  claim if succeeds { @layout == layout }
 
   for lot in @lots {
     is_housed = match lot.stage {

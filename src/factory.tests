@@ -116,12 +116,13 @@ test "a lot is rolled, rested and dried, and its grams go to its plot's account"
 
 test "rolling doesn't start on a bad plan" {
   var factory = with_ready_lots(2)
-  plan: List<Booking?> = match each(0..6) {
+  plan: List<Booking?> = match each(0..7) {
     0 => [none, none]
     1 => [booked(evening + 1m), none]
     2 => [booked(evening, gap: 149m), none]
     3 => [booked(evening, gap: 151m), none]
     4 => [booked(evening, dryer: "D9"), none]
+    5 => [booked(evening, roller: each("R9", "D1", "T2")), none]
     else => [booked(evening), booked(evening + 24m)]
   }
 
@@ -140,6 +141,22 @@ test "rolling waits for a delayed roller, and for a dryer that would still be de
   factory.delay("D1", 150)
   expect factory.start_rolling(0)
   expect factory.delay("T1", 5) fails Refusal { reason: "there's no roller or dryer T1" }
+}
+
+test "drying waits for a dryer that's in the layout, and isn't delayed" {
+  var factory = with_ready_lots(1)
+  factory.rebook([booked(evening)])
+  expect factory.start_rolling(0)
+  factory.advance(evening + 30m)
+  factory.end_rolling(1)
+  factory.advance(evening + 150m)
+  factory.refit(small_layout(rollers: ["R1", each("R2", "D1")], dryers: ["D2"]))
+  expect not factory.start_drying(0)
+  factory.refit(small_layout())
+  factory.delay("D1", 1)
+  expect not factory.start_drying(0)
+  factory.delay("D1", 0)
+  expect factory.start_drying(0)
 }
 
 test "two lots can't be started on one roller" {

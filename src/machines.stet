@@ -3,7 +3,12 @@ part of factory
 
 // Notes that a machine won't be free for this long from now. It replaces any earlier delay.
 pub fn Factory.delay(edit self, machine: Name, length: Minutes) {
+  claim fails == not (@layout.rollers.has(machine) or @layout.dryers.has(machine))
   claim if fails { identical(self, old self) }
+  claim if succeeds { @delays.get(machine) == @now + length * 1m }
+  claim every other, free_at in old @delays {
+    if other != machine { @delays.get(other) == free_at }
+  }
 
   if not @layout.has_machine(machine) {
     fail Refusal { reason: "there's no roller or dryer {machine}" }
@@ -33,6 +38,11 @@ fn Factory.is_idle(self, machine: Name) -> Bool {
   @delayed_until(machine) == @now and not @lots.any(lot => lot.is_in_machine(machine))
 }
 
+// A machine of this kind that the factory has, and whose last delay is over.
+spec fn Factory.is_in_service(self, machine: Name, kind: [Name]) -> Bool {
+  kind.has(machine) and if @delays.get(machine) is some(free_at) { free_at <= @now }
+}
+
 // Replaces every lot's booking. They're in the same order as `lots`.
 pub fn Factory.rebook(edit self, bookings: [Booking?]) {
   require bookings.size == @lots.size
@@ -57,6 +67,11 @@ fn Factory.is_dryer_assured(self, index: Size, slot: Slot) -> Bool {
 pub fn Factory.start_rolling(edit self, index: Size) -> Bool {
   require index < @lots.size
   claim if not result { identical(self, old self) }
+
+  // Leaf only goes onto a roller that's in service.
+  claim if result {
+    @lots[index].roller is some(roller) and @is_in_service(roller, @layout.rollers)
+  }
 
   // Rolling never starts without a dryer booked for the end of the rest.
   claim if result {
@@ -88,6 +103,7 @@ pub fn Factory.start_rolling(edit self, index: Size) -> Bool {
 
   if @lots[index].stage is not :ready { return false }
   booking = @lots[index].booking else return false
+  if not @layout.rollers.has(booking.roll.machine) { return false }
   if booking.roll.from != @now or not @is_idle(booking.roll.machine) { return false }
   if not @is_dryer_assured(index, booking.dry) { return false }
   @lots[index].start_rolling(booking.roll.machine, @now)
@@ -106,6 +122,11 @@ pub fn Factory.start_drying(edit self, index: Size) -> Bool {
   require index < @lots.size
   claim if not result { identical(self, old self) }
 
+  // Leaf only goes into a dryer that's in service.
+  claim if result {
+    @lots[index].dryer is some(dryer) and @is_in_service(dryer, @layout.dryers)
+  }
+
   // The rest is never cut short.
   claim if result {
     old (@lots[index].stage is :resting
@@ -115,6 +136,7 @@ pub fn Factory.start_drying(edit self, index: Size) -> Bool {
   if @lots[index].stage is not :resting { return false }
   if @now < @lots[index].since() + minutes(@lots[index].recipe.rest_minutes) { return false }
   booking = @lots[index].booking else panic("a rolled lot always has a booking")
+  if not @layout.dryers.has(booking.dry.machine) { return false }
   if booking.dry.from != @now or not @is_idle(booking.dry.machine) { return false }
   @lots[index].start_drying(booking.dry.machine, @now)
   true

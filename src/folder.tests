@@ -1,0 +1,10 @@
+// The first version of the program saved this. Each claim that's added to a saved type is tested
+// as the state is read, so it mustn't turn this one away.
+const first_state: [u8] = embed "golden/first.state"
+
+test "a state that the first version saved can still be read" {
+  saved = bytes.try_decode<Factory>(first_state) else panic("it can't be read")
+  expect saved.lots.map(lot => lot.stage)
+    == [:finished, :drying, :resting, :rolling, :ready, :withering, :filling]
+  expect saved.queue.map(basket => basket.ticket) == ["B8"]
+}
