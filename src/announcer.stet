@@ -76,6 +76,15 @@ fn Told.catch_up(edit self, lot: Lot, now: Moment, edit lines: List<Text>) {
 }
 
 fn describe_stage(lot: Lot) -> Text {
+  // An order names the machine that the lot is counted as being in, and that its record will show.
+  claim if lot.stage is :rolling and lot.roller is some(roller) {
+    result.starts_with("ROLL L{lot.number} from {lot.trough} on {roller} at ")
+  }
+
+  claim if lot.stage is :drying and lot.dryer is some(dryer) {
+    result.starts_with("DRY L{lot.number} in {dryer} at ")
+  }
+
   label = lot.label()
   since = show_day_time(lot.since())
   match (lot.stage, lot.booking, lot.made_grams) {

@@ -1,3 +1,4 @@
+import ./layout { Recipe }
 import ./samples { dawn, evening, small_layout, with_baskets, with_ready_lots }
 
 fn Factory.contents(self) -> List<Text> {
@@ -87,10 +88,16 @@ test "a person can call a withering lot ready" {
 }
 
 // The default recipe rolls for 30 minutes, rests for 120 and dries for 25.
-fn booked(start: Moment, roller: Name = "R1", dryer: Name = "D1", gap: Duration = 150m) -> Booking {
+fn booked(
+  start: Moment,
+  roller: Name = "R1",
+  dryer: Name = "D1",
+  gap: Duration = 150m,
+  drying: Duration = 25m,
+) -> Booking {
   Booking {
     roll: Slot { machine: roller, from: start, until: start + 30m },
-    dry: Slot { machine: dryer, from: start + gap, until: start + gap + 25m },
+    dry: Slot { machine: dryer, from: start + gap, until: start + gap + drying },
   }
 }
 
@@ -157,6 +164,21 @@ test "drying waits for a dryer that's in the layout, and isn't delayed" {
   expect not factory.start_drying(0)
   factory.delay("D1", 0)
   expect factory.start_drying(0)
+}
+
+test "nothing is rolled for a dryer that will still be full, even if a plan says that it won't" {
+  var factory = with_ready_lots(2, small_layout(recipe: Recipe { dry_minutes: 151 }))
+  factory.rebook([booked(evening, drying: 151m), none])
+  expect factory.start_rolling(0)
+  factory.advance(evening + 30m)
+  factory.end_rolling(1)
+  factory.advance(evening + 150m)
+  expect factory.start_drying(0)
+  for minute in [150, 151] {
+    factory.advance(evening + minute * 1m)
+    factory.rebook([booked(evening, drying: 1m), booked(factory.now, drying: 151m)])
+    expect factory.start_rolling(1) == (minute == 151)
+  }
 }
 
 test "two lots can't be started on one roller" {

@@ -38,6 +38,17 @@ pub type Lot {
   claim if Int(@stage) >= Int(Stage.rolling) { @booking is not none and @roller is not none }
   claim if Int(@stage) >= Int(Stage.drying) { @dryer is not none }
   claim if @stage is :finished { @made_grams is not none }
+  // Its booking has the machines that it really went into, and the times when it did.
+  claim if Int(@stage) >= Int(Stage.rolling) and @booking is some(booking) {
+    @roller == booking.roll.machine and @began.get(Int(Stage.rolling)) == booking.roll.from
+  }
+  claim if Int(@stage) >= Int(Stage.drying) and @booking is some(booking) {
+    @dryer == booking.dry.machine and @began.get(Int(Stage.drying)) == booking.dry.from
+  }
+  // Until then, rolled leaf is booked for the whole of its drying.
+  claim if @stage is :rolling | :resting and @booking is some(booking) {
+    booking.dry.until == booking.dry.from + @recipe.dry_minutes * 1m
+  }
   // There's no other way for a lot to get past `ready`.
   claim every method except [start_rolling] {
     if (old self).is_in_trough() { @is_in_trough() }
@@ -131,15 +142,32 @@ pub fn Lot.counts_on(self, slot: Slot) -> Bool {
   @stage is not :finished and @booking is some(booking) and booking.dry.clashes_with(slot)
 }
 
+// A new booking can't move a lot from a machine that it has gone into, or shorten its drying.
+pub spec fn Lot.may_take(self, proposal: Booking?) -> Bool {
+  if Int(@stage) < Int(Stage.rolling) { return true }
+  (some(was), some(next)) = (@booking, proposal) else return false
+  if next.roll.machine != was.roll.machine or next.roll.from != was.roll.from { return false }
+  if @stage is :rolling | :resting {
+    next.dry.until == next.dry.from + @recipe.dry_minutes * 1m
+  } else {
+    next.dry.machine == was.dry.machine and next.dry.from == was.dry.from
+  }
+}
+
 pub fn Lot.book(edit self, booking: Booking?) {
   require booking is not none or @is_in_trough()
+  proved require @may_take(booking)
 
   @booking = booking
 }
 
 // Only `Factory.start_rolling` may call this, since a lot can't tell if its dryer is assured.
 pub fn Lot.start_rolling(edit self, roller: Name, now: Moment) {
-  proved require @stage is :ready and @booking is not none
+  proved require @stage is :ready
+  proved require @booking is some(booking)
+    and booking.roll.machine == roller
+    and booking.roll.from == now
+    and booking.dry.until == booking.dry.from + @recipe.dry_minutes * 1m
 
   @roller = roller
   @began.push(now)
@@ -155,6 +183,9 @@ pub fn Lot.end_rolling(edit self, now: Moment) {
 
 pub fn Lot.start_drying(edit self, dryer: Name, now: Moment) {
   proved require @stage is :resting
+  proved require @booking is some(booking)
+    and booking.dry.machine == dryer
+    and booking.dry.from == now
 
   @dryer = dryer
   @began.push(now)

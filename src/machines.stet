@@ -46,6 +46,7 @@ spec fn Factory.is_in_service(self, machine: Name, kind: [Name]) -> Bool {
 // Replaces every lot's booking. They're in the same order as `lots`.
 pub fn Factory.rebook(edit self, bookings: [Booking?]) {
   require bookings.size == @lots.size
+  proved require every index, lot in @lots { lot.may_take(bookings[index]) }
 
   for index, booking in bookings { @lots[index].book(booking) }
 }
@@ -59,6 +60,9 @@ fn Factory.is_dryer_assured(self, index: Size, slot: Slot) -> Bool {
   if slot.from != rest_end or slot.until != rest_end + minutes(recipe.dry_minutes) { return false }
   if not @layout.dryers.has(slot.machine) { return false }
   if @delayed_until(slot.machine) > rest_end or @is_overdue(slot.machine) { return false }
+  if @lots.any(lot => lot.is_in_machine(slot.machine) and @due_out(lot, slot.machine) > rest_end) {
+    return false
+  }
 
   every other in 0..@lots.size { other == index or not @lots[other].counts_on(slot) }
 }
@@ -99,6 +103,15 @@ pub fn Factory.start_rolling(edit self, index: Size) -> Bool {
               or booking.dry.until <= theirs.dry.from
           }
       }
+  }
+
+  // Nor for one whose present lot will still be drying then, whatever its booking says.
+  claim if result and @lots[index].booking is some(booking) {
+    every lot in @lots {
+      if lot.stage is :drying and lot.dryer == booking.dry.machine {
+        lot.since() + lot.recipe.dry_minutes * 1m <= booking.dry.from
+      }
+    }
   }
 
   if @lots[index].stage is not :ready { return false }

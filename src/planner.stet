@@ -56,8 +56,14 @@ fn Pool.reserve(edit self, slot: Slot) {
 
 type Plan { now: Moment, rollers: Pool, dryers: Pool, bookings: List<Booking?> }
 
+spec fn suits(bookings: [Booking?], lots: [Lot]) -> Bool {
+  bookings.size == lots.size and every index, lot in lots { lot.may_take(bookings[index]) }
+}
+
 // Returns a booking for each of the factory's lots, or none for one that has no time to be ready.
 pub fn plan(factory: Factory) -> List<Booking?> {
+  claim suits(result, factory.lots)
+
   var draft = Plan {
     now: factory.now,
     rollers: Pool(factory, factory.layout.rollers),
@@ -85,6 +91,8 @@ pub fn plan(factory: Factory) -> List<Booking?> {
 
 // A lot that's in a machine keeps it until the machine is expected to be free.
 fn Plan.extend_running(edit self, lots: [Lot]) {
+  claim if suits(old @bookings, lots) { suits(@bookings, lots) }
+
   for index, lot in lots {
     if edit @bookings[index] is some(booking) {
       if lot.stage is :rolling {
@@ -100,6 +108,10 @@ fn Plan.extend_running(edit self, lots: [Lot]) {
 
 // When each lot that's rolling or resting will have rested, with its position, soonest first.
 fn Plan.rest_ends(self, lots: [Lot]) -> List<(Moment, Size)> {
+  claim every (_, index) in result {
+    index < lots.size and lots[index].stage is :rolling | :resting
+  }
+
   var ends = List<(Moment, Size)>()
   for index, lot in lots {
     rest = minutes(lot.recipe.rest_minutes)
@@ -114,6 +126,10 @@ fn Plan.rest_ends(self, lots: [Lot]) -> List<(Moment, Size)> {
 
 // When each lot in a trough was ready or should be, with its position, soonest first.
 fn ready_times(factory: Factory) -> List<(Moment, Size)> {
+  claim every (_, index) in result {
+    index < factory.lots.size and factory.lots[index].is_in_trough()
+  }
+
   var times = List<(Moment, Size)>()
   for index, lot in factory.lots {
     if lot.stage is :ready { times.push((lot.since(), index)) }
