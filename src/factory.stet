@@ -40,6 +40,16 @@ pub type Factory {
   claim every method except [receive] {
     every plot, account in old @accounts { @accounts.get(plot)?.received == account.received }
   }
+  // No lot number is used twice. They rise, and a new one is above all that there have ever been.
+  claim every lot in @lots { lot.number <= @lots_opened }
+  // allow(slow-guard): there are about as many lots as troughs and machines.
+  claim every j in 0..@lots.size {
+    every i in 0..j { @lots[i].number < @lots[j].number }
+  }
+  claim every method {
+    @lots_opened >= old @lots_opened
+      and every i in old @lots.size..@lots.size { @lots[i].number > old @lots_opened }
+  }
   // No two lots are in the same place.
   // allow(slow-guard): there are about as many lots as troughs and machines.
   claim every i in 0..@lots.size {

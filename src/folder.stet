@@ -41,8 +41,17 @@ pub fn Folder.load(self) -> Factory? {
 
 pub fn Folder.save(self, factory: Factory) { io.save("{@top}/state", bytes.encode(factory)) }
 
+fn Folder.record_path(self, label: Str) -> Path { "{@top}/records/{label}.json" }
+fn record_text(record: Record) -> Text { json.pretty(json.encode(record)) + "\n" }
+
 // It's safe to do this again after a crash.
 pub fn Folder.file_record(self, record: Record) {
+  // The whole record is saved, in a file that's named for its lot.
+  claim if succeeds { io.save returned _ }
+  claim before io.save(path, contents, _) {
+    path == @record_path(record.lot) and contents == record_text(record).bytes
+  }
+
   io.make_folders("{@top}/records")
-  io.save("{@top}/records/{record.lot}.json", json.pretty(json.encode(record)) + "\n")
+  io.save(@record_path(record.lot), record_text(record))
 }

@@ -71,6 +71,11 @@ pub fn Lot.new(number: Int, trough: Name, recipe: Recipe, first: Basket, now: Mo
 
 pub fn Lot.label(self) -> Text { "L{@number}" }
 
+// Lots with different numbers have different labels, which name their records' files.
+pub proof fn labels_differ(one: Lot, other: Lot) {
+  claim if one.number != other.number { one.label() != other.label() }
+}
+
 // When its present stage began.
 pub fn Lot.since(self) -> Moment { @began[Int(@stage)] }
 

@@ -116,6 +116,23 @@ test "a lot whose rest ran out while the worker was down is dried, and marked" w
   })
 }
 
+test "lot numbers go on rising after a restart of an empty factory" with scenarios {
+  with_worker(process => {
+    roll_first_lot(process)
+    tell("rolled L1")
+    wait_to_hear(process, "DRY L1")
+    tell("dried L1 2300")
+
+    // L1 is in the saved state until the next minute's save.
+    scenarios.wait(each(0m, 2m))
+    scenarios.power_loss()
+    second = start_worker()
+    tell("basket B1 P1 500")
+    wait_to_hear(second, "LOAD B1 into T1 for L2")
+    expect record_of("L1").weights.fresh_grams == 10_000
+  })
+}
+
 test "a worker that's restarted repeats the orders that stand" with scenarios {
   with_worker(process => {
     roll_first_lot(process)

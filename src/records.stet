@@ -49,6 +49,8 @@ spec fn kept_its_timing(lot: Lot) -> Bool {
 pub fn of(lot: Lot) -> Record {
   require lot.stage is :finished
 
+  claim result.lot == lot.label()
+
   // A lot that missed its timing is always marked, and no other is.
   claim result.missed_timing == not kept_its_timing(lot)
 
