@@ -62,6 +62,9 @@ pub type Factory {
       and (if lot.stage is :rolling { lot.roller is some(roller) and @layout.rollers.has(roller) })
       and if lot.stage is :drying { lot.dryer is some(dryer) and @layout.dryers.has(dryer) }
   }
+  // Lots stay in the factory, keep their past and their recipes, and are timed by its clock.
+  claim every method except [remove_finished] { @follows_from(old @lots) }
+  claim every method except [advance] { @now == old @now }
   claim every method except [refit] { @layout == old @layout }
   // A delay stands until it's over, or its machine reports another.
   claim every method except [delay] {
@@ -71,6 +74,17 @@ pub type Factory {
   }
 
 pub Factory is Bytes { is_saved = true }
+
+// It has all of these lots, in the same order, and any others have just been opened.
+spec fn Factory.follows_from(self, earlier: [Lot]) -> Bool {
+  earlier.size <= @lots.size and every index, lot in @lots {
+    if index < earlier.size {
+      lot.follows_from(earlier[index], @now)
+    } else {
+      lot.is_opened_at(@now, @layout.recipe)
+    }
+  }
+}
 
 pub fn Factory.new(layout: Layout, now: Moment) -> Factory { Factory { layout, now } }
 
@@ -109,6 +123,10 @@ pub fn Factory.is_at_rest(self) -> Bool {
 // Moves the clock on, and ends the filling and the withering that have had their time.
 pub fn Factory.advance(edit self, now: Moment) {
   require now >= @now or @is_at_rest()
+  claim @now == now
+
+  // Time never goes back while there's leaf in the factory.
+  claim if @now < old @now { @lots.is_empty() and @queue.is_empty() }
 
   // If the clock goes back, a delay that's over mustn't begin again.
   if @is_at_rest() { @delays.clear() }

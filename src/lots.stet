@@ -77,7 +77,11 @@ pub proof fn labels_differ(one: Lot, other: Lot) {
 }
 
 // When its present stage began.
-pub fn Lot.since(self) -> Moment { @began[Int(@stage)] }
+pub fn Lot.since(self) -> Moment {
+  claim @began.last() == result
+
+  @began[Int(@stage)]
+}
 
 pub fn Lot.is_in_trough(self) -> Bool { @stage is :filling | :withering | :ready }
 
@@ -89,6 +93,41 @@ pub fn Lot.shares_place_with(self, other: Lot) -> Bool {
 
 pub fn Lot.is_in_machine(self, machine: Name) -> Bool {
   (@stage is :rolling and @roller == machine) or (@stage is :drying and @dryer == machine)
+}
+
+// Every stage from the one at position `first` began now. The exception is that withering begins
+// when the trough's time ran out, if the worker was down then.
+spec fn Lot.is_timed_at(self, now: Moment, first: Int) -> Bool {
+  every position, began in @began {
+    if position >= first {
+      if position == Int(Stage.withering) {
+        began == min(now, @began[Int(Stage.filling)] + @recipe.fill_minutes * 1m)
+      } else {
+        began == now
+      }
+    }
+  }
+}
+
+// It was opened now, on this recipe, and its wait counts from its first basket's arrival.
+pub spec fn Lot.is_opened_at(self, now: Moment, recipe: Recipe) -> Bool {
+  @recipe == recipe
+    and @baskets.first()?.arrived == @began[Int(Stage.queued)]
+    and @is_timed_at(now, Int(Stage.filling))
+}
+
+// It's the same lot as `was`. Nothing in its past has changed, and any new stage began now.
+pub spec fn Lot.follows_from(self, was: Lot, now: Moment) -> Bool {
+  @number == was.number
+    and @plot == was.plot
+    and @trough == was.trough
+    and @recipe == was.recipe
+    and was.baskets.is_prefix_of(@baskets)
+    and was.began.is_prefix_of(@began)
+    and @is_timed_at(now, was.began.size)
+    and (if Int(was.stage) >= Int(Stage.rolling) { @roller == was.roller })
+    and (if Int(was.stage) >= Int(Stage.drying) { @dryer == was.dryer })
+    and if was.stage is :finished { @made_grams == was.made_grams }
 }
 
 // Returns false if the basket doesn't fit.

@@ -49,7 +49,17 @@ spec fn kept_its_timing(lot: Lot) -> Bool {
 pub fn of(lot: Lot) -> Record {
   require lot.stage is :finished
 
-  claim result.lot == lot.label()
+  // It shows the lot's own label, recipe, places, weights and times.
+  claim result.lot == lot.label() and result.recipe == lot.recipe
+  claim result.trough == lot.trough and lot.roller == result.roller and lot.dryer == result.dryer
+  claim result.weights.fresh_grams == lot.fresh_grams
+    and lot.made_grams == result.weights.made_grams
+  claim result.timings.size == Int(Stage.finished) and every index, timing in result.timings {
+    Int(timing.stage) == index
+      and timing.began == lot.began[index]
+      and timing.ended == lot.began[index + 1]
+      and timing.minutes == minutes_in(lot, timing.stage)
+  }
 
   // A lot that missed its timing is always marked, and no other is.
   claim result.missed_timing == not kept_its_timing(lot)

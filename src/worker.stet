@@ -79,6 +79,11 @@ fn Worker.answer(edit self, line: [u8]) -> Text {
   claim if succeeds and result == "ok" { reports.apply returned _ and Worker.commit never failed }
   claim after reports.apply(_, _) returned _ { Worker.commit called }
 
+  // It's timed at the minute that the clock has just shown, however long the worker was idle.
+  claim before reports.apply(factory, _) {
+    last Worker.read_clock returned time and factory.now == time.round_down(1m)
+  }
+
   now = @read_clock()
   if now.round_down(1m) != @factory.now { @tick() }
   reports.apply(edit @factory, reports.parse(line)) catch Refusal(refusal) {
