@@ -64,6 +64,18 @@ pub type Factory {
   }
   // Lots stay in the factory, keep their past and their recipes, and are timed by its clock.
   claim every method except [remove_finished] { @follows_from(old @lots) }
+  // There's no other way into or out of a machine, and so no short cut to `finished`.
+  claim every method except [
+    start_rolling,
+    end_rolling,
+    start_drying,
+    end_drying,
+    remove_finished,
+  ] {
+    every index, lot in @lots {
+      lot.is_in_trough() or (old @lots).get(index)?.stage == lot.stage
+    }
+  }
   claim every method except [advance] { @now == old @now }
   claim every method except [refit] { @layout == old @layout }
   // A delay stands until it's over, or its machine reports another.
@@ -83,6 +95,17 @@ spec fn Factory.follows_from(self, earlier: [Lot]) -> Bool {
     } else {
       lot.is_opened_at(@now, @layout.recipe)
     }
+  }
+}
+
+spec fn Factory.has_lot_at(self, number: Int, stage: Stage) -> Bool {
+  any lot in @lots { lot.number == number and lot.stage == stage }
+}
+
+// Of these lots, the one with this number has moved to this stage, and no other has moved.
+spec fn Factory.has_moved(self, earlier: [Lot], number: Int, stage: Stage) -> Bool {
+  @lots.size == earlier.size and every index, was in earlier {
+    @lots[index].stage == if was.number == number { stage } else { was.stage }
   }
 }
 
@@ -240,7 +263,9 @@ fn Factory.find_lot(self, number: Int, stage: Stage) -> Size {
 
 // Takes a person's word that a lot has withered, as when its scale has failed.
 pub fn Factory.call_ready(edit self, number: Int) {
+  claim succeeds == old @has_lot_at(number, :withering)
   claim if fails { identical(self, old self) }
+  claim if succeeds { @has_moved(old @lots, number, :ready) }
 
   index = @find_lot(number, :withering)
   @lots[index].end_withering(@now)

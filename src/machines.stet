@@ -71,6 +71,9 @@ fn Factory.is_dryer_assured(self, index: Size, slot: Slot) -> Bool {
 pub fn Factory.start_rolling(edit self, index: Size) -> Bool {
   require index < @lots.size
   claim if not result { identical(self, old self) }
+  claim if result {
+    old @lots[index].stage == :ready and @has_moved(old @lots, @lots[index].number, :rolling)
+  }
 
   // Leaf only goes onto a roller that's in service.
   claim if result {
@@ -124,7 +127,9 @@ pub fn Factory.start_rolling(edit self, index: Size) -> Bool {
 }
 
 pub fn Factory.end_rolling(edit self, number: Int) {
+  claim succeeds == old @has_lot_at(number, :rolling)
   claim if fails { identical(self, old self) }
+  claim if succeeds { @has_moved(old @lots, number, :resting) }
 
   index = @find_lot(number, :rolling)
   @lots[index].end_rolling(@now)
@@ -134,6 +139,7 @@ pub fn Factory.end_rolling(edit self, number: Int) {
 pub fn Factory.start_drying(edit self, index: Size) -> Bool {
   require index < @lots.size
   claim if not result { identical(self, old self) }
+  claim if result { @has_moved(old @lots, @lots[index].number, :drying) }
 
   // Leaf only goes into a dryer that's in service.
   claim if result {
@@ -156,7 +162,16 @@ pub fn Factory.start_drying(edit self, index: Size) -> Bool {
 }
 
 pub fn Factory.end_drying(edit self, number: Int, made_grams: Grams) {
+  claim succeeds == any lot in old @lots {
+    lot.number == number and lot.stage is :drying and made_grams <= lot.fresh_grams
+  }
+
   claim if fails { identical(self, old self) }
+  claim if succeeds {
+    @has_moved(old @lots, number, :finished) and every lot in @lots {
+      if lot.number == number { lot.made_grams == made_grams }
+    }
+  }
 
   index = @find_lot(number, :drying)
   fresh_grams = @lots[index].fresh_grams

@@ -9,6 +9,7 @@ import ./folder { Folder }
 import ./layout { Layout }
 import ./lots
 import ./replay
+import ./reports
 import ./stations
 import ./worker
 
@@ -16,6 +17,11 @@ import ./worker
 // passed its test of the rest.
 claim never uses lots.Lot.start_rolling except [factory.Factory.start_rolling]
 claim never uses lots.Lot.start_drying except [factory.Factory.start_drying]
+
+// Nothing but a report brings leaf in, or takes it out of a machine.
+claim never uses factory.Factory.receive except [reports.apply]
+claim never uses factory.Factory.end_rolling except [reports.apply]
+claim never uses factory.Factory.end_drying except [reports.apply]
 
 const refused_exit_code = 3
 

@@ -51,6 +51,11 @@ fn lot_of(word: Str) -> Int {
 pub fn apply(edit factory: Factory, report: Report) {
   claim if fails { identical(factory, old factory) }
 
+  // Leaf only comes in, or leaves a machine, when a report says so, and just as it says.
+  claim before Factory.receive(_, ticket, plot, grams) { report == :basket(ticket, plot, grams) }
+  claim before Factory.end_rolling(_, lot) { report == :rolled(lot) }
+  claim before Factory.end_drying(_, lot, grams) { report == :dried(lot, grams) }
+
   match report {
     :basket(ticket, plot, grams) => factory.receive(ticket, plot, grams)
     :weight(trough, grams) => factory.weigh(trough, grams)
