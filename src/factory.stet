@@ -40,6 +40,12 @@ pub type Factory {
   claim every method except [receive] {
     every plot, account in old @accounts { @accounts.get(plot)?.received == account.received }
   }
+  // Only a lot's leaving changes what a plot has finished and made.
+  claim every method except [receive, remove_finished] { identical(@accounts, old @accounts) }
+  // In between, no basket is lost, doubled or altered.
+  claim every method except [receive, remove_finished] {
+    every basket: Basket { @copies_of(basket) == old @copies_of(basket) }
+  }
   // No lot number is used twice. They rise, and a new one is above all that there have ever been.
   claim every lot in @lots { lot.number <= @lots_opened }
   // allow(slow-guard): there are about as many lots as troughs and machines.
@@ -96,6 +102,10 @@ spec fn Factory.follows_from(self, earlier: [Lot]) -> Bool {
       lot.is_opened_at(@now, @layout.recipe)
     }
   }
+}
+
+spec fn Factory.copies_of(self, basket: Basket) -> Int {
+  @queue.count_of(basket) + @lots.sum(lot => lot.baskets.count_of(basket))
 }
 
 spec fn Factory.has_lot_at(self, number: Int, stage: Stage) -> Bool {
@@ -176,8 +186,14 @@ pub fn Factory.receive(edit self, ticket: Name, plot: Name, grams: Grams) {
       and @accounts.get(plot)?.received == ((old @accounts).get(plot)?.received else 0) + grams
   }
 
-  claim every other, account in old @accounts {
-    if other != plot { @accounts.get(other) == account }
+  claim identical(@lots, old @lots)
+  claim every other: Text {
+    other == plot or @accounts.get(other) == (old @accounts).get(other)
+  }
+
+  claim if @accounts.get(plot) is some(account) {
+    spec was = (old @accounts).get(plot) else Account {}
+    account.finished == was.finished and account.made == was.made
   }
 
   if @has_ticket(ticket) { fail Refusal { reason: "basket {ticket} is already here" } }

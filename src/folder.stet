@@ -39,7 +39,17 @@ pub fn Folder.load(self) -> Factory? {
   bytes.try_decode<Factory>(saved) else fail error.other("the saved state is damaged")
 }
 
-pub fn Folder.save(self, factory: Factory) { io.save("{@top}/state", bytes.encode(factory)) }
+pub fn Folder.save(self, factory: Factory) {
+  claim if succeeds { io.save returned _ }
+  claim before io.save(_, contents, durable) { durable and contents == bytes.encode(factory) }
+
+  io.save("{@top}/state", bytes.encode(factory))
+}
+
+// The tests that a state is given as it's read never turn away one that the worker saved.
+pub proof fn state_reads_back(factory: Factory) {
+  claim bytes.try_decode<Factory>(bytes.encode(factory)) == factory
+}
 
 fn Folder.record_path(self, label: Str) -> Path { "{@top}/records/{label}.json" }
 fn record_text(record: Record) -> Text { json.pretty(json.encode(record)) + "\n" }
@@ -48,8 +58,8 @@ fn record_text(record: Record) -> Text { json.pretty(json.encode(record)) + "\n"
 pub fn Folder.file_record(self, record: Record) {
   // The whole record is saved, in a file that's named for its lot.
   claim if succeeds { io.save returned _ }
-  claim before io.save(path, contents, _) {
-    path == @record_path(record.lot) and contents == record_text(record).bytes
+  claim before io.save(path, contents, durable) {
+    durable and path == @record_path(record.lot) and contents == record_text(record).bytes
   }
 
   io.make_folders("{@top}/records")

@@ -182,9 +182,44 @@ pub fn Factory.end_drying(edit self, number: Int, made_grams: Grams) {
   @lots[index].end_drying(made_grams, @now)
 }
 
+spec fn unfinished(among: [Lot]) -> [Lot] { among.filter(lot => lot.stage is not :finished) }
+
+spec fn leaf_finished(among: [Lot], plot: Str) -> Int {
+  among.sum(lot => if lot.stage is :finished and lot.plot == plot { lot.fresh_grams } else { 0 })
+}
+
+spec fn tea_made(among: [Lot], plot: Str) -> Int {
+  among.sum(lot => {
+    if lot.stage is :finished and lot.plot == plot and lot.made_grams is some(made) {
+      made
+    } else {
+      0
+    }
+  })
+}
+
 // Moves the finished lots' grams to their plots' accounts. File their records first.
 pub fn Factory.remove_finished(edit self) {
+  // Just the finished lots leave.
+  claim @lots == unfinished(old @lots) and @queue == old @queue
+
+  // Each plot is credited with the leaf and the tea of its own lots that left.
+  claim @accounts.size == old @accounts.size
+  claim every plot, was in old @accounts {
+    @accounts.get(plot) is some(account)
+      and account.finished == was.finished + leaf_finished(old @lots, plot)
+      and account.made == was.made + tea_made(old @lots, plot)
+  }
+
   while @lots.find_where(lot => lot.stage is :finished) is some(index) {
+    invariant unfinished(@lots) == unfinished(old @lots)
+    invariant every plot, was in old @accounts {
+      @accounts.get(plot) is some(account)
+        and account.finished + leaf_finished(@lots, plot)
+          == was.finished + leaf_finished(old @lots, plot)
+        and account.made + tea_made(@lots, plot) == was.made + tea_made(old @lots, plot)
+    }
+
     lot = @lots.remove(index)
     edit account = @accounts.get(lot.plot) else panic("every lot's plot has an account")
     account.finished += lot.fresh_grams

@@ -24,6 +24,11 @@ type Worker {
 
 // Every change is saved as it's made, so it's safe to end this by any signal.
 pub fn run(home: Folder) {
+  // There's no way round the rules on `commit`.
+  claim never uses Factory.remove_finished except [Worker.commit]
+  claim never uses Folder.save except [Worker.commit]
+  claim never uses Folder.file_record except [Worker.commit]
+
   _lock = home.lock()
   layout = home.layout()
   var factory = home.load() else Factory(layout, Clock.now().round_down(1m))
@@ -99,6 +104,14 @@ fn Worker.commit(edit self) {
   claim before io.write_stdout(_) { Folder.save returned _ }
   claim before Folder.file_record(_, _) { Folder.save returned _ }
   claim if succeeds { Folder.save returned _ }
+  claim before Folder.save(_, saved) { identical(saved, old @factory) }
+
+  // No lot leaves until its own record has been filed.
+  claim before Factory.remove_finished(factory) {
+    every lot in factory.lots {
+      if lot.stage is :finished { Folder.file_record(record: records.of(lot)) returned _ }
+    }
+  }
 
   @folder.save(@factory)
   for lot in @factory.lots {
