@@ -61,7 +61,49 @@ pub fn of_withering(lot: Lot) -> List<Deviation> {
   found
 }
 
-pub fn all(lot: Lot, now: Moment) -> List<Deviation> { of_timing(lot, now) + of_withering(lot) }
+spec fn is_overrun(stage: Stage, minutes: Int, recipe: Recipe) -> Bool {
+  match stage {
+    :queued => minutes > recipe.queue_minutes
+    :withering => minutes > recipe.wither_max_minutes
+    :ready => minutes > recipe.ready_minutes
+    :rolling => minutes - recipe.roll_minutes > recipe.tolerance_minutes
+    :resting => minutes - recipe.rest_minutes > recipe.tolerance_minutes
+    :drying => minutes - recipe.dry_minutes > recipe.tolerance_minutes
+    :filling | :finished => false
+  }
+}
+
+spec fn is_cut_short(stage: Stage, minutes: Int, recipe: Recipe) -> Bool {
+  match stage {
+    :queued | :ready => minutes < 0
+    :withering => minutes < recipe.wither_min_minutes
+    :rolling => recipe.roll_minutes - minutes > recipe.tolerance_minutes
+    :resting => minutes < recipe.rest_minutes
+    :drying => recipe.dry_minutes - minutes > recipe.tolerance_minutes
+    :filling | :finished => false
+  }
+}
+
+// The marks name just the stages that have taken too long by now, or that ended too soon.
+pub spec fn names_each_miss(marks: [Deviation], lot: Lot, now: Moment) -> Bool {
+  every stage: Stage {
+    if lot.began.get(Int(stage)) is some(began) {
+      spec ended = lot.began.get(Int(stage) + 1)
+      spec minutes = ((ended else now) - began) / 1m
+      marks.any(mark => mark is :too_long(miss) and miss.stage == stage)
+          == is_overrun(stage, minutes, lot.recipe)
+        and marks.any(mark => mark is :too_short(miss) and miss.stage == stage)
+          == (ended is not none and is_cut_short(stage, minutes, lot.recipe))
+    }
+  }
+}
+
+pub fn all(lot: Lot, now: Moment) -> List<Deviation> {
+  // A lot is marked from the minute that it misses its timing, and not just in its record.
+  claim names_each_miss(result, lot, now)
+
+  of_timing(lot, now) + of_withering(lot)
+}
 
 // The words stay the same while an overrun grows, so they also tell one deviation from another.
 pub fn Deviation.describe(self) -> Text {

@@ -63,6 +63,7 @@ pub fn of(lot: Lot) -> Record {
 
   // A lot that missed its timing is always marked, and no other is.
   claim result.missed_timing == not kept_its_timing(lot)
+  claim deviations.names_each_miss(result.deviations, lot, lot.since())
 
   // The record is of one plot's baskets, and all of their grams are either tea or lost.
   claim result.baskets == lot.baskets
