@@ -7,6 +7,10 @@
   rolling and drying are timed from it. A machine that couldn't start has to report a delay.
 - **What should happen to leaf that has spoiled, or to a basket that was keyed in wrongly?** Nothing
   can be taken back or thrown out yet. A late lot is marked, and still goes through.
+- **If the clock was set back, and the worker then stops, was it put right in between?** The worker
+  can't tell. It assumes not, since it must never miss a mark. If that's wrong, it counts too much
+  time, so it may end a rest early or mark a lot needlessly. It only assumes so of a clock that has
+  made up more than a day. To be safe, put the clock right while the worker is running.
 
 ## What must always hold
 1. Leaf from different trial plots never shares a lot.
@@ -40,7 +44,9 @@
 - Made tea that weighs more than the fresh leaf did is refused.
 - A lot keeps the recipe that it was opened with. The worker won't start on a layout that leaves
   out a trough or a machine that has leaf in it, or whose troughs are too small for a queued basket.
-- If the clock is set back, the factory's time runs on from where it was, until the factory is empty.
+- If the clock is set back, the factory's time runs on from where it was, through restarts too,
+  until the clock is put right or the factory is empty. A clock that's put forward past the
+  factory's time counts as time that has passed.
 - The worker exits with 1 if it can't save or print. It won't start if its state is damaged, or is
   missing while there are records.
 - A line of over 4,096 bytes ends that station's connection, and one that's cut off is ignored.

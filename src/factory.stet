@@ -25,6 +25,8 @@ pub type Factory {
   pub readonly lots_opened: Int = 0,
   // When each machine that has reported a delay expects to be free.
   pub readonly delays: Map<Text, Moment> = Map(),
+  // How far its time is ahead of the system's clock, since that was set back.
+  pub readonly clock_lead: Duration = 0s,
 }
   // Every gram that a plot sent is in the queue, in a lot or finished.
   // allow(slow-guard): an estate has few plots, and only the worker writes this state.
@@ -172,6 +174,8 @@ pub fn Factory.advance(edit self, now: Moment) {
     if @lots[index].is_withered(now) { @lots[index].end_withering(now) }
   }
 }
+
+pub fn Factory.note_clock_lead(edit self, lead: Duration) { @clock_lead = lead }
 
 fn Factory.has_ticket(self, ticket: Str) -> Bool {
   @queue.any(basket => basket.ticket == ticket)

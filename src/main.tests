@@ -227,6 +227,42 @@ test "a rest still ends if the clock is set back" with scenarios {
   })
 }
 
+test "time that the worker is down still counts after the clock was set back" with scenarios {
+  set_back = each(15m, 1h, 100h)
+  with_worker(process => {
+    roll_first_lot(process)
+    scenarios.wait(2m)
+    scenarios.move_clock(-set_back)
+    tell("rolled L1")
+    process.signal(:kill)
+    scenarios.wait(20m)
+    wait_to_hear(start_worker(), "DRY L1")
+    scenarios.wait(2m)
+    tell("dried L1 2300")
+    record = record_of("L1")
+    expect record.missed_timing
+    expect record.timings.map(timing => timing.minutes) == [0, 2, 2, 0, 2, 20, 2]
+  })
+}
+
+test "a rest isn't cut short when a clock that was set back is put right" with scenarios {
+  (set_back, is_restarted) = each((1h, false), (100h, false), (100h, true))
+  with_worker(process => {
+    roll_first_lot(process)
+    scenarios.wait(2m)
+    scenarios.move_clock(-set_back)
+    tell("rolled L1")
+    if is_restarted { process.signal(:kill) }
+    scenarios.move_clock(set_back)
+    if is_restarted { _ = start_worker() }
+    scenarios.wait(2m)
+    expect run_command("send f dried L1 2300").stdout == "refused: L1 is resting, not drying\n"
+    scenarios.wait(3m)
+    tell("dried L1 2300")
+    expect record_of("L1").timings.map(timing => timing.minutes) == [0, 2, 2, 0, 2, 3, 2]
+  })
+}
+
 test "the status can be read whether or not the worker is running" with scenarios {
   with_worker(process => {
     tell("basket B1 P1 10000")

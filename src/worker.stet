@@ -12,15 +12,10 @@ import ./planner
 import ./records
 import ./reports
 import ./stations { Desk }
+import ./timekeeper { Timekeeper }
 import ./units { show_time }
 
-type Worker {
-  folder: Folder,
-  factory: Factory,
-  announcer: Announcer,
-  // How far the factory's time is ahead of the system's clock, since that was set back.
-  ahead: Duration = 0s,
-}
+type Worker { folder: Folder, factory: Factory, announcer: Announcer, timekeeper: Timekeeper }
 
 // Every change is saved as it's made, so it's safe to end this by any signal.
 pub fn run(home: Folder) {
@@ -36,7 +31,13 @@ pub fn run(home: Folder) {
     fail error.other("{system.unquoted_line(refusal.reason)}")
   }
 
-  var worker = Worker { folder: home, factory, announcer: Announcer() }
+  var worker = Worker {
+    folder: home,
+    factory,
+    announcer: Announcer(),
+    timekeeper: timekeeper.resume(factory.now, factory.clock_lead, Clock.now(), Clock.monotonic()),
+  }
+
   listener = net.listen_at(home.socket())
   with Desk = mailbox.new() {
     tasks.cancel_when(() => worker.work(), () => stations.serve(listener))
@@ -56,20 +57,18 @@ fn Worker.work(edit self) {
   }
 }
 
-// Leaf goes on resting when the clock is set back, so the factory's time runs on from where it was.
-// It goes back to the system's once the factory is empty.
 fn Worker.read_clock(edit self) -> Moment {
   system_time = Clock.now()
-  if @factory.is_at_rest() {
-    @ahead = 0s
-  } else if system_time + @ahead < @factory.now {
-    @ahead = @factory.now - system_time
-    Log.line(
-      "the clock has gone back, so times are {@ahead} ahead of it until the factory is empty"
-    )
+  now = @timekeeper.read(system_time, Clock.monotonic(), @factory.is_at_rest())
+  lead = now - system_time
+
+  // The two clocks aren't read at the same instant, so the lead always wavers a little.
+  if lead >= @factory.clock_lead + 1s {
+    Log.line("the clock has gone back, so times are {lead} ahead of it until the factory is empty")
   }
 
-  system_time + @ahead
+  @factory.note_clock_lead(lead)
+  now
 }
 
 fn Worker.tick(edit self) {
