@@ -263,6 +263,24 @@ test "a rest isn't cut short when a clock that was set back is put right" with s
   })
 }
 
+test "the status counts a lot that has just finished once, before and after a restart"
+    with scenarios {
+  with_worker(process => {
+    roll_first_lot(process)
+    tell("rolled L1")
+    wait_to_hear(process, "DRY L1")
+    tell("dried L1 2300")
+    process.signal(:kill)
+    if each(false, true) { _ = start_worker() }
+    expect run_command("status f").stdout.lines()[2..] == [
+      "There are no lots in the factory.",
+      "",
+      "Plot  Received g  Queued  In lots  Finished  Tea made",
+      "P1        10,000       0        0    10,000     2,300",
+    ]
+  })
+}
+
 test "the status can be read whether or not the worker is running" with scenarios {
   with_worker(process => {
     tell("basket B1 P1 10000")

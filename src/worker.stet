@@ -19,10 +19,15 @@ type Worker { folder: Folder, factory: Factory, announcer: Announcer, timekeeper
 
 // Every change is saved as it's made, so it's safe to end this by any signal.
 pub fn run(home: Folder) {
-  // There's no way round the rules on `commit`.
+  // There's no way round the rules on `tick` and `commit`.
+  claim never uses Factory.advance except [Worker.tick]
   claim never uses Factory.remove_finished except [Worker.commit]
   claim never uses Folder.save except [Worker.commit]
   claim never uses Folder.file_record except [Worker.commit]
+
+  // Lot numbers and accounts only start afresh if there's no saved state.
+  claim before Factory.new(_, _) { Folder.load returned none }
+  claim Factory.new.calls.size <= 1
 
   _lock = home.lock()
   layout = home.layout()
@@ -72,6 +77,10 @@ fn Worker.read_clock(edit self) -> Moment {
 }
 
 fn Worker.tick(edit self) {
+  claim before Factory.advance(_, now) {
+    last Worker.read_clock returned time and now == time.round_down(1m)
+  }
+
   now = @read_clock()
   @factory.advance(now.round_down(1m))
   planner.settle(edit @factory)
