@@ -94,6 +94,8 @@ pub spec fn names_each_miss(marks: [Deviation], lot: Lot, now: Moment) -> Bool {
           == is_overrun(stage, minutes, lot.recipe)
         and marks.any(mark => mark is :too_short(miss) and miss.stage == stage)
           == (ended is not none and is_cut_short(stage, minutes, lot.recipe))
+    } else {
+      not marks.any(mark => mark is :too_long(miss) | :too_short(miss) and miss.stage == stage)
     }
   }
 }

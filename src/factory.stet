@@ -44,7 +44,7 @@ pub type Factory {
   }
   // Only a lot's leaving changes what a plot has finished and made.
   claim every method except [receive, remove_finished] { identical(@accounts, old @accounts) }
-  // In between, no basket is lost, doubled or altered.
+  // No basket is lost, doubled or altered while it's in the factory.
   claim every method except [receive, remove_finished] {
     every basket: Basket { @copies_of(basket) == old @copies_of(basket) }
   }

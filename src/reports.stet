@@ -56,6 +56,25 @@ pub fn apply(edit factory: Factory, report: Report) {
   claim before Factory.end_rolling(_, lot) { report == :rolled(lot) }
   claim before Factory.end_drying(_, lot, grams) { report == :dried(lot, grams) }
 
+  // No report is dropped or refused here. It stands or falls by the factory's own rules.
+  claim succeeds
+    or Factory.receive failed _
+    or Factory.weigh failed _
+    or Factory.call_ready failed _
+    or Factory.end_rolling failed _
+    or Factory.end_drying failed _
+    or Factory.delay failed _
+  claim if succeeds {
+    match report {
+      :basket(ticket, plot, grams) => Factory.receive(_, ticket, plot, grams) returned _
+      :weight(trough, grams) => Factory.weigh(_, trough, grams) returned _
+      :ready(lot) => Factory.call_ready(_, lot) returned _
+      :rolled(lot) => Factory.end_rolling(_, lot) returned _
+      :dried(lot, grams) => Factory.end_drying(_, lot, grams) returned _
+      :delay(machine, length) => Factory.delay(_, machine, length) returned _
+    }
+  }
+
   match report {
     :basket(ticket, plot, grams) => factory.receive(ticket, plot, grams)
     :weight(trough, grams) => factory.weigh(trough, grams)

@@ -24,6 +24,7 @@ pub fn run(home: Folder) {
   claim never uses Factory.remove_finished except [Worker.commit]
   claim never uses Folder.save except [Worker.commit]
   claim never uses Folder.file_record except [Worker.commit]
+  claim never uses Stdout except [Worker.commit]
 
   // Lot numbers and accounts only start afresh if there's no saved state.
   claim before Factory.new(_, _) { Folder.load returned none }
