@@ -16,9 +16,11 @@
 1. Leaf from different trial plots never shares a lot.
 2. Every gram that came in is waiting for a trough, in a lot, or in a finished lot of its own plot.
 3. Rolling never starts without a dryer booked for the end of the rest.
-4. No trough, roller or dryer is given two lots at once.
-5. A lot that missed its timing is always marked.
+4. No trough, roller or dryer is given two lots at once, or any lot while it's delayed or isn't in
+   the layout.
+5. A lot that missed its timing is always marked. Its times and its recipe are never rewritten.
 6. A report that was answered `ok` is never lost, and every finished lot gets its record.
+7. No lot number is used twice.
 
 ## Other rules
 - Everything is timed in whole minutes of the clock.

@@ -60,25 +60,64 @@ A lot that goes outside these limits is marked, and carries on. NOTES.md has the
 
 ## What's proved
 
+**Plots and grams**
 - A lot only ever holds baskets from one plot, and so does its record.
-- For each plot, the grams received equal the grams that are queued, in lots or finished. Only a
-  basket's arrival changes the grams received. A record's tea and loss add up to its baskets' weight.
-- A lot starts rolling only with a dryer booked for the very end of its rest. That dryer isn't
-  delayed past then, overdue with another lot, or booked by another lot for any of that time. Once
-  a lot is rolling, it's never without a booking, though a delay can still move it.
-- Drying never starts before the rest is over, counting in whole minutes of the clock.
-- No two lots are in the same trough, roller or dryer.
-- A record says `missed_timing` exactly when one of the lot's stages, as the worker timed it, was
-  outside its recipe's limits.
-- A refused report changes nothing, and the state is saved between taking a report and saying `ok`.
+- No basket is lost, doubled or altered between its arrival and its lot's leaving. For each plot,
+  the grams received equal the grams that are queued, in lots or finished. Only a basket's arrival
+  changes the grams received.
+- A lot only finishes when a `dried` report names it, and only finished lots leave. A plot's
+  finished grams and tea made only change then, by just the leaf and the tea of its own lots.
+
+**Machines**
+- A lot starts rolling only with a dryer booked for the very end of its rest. That dryer is in the
+  layout, and isn't delayed past then, overdue with another lot, due to be still drying one, or
+  booked by another lot for any of that time. Once a lot is rolling, it's never without a booking,
+  though a delay or a new layout can still move it.
+- Drying never starts before the rest is over, counting in whole minutes of the factory's time.
+- No two lots are in the same trough, roller or dryer, and each of those is in the layout. No lot
+  goes into a machine that's delayed, and a delay stands until it's over or is replaced.
+- A `ROLL` or `DRY` order names the machine that its lot is counted as being in, and no rebooking
+  changes that.
+
+**Timing**
+- Each stage is timed from the factory's time when it began. The exceptions are the wait for a
+  trough, which counts from the first basket's arrival, and withering, which counts from the end of
+  the filling time if the worker was down then. A lot's times and recipe never change afterwards.
+- A lot's timing marks name exactly the stages that have run over so far, or that ended too soon.
+  Its record has those marks, and says `missed_timing` exactly when there was such a stage.
+
+**Records and reports**
+- No lot number is used twice, so long as the saved state is kept. Nothing notices an older copy
+  that's put back, and its lots would replace the later records.
+- The worker files a lot's record before that lot leaves. The record has the lot's own number,
+  baskets, recipe, places, times and tea, and its tea and loss add up to its baskets' weight.
+- `ready`, `rolled` and `dried` are always taken for a lot at that stage, unless its tea would
+  outweigh its leaf. A refused report changes nothing.
+- The state is saved between taking a report and saying `ok`, and before any order is printed. The
+  bytes that are saved always read back as the same state.
+
+Rules about a change are proved of each of the factory's own methods, which are all that other
+modules can call. None of this shows that a lot is ever started, or that the floor obeys an order.
 
 ## What's only tested
 
-- The estimates of readiness, and the marks that aren't about timing.
+- The estimates of readiness, when a lot counts as withered, and the marks that aren't about timing.
 - The planner: that bookings never overlap, that every lot gets through, and that rolled leaf never
-  waits if the machines keep their times. These are tried on generated runs of a small factory.
-- Reading reports, and all that's printed, including the marks that are announced as they happen.
+  waits if the machines keep their times. These are tried on generated runs of a small factory,
+  which have several recipes. For the first two, they also have edited layouts and hours of downtime.
+- That every order and timing mark is announced, and that no basket waits longer than its lot's
+  first. In those runs, a crew that hears only the announcements checks each record against its own
+  book.
+- Reading reports, a record's JSON, and the rest of what's printed.
+- That the factory's time stays true when the clock is set back or put right. The arithmetic is
+  proved, but not the worker's use of it. NOTES.md has a case that it can't tell.
 - That accepted reports and records survive kills, power cuts and disk faults, in simulation.
+- That a state from the first version can still be read.
 - Several stations at once, in simulation and on real sockets.
 
-The saved state is checked against the rules on plots, grams and places each time that it's read.
+## What's checked as it runs
+
+The saved state is checked against the rules on plots, grams, lot numbers, places and bookings each
+time that it's read, and one that breaks them counts as damaged. Each start that the planner
+proposes is checked against the rules on machines, and the lot waits if it fails them. The worker
+would stop rather than move the factory's time back while there's leaf in it.
