@@ -9,8 +9,8 @@
   can be taken back or thrown out yet. A late lot is marked, and still goes through.
 - **If the clock was set back, and the worker then stops, was it put right in between?** The worker
   can't tell. It assumes not, since it must never miss a mark. If that's wrong, it counts too much
-  time, so it may end a rest early or mark a lot needlessly. It only assumes so of a clock that has
-  made up more than a day. To be safe, put the clock right while the worker is running.
+  time, so it may end a rest early or mark a lot needlessly. The exception is a clock that has made
+  up more than a day, which it believes. To be safe, put the clock right while the worker is running.
 
 ## What must always hold
 1. Leaf from different trial plots never shares a lot.
