@@ -58,8 +58,8 @@ fn start_worker() -> HostProcess {
   process
 }
 
-fn with_worker(scene: fn(HostProcess)) {
-  scenarios.run(main, autostart: false, files: [("f/layout.json", quick_layout)], () => {
+fn with_worker(layout: Str = quick_layout, scene: fn(HostProcess)) {
+  scenarios.run(main, autostart: false, files: [("f/layout.json", layout)], () => {
     scene(start_worker())
   })
 }
@@ -76,13 +76,18 @@ fn record_of(lot: Str) -> Record {
   json.decode<Record>(read_file("f/records/{lot}.json") else panic("there's no record"))
 }
 
-// Leaves L1 on the roller.
-fn roll_first_lot(process: HostProcess) {
+// Brings L1 down to its target weight, a minute into its withering.
+fn dry_out_first_lot(process: HostProcess) {
   tell("basket B1 P1 10000")
   wait_to_hear(process, "L1 is withering")
   tell("weight T1 5500")
   scenarios.wait(1m)
   tell("weight T1 5450")
+}
+
+// Leaves L1 on the roller.
+fn roll_first_lot(process: HostProcess) {
+  dry_out_first_lot(process)
   wait_to_hear(process, "ROLL L1")
 }
 
@@ -113,6 +118,18 @@ test "a lot whose rest ran out while the worker was down is dried, and marked" w
     scenarios.wait(2m)
     tell("dried L1 2300")
     expect record_of("L1").missed_timing
+  })
+}
+
+test "a lot that became ready while the worker was down is marked for its wait" with scenarios {
+  recipe = `"wither_min_minutes": 5, "ready_minutes": 1`
+  with_worker(layout: quick_layout.replace(`"wither_min_minutes": 2`, recipe), process => {
+    dry_out_first_lot(process)
+    process.signal(:kill)
+    scenarios.wait(7m)
+    second = start_worker()
+    expect second.stdout().contains("ROLL L1")
+    expect second.stdout().contains("L1 is marked: ready for over 1m")
   })
 }
 
