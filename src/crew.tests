@@ -21,6 +21,7 @@ type Entry {
   route: List<Text> = [],
   place: Text? = none,
   times: Map<Text, Moment> = Map(),
+  last_weighed: Moment? = none,
   made_grams: Int = 0,
   is_marked_for_timing: Bool = false,
 }
@@ -51,7 +52,10 @@ pub fn Crew.note(edit self, report: Report, now: Moment) {
       entry.made_grams = grams
     }
     :delay(machine, length) => @free_at[machine] = now + length * 1m
-    :weight(_, _) | :ready(_) => {}
+    :weight(trough, _) => for _, edit entry in @book {
+      if entry.place == trough { entry.last_weighed = now }
+    }
+    :ready(number) => @entry("L{number}").begin("ready", now)
   }
 }
 
@@ -69,6 +73,13 @@ fn Entry.close(edit self, now: Moment) {
   @begin("withering", min(now, @began("filling") + @recipe.fill_minutes * 1m))
 }
 
+// So does the shortest wither, which is all that leaf at its target weight is waiting for.
+fn Entry.find_ready(edit self) {
+  if @times.has("ready") { return }
+  weighed = @last_weighed else panic("nobody has weighed that lot, or called it ready")
+  @begin("ready", max(weighed, @began("withering") + @recipe.wither_min_minutes * 1m))
+}
+
 pub fn Crew.hear(edit self, line: Str, now: Moment) {
   plain = line.replace(",", "")
   words = plain.words().list()
@@ -81,7 +92,7 @@ pub fn Crew.hear(edit self, line: Str, now: Moment) {
     }
     ["DRY", label, "in", dryer, ..] => @dry(label, dryer, now)
     [label, "is", "withering", ..] => @entry(label).close(now)
-    [label, "is", "ready", ..] => @entry(label).begin("ready", now)
+    [label, "is", "ready", ..] => @entry(label).find_ready()
     [label, "is", "marked:", _, "for", ..] => @entry(label).is_marked_for_timing = true
     else => {}
   }
@@ -125,7 +136,7 @@ fn Crew.roll(edit self, label: Str, trough: Str, roller: Str, dryer: Str, now: M
     expect (@free_at.get(dryer) else now) <= rest_end
   }
 
-  @entry(label).begin("ready", now)
+  @entry(label).find_ready()
   @move_lot(label, "rolling", roller, now)
 }
 

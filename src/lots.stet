@@ -95,13 +95,17 @@ pub fn Lot.is_in_machine(self, machine: Name) -> Bool {
   (@stage is :rolling and @roller == machine) or (@stage is :drying and @dryer == machine)
 }
 
-// Every stage from the one at position `first` began now. The exception is that withering begins
-// when the trough's time ran out, if the worker was down then.
+// Every stage from the one at position `first` began now. The exceptions are the two that begin by
+// themselves, even if the worker is down: withering when the trough's time runs out, and being
+// ready once the leaf has had both its last reading and its shortest wither.
 spec fn Lot.is_timed_at(self, now: Moment, first: Int) -> Bool {
   every position, began in @began {
     if position >= first {
       if position == Int(Stage.withering) {
         began == min(now, @began[Int(Stage.filling)] + @recipe.fill_minutes * 1m)
+      } else if position == Int(Stage.ready) and not @is_ready_by_hand {
+        @readings.last() is some(last)
+          and began == max(last.at, @began[Int(Stage.withering)] + @recipe.wither_min_minutes * 1m)
       } else {
         began == now
       }

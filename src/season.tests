@@ -20,6 +20,7 @@ type Step =
   | basket(plot: Few, size: Few)
   | wait(Short)
   | weigh(trough: Few, is_withered: Bool)
+  | dry_wind
   | call_ready
   | end_rolling
   | end_drying
@@ -27,7 +28,15 @@ type Step =
   | restart(hours_down: Few, minutes_down: Short, Edit)
 
 // What the operator writes in the layout while the worker is down.
-data Edit { recipe: Few, troughs: Pick, has_small_troughs: Bool, rollers: Pick, dryers: Pick }
+data Edit {
+  recipe: RecipeNumber,
+  troughs: Pick,
+  has_small_troughs: Bool,
+  rollers: Pick,
+  dryers: Pick,
+}
+
+type RecipeNumber = Int where 0 <= it < recipes.size
 type Pick = first | second | both
 
 // Every stage is a few minutes long, so that a short list of steps keeps all the machines busy.
@@ -43,11 +52,12 @@ const recipe = Recipe {
 }
 
 // A lot on the second overtakes one on the first, and one on the third is still in its dryer when
-// a lot on the second has been rolled and rested.
+// a lot on the second has been rolled and rested. One on the fourth reaches its weight early.
 const recipes = [
   recipe,
   Recipe { ..recipe, queue_minutes: 5, roll_minutes: 1, rest_minutes: 2, dry_minutes: 2 },
   Recipe { ..recipe, fill_minutes: 4, rest_minutes: 11, dry_minutes: 8, tolerance_minutes: 3 },
+  Recipe { ..recipe, wither_min_minutes: 8 },
 ]
 
 fn Pick.from(self, first: Name, second: Name) -> List<Name> {
@@ -123,6 +133,10 @@ fn Floor.take_step(edit self, step: Step) {
       lot = @factory.lots.last_where(lot => lot.trough == trough) else return
       percent = if is_withered { 55 } else { 80 }
       @send(:weight(trough, lot.fresh_grams * percent / 100))
+    }
+    :dry_wind => for _ in 0..2 {
+      @tick()
+      for number in 0..3 { @take_step(:weigh(number, true)) }
     }
     :call_ready => @send(:ready(@oldest(:withering)))
     :end_rolling => @send(:rolled(@oldest(:rolling)))
@@ -230,7 +244,7 @@ test "whatever happens, no machine is booked twice, and every basket ends in one
 
 fn draw_edit(edit rng: random.Rng) -> Edit {
   Edit {
-    recipe: rng.below(3),
+    recipe: rng.below(recipes.size),
     troughs: Pick.all[rng.below(3)],
     has_small_troughs: rng.below(4) == 0,
     rollers: Pick.all[rng.below(3)],
@@ -239,7 +253,7 @@ fn draw_edit(edit rng: random.Rng) -> Edit {
 }
 
 fn draw_step(edit rng: random.Rng) -> Step {
-  match rng.below(16) {
+  match rng.below(18) {
     0..=3 => :basket(rng.below(3), rng.below(3))
     4 | 5 => :wait(rng.below(5))
     6 | 7 => :weigh(rng.below(3), rng.below(4) > 0)
@@ -248,6 +262,7 @@ fn draw_step(edit rng: random.Rng) -> Step {
     10 => :end_drying
     11 | 12 => :delay(rng.below(2) == 0, rng.below(2) == 0, rng.below(16))
     13 | 14 => :restart(0, rng.below(3), draw_edit(edit rng))
+    15 | 16 => :dry_wind
     else => :restart(rng.below(3), rng.below(16), draw_edit(edit rng))
   }
 }
