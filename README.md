@@ -80,9 +80,10 @@ A lot that goes outside these limits is marked, and carries on. NOTES.md has the
   changes that.
 
 **Timing**
-- Each stage is timed from the factory's time when it began. The exceptions are the wait for a
-  trough, which counts from the first basket's arrival, and withering, which counts from the end of
-  the filling time if the worker was down then. A lot's times and recipe never change afterwards.
+- Each stage is timed from the factory's time when it began. The wait for a trough counts from the
+  first basket's arrival. Even if the worker is down, withering counts from the end of the filling
+  time, and a lot that its scale makes ready waits from its last reading or the end of its shortest
+  wither, whichever is later. A lot's times and recipe never change afterwards.
 - A lot's timing marks name exactly the stages that have run over so far, or that ended too soon.
   Its record has those marks, and says `missed_timing` exactly when there was such a stage.
 

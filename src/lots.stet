@@ -163,17 +163,21 @@ pub fn Lot.weigh(edit self, grams: Grams, now: Moment) {
 }
 
 // Withering is chemical too, so leaf that has lost its water early still gets the shortest time.
-pub fn Lot.is_withered(self, now: Moment) -> Bool {
-  @stage is :withering
-    and now - @since() >= minutes(@recipe.wither_min_minutes)
-    and withering.has_reached_target(@readings, @fresh_grams, @recipe)
+fn Lot.withered_at(self) -> Moment? {
+  if not withering.has_reached_target(@readings, @fresh_grams, @recipe) { return none }
+  max((try @readings.last()).at, @since() + minutes(@recipe.wither_min_minutes))
 }
 
+pub fn Lot.is_withered(self, now: Moment) -> Bool {
+  @stage is :withering and @withered_at() is some(at) and at <= now
+}
+
+// If the worker was stopped, the leaf may have been ready before now.
 pub fn Lot.end_withering(edit self, now: Moment) {
   proved require @stage is :withering
 
   @is_ready_by_hand = not @is_withered(now)
-  @began.push(now)
+  @began.push(min(now, @withered_at() else now))
   @stage = :ready
 }
 
