@@ -176,6 +176,14 @@ test "a refused report has its own exit code, and doesn't stop the ones after it
   })
 }
 
+test "a station that dies halfway through a weight has sent no basket" with scenarios {
+  with_worker(process => {
+    expect run_command("send f", input: "basket B1 P1 14").exit_code == 3
+    expect process.stdout() == ""
+    tell("basket B1 P1 14000")
+  })
+}
+
 test "an endless line ends only its own station" with scenarios {
   with_worker(_ => {
     expect run_command("send f", input: "x".repeat(5_000)).exit_code == 1
