@@ -184,6 +184,20 @@ test "a station that dies halfway through a weight has sent no basket" with scen
   })
 }
 
+test "wherever a station's input is cut off, just its whole lines are taken" with scenarios {
+  input = "\u{feff}basket B1 P1 120\r\n\nbasket B2 P1 340\n".bytes
+  sent = input[..each(3..=input.size)]
+  with_worker(_ => {
+    answers = run_command("send f", input: sent).stdout
+    whole = [("120\r\n", 120), ("340\n", 340)].filter(((ending, _)) => sent.contains(ending))
+    expect answers.count("ok\n") == whole.size
+
+    status = run_command("status f").stdout
+    received = status.lines().first_where(line => line.starts_with("P1"))?.words().get(1) else "0"
+    expect received == "{whole.sum(((_, grams)) => grams)}"
+  })
+}
+
 test "an endless line ends only its own station" with scenarios {
   with_worker(_ => {
     expect run_command("send f", input: "x".repeat(5_000)).exit_code == 1
