@@ -51,5 +51,6 @@
   factory's time counts as time that has passed.
 - The worker exits with 1 if it can't save or print. It won't start if its state is damaged, or is
   missing while there are records.
-- A line of over 4,096 bytes ends that station's connection, and one that's cut off is ignored.
+- A line of over 4,096 bytes ends that station's connection. A last line with no newline may have
+  been cut off, so the socket ignores it and `send` refuses it.
 - `status` shows the last saved state, which a running worker saves at least every minute.

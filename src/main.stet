@@ -2,6 +2,7 @@
 import cli
 import error
 import io
+import streams
 import system
 import ./board
 import ./factory
@@ -24,6 +25,7 @@ claim never uses factory.Factory.end_rolling except [reports.apply]
 claim never uses factory.Factory.end_drying except [reports.apply]
 
 const refused_exit_code = 3
+const byte_order_mark = "\u{feff}"
 
 // Moves tea leaf through withering, rolling and drying.
 data Options { command: Command }
@@ -54,8 +56,8 @@ fn show_status(home: Folder) {
 
 fn send(home: Folder, words: [Text]) -> u8 {
   var link = stations.Link(home.socket()), exit_code: u8 = 0
-  each_report(words, report => {
-    answer = link.ask(report)
+  each_report(words, (report, is_whole) => {
+    answer = if is_whole { link.ask(report) } else { stations.refused("the line has no newline") }
     io.write_stdout("{answer}\n")
     if answer != stations.accepted { exit_code = refused_exit_code }
   })
@@ -63,11 +65,13 @@ fn send(home: Folder, words: [Text]) -> u8 {
   exit_code
 }
 
-fn each_report<E>(words: [Text], handle: fn([u8]) fails E) {
-  if words.is_empty() {
-    io.each_stdin_line(line => if not line.trim().is_empty() { handle(line) })
-  } else {
-    handle(words.join(" ").replace("\n", " "))
+// A line with no ending isn't whole, since a pipe ends the same way if its writer dies.
+fn each_report<E>(words: [Text], handle: fn([u8], Bool) fails E) {
+  if not words.is_empty() { return handle(words.join(" ").replace("\n", " "), true) }
+  var lines = streams.LineReader.new(system.no_limit)
+  while lines.next(() => io.read_stdin_chunk()) {
+    line = lines.line().strip_prefix(byte_order_mark) else lines.line()
+    if not line.trim().is_empty() { handle(line, lines.line_with_ending().ends_with("\n")) }
   }
 }
 

@@ -200,7 +200,7 @@ test "wherever a station's input is cut off, just its whole lines are taken" wit
 
 test "an endless line ends only its own station" with scenarios {
   with_worker(_ => {
-    expect run_command("send f", input: "x".repeat(5_000)).exit_code == 1
+    expect run_command("send f", input: "x".repeat(5_000) + "\n").exit_code == 1
     tell("basket B1 P1 5")
   })
 }
