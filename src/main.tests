@@ -2,8 +2,8 @@
 import json
 import tasks
 import server/scenarios {
-  CommandResult, HostProcess, becomes_true, read_file, remove_file, run_command, start_command,
-  write_file,
+  CommandResult, HostProcess, becomes_true, read_file, read_file_bytes, remove_file, run_command,
+  start_command, write_file,
 }
 import ./records { Record }
 
@@ -230,6 +230,23 @@ test "a worker doesn't start afresh over damaged or missing state" with scenario
     remove_file("f/state")
     write_file("f/records/L1.json", "")
     expect run_command("run f") == failure("there are records, but no saved state")
+  })
+}
+
+fn saved_state() -> List<u8> { read_file_bytes("f/state") else panic("there's no state") }
+
+test "a worker doesn't start from a backup that's older than a record" with scenarios {
+  with_worker(process => {
+    backup = saved_state()
+    roll_first_lot(process)
+    tell("rolled L1")
+    wait_to_hear(process, "DRY L1")
+    tell("dried L1 2300")
+    process.signal(:kill)
+    write_file("f/state", backup)
+    second = start_command("run f")
+    expect second.wait_for_exit(5s) == 1
+    expect second.stderr() == "tealots: the saved state is older than the record of L1\n"
   })
 }
 
