@@ -250,6 +250,39 @@ test "a worker doesn't start from a backup that's older than a record" with scen
   })
 }
 
+test "a worker starts from any backup, unless a record has been filed since" with scenarios {
+  reports = [
+    "basket B1 P1 10000",
+    "basket B2 P2 10000",
+    "ready L2",
+    "rolled L2",
+    "dried L2 2300",
+    "ready L1",
+    "rolled L1",
+    "dried L1 2400",
+  ]
+
+  stopped_after = each(4, 5, 8)
+  backed_up_after = each(0..=stopped_after)
+  with_worker(process => {
+    var backup = saved_state(), has_filed_since = false
+    for index, report in reports[..stopped_after] {
+      scenarios.wait(4m)
+      tell(report)
+      if index < backed_up_after {
+        backup = saved_state()
+      } else if report.starts_with("dried") {
+        has_filed_since = true
+      }
+    }
+
+    process.signal(:kill)
+    write_file("f/state", backup)
+    write_file("f/records/L9.json.txt", "Somebody's notes aren't a record.")
+    expect start_command("run f").wait_for_exit(5s) == if has_filed_since { 1 } else { none }
+  })
+}
+
 test "after a restart, a lot keeps its own recipe and uses the new layout's dryer" with scenarios {
   with_worker(process => {
     roll_first_lot(process)
