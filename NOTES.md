@@ -49,8 +49,9 @@
 - If the clock is set back, the factory's time runs on from where it was, through restarts too,
   until the clock is put right or the factory is empty. A clock that's put forward past the
   factory's time counts as time that has passed.
-- The worker exits with 1 if it can't save or print. It won't start if its state is damaged, or is
-  missing while there are records.
+- The worker exits with 1 if it can't save or print. It won't start if its state is damaged, is
+  missing while there are records, or is older than a record. To start from such a backup anyway,
+  move the newer records elsewhere: their lot numbers will be used again.
 - A line of over 4,096 bytes ends that station's connection. A last line with no newline may have
   been cut off, so the socket ignores it and `send` refuses it.
 - `status` shows the last saved state, which a running worker saves at least every minute.

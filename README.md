@@ -88,8 +88,8 @@ A lot that goes outside these limits is marked, and carries on. NOTES.md has the
   Its record has those marks, and says `missed_timing` exactly when there was such a stage.
 
 **Records and reports**
-- No lot number is used twice, so long as the saved state is kept. Nothing notices an older copy
-  that's put back, and its lots would replace the later records.
+- No lot number is used twice, so long as the saved state is kept. Refusing an older copy that would
+  replace a record is only tested.
 - The worker files a lot's record before that lot leaves. The record has the lot's own number,
   baskets, recipe, places, times and tea, and its tea and loss add up to its baskets' weight.
 - `ready`, `rolled` and `dried` are always taken for a lot at that stage, unless its tea would

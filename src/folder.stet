@@ -39,6 +39,24 @@ pub fn Folder.load(self) -> Factory? {
   bytes.try_decode<Factory>(saved) else fail error.other("the saved state is damaged")
 }
 
+// A state that was put back from a backup would finish some lots again, or give out their numbers
+// again, and replace their records.
+pub fn Folder.check_records(self, factory: Factory) {
+  names = io.list_names("{@top}/records") catch io.Error { reason: :missing, .. } { return }
+  for number in names.filter_map(name => lot_number(name)) {
+    is_unfinished = factory.lots.any(lot => lot.number == number and lot.stage is not :finished)
+    if is_unfinished or number > factory.lots_opened {
+      fail error.other("the saved state is older than the record of L{number}")
+    }
+  }
+}
+
+// Returns none for a file that isn't a record.
+fn lot_number(file_name: Str) -> Int? {
+  label = try file_name.strip_suffix(".json")
+  (try label.strip_prefix("L")).to_int()
+}
+
 pub fn Folder.save(self, factory: Factory) {
   claim if succeeds { io.save returned _ }
   claim before io.save(_, contents, durable) { durable and contents == bytes.encode(factory) }

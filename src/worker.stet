@@ -29,10 +29,12 @@ pub fn run(home: Folder) {
   // Lot numbers and accounts only start afresh if there's no saved state.
   claim before Factory.new(_, _) { Folder.load returned none }
   claim Factory.new.calls.size <= 1
+  claim before Worker.work(_) { Folder.check_records returned _ }
 
   _lock = home.lock()
   layout = home.layout()
   var factory = home.load() else Factory(layout, Clock.now().round_down(1m))
+  home.check_records(factory)
   factory.refit(layout) catch Refusal(refusal) {
     fail error.other("{system.unquoted_line(refusal.reason)}")
   }
