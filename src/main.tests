@@ -352,6 +352,53 @@ test "a rest isn't cut short when a clock that was set back is put right" with s
   })
 }
 
+// Leaves L1 at the start of its rest, having kept its timing so far.
+fn rest_first_lot(process: HostProcess, clock_change: Duration = 0s) {
+  roll_first_lot(process)
+  scenarios.wait(2m)
+  scenarios.move_clock(clock_change)
+  tell("rolled L1")
+}
+
+fn dry_first_lot(process: HostProcess) -> Record {
+  wait_to_hear(process, "DRY L1")
+  scenarios.wait(2m)
+  tell("dried L1 2300")
+  record_of("L1")
+}
+
+test "a rest that's cut short by a clock that's put forward is marked" with scenarios {
+  with_worker(process => {
+    rest_first_lot(process)
+    scenarios.move_clock(3m)
+    tell("delay R1 0")
+    expect process.stdout().contains("DRY L1")
+    expect dry_first_lot(process).missed_timing
+  })
+}
+
+test "so is one that's cut short by a clock that's put right while the worker is down"
+    with scenarios {
+  with_worker(process => {
+    rest_first_lot(process, clock_change: -3m)
+    process.signal(:kill)
+    scenarios.move_clock(3m)
+    second = start_worker()
+    expect second.stdout().contains("DRY L1")
+    expect dry_first_lot(second).missed_timing
+  })
+}
+
+test "and one that runs over in a power cut that loses the clock's time" with scenarios {
+  with_worker(process => {
+    rest_first_lot(process)
+    scenarios.power_loss()
+    scenarios.wait(5h)
+    scenarios.move_clock(-100h)
+    expect dry_first_lot(start_worker()).missed_timing
+  })
+}
+
 test "the status counts a lot that has just finished once, before and after a restart"
     with scenarios {
   with_worker(process => {
