@@ -399,6 +399,37 @@ test "and one that runs over in a power cut that loses the clock's time" with sc
   })
 }
 
+// This leaves out the change that no worker could see: one that's made while it's down, to a clock
+// that was right, and that leaves the clock past the last save.
+test "whatever the clock does, a lot is marked unless its rest was really kept" with scenarios {
+  change = each(0m, -100h, -3m, -1m, 1m, 3m)
+  time_down: Duration? = each(none, some(0m), some(20m))
+  later_change = each(0m, -change, -200h)
+  with_worker(first => {
+    rest_first_lot(first)
+    rolled_at = Clock.monotonic()
+    scenarios.move_clock(change)
+    tell("delay R1 0")
+    if time_down is some(length) {
+      first.signal(:kill)
+      scenarios.wait(length)
+    }
+
+    scenarios.move_clock(later_change)
+    process = if time_down is none { first } else { start_worker() }
+    wait_to_hear(process, "DRY L1")
+    real_minutes = (Clock.monotonic() - rolled_at + 30s) / 1m
+    record = dry_first_lot(process)
+    if not record.missed_timing {
+      expect 3 <= real_minutes <= 4 and record.timings[5].minutes == real_minutes
+    }
+
+    // A clock that only goes back while the worker watches is no reason for a mark.
+    if time_down is none and change <= 0m { expect record.deviations.is_empty() }
+    if change == 0m and later_change == 0m { expect record.missed_timing == (real_minutes > 4) }
+  })
+}
+
 test "the status counts a lot that has just finished once, before and after a restart"
     with scenarios {
   with_worker(process => {
