@@ -7,10 +7,12 @@
   rolling and drying are timed from it. A machine that couldn't start has to report a delay.
 - **What should happen to leaf that has spoiled, or to a basket that was keyed in wrongly?** Nothing
   can be taken back or thrown out yet. A late lot is marked, and still goes through.
-- **If the clock was set back, and the worker then stops, was it put right in between?** The worker
-  can't tell. It assumes not, since it must never miss a mark. If that's wrong, it counts too much
-  time, so it may end a rest early or mark a lot needlessly. The exception is a clock that has made
-  up more than a day, which it believes. To be safe, put the clock right while the worker is running.
+- **Should a lot that may have missed its timing count as one that did?** When the clock jumps, the
+  worker can't know how long a stage really took, and may end a rest early. So it marks all the leaf
+  in the factory `clock_jumped`, and sets `missed_timing`. The alternative is the mark alone.
+- **Can the computer's clock be trusted while the worker is down?** A change that's made then, and
+  that leaves the clock past the last save, looks just like downtime. It can cut a rest short or hide
+  an overrun, with no mark. Only change the clock while the worker is running.
 
 ## What must always hold
 1. Leaf from different trial plots never shares a lot.
@@ -47,8 +49,12 @@
 - A lot keeps the recipe that it was opened with. The worker won't start on a layout that leaves
   out a trough or a machine that has leaf in it, or whose troughs are too small for a queued basket.
 - If the clock is set back, the factory's time runs on from where it was, through restarts too,
-  until the clock is put right or the factory is empty. A clock that's put forward past the
-  factory's time counts as time that has passed.
+  until the clock is put right, or the factory is empty and no machine is delayed. A restart assumes
+  that it hasn't been put right, unless it has made up over a day. A clock that's put forward past
+  the factory's time counts as time that has passed.
+- The clock has jumped if it goes 30 seconds or more past the factory's time, as it also does when
+  the computer sleeps. So it has if the worker starts with the clock behind its last save, or from
+  a state that was saved 30 seconds or more ahead of the clock.
 - The worker exits with 1 if it can't save or print. It won't start if its state is damaged, is
   missing while there are records, or is older than a record. To start from such a backup anyway,
   move the newer records elsewhere: their lot numbers will be used again.

@@ -56,7 +56,8 @@ one lot. It's read when the worker starts. Its `recipe` may change any of these:
 | `roll_minutes`, `rest_minutes`, `dry_minutes` | 30, 120, 25 | How long those stages take |
 | `tolerance_minutes` | 10 | How far rolling and drying may be from their times, and how far the rest may run over |
 
-A lot that goes outside these limits is marked, and carries on. NOTES.md has the finer rules.
+A lot that goes outside these limits is marked, and carries on. So is one whose times may be wrong
+because the clock jumped. NOTES.md has the finer rules.
 
 ## What's proved
 
@@ -85,7 +86,8 @@ A lot that goes outside these limits is marked, and carries on. NOTES.md has the
   time, and a lot that its scale makes ready waits from its last reading or the end of its shortest
   wither, whichever is later. A lot's times and recipe never change afterwards.
 - A lot's timing marks name exactly the stages that have run over so far, or that ended too soon.
-  Its record has those marks, and says `missed_timing` exactly when there was such a stage.
+  Its record has those marks, and says `missed_timing` exactly when there was such a stage, or the
+  lot is marked `clock_jumped`. Noting a jump gives every unfinished lot that mark, for good.
 
 **Records and reports**
 - No lot number is used twice, so long as the saved state is kept. Refusing an older copy that would
@@ -110,8 +112,9 @@ modules can call. None of this shows that a lot is ever started, or that the flo
   first. In those runs, a crew that hears only the announcements checks each record against its own
   book.
 - Reading reports, a record's JSON, and the rest of what's printed.
-- That the factory's time stays true when the clock is set back or put right. The arithmetic is
-  proved, but not the worker's use of it. NOTES.md has a case that it can't tell.
+- That when the clock is changed, either the factory's time stays true or its leaf is marked, queued
+  leaf included. The arithmetic is proved, but not all of the worker's use of it. NOTES.md has a
+  change that it can't see.
 - That accepted reports and records survive kills, power cuts and disk faults, in simulation.
 - That a state from the first version can still be read.
 - Several stations at once, in simulation and on real sockets.

@@ -5,7 +5,12 @@ import ./layout { Recipe }
 import ./lots { Lot, Stage }
 import ./units { Grams, show_grams, show_minutes }
 
-pub type Deviation = too_short(Miss) | too_long(Miss) | off_target(WitherMiss) | ready_by_hand
+pub type Deviation =
+  | too_short(Miss)
+  | too_long(Miss)
+  | off_target(WitherMiss)
+  | ready_by_hand
+  | clock_jumped
 
 pub data Miss { stage: Stage, minutes: Int, limit_minutes: Int }
 pub data WitherMiss { grams: Grams, target_grams: Int }
@@ -41,7 +46,9 @@ fn of_stage(lot: Lot, stage: Stage, now: Moment) -> Deviation? {
 }
 
 pub fn of_timing(lot: Lot, now: Moment) -> List<Deviation> {
-  Stage.all.filter_map(stage => of_stage(lot, stage, now))
+  var found = Stage.all.filter_map(stage => of_stage(lot, stage, now))
+  if lot.has_doubtful_times { found.push(:clock_jumped) }
+  found
 }
 
 pub fn of_withering(lot: Lot) -> List<Deviation> {
@@ -103,6 +110,7 @@ pub spec fn names_each_miss(marks: [Deviation], lot: Lot, now: Moment) -> Bool {
 pub fn all(lot: Lot, now: Moment) -> List<Deviation> {
   // A lot is marked from the minute that it misses its timing, and not just in its record.
   claim names_each_miss(result, lot, now)
+  claim result.has(:clock_jumped) == lot.has_doubtful_times
 
   of_timing(lot, now) + of_withering(lot)
 }
@@ -114,5 +122,6 @@ pub fn Deviation.describe(self) -> Text {
     :too_long(miss) => "{miss.stage.name} for over {show_minutes(miss.limit_minutes)}"
     :off_target(miss) => "withered to {show_grams(miss.grams)}, not {show_grams(miss.target_grams)}"
     :ready_by_hand => "called ready by hand"
+    :clock_jumped => "the clock jumped, so its times may be wrong"
   }
 }

@@ -27,6 +27,8 @@ pub type Factory {
   pub readonly delays: Map<Text, Moment> = Map(),
   // How far its time is ahead of the system's clock, since that was set back.
   pub readonly clock_lead: Duration = 0s,
+  // Its time just before the clock last jumped, unless it has been at rest since.
+  pub readonly jumped_at: Moment? = none,
 }
   // Every gram that a plot sent is in the queue, in a lot or finished.
   // allow(slow-guard): an estate has few plots, and only the worker writes this state.
@@ -163,8 +165,12 @@ pub fn Factory.advance(edit self, now: Moment) {
   // Time never goes back while there's leaf in the factory.
   claim if @now < old @now { @lots.is_empty() and @queue.is_empty() }
 
-  // If the clock goes back, a delay that's over mustn't begin again.
-  if @is_at_rest() { @delays.clear() }
+  // If the clock goes back, a delay that's over mustn't begin again, or an old jump mark new leaf.
+  if @is_at_rest() {
+    @delays.clear()
+    @jumped_at = none
+  }
+
   @now = now
   for index in 0..@lots.size {
     if @lots[index].stage is :filling and @lots[index].closes_at() <= now {
@@ -176,6 +182,18 @@ pub fn Factory.advance(edit self, now: Moment) {
 }
 
 pub fn Factory.note_clock_lead(edit self, lead: Duration) { @clock_lead = lead }
+
+// Marks every lot that's being timed. A basket in the queue passes the mark to the lot that it
+// opens.
+pub fn Factory.note_clock_jump(edit self) {
+  claim @jumped_at == @now
+  claim every lot in @lots { lot.stage is :finished or lot.has_doubtful_times }
+
+  @jumped_at = @now
+  for index in 0..@lots.size {
+    if @lots[index].stage is not :finished { @lots[index].doubt_times() }
+  }
+}
 
 fn Factory.has_ticket(self, ticket: Str) -> Bool {
   @queue.any(basket => basket.ticket == ticket)
@@ -233,7 +251,9 @@ fn Factory.place(edit self, position: Size) -> Bool {
 
   trough = @free_trough() else return false
   @lots_opened += 1
-  @lots.push(Lot.new(@lots_opened, trough, @layout.recipe, basket, @now))
+  var lot = Lot.new(@lots_opened, trough, @layout.recipe, basket, @now)
+  if @jumped_at is some(jump) and basket.arrived <= jump { lot.doubt_times() }
+  @lots.push(lot)
   _ = @queue.remove(position)
   true
 }

@@ -197,3 +197,22 @@ test "a new layout has to have a place for all the leaf" {
   expect factory.refit(Layout { ..small_layout(), trough_grams: 19_999 }) fails Refusal { .. }
   factory.refit(small_layout(troughs: ["T2"], dryers: ["D2"]))
 }
+
+test "a jump of the clock marks the leaf that's here, even if it's queued, and no later leaf" {
+  var factory = with_baskets([("P1", 1_000), ("P2", 1_000)], small_layout(["T1"]))
+  factory.note_clock_jump()
+  factory.advance(dawn + 1m)
+  factory.receive("B2", "P3", 1_000)
+  factory.refit(small_layout(["T1", "T2", "T3"]))
+  factory.fill_troughs()
+  expect factory.lots.map(lot => lot.has_doubtful_times) == [true, true, false]
+}
+
+test "a jump of the clock in an empty factory marks nothing" {
+  var factory = with_baskets([])
+  factory.note_clock_jump()
+  factory.advance(dawn + each(-1h, 0h, 1h))
+  factory.receive("B0", "P1", 1_000)
+  factory.fill_troughs()
+  expect not factory.lots[0].has_doubtful_times
+}

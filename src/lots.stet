@@ -29,6 +29,8 @@ pub type Lot {
   pub readonly roller: Name? = none,
   pub readonly dryer: Name? = none,
   pub readonly made_grams: Grams? = none,
+  // Whether the clock jumped while its leaf was here, so that its times may not be true.
+  pub readonly has_doubtful_times: Bool = false,
 }
   // Leaf from different trial plots never shares a lot.
   claim every basket in @baskets { basket.plot == @plot }
@@ -129,6 +131,7 @@ pub spec fn Lot.follows_from(self, was: Lot, now: Moment) -> Bool {
     and was.baskets.is_prefix_of(@baskets)
     and was.began.is_prefix_of(@began)
     and @is_timed_at(now, was.began.size)
+    and (if was.has_doubtful_times { @has_doubtful_times })
     and (if Int(was.stage) >= Int(Stage.rolling) { @roller == was.roller })
     and (if Int(was.stage) >= Int(Stage.drying) { @dryer == was.dryer })
     and if was.stage is :finished { @made_grams == was.made_grams }
@@ -143,6 +146,8 @@ pub fn Lot.add(edit self, basket: Basket, trough_grams: Grams) -> Bool {
   @fresh_grams += basket.grams
   true
 }
+
+pub fn Lot.doubt_times(edit self) { @has_doubtful_times = true }
 
 pub fn Lot.closes_at(self) -> Moment { @began[Int(Stage.filling)] + minutes(@recipe.fill_minutes) }
 

@@ -373,7 +373,9 @@ test "a rest that's cut short by a clock that's put forward is marked" with scen
     scenarios.move_clock(3m)
     tell("delay R1 0")
     expect process.stdout().contains("DRY L1")
-    expect dry_first_lot(process).missed_timing
+    expect process.stdout().contains("L1 is marked: the clock jumped")
+    record = dry_first_lot(process)
+    expect record.missed_timing and record.deviations == [:clock_jumped]
   })
 }
 

@@ -61,8 +61,9 @@ pub fn of(lot: Lot) -> Record {
       and timing.minutes == minutes_in(lot, timing.stage)
   }
 
-  // A lot that missed its timing is always marked, and no other is.
-  claim result.missed_timing == not kept_its_timing(lot)
+  // A lot that missed its timing is always marked, and so is one that may have. No other is.
+  claim result.missed_timing == (lot.has_doubtful_times or not kept_its_timing(lot))
+  claim result.deviations.has(:clock_jumped) == lot.has_doubtful_times
   claim deviations.names_each_miss(result.deviations, lot, lot.since())
 
   // The record is of one plot's baskets, and all of their grams are either tea or lost.

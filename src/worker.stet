@@ -39,12 +39,9 @@ pub fn run(home: Folder) {
     fail error.other("{system.unquoted_line(refusal.reason)}")
   }
 
-  var worker = Worker {
-    folder: home,
-    factory,
-    announcer: Announcer(),
-    timekeeper: timekeeper.resume(factory.now, factory.clock_lead, Clock.now(), Clock.monotonic()),
-  }
+  keeper = timekeeper.resume(factory.now, factory.clock_lead, Clock.now(), Clock.monotonic())
+  if keeper.has_jumped { factory.note_clock_jump() }
+  var worker = Worker { folder: home, factory, announcer: Announcer(), timekeeper: keeper }
 
   listener = net.listen_at(home.socket())
   with Desk = mailbox.new() {
@@ -66,8 +63,11 @@ fn Worker.work(edit self) {
 }
 
 fn Worker.read_clock(edit self) -> Moment {
+  claim if @timekeeper.has_jumped { Factory.note_clock_jump called }
+
   system_time = Clock.now()
   now = @timekeeper.read(system_time, Clock.monotonic(), @factory.is_at_rest())
+  if @timekeeper.has_jumped { @factory.note_clock_jump() }
   lead = now - system_time
 
   // The two clocks aren't read at the same instant, so the lead always wavers a little.
