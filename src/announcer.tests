@@ -23,6 +23,14 @@ test "a booking is announced again only when it has moved enough to matter" {
   expect announcer.news(factory) == ["L1 is rebooked: D1 at Fri 23:50"]
 }
 
+test "a dryer that's out for a week doesn't seem to be booked for tonight" {
+  var factory = with_ready_lots(1), announcer = Announcer()
+  planner.settle(edit factory)
+  _ = announcer.news(factory)
+  reports.apply(edit factory, :delay("D1", 7 * 24 * 60 + 160))
+  expect announcer.news(factory) == ["L1 is rebooked: D1 at 2027-01-15 23:40"]
+}
+
 test "an overdue machine and a lot's mark are each announced once" {
   var factory = with_ready_lots(1), announcer = Announcer(), lines = List<Text>()
   for minute in 0..45 {
