@@ -1,5 +1,9 @@
+import zone
+import ./announcer { Announcer }
+import ./planner
 import ./reports
-import ./samples { evening, small_layout, with_baskets }
+import ./samples { evening, small_layout, with_baskets, with_ready_lots }
+import ./units { Minutes }
 
 test "the board shows each lot, each delay, and where each plot's grams are" {
   var factory =
@@ -25,4 +29,33 @@ test "the board shows each lot, each delay, and where each plot's grams are" {
     "P3           700       0      700         0         0",
     "P4           900     900        0         0         0",
   ]
+}
+
+// A reader takes a weekday to mean the nearest one, so any other time needs its date.
+fn tells_of(text: Str, before: Str, at: Moment, now: Moment) -> Bool {
+  local = at + 330m
+  text.contains(before + zone.format("%F %R", local))
+    or ((at - now).abs() < 84h and text.contains(before + zone.format("%a %R", local)))
+}
+
+test "each time that's shown or announced can be read, however far off it is" (
+  delay: Minutes,
+  time_down: Minutes,
+) {
+  var factory = with_ready_lots(2)
+  planner.settle(edit factory)
+  factory.advance(evening + time_down * 1m)
+  for machine in ["R1", "D1"] { reports.apply(edit factory, :delay(machine, delay)) }
+
+  var announcer = Announcer()
+  for text in [show(factory), announcer.news(factory).join("\n")] {
+    for lot in factory.lots {
+      booking = lot.booking else panic("both lots are booked")
+      for slot in [booking.roll, booking.dry] {
+        expect tells_of(text, "{slot.machine} at ", slot.from, factory.now)
+      }
+    }
+  }
+
+  expect tells_of(show(factory), "ready    ", evening, factory.now)
 }
