@@ -25,7 +25,8 @@
 7. No lot number is used twice.
 
 ## Other rules
-- Everything is timed in whole minutes of the clock.
+- Everything is timed in whole minutes of the clock. A time that's over three days off is shown with
+  its date, and not its weekday.
 - A basket is never split, so one that's heavier than a trough's load is refused. One that doesn't
   fit in its plot's open trough closes that trough, and opens the next.
 - Baskets that find no trough wait in order of arrival, without holding up plots that have one open.

@@ -57,7 +57,7 @@ fn Told.catch_up(edit self, lot: Lot, now: Moment, edit lines: List<Text>) {
   }
 
   if lot.stage != @stage {
-    lines.push(describe_stage(lot))
+    lines.push(describe_stage(lot, now))
     @stage = lot.stage
 
     // The order to roll names the dryer.
@@ -75,7 +75,7 @@ fn Told.catch_up(edit self, lot: Lot, now: Moment, edit lines: List<Text>) {
   }
 }
 
-fn describe_stage(lot: Lot) -> Text {
+fn describe_stage(lot: Lot, now: Moment) -> Text {
   // An order names the machine that the lot is counted as being in, and that its record will show.
   claim if lot.stage is :rolling and lot.roller is some(roller) {
     result.starts_with("ROLL L{lot.number} from {lot.trough} on {roller} at ")
@@ -86,10 +86,11 @@ fn describe_stage(lot: Lot) -> Text {
   }
 
   label = lot.label()
-  since = show_day_time(lot.since())
+  since = show_day_time(lot.since(), now)
   match (lot.stage, lot.booking, lot.made_grams) {
     (:rolling, some(booking), _) => {
-      "ROLL {label} from {lot.trough} on {booking.roll.machine} at {since}, for {booking.dry.show()}"
+      dryer = booking.dry.show(now)
+      "ROLL {label} from {lot.trough} on {booking.roll.machine} at {since}, for {dryer}"
     }
     (:drying, some(booking), _) => "DRY {label} in {booking.dry.machine} at {since}"
     (:resting, _, _) => "{label} is resting from {since}"
@@ -107,9 +108,9 @@ fn booking_news(lot: Lot, told: Booking?, now: Moment) -> Text? {
   }
 
   slots = if lot.is_in_trough() {
-    "{booking.roll.show()}, then {booking.dry.show()}"
+    "{booking.roll.show(now)}, then {booking.dry.show(now)}"
   } else {
-    booking.dry.show()
+    booking.dry.show(now)
   }
 
   before = told else return "is booked: {slots}"

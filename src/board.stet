@@ -24,11 +24,11 @@ fn lot_table(factory: Factory) -> List<Text> {
       lot.plot,
       lot.trough,
       lot.stage.name,
-      show_day_time(lot.since()),
+      show_day_time(lot.since(), factory.now),
       weight(lot),
       readiness(lot, factory.now),
-      lot.booking.map(booking => booking.roll.show()) else "",
-      lot.booking.map(booking => booking.dry.show()) else "",
+      lot.booking.map(booking => booking.roll.show(factory.now)) else "",
+      lot.booking.map(booking => booking.dry.show(factory.now)) else "",
       deviations.all(lot, factory.now).map(deviation => deviation.describe()).join("; "),
     ])
   }
@@ -45,7 +45,7 @@ fn weight(lot: Lot) -> Text {
 
 fn readiness(lot: Lot, now: Moment) -> Text {
   if lot.stage is not :withering { return "" }
-  show_day_time(lot.ready_estimate(now) else return "stalled")
+  show_day_time(lot.ready_estimate(now) else return "stalled", now)
 }
 
 fn delay_lines(factory: Factory) -> List<Text> {

@@ -11,4 +11,4 @@ pub fn Slot.clashes_with(self, other: Slot) -> Bool {
   @machine == other.machine and @from < other.until and other.from < @until
 }
 
-pub fn Slot.show(self) -> Text { "{@machine} at {show_day_time(@from)}" }
+pub fn Slot.show(self, now: Moment) -> Text { "{@machine} at {show_day_time(@from, now)}" }

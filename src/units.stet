@@ -20,8 +20,10 @@ pub fn minutes(count: Minutes) -> Duration { count * 1m }
 
 pub fn show_time(at: Moment) -> Text { zone.format("%F %R", at + estate_offset) }
 
-// For a time within a few days of now.
-pub fn show_day_time(at: Moment) -> Text { zone.format("%a %R", at + estate_offset) }
+// A weekday only names a time that's within a few days of now, so any other gets its date.
+pub fn show_day_time(at: Moment, now: Moment) -> Text {
+  if (at - now).abs() <= 72h { zone.format("%a %R", at + estate_offset) } else { show_time(at) }
+}
 
 pub fn show_minutes(count: Int) -> Text {
   if count < 60 { "{count}m" } else { "{count / 60}h{(count % 60).zero_pad(2)}m" }
@@ -30,7 +32,7 @@ pub fn show_minutes(count: Int) -> Text {
 pub fn show_grams(grams: Int) -> Text { "{grams.with_commas()} g" }
 
 expect show_time(Moment.epoch()) == "1970-01-01 05:30"
-expect show_day_time(Moment.epoch() + 19h) == "Fri 00:30"
+expect show_day_time(Moment.epoch() + 19h, Moment.epoch()) == "Fri 00:30"
 expect show_minutes(59) == "59m" and show_minutes(65) == "1h05m"
 expect show_grams(12_500) == "12,500 g"
 expect is_name("TRI-2025/4") and not is_name("") and not is_name("a b") and not is_name("a\n")
