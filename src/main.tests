@@ -235,6 +235,17 @@ test "a worker doesn't start afresh over damaged or missing state" with scenario
 
 fn saved_state() -> List<u8> { read_file_bytes("f/state") else panic("there's no state") }
 
+test "a worker doesn't start from a state in which one bit has changed" with scenarios {
+  with_worker(process => {
+    tell("basket TICKET-1 P1 10000")
+    process.signal(:kill)
+    write_file("f/state", saved_state().replace("TICKET-1", "TICKET-3"))
+    second = start_command("run f")
+    expect second.wait_for_exit(5s) == 1
+    expect second.stderr() == "tealots: the saved state is damaged\n"
+  })
+}
+
 test "a worker doesn't start from a backup that's older than a record" with scenarios {
   with_worker(process => {
     backup = saved_state()
