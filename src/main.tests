@@ -246,6 +246,24 @@ test "a worker doesn't start from a state in which one bit has changed" with sce
   })
 }
 
+test "a state is turned away whichever of its bytes is changed, and wherever it's cut"
+    with scenarios {
+  with_worker(process => {
+    roll_first_lot(process)
+    process.signal(:kill)
+    good = saved_state()
+    for at, byte in good {
+      for rest in [concat([[byte ^ 1], good[at + 1..]]), List<u8>()] {
+        write_file("f/state", concat([good[..at], rest]))
+        expect run_command("status f") == failure("the saved state is damaged")
+      }
+    }
+
+    write_file("f/state", good)
+    expect run_command("status f").exit_code == 0
+  })
+}
+
 test "a worker doesn't start from a backup that's older than a record" with scenarios {
   with_worker(process => {
     backup = saved_state()
