@@ -121,7 +121,7 @@ modules can call. None of this shows that a lot is ever started, or that the flo
 
 ## What's checked as it runs
 
-The saved state is checked against the rules on plots, grams, lot numbers, places and bookings each
-time that it's read, and one that breaks them counts as damaged. Each start that the planner
+Each time that the saved state is read, it's checked against its checksum and the rules on plots,
+grams, lot numbers, places and bookings. One that fails them counts as damaged. Each start that the planner
 proposes is checked against the rules on machines, and the lot waits if it fails them. The worker
 would stop rather than move the factory's time back while there's leaf in it.

@@ -1,5 +1,6 @@
 // The folder that a worker keeps: its layout, its saved state and the finished lots' records.
 import bytes
+import crc
 import error
 import io
 import json
@@ -36,7 +37,7 @@ pub fn Folder.load(self) -> Factory? {
     return none
   }
 
-  bytes.try_decode<Factory>(saved) else fail error.other("the saved state is damaged")
+  decode_state(saved) else fail error.other("the saved state is damaged")
 }
 
 // A state that was put back from a backup would finish some lots again, or give out their numbers
@@ -59,14 +60,32 @@ fn lot_number(file_name: Str) -> Int? {
 
 pub fn Folder.save(self, factory: Factory) {
   claim if succeeds { io.save returned _ }
-  claim before io.save(_, contents, durable) { durable and contents == bytes.encode(factory) }
+  claim before io.save(_, contents, durable) { durable and contents == encode_state(factory) }
 
-  io.save("{@top}/state", bytes.encode(factory))
+  io.save("{@top}/state", encode_state(factory))
+}
+
+// This is followed by a checksum of the rest. The first versions saved just the rest.
+const state_tag = "tealots\n"
+
+fn encode_state(factory: Factory) -> List<u8> {
+  body = bytes.encode(factory)
+  var saved = copy state_tag.bytes
+  saved.put_be32(crc.crc32(0, body))
+  saved.extend(body)
+  saved
+}
+
+fn decode_state(saved: [u8]) -> Factory? {
+  checked = saved.strip_prefix(state_tag) else return bytes.try_decode<Factory>(saved)
+  checksum = try checked.be32(0)
+  body = checked[4..]
+  if crc.crc32(0, body) == checksum { bytes.try_decode<Factory>(body) } else { none }
 }
 
 // The tests that a state is given as it's read never turn away one that the worker saved.
 pub proof fn state_reads_back(factory: Factory) {
-  claim bytes.try_decode<Factory>(bytes.encode(factory)) == factory
+  claim decode_state(encode_state(factory)) == factory
 }
 
 fn Folder.record_path(self, label: Str) -> Path { "{@top}/records/{label}.json" }

@@ -3,7 +3,7 @@
 const first_state: [u8] = embed "golden/first.state"
 
 test "a state that the first version saved can still be read" {
-  saved = bytes.try_decode<Factory>(first_state) else panic("it can't be read")
+  saved = decode_state(first_state) else panic("it can't be read")
   expect saved.lots.map(lot => lot.stage)
     == [:finished, :drying, :resting, :rolling, :ready, :withering, :filling]
   expect saved.queue.map(basket => basket.ticket) == ["B8"]
