@@ -95,7 +95,8 @@ because the clock jumped. NOTES.md has the finer rules.
 - The worker files a lot's record before that lot leaves. The record has the lot's own number,
   baskets, recipe, places, times and tea, and its tea and loss add up to its baskets' weight.
 - `ready`, `rolled` and `dried` are always taken for a lot at that stage, unless its tea would
-  outweigh its leaf. A refused report changes nothing.
+  outweigh its leaf. A refused report changes nothing. Only a report sets or lifts a delay, adds a
+  reading or calls a lot ready.
 - The state is saved between taking a report and saying `ok`, and before any order is printed. The
   bytes that are saved always read back as the same state.
 

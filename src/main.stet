@@ -24,6 +24,11 @@ claim never uses factory.Factory.receive except [reports.apply]
 claim never uses factory.Factory.end_rolling except [reports.apply]
 claim never uses factory.Factory.end_drying except [reports.apply]
 
+// Nor does anything else lift a delay, make up a reading or call a lot ready.
+claim never uses factory.Factory.delay except [reports.apply]
+claim never uses factory.Factory.weigh except [reports.apply]
+claim never uses factory.Factory.call_ready except [reports.apply]
+
 const refused_exit_code = 3
 const byte_order_mark = "\u{feff}"
 

@@ -56,6 +56,11 @@ pub fn apply(edit factory: Factory, report: Report) {
   claim before Factory.end_rolling(_, lot) { report == :rolled(lot) }
   claim before Factory.end_drying(_, lot, grams) { report == :dried(lot, grams) }
 
+  // The same goes for a delay, a reading and a person's word.
+  claim before Factory.delay(_, machine, length) { report == :delay(machine, length) }
+  claim before Factory.weigh(_, trough, grams) { report == :weight(trough, grams) }
+  claim before Factory.call_ready(_, lot) { report == :ready(lot) }
+
   // No report is dropped or refused here. It stands or falls by the factory's own rules.
   claim succeeds
     or Factory.receive failed _
