@@ -5,14 +5,28 @@
   come from a layout file, and the default recipe is a guess at orthodox black tea.
 - **Does the worker's order start a stage, or does the machine confirm it?** Here the order does, so
   rolling and drying are timed from it. A machine that couldn't start has to report a delay.
+- **Should a report say when it happened?** It's timed when it's taken. If a roller finishes on time
+  while the worker is down, and reports up to 10 minutes later, the rest is that much longer than
+  its record says, with no mark.
+- **When a roller runs late, whose dryer is it?** The lot whose rest ends first gets it. So a late
+  lot can take the slot of one that was on time, and then both are marked. A lot is also rolled
+  while another roller is overdue, which risks that. The alternative is that the late lot waits
+  longer.
+- **Should a ready lot be held back if later readings say that it's still wet?** It stays ready, and
+  is rolled and marked. Holding it would let one bad reading stop good leaf.
+- **Are tickets ever used again?** Here they may be, once their lot has finished, so a basket that's
+  sent again after that is counted twice. If they never are, the worker could refuse them for good.
+- **Should a station that says nothing be disconnected?** It never is. One that keeps opening
+  connections and leaves them open can use them all up, and new stations then get no answer.
 - **What should happen to leaf that has spoiled, or to a basket that was keyed in wrongly?** Nothing
-  can be taken back or thrown out yet. A late lot is marked, and still goes through.
+  can be taken back or thrown out yet. A late lot is marked, and still goes through. Nor can a
+  wrong weight of tea be put right, and it's taken even if it's more than the withered leaf weighed.
 - **Should a lot that may have missed its timing count as one that did?** When the clock jumps, the
   worker can't know how long a stage really took, and may end a rest early. So it marks all the leaf
   in the factory `clock_jumped`, and sets `missed_timing`. The alternative is the mark alone.
 - **Can the computer's clock be trusted while the worker is down?** A change that's made then, and
-  that leaves the clock past the last save, looks just like downtime. It can cut a rest short or hide
-  an overrun, with no mark. Only change the clock while the worker is running.
+  that leaves the clock past the last save, looks just like downtime. It can cut a rest short or
+  hide an overrun, with no mark. Only change the clock while the worker is running.
 
 ## What must always hold
 1. Leaf from different trial plots never shares a lot.
@@ -38,9 +52,11 @@
 - A later reading in the same minute replaces the earlier one.
 - A lot is ready when its last two readings are at or under the target, and it has had the shortest
   wither. An estimate alone never makes it ready, so a lot with a dead scale needs `ready`.
-- The estimate comes from the last three hours of readings. Until they span half an hour, it's the
-  middle of the recipe's range. A lot that would need over 48 more hours is stalled, and isn't booked.
-- Rolled leaf has first call on the dryers. The other lots are booked in the order that they're ready.
+- The estimate comes from the last three hours of readings, and the one before. Until they span half
+  an hour, it's the middle of the recipe's range. A lot that would need over 48 more hours is
+  stalled, and isn't booked.
+- Rolled leaf has first call on the dryers. The other lots are booked in the order that they're
+  ready.
 - A machine that keeps a lot past its time, and hasn't reported a delay, is overdue. Nothing is
   rolled for an overdue dryer, and nothing at all while a rolled lot is counting on one.
 - A delay replaces the machine's last one, and stands even if its lot comes out sooner.
@@ -58,7 +74,8 @@
   a state that was saved 30 seconds or more ahead of the clock.
 - The worker exits with 1 if it can't save or print. It won't start if its state is damaged, is
   missing while there are records, or is older than a record. To start from such a backup anyway,
-  move the newer records elsewhere: their lot numbers will be used again.
+  move the newer records elsewhere: their lot numbers will be used again. A backup with no record
+  since is accepted, and the reports that came after it are lost.
 - A line of over 4,096 bytes ends that station's connection. A last line with no newline may have
   been cut off, so the socket ignores it and `send` refuses it.
 - `status` shows the last saved state, which a running worker saves at least every minute.

@@ -27,9 +27,10 @@ on, with its times in UTC.
 
 ## Reports
 
-Any number of stations can report at once. Each one runs `send`, which reads lines from standard
-input if it's given no report, or writes lines to the Unix socket data/socket. The answer is `ok`,
-or `refused:` and why. `send` exits with 3 if a report was refused, and with 1 if there was no answer.
+Hundreds of stations can report at once: 512, under the usual limit of 1,024 open files, and any
+more wait for one to hang up. Each one runs `send`, which reads lines from standard input if it's
+given no report, or writes lines to the Unix socket data/socket. The answer is `ok`, or `refused:`
+and why. `send` exits with 3 if a report was refused, and with 1 if there was no answer.
 
 | Report | Meaning |
 |-|-|
@@ -73,7 +74,7 @@ because the clock jumped. NOTES.md has the finer rules.
 - A lot starts rolling only with a dryer booked for the very end of its rest. That dryer is in the
   layout, and isn't delayed past then, overdue with another lot, due to be still drying one, or
   booked by another lot for any of that time. Once a lot is rolling, it's never without a booking,
-  though a delay or a new layout can still move it.
+  though a delay, a new layout, or any lot's early or late machine can still move it.
 - Drying never starts before the rest is over, counting in whole minutes of the factory's time.
 - No two lots are in the same trough, roller or dryer, and each of those is in the layout. No lot
   goes into a machine that's delayed, and a delay stands until it's over or is replaced.
@@ -98,7 +99,8 @@ because the clock jumped. NOTES.md has the finer rules.
   outweigh its leaf. A refused report changes nothing. Only a report sets or lifts a delay, adds a
   reading or calls a lot ready.
 - The state is saved between taking a report and saying `ok`, and before any order is printed. The
-  bytes that are saved always read back as the same state.
+  bytes that are saved always read back as the same state. Passing the answer on to the station is
+  only tested.
 
 Rules about a change are proved of each of the factory's own methods, which are all that other
 modules can call. None of this shows that a lot is ever started, or that the floor obeys an order.
@@ -108,7 +110,8 @@ modules can call. None of this shows that a lot is ever started, or that the flo
 - The estimates of readiness, when a lot counts as withered, and the marks that aren't about timing.
 - The planner: that bookings never overlap, that every lot gets through, and that rolled leaf never
   waits if the machines keep their times. These are tried on generated runs of a small factory,
-  which have several recipes. For the first two, they also have edited layouts and hours of downtime.
+  which have several recipes. For the first two, they also have edited layouts and hours of
+  downtime.
 - That every order and timing mark is announced, and that no basket waits longer than its lot's
   first. In those runs, a crew that hears only the announcements checks each record against its own
   book.
@@ -117,12 +120,12 @@ modules can call. None of this shows that a lot is ever started, or that the flo
   leaf included. The arithmetic is proved, but not all of the worker's use of it. NOTES.md has a
   change that it can't see.
 - That accepted reports and records survive kills, power cuts and disk faults, in simulation.
-- That a state from the first version can still be read.
+- That a state from the first version can still be read, and that a damaged one is turned away.
 - Several stations at once, in simulation and on real sockets.
 
 ## What's checked as it runs
 
 Each time that the saved state is read, it's checked against its checksum and the rules on plots,
-grams, lot numbers, places and bookings. One that fails them counts as damaged. Each start that the planner
-proposes is checked against the rules on machines, and the lot waits if it fails them. The worker
-would stop rather than move the factory's time back while there's leaf in it.
+grams, lot numbers, places and bookings. One that fails them counts as damaged. Each start that the
+planner proposes is checked against the rules on machines, and the lot waits if it fails them. The
+worker would stop rather than move the factory's time back while there's leaf in it.
