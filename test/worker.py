@@ -2,6 +2,8 @@
 # Tries the built worker, $PROGRAM, with real sockets and signals. It runs in an empty folder.
 import json
 import os
+import resource
+import select
 import socket
 import subprocess
 import time
@@ -14,8 +16,13 @@ def tealots(*words, input=""):
     return subprocess.run([PROGRAM, *words], input=input, capture_output=True, text=True, timeout=60)
 
 
-def start_worker():
-    worker = subprocess.Popen([PROGRAM, "run", "f"], stdout=open("orders", "a"))
+def start_worker(open_files=1024):
+    worker = subprocess.Popen(
+        [PROGRAM, "run", "f"],
+        stdout=open("orders", "a"),
+        stderr=open("log", "w"),
+        preexec_fn=lambda: resource.setrlimit(resource.RLIMIT_NOFILE, (open_files, open_files)),
+    )
     for _ in range(200):
         if tealots("send", "f", "hello").returncode == 3:
             return worker
@@ -29,6 +36,15 @@ def connect():
     station.settimeout(30)
     station.connect("f/socket")
     return station
+
+
+def is_dropped(station):
+    return bool(select.select([station], [], [], 0)[0]) and station.recv(100) == b""
+
+
+def log_lines():
+    with open("log") as log:
+        return log.read().splitlines()
 
 
 def send_baskets(plot):
@@ -59,6 +75,15 @@ try:
 
     accounts = [line.split()[:2] for line in tealots("status", "f").stdout.splitlines() if line[:1] == "P"]
     assert accounts[1:] == [[plot, "25,000"] for plot in plots], accounts
+
+    # There's room for 512. The first nine make way for the last eight, and for `send`.
+    began = time.monotonic()
+    silent = [connect() for _ in range(520)]
+    answer = tealots("send", "f", "basket", "B1", "P1", "14000")
+    assert (answer.returncode, answer.stdout) == (0, "ok\n"), answer
+    assert time.monotonic() - began >= 10
+    assert [n for n, station in enumerate(silent) if is_dropped(station)] == list(range(9))
+    assert len(log_lines()) == 9, log_lines()
 finally:
     worker.kill()
     worker.wait()
