@@ -17,8 +17,9 @@ pub shared port Desk = mailbox.Mailbox<List<u8>, Text>
 pub fn refused(reason: Str) -> Text { "refused: {reason}" }
 
 // Each station has a task of its own, so one that's slow or silent holds up no other.
-pub fn serve(listener: net.Conn) {
+pub fn serve(listener: net.Conn, room: Int) {
   tasks.workers(
+    max_tasks: room,
     () => listener.next_client(),
     station => {
       answer_lines(station) catch _ {

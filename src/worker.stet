@@ -45,7 +45,7 @@ pub fn run(home: Folder) {
 
   listener = net.listen_at(home.socket())
   with Desk = mailbox.new() {
-    tasks.cancel_when(() => worker.work(), () => stations.serve(listener))
+    tasks.cancel_when(() => worker.work(), () => stations.serve(listener, tasks.as_many_as_fit))
   }
 
   fail error.other("the socket has stopped taking stations")

@@ -1,0 +1,148 @@
+// These tests fill a socket that has room for just three stations.
+import sim
+import server/scenarios { HostProcess, start_command }
+
+const small_room = 3
+
+// Stands in for the worker. It prints each line that it takes, and answers with the same line.
+fn echo_lines() -> u8 {
+  listener = net.listen_at("socket") catch _ { return 1 }
+  with Desk = mailbox.new() {
+    tasks.cancel_when(
+      () => mailbox.serve(Desk, line => {
+        Console.print(line.utf8_lossy())
+        line.utf8_lossy()
+      }),
+      () => serve(listener, small_room),
+    )
+  }
+
+  1
+}
+
+fn with_socket(scene: fn(HostProcess)) {
+  sim.set_max_delay(0ms)
+  scenarios.run(echo_lines, autostart: false, () => {
+    process = start_command("")
+    scenarios.wait(1s)
+    scenarios.main_host().run_function(() => scene(process))
+  })
+}
+
+// A station's own view of its connection.
+type Caller { connection: net.Conn, sent: Text = "", heard: List<u8> = [] }
+
+fn Caller.new() -> Caller { Caller { connection: net.connect_at("socket") } }
+
+fn Caller.send(edit self, text: Str) {
+  @connection.add(text)
+  @sent.add(text)
+}
+
+// Reads any answers that have come, and returns whether the worker has hung up.
+fn Caller.is_dropped(edit self) -> Bool {
+  loop {
+    :ok(count) = Net.read_some(@connection, edit @heard, 4096) else return true
+    if count == 0 { return false }
+  }
+}
+
+fn Caller.whole_lines(self) -> Str { @sent[..(@sent.find_last('\n') else -1) + 1] }
+
+type Action = connect | send_line(Choice) | send_part(Choice) | hang_up(Choice)
+type Choice = Int where 0 <= it < 6
+type Pause = Int where 0 <= it <= 4
+type Fate = waiting | served | dropped | left
+
+// The callers, and a model of what should have become of each by `now`.
+type Crowd {
+  now: MonotonicTime,
+  callers: List<Caller> = [],
+  fates: List<Fate> = [],
+  // Those that are served, with when each fell silent. The one that's been silent longest is first.
+  silences: List<(Int, MonotonicTime)> = [],
+}
+
+fn Crowd.pick(self, among: [Fate], choice: Choice) -> Int? {
+  found = List.filled_by(@fates.size, index => index).filter(index => among.has(@fates[index]))
+  if found.is_empty() { none } else { found[choice % found.size] }
+}
+
+fn Crowd.act(edit self, action: Action) {
+  match action {
+    :connect => {
+      @callers.push(Caller())
+      @fates.push(:waiting)
+    }
+    :send_line(choice) => {
+      index = @pick([:waiting, :served], choice) else return
+      @callers[index].send("line from {index}\n")
+      @silences.retain(((other, _)) => other != index)
+      if @fates[index] is :served { @silences.push((index, @now)) }
+    }
+    :send_part(choice) => {
+      index = @pick([:waiting, :served], choice) else return
+      @callers[index].send("part ")
+    }
+    :hang_up(choice) => {
+      index = @pick([:served], choice) else return
+      Net.close(@callers[index].connection)
+      @silences.retain(((other, _)) => other != index)
+      @fates[index] = :left
+    }
+  }
+}
+
+fn Crowd.wait(edit self, length: Duration) {
+  end = @now + length
+  while @fates.find(:waiting) is some(newcomer) {
+    if @silences.size == small_room {
+      (quietest, since) = @silences[0]
+      if since + 10s > end { break }
+      @now = max(@now, since + 10s)
+      @fates[quietest] = :dropped
+      _ = @silences.remove(0)
+    }
+
+    @fates[newcomer] = :served
+    @silences.push((newcomer, @now))
+  }
+
+  @now = end
+  _ = tasks.sleep(end - Clock.monotonic())
+}
+
+fn Crowd.check(edit self, worker: HostProcess) {
+  var taken = ""
+  for index, edit caller in @callers {
+    fate = @fates[index]
+    if fate is not :left { expect caller.is_dropped() == (fate is :dropped) }
+    expect caller.heard.utf8_lossy() == if fate is :waiting { "" } else { caller.whole_lines() }
+    taken.add(caller.heard.utf8_lossy())
+  }
+
+  expect worker.stdout().lines().sorted() == taken.lines().sorted()
+  expect worker.stderr().count("dropped a station") == @fates.count(fate => fate is :dropped)
+}
+
+test "whoever comes, speaks or goes, each station is served, kept and dropped just when it should be" (
+  steps: [(Pause, Action); 30],
+) with scenarios {
+  with_socket(worker => {
+    var crowd = Crowd { now: Clock.monotonic() }
+
+    // Each step comes 50 ms later in its two seconds, so no two silences end at the same instant.
+    for (pause, action) in List.filled(small_room, (Pause(0), Action.connect)) + copy steps[..] {
+      crowd.wait(pause * 2s + 25ms)
+      crowd.check(worker)
+      crowd.act(action)
+      crowd.wait(25ms)
+      crowd.check(worker)
+    }
+
+    // Nobody is kept out for good, and then nobody is dropped, however long they're silent.
+    crowd.wait(2h)
+    crowd.check(worker)
+    expect not crowd.fates.has(:waiting)
+  })
+}
