@@ -16,8 +16,6 @@
   is rolled and marked. Holding it would let one bad reading stop good leaf.
 - **Are tickets ever used again?** Here they may be, once their lot has finished, so a basket that's
   sent again after that is counted twice. If they never are, the worker could refuse them for good.
-- **Should a station that says nothing be disconnected?** It never is. One that keeps opening
-  connections and leaves them open can use them all up, and new stations then get no answer.
 - **What should happen to leaf that has spoiled, or to a basket that was keyed in wrongly?** Nothing
   can be taken back or thrown out yet. A late lot is marked, and still goes through. Nor can a
   wrong weight of tea be put right, and it's taken even if it's more than the withered leaf weighed.
@@ -37,6 +35,8 @@
 5. A lot that missed its timing is always marked. Its times and its recipe are never rewritten.
 6. A report that was answered `ok` is never lost, and every finished lot gets its record.
 7. No lot number is used twice.
+8. Silent connections never keep a working station out for good, and dropping one never loses a
+   report that was answered `ok`.
 
 ## Other rules
 - Everything is timed in whole minutes of the clock. A time that's over three days off is shown with
@@ -78,4 +78,10 @@
   since is accepted, and the reports that came after it are lost.
 - A line of over 4,096 bytes ends that station's connection. A last line with no newline may have
   been cut off, so the socket ignores it and `send` refuses it.
+- There's room for one station for every two open files that the worker may have, and for each
+  128 KB of any limit on its memory. New stations are taken on in the order that they connected.
+- A station's silence counts from when the worker took or refused its last whole line, or else from
+  when it was taken on. Part of a line doesn't end a silence, and is ignored if its station is
+  dropped. A station isn't dropped while its line is waiting for the worker, but one that's stuck
+  because it won't read its answers counts as silent.
 - `status` shows the last saved state, which a running worker saves at least every minute.

@@ -27,10 +27,14 @@ on, with its times in UTC.
 
 ## Reports
 
-Hundreds of stations can report at once: 512, under the usual limit of 1,024 open files, and any
-more wait for one to hang up. Each one runs `send`, which reads lines from standard input if it's
-given no report, or writes lines to the Unix socket data/socket. The answer is `ok`, or `refused:`
-and why. `send` exits with 3 if a report was refused, and with 1 if there was no answer.
+Each station runs `send`, which reads lines from standard input if it's given no report, or writes
+lines to the Unix socket data/socket. The answer is `ok`, or `refused:` and why. `send` exits with 3
+if a report was refused, and with 1 if there was no answer.
+
+There's room for 512 stations at once, under the usual limit of 1,024 open files. When a new one
+finds no room, the worker hangs up on the station that has been silent longest, and notes that on
+standard error. That one has to have been silent for 10 seconds, and until then the new one waits.
+While there's room, nobody is dropped.
 
 | Report | Meaning |
 |-|-|
@@ -102,6 +106,11 @@ because the clock jumped. NOTES.md has the finer rules.
   bytes that are saved always read back as the same state. Passing the answer on to the station is
   only tested.
 
+**Stations**
+- A station is only chosen to be dropped when there's no room, and it has been silent longest, for
+  10 seconds or more. A new one is never told to wait past the time when there's such a station.
+  Timing the silences, hanging up and taking the new station on are only tested.
+
 Rules about a change are proved of each of the factory's own methods, which are all that other
 modules can call. None of this shows that a lot is ever started, or that the floor obeys an order.
 
@@ -121,7 +130,7 @@ modules can call. None of this shows that a lot is ever started, or that the flo
   change that it can't see.
 - That accepted reports and records survive kills, power cuts and disk faults, in simulation.
 - That a state from the first version can still be read, and that a damaged one is turned away.
-- Several stations at once, in simulation and on real sockets.
+- Several stations at once, and more than there's room for, in simulation and on real sockets.
 
 ## What's checked as it runs
 

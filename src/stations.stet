@@ -2,9 +2,11 @@
 // each line, and get a line back.
 import error
 import net
+import runtime
 import streams
 import tasks
 import server/mailbox
+import ./roster { Room, Roster, Station }
 
 pub const accepted = "ok"
 
@@ -14,27 +16,96 @@ const max_line_bytes = 4096
 // Takes a line to the task that owns the factory, and brings back its answer.
 pub shared port Desk = mailbox.Mailbox<List<u8>, Text>
 
+shared port Served = Roster { advise, add, remove, note }
+
+// A station's place on the roster, which is freed however its task ends.
+unique type Place { id: Int } cleanup free_place(id)
+
+const place_freed = tasks.Notify.new()
+
 pub fn refused(reason: Str) -> Text { "refused: {reason}" }
 
+// Allows each station two open files, and 64 KB out of half of any limit on memory.
+pub fn room_that_fits() -> Room {
+  by_files = (runtime.read(:handles) else panic("a process has a limit on open files")) / 2
+  memory = runtime.read(:memory_limit) else return by_files
+  min(by_files, memory / 2 / (64 << 10))
+}
+
 // Each station has a task of its own, so one that's slow or silent holds up no other.
-pub fn serve(listener: net.Conn, room: Int) {
-  tasks.workers(
-    max_tasks: room,
-    () => listener.next_client(),
-    station => {
-      answer_lines(station) catch _ {
-        if not tasks.is_canceled() {
-          Log.line("lost a station: it hung up early, or sent too long a line")
+pub fn serve(listener: net.Conn, room: Room) {
+  with Served = Roster(room) {
+    tasks.workers(
+      // The extra one is for a station that's waiting for room. Any more wait in the listener.
+      max_tasks: room + 1,
+      () => next_station(listener),
+      ((station, place)) => {
+        answer_lines(station, place) catch _ {
+          if not tasks.is_canceled() {
+            Log.line("lost a station: it hung up early, or sent too long a line")
+          }
         }
+      },
+    )
+  }
+}
+
+// Waits for a station to connect, and then for there to be room for it.
+fn next_station(listener: net.Conn) -> tasks.Next<(net.Conn, Place)> {
+  station = match take listener.next_client() {
+    :ok(client) => client
+    :not_yet => return :not_yet
+    :done => return :done
+  }
+
+  while not tasks.is_canceled() {
+    match Served.advise(Clock.monotonic()) {
+      :take_on => {
+        place = Place { id: Served.add(station.id(), Clock.monotonic()) }
+        return :ok((station, place))
       }
-    },
-  )
+      :wait(length) => _ = place_freed.wait(length)
+      :drop(_, silent) if is_owed_a_turn(silent) => _ = tasks.sleep(1ms)
+      :drop(id, silent) => hang_up(id, silent)
+    }
+  }
+
+  :done
+}
+
+// If the worker has been held up, as by a slow disk, a station that has spoken can still look
+// silent. One that won't read its answer isn't let off, however much more it has sent.
+fn is_owed_a_turn(station: Station) -> Bool {
+  match station.activity {
+    :listening => Net.peek(station.connection) is :has_input
+    :deciding => true
+    :answering => false
+  }
+}
+
+fn hang_up(id: Int, station: Station) {
+  Net.cancel_holder(station.connection)
+  Net.close(station.connection)
+  Served.remove(id)
+  silence = (Clock.monotonic() - station.silent_since) / 1s
+  Log.line("dropped a station that was silent for {silence} s, to make room for a new one")
+}
+
+fn free_place(id: Int) {
+  Served.remove(id)
+  place_freed.wake_all()
 }
 
 // A line that's cut off is never passed on, since the start of a weight is also a weight.
-fn answer_lines(station: net.Conn) {
+fn answer_lines(station: net.Conn, place: Place) {
   var lines = streams.LineReader.new_fail_fast(max_line_bytes)
-  while station.next_line(edit lines) { station.add(mailbox.call(Desk, copy lines.line()) + "\n") }
+  while station.next_line(edit lines) {
+    Served.note(place.id, :deciding, Clock.monotonic())
+    answer = mailbox.call(Desk, copy lines.line())
+    Served.note(place.id, :answering, Clock.monotonic())
+    station.add(answer + "\n")
+    Served.note(place.id, :listening, Clock.monotonic())
+  }
 }
 
 // A station's end of the socket.

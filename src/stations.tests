@@ -4,12 +4,14 @@ import server/scenarios { HostProcess, start_command }
 
 const small_room = 3
 
-// Stands in for the worker. It prints each line that it takes, and answers with the same line.
+// Stands in for the worker. It prints each line that it takes, and answers with the same line. One
+// takes it 15 seconds.
 fn echo_lines() -> u8 {
   listener = net.listen_at("socket") catch _ { return 1 }
   with Desk = mailbox.new() {
     tasks.cancel_when(
       () => mailbox.serve(Desk, line => {
+        if line == "slow".bytes { _ = tasks.sleep(15s) }
         Console.print(line.utf8_lossy())
         line.utf8_lossy()
       }),
@@ -48,6 +50,34 @@ fn Caller.is_dropped(edit self) -> Bool {
 }
 
 fn Caller.whole_lines(self) -> Str { @sent[..(@sent.find_last('\n') else -1) + 1] }
+
+test "a station makes way after just 10 seconds, whatever the clock or its half line says"
+    with scenarios {
+  with_socket(worker => {
+    var first = Caller()
+    _others = [Caller(), Caller()]
+    var late = Caller()
+    late.send("hello\n")
+    scenarios.move_clock(each(-1h, 0h, 1h))
+    _ = tasks.sleep(9_990ms)
+    first.send("basket B1 P1 14")
+    expect not first.is_dropped() and worker.stdout() == ""
+    _ = tasks.sleep(20ms)
+    expect first.is_dropped() and worker.stdout() == "hello\n"
+    expect worker.stderr()
+      == "dropped a station that was silent for 10 s, to make room for a new one\n"
+  })
+}
+
+test "a station isn't dropped while it's waiting for the worker's answer" with scenarios {
+  with_socket(_ => {
+    var callers = List.filled_by(small_room + 1, _ => Caller())
+    callers[0].send("slow\n")
+    _ = tasks.sleep(16s)
+    expect not callers[0].is_dropped() and callers[0].heard == "slow\n".bytes
+    expect callers[1].is_dropped()
+  })
+}
 
 type Action = connect | send_line(Choice) | send_part(Choice) | hang_up(Choice)
 type Choice = Int where 0 <= it < 6

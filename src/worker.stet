@@ -45,7 +45,10 @@ pub fn run(home: Folder) {
 
   listener = net.listen_at(home.socket())
   with Desk = mailbox.new() {
-    tasks.cancel_when(() => worker.work(), () => stations.serve(listener, tasks.as_many_as_fit))
+    tasks.cancel_when(
+      () => worker.work(),
+      () => stations.serve(listener, stations.room_that_fits()),
+    )
   }
 
   fail error.other("the socket has stopped taking stations")

@@ -4,6 +4,7 @@ import json
 import os
 import resource
 import select
+import signal
 import socket
 import subprocess
 import time
@@ -39,12 +40,22 @@ def connect():
 
 
 def is_dropped(station):
-    return bool(select.select([station], [], [], 0)[0]) and station.recv(100) == b""
+    poll = select.poll()
+    poll.register(station, select.POLLHUP)
+    return bool(poll.poll(0))
 
 
-def log_lines():
+def ask(station, report):
+    station.sendall(report + b"\n")
+    return station.recv(1000)
+
+
+# Nothing else should have been logged.
+def drops_logged():
     with open("log") as log:
-        return log.read().splitlines()
+        lines = log.readlines()
+    assert all(line.startswith("dropped a station") for line in lines), lines
+    return len(lines)
 
 
 def send_baskets(plot):
@@ -83,7 +94,37 @@ try:
     assert (answer.returncode, answer.stdout) == (0, "ok\n"), answer
     assert time.monotonic() - began >= 10
     assert [n for n, station in enumerate(silent) if is_dropped(station)] == list(range(9))
-    assert len(log_lines()) == 9, log_lines()
+    assert drops_logged() == 9
+
+    # Now there's room for 32. One station never reads its answers, so the worker's write is stuck.
+    worker.kill()
+    worker.wait()
+    worker = start_worker(open_files=64)
+    deaf = connect()
+    deaf.sendall(b"x\n" * 20000)
+    time.sleep(2)
+    scale = connect()
+    assert ask(scale, b"basket B2 P8 700") == b"ok\n"
+    gate, *silent = [connect() for _ in range(30)]
+    time.sleep(11)
+    scale.sendall(b"basket B3 P8 12")
+    assert drops_logged() == 0
+
+    newcomers = [connect(), connect()]
+    for station in newcomers:
+        assert ask(station, b"delay R1 0") == b"ok\n"
+    assert is_dropped(deaf) and is_dropped(scale) and not is_dropped(gate)
+
+    # The gate is next to go, but it speaks while the worker is held up, and so isn't silent.
+    worker.send_signal(signal.SIGSTOP)
+    os.waitpid(worker.pid, os.WUNTRACED)
+    late = connect()
+    gate.sendall(b"basket B4 P8 50\n")
+    worker.send_signal(signal.SIGCONT)
+    assert gate.recv(100) == b"ok\n" and ask(late, b"delay R1 0") == b"ok\n"
+    assert not is_dropped(gate) and is_dropped(silent[0])
+    assert drops_logged() == 3
+    assert tealots("status", "f").stdout.splitlines()[-1].split()[:2] == ["P8", "750"]
 finally:
     worker.kill()
     worker.wait()
