@@ -45,6 +45,47 @@ test "a bad layout is reported" with scenarios {
   })
 }
 
+const brief_layout = """
+  \{"troughs": ["T1"], "trough_grams": 60000, "rollers": ["R1"], "dryers": ["D1"],
+   "recipe": \{"fill_minutes": 10, "wither_min_minutes": 20, "wither_max_minutes": 60}}
+  """
+
+fn dated(lines: Str) -> Text { lines.lines().map(line => "2027-01-08 {line}\n").join("") }
+
+fn expect_replay(log: Str, output: Str, layout: Str = brief_layout) {
+  with_tool(() => {
+    write_file("layout.json", layout)
+    write_file("day.log", dated(log))
+    expect run_command("replay layout.json day.log") == CommandResult { stdout: dated(output) }
+  })
+}
+
+test "tea that outweighs its withered leaf is refused, and the lot stays in its dryer"
+    with scenarios {
+  log = """
+    06:00 basket B1 P1 40000
+    06:29 weight T1 22000
+    06:30 weight T1 22000
+    07:00 rolled L1
+    09:25 dried L1 39000
+    09:26 dried L1 9000
+    """
+
+  output = """
+    06:00  LOAD B1 into T1 for L1, of plot P1
+    06:10  L1 is withering in T1
+    06:10  L1 is booked: R1 at Fri 06:50, then D1 at Fri 09:20
+    06:30  ROLL L1 from T1 on R1 at Fri 06:30, for D1 at Fri 09:00
+    07:00  L1 is resting from Fri 07:00
+    09:00  DRY L1 in D1 at Fri 09:00
+    09:25  line 5 is refused: L1 can't make over 22,000 g of tea: check the weight
+    09:26  D1 is overdue, and has to report its lot or a delay
+    09:26  L1 is finished: 40,000 g of leaf made 9,000 g
+    """
+
+  expect_replay(log, output)
+}
+
 // A lot is ready 4 minutes after it opens, and then takes 2, 3 and 2 minutes.
 const quick_layout = """
   \{"troughs": ["T1", "T2", "T3", "T4"], "trough_grams": 50000, "rollers": ["R1"], "dryers": ["D1"],
