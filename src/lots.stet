@@ -249,8 +249,19 @@ pub fn Lot.start_drying(edit self, dryer: Name, now: Moment) {
   @stage = :drying
 }
 
+// Tea never outweighs its fresh leaf. Nor does it outweigh the withered leaf, unless it's less than
+// a gram over the recipe's target, since then it may be the scale that was wrong.
+pub spec fn Lot.could_make(self, tea_grams: Grams) -> Bool {
+  tea_grams <= @fresh_grams
+    and ((@readings.last() is some(last) and tea_grams <= last.grams)
+      or (tea_grams - 1) * 100 < @fresh_grams * @recipe.wither_percent)
+}
+
 pub fn Lot.end_drying(edit self, made_grams: Grams, now: Moment) {
   proved require @stage is :drying
+
+  // As a claim on the type, this would turn away an older state whose tea was too heavy.
+  proved require @could_make(made_grams)
 
   @made_grams = made_grams
   @began.push(now)

@@ -162,8 +162,9 @@ pub fn Factory.start_drying(edit self, index: Size) -> Bool {
 }
 
 pub fn Factory.end_drying(edit self, number: Int, made_grams: Grams) {
+  // A weight that a drying lot could have made is always taken, and no other is.
   claim succeeds == any lot in old @lots {
-    lot.number == number and lot.stage is :drying and made_grams <= lot.fresh_grams
+    lot.number == number and lot.stage is :drying and lot.could_make(made_grams)
   }
 
   claim if fails { identical(self, old self) }
