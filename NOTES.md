@@ -18,7 +18,7 @@
   sent again after that is counted twice. If they never are, the worker could refuse them for good.
 - **What should happen to leaf that has spoiled, or to a basket that was keyed in wrongly?** Nothing
   can be taken back or thrown out yet. A late lot is marked, and still goes through. Nor can a
-  wrong weight of tea be put right, and it's taken even if it's more than the withered leaf weighed.
+  wrong weight of tea be put right, if it was within the limit.
 - **Should a lot that may have missed its timing count as one that did?** When the clock jumps, the
   worker can't know how long a stage really took, and may end a rest early. So it marks all the leaf
   in the factory `clock_jumped`, and sets `missed_timing`. The alternative is the mark alone.
@@ -37,6 +37,8 @@
 7. No lot number is used twice.
 8. Silent connections never keep a working station out for good, and dropping one never loses a
    report that was answered `ok`.
+9. No lot is taken as making more tea than its last reading or its target weight, whichever is
+   greater. A weight within that limit and the fresh weight is always taken from a drying lot.
 
 ## Other rules
 - Everything is timed in whole minutes of the clock. A time that's over three days off is shown with
@@ -62,7 +64,9 @@
 - A delay replaces the machine's last one, and stands even if its lot comes out sooner.
 - A rebooking is announced once it has moved by a tenth of the time left, and by at least 5 minutes
   (30 while withering), or once a withered lot's next machine changes. `status` has the exact plan.
-- Made tea that weighs more than the fresh leaf did is refused.
+- The target weight that limits a lot's tea is its own `wither_percent` of its fresh weight, rounded
+  up to a whole gram. With no reading, that's the limit. Tea that weighs more than the fresh leaf
+  did is refused for that reason first.
 - A lot keeps the recipe that it was opened with. The worker won't start on a layout that leaves
   out a trough or a machine that has leaf in it, or whose troughs are too small for a queued basket.
 - If the clock is set back, the factory's time runs on from where it was, through restarts too,

@@ -45,6 +45,9 @@ While there's room, nobody is dropped.
 | `dried L1 6900` | L1 is out of its dryer, and made 6,900 g of tea. |
 | `delay D1 40` | Roller or dryer D1 won't be free for the next 40 minutes. 0 lifts a delay. |
 
+A lot can't make more tea than its last reading or its target weight, whichever is greater, or than
+its fresh weight. A `dried` that says more is refused, and the lot stays in its dryer.
+
 ## The layout
 
 layout.json names the `troughs`, `rollers` and `dryers`, and gives `trough_grams`, the most leaf in
@@ -99,8 +102,9 @@ because the clock jumped. NOTES.md has the finer rules.
   replace a record is only tested.
 - The worker files a lot's record before that lot leaves. The record has the lot's own number,
   baskets, recipe, places, times and tea, and its tea and loss add up to its baskets' weight.
-- `ready`, `rolled` and `dried` are always taken for a lot at that stage, unless its tea would
-  outweigh its leaf. A refused report changes nothing. Only a report sets or lifts a delay, adds a
+- `ready` and `rolled` are always taken for a lot at that stage. `dried` is taken for a drying lot
+  exactly when its tea is within both its fresh weight and the greater of its last reading and its
+  target weight. A refused report changes nothing. Only a report sets or lifts a delay, adds a
   reading or calls a lot ready.
 - The state is saved between taking a report and saying `ok`, and before any order is printed. The
   bytes that are saved always read back as the same state. Passing the answer on to the station is

@@ -257,6 +257,13 @@ pub spec fn Lot.could_make(self, tea_grams: Grams) -> Bool {
       or (tea_grams - 1) * 100 < @fresh_grams * @recipe.wither_percent)
 }
 
+// The greater of its last reading and its target weight.
+pub fn Lot.most_tea(self) -> Int {
+  target_grams = (@fresh_grams * @recipe.wither_percent).ceil_div(100)
+  last = @readings.last() else return target_grams
+  max(last.grams, target_grams)
+}
+
 pub fn Lot.end_drying(edit self, made_grams: Grams, now: Moment) {
   proved require @stage is :drying
 

@@ -180,6 +180,13 @@ pub fn Factory.end_drying(edit self, number: Int, made_grams: Grams) {
     fail Refusal { reason: "L{number} was only {show_grams(fresh_grams)} when it was fresh" }
   }
 
+  most_tea = @lots[index].most_tea()
+  if made_grams > most_tea {
+    fail Refusal {
+      reason: "L{number} can't make over {show_grams(most_tea)} of tea: check the weight",
+    }
+  }
+
   @lots[index].end_drying(made_grams, @now)
 }
 

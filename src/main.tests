@@ -86,6 +86,114 @@ test "tea that outweighs its withered leaf is refused, and the lot stays in its 
   expect_replay(log, output)
 }
 
+test "a lot that was rolled wet can make as much tea as its last reading" with scenarios {
+  log = """
+    06:00 basket B1 P1 40000
+    06:20 weight T1 33000
+    06:29 weight T1 30000
+    06:30 ready L1
+    07:00 rolled L1
+    09:25 dried L1 30001
+    09:26 dried L1 30000
+    """
+
+  output = """
+    06:00  LOAD B1 into T1 for L1, of plot P1
+    06:10  L1 is withering in T1
+    06:10  L1 is booked: R1 at Fri 06:50, then D1 at Fri 09:20
+    06:30  ROLL L1 from T1 on R1 at Fri 06:30, for D1 at Fri 09:00
+    06:30  L1 is marked: called ready by hand
+    06:30  L1 is marked: withered to 30,000 g, not 22,000 g
+    07:00  L1 is resting from Fri 07:00
+    09:00  DRY L1 in D1 at Fri 09:00
+    09:25  line 6 is refused: L1 can't make over 30,000 g of tea: check the weight
+    09:26  D1 is overdue, and has to report its lot or a delay
+    09:26  L1 is finished: 40,000 g of leaf made 30,000 g
+    """
+
+  expect_replay(log, output)
+}
+
+test "a scale that read too low doesn't keep a true weight of tea out" with scenarios {
+  log = """
+    06:00 basket B1 P1 40000
+    06:29 weight T1 9000
+    06:30 weight T1 9000
+    07:00 rolled L1
+    09:25 dried L1 22001
+    09:26 dried L1 9400
+    """
+
+  output = """
+    06:00  LOAD B1 into T1 for L1, of plot P1
+    06:10  L1 is withering in T1
+    06:10  L1 is booked: R1 at Fri 06:50, then D1 at Fri 09:20
+    06:30  ROLL L1 from T1 on R1 at Fri 06:30, for D1 at Fri 09:00
+    06:30  L1 is marked: withered to 9,000 g, not 22,000 g
+    07:00  L1 is resting from Fri 07:00
+    09:00  DRY L1 in D1 at Fri 09:00
+    09:25  line 5 is refused: L1 can't make over 22,000 g of tea: check the weight
+    09:26  D1 is overdue, and has to report its lot or a delay
+    09:26  L1 is finished: 40,000 g of leaf made 9,400 g
+    """
+
+  expect_replay(log, output)
+}
+
+test "with no reading, a lot can make its target weight, rounded up" with scenarios {
+  log = """
+    06:00 basket B1 P1 10001
+    06:30 ready L1
+    07:00 rolled L1
+    09:25 dried L1 10002
+    09:26 dried L1 5502
+    09:27 dried L1 5501
+    """
+
+  output = """
+    06:00  LOAD B1 into T1 for L1, of plot P1
+    06:10  L1 is withering in T1
+    06:10  L1 is booked: R1 at Fri 06:50, then D1 at Fri 09:20
+    06:30  ROLL L1 from T1 on R1 at Fri 06:30, for D1 at Fri 09:00
+    06:30  L1 is marked: called ready by hand
+    07:00  L1 is resting from Fri 07:00
+    09:00  DRY L1 in D1 at Fri 09:00
+    09:25  line 4 is refused: L1 was only 10,001 g when it was fresh
+    09:26  D1 is overdue, and has to report its lot or a delay
+    09:26  line 5 is refused: L1 can't make over 5,501 g of tea: check the weight
+    09:27  L1 is finished: 10,001 g of leaf made 5,501 g
+    """
+
+  expect_replay(log, output)
+}
+
+test "a reading over the fresh weight doesn't let more tea than that in" with scenarios {
+  log = """
+    06:00 basket B1 P1 40000
+    06:29 weight T1 42000
+    06:30 ready L1
+    07:00 rolled L1
+    09:25 dried L1 40001
+    09:26 dried L1 40000
+    """
+
+  output = """
+    06:00  LOAD B1 into T1 for L1, of plot P1
+    06:10  L1 is withering in T1
+    06:10  L1 is booked: R1 at Fri 06:50, then D1 at Fri 09:20
+    06:30  ROLL L1 from T1 on R1 at Fri 06:30, for D1 at Fri 09:00
+    06:30  L1 is marked: called ready by hand
+    06:30  L1 is marked: withered to 42,000 g, not 22,000 g
+    07:00  L1 is resting from Fri 07:00
+    09:00  DRY L1 in D1 at Fri 09:00
+    09:25  line 5 is refused: L1 was only 40,000 g when it was fresh
+    09:26  D1 is overdue, and has to report its lot or a delay
+    09:26  L1 is finished: 40,000 g of leaf made 40,000 g
+    """
+
+  expect_replay(log, output)
+}
+
 // A lot is ready 4 minutes after it opens, and then takes 2, 3 and 2 minutes.
 const quick_layout = """
   \{"troughs": ["T1", "T2", "T3", "T4"], "trough_grams": 50000, "rollers": ["R1"], "dryers": ["D1"],
@@ -367,6 +475,27 @@ test "after a restart, a lot keeps its own recipe and uses the new layout's drye
     second = start_worker()
     tell("rolled L1")
     wait_to_hear(second, "DRY L1 in D2")
+  })
+}
+
+test "a lot's own recipe limits its tea, and a refused weight reaches no record" with scenarios {
+  percent = each(30, 95)
+  with_worker(process => {
+    roll_first_lot(process)
+    process.signal(:kill)
+    recipe = "\"wither_percent\": {percent}, \"fill_minutes\""
+    write_file("f/layout.json", quick_layout.replace(`"fill_minutes"`, recipe))
+    second = start_worker()
+    tell("rolled L1")
+    wait_to_hear(second, "DRY L1")
+    expect run_command("send f dried L1 5501") == CommandResult {
+      exit_code: 3,
+      stdout: "refused: L1 can't make over 5,500 g of tea: check the weight\n",
+    }
+
+    expect read_file("f/records/L1.json") is none
+    tell("dried L1 5500")
+    expect record_of("L1").weights.made_grams == 5_500
   })
 }
 
