@@ -1,30 +1,13 @@
 # Notes
 
 ## Open questions
-- **What are the estate's real numbers?** The spec gives no times, weights or machines. They all
-  come from a layout file, and the default recipe is a guess at orthodox black tea.
-- **Does the worker's order start a stage, or does the machine confirm it?** Here the order does, so
-  rolling and drying are timed from it. A machine that couldn't start has to report a delay.
-- **Should a report say when it happened?** It's timed when it's taken. If a roller finishes on time
-  while the worker is down, and reports up to 10 minutes later, the rest is that much longer than
-  its record says, with no mark.
-- **When a roller runs late, whose dryer is it?** The lot whose rest ends first gets it. So a late
-  lot can take the slot of one that was on time, and then both are marked. A lot is also rolled
-  while another roller is overdue, which risks that. The alternative is that the late lot waits
-  longer.
-- **Should a ready lot be held back if later readings say that it's still wet?** It stays ready, and
-  is rolled and marked. Holding it would let one bad reading stop good leaf.
-- **Are tickets ever used again?** Here they may be, once their lot has finished, so a basket that's
-  sent again after that is counted twice. If they never are, the worker could refuse them for good.
-- **What should happen to leaf that has spoiled, or to a basket that was keyed in wrongly?** Nothing
-  can be taken back or thrown out yet. A late lot is marked, and still goes through. Nor can a
-  wrong weight of tea be put right, if it was within the limit.
-- **Should a lot that may have missed its timing count as one that did?** When the clock jumps, the
-  worker can't know how long a stage really took, and may end a rest early. So it marks all the leaf
-  in the factory `clock_jumped`, and sets `missed_timing`. The alternative is the mark alone.
-- **Can the computer's clock be trusted while the worker is down?** A change that's made then, and
-  that leaves the clock past the last save, looks just like downtime. It can cut a rest short or
-  hide an overrun, with no mark. Only change the clock while the worker is running.
+- **Should a flood of connections be cleared faster?** Each one keeps its place for 10 seconds, so
+  at 1,024 open files the line moves by 512 in that time. Behind more than about 1,000 waiting ones,
+  `send` may give up after its 30 seconds, and its report is then still taken when its turn comes.
+  Behind 4,096, the most that Linux usually queues, that's 80 seconds.
+- **What should happen to leaf that has spoiled, or to a basket that was keyed in wrongly?** These
+  will have a ticket of their own. Nothing can be taken back or thrown out yet, and a late lot is
+  marked, and still goes through. Nor can a wrong weight of tea be put right once it's taken.
 
 ## What must always hold
 1. Leaf from different trial plots never shares a lot.
@@ -43,22 +26,30 @@
 ## Other rules
 - Everything is timed in whole minutes of the clock. A time that's over three days off is shown with
   its date, and not its weekday.
+- The worker's order starts a stage, so rolling and drying are timed from it. A machine that
+  couldn't start has to report a delay.
+- A report is timed when it's taken. So if a roller finishes while the worker is down, and reports
+  within the tolerance, the rest is that much longer than its record says, with no mark.
+- The default recipe in README.md is the estate's, and fresh leaf counts as 22% dry matter.
 - A basket is never split, so one that's heavier than a trough's load is refused. One that doesn't
   fit in its plot's open trough closes that trough, and opens the next.
 - Baskets that find no trough wait in order of arrival, without holding up plots that have one open.
 - A ticket is refused while its leaf is in the factory, so a basket is safe to send twice until its
-  lot finishes. After that the ticket can be used again.
+  lot finishes. After that the ticket can be used again, and the same basket would count twice.
 - Names are ASCII letters, digits and `-_./`, and case matters: `p7` and `P7` are different plots.
 - Withering is timed from when the trough closes, and readings before then are refused. So is a
   reading of 22% of the fresh weight or less, or of more than 110%.
 - A later reading in the same minute replaces the earlier one.
 - A lot is ready when its last two readings are at or under the target, and it has had the shortest
   wither. An estimate alone never makes it ready, so a lot with a dead scale needs `ready`.
+- A ready lot stays ready, whatever later readings say. If the last is off target, it's rolled and
+  marked.
 - The estimate comes from the last three hours of readings, and the one before. Until they span half
   an hour, it's the middle of the recipe's range. A lot that would need over 48 more hours is
   stalled, and isn't booked.
-- Rolled leaf has first call on the dryers. The other lots are booked in the order that they're
-  ready.
+- Rolled leaf has first call on the dryers, in the order that its rests end. So a late roller's lot
+  keeps its turn, even if a lot that was on time then waits and is marked too. The other lots are
+  booked in the order that they're ready, and may be rolled while another roller is overdue.
 - A machine that keeps a lot past its time, and hasn't reported a delay, is overdue. Nothing is
   rolled for an overdue dryer, and nothing at all while a rolled lot is counting on one.
 - A delay replaces the machine's last one, and stands even if its lot comes out sooner.
@@ -75,11 +66,13 @@
   the factory's time counts as time that has passed.
 - The clock has jumped if it goes 30 seconds or more past the factory's time, as it also does when
   the computer sleeps. So it has if the worker starts with the clock behind its last save, or from
-  a state that was saved 30 seconds or more ahead of the clock.
+  a state that was saved 30 seconds or more ahead of the clock. A jump may end a rest early, so all
+  the leaf in the factory is marked `clock_jumped`, which counts as `missed_timing`.
 - The worker exits with 1 if it can't save or print. It won't start if its state is damaged, is
   missing while there are records, or is older than a record. To start from such a backup anyway,
-  move the newer records elsewhere: their lot numbers will be used again. A backup with no record
-  since is accepted, and the reports that came after it are lost.
+  move the newer records elsewhere: their lot numbers will be used again.
+- Two things can't be detected: a clock that's changed while the worker is down, and a backup with
+  no record since. README.md gives these limits.
 - A line of over 4,096 bytes ends that station's connection. A last line with no newline may have
   been cut off, so the socket ignores it and `send` refuses it.
 - There's room for one station for every two open files that the worker may have, and for each

@@ -67,6 +67,14 @@ one lot. It's read when the worker starts. Its `recipe` may change any of these:
 A lot that goes outside these limits is marked, and carries on. So is one whose times may be wrong
 because the clock jumped. NOTES.md has the finer rules.
 
+## What it can't detect
+
+- **A clock that's changed while the worker is down,** and left past the last save, looks just like
+  downtime. It can cut a rest short or hide an overrun, with no mark. Only change the clock while
+  the worker is running.
+- **A backup of the state with no record filed since** looks just like the latest state. The worker
+  starts from it, and the reports that came after it are lost.
+
 ## What's proved
 
 **Plots and grams**
@@ -130,8 +138,8 @@ modules can call. None of this shows that a lot is ever started, or that the flo
   book.
 - Reading reports, a record's JSON, and the rest of what's printed.
 - That when the clock is changed, either the factory's time stays true or its leaf is marked, queued
-  leaf included. The arithmetic is proved, but not all of the worker's use of it. NOTES.md has a
-  change that it can't see.
+  leaf included. The arithmetic is proved, but not all of the worker's use of it. The change that it
+  can't detect is left out.
 - That accepted reports and records survive kills, power cuts and disk faults, in simulation.
 - That a state from the first version can still be read, and that a damaged one is turned away.
 - Several stations at once, and more than there's room for, in simulation and on real sockets.

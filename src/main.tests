@@ -194,6 +194,48 @@ test "a reading over the fresh weight doesn't let more tea than that in" with sc
   expect_replay(log, output)
 }
 
+test "a late roller's lot keeps its turn, so dryers go in the order that rests end" with scenarios {
+  layout = brief_layout.replace(`"T1"`, `"T1", "T2"`).replace(`"R1"`, `"R1", "R2"`)
+  log = """
+    06:00 basket B1 P1 40000
+    06:00 basket B2 P2 40000
+    06:29 weight T1 22000
+    06:29 weight T2 22000
+    06:30 weight T1 22000
+    06:30 weight T2 22000
+    07:00 delay R1 20
+    07:20 rolled L1
+    07:25 rolled L2
+    09:45 dried L1 9100
+    10:10 dried L2 9000
+    """
+
+  output = """
+    06:00  LOAD B1 into T1 for L1, of plot P1
+    06:00  LOAD B2 into T2 for L2, of plot P2
+    06:10  L1 is withering in T1
+    06:10  L1 is booked: R1 at Fri 06:50, then D1 at Fri 09:20
+    06:10  L2 is withering in T2
+    06:10  L2 is booked: R2 at Fri 07:15, then D1 at Fri 09:45
+    06:30  ROLL L1 from T1 on R1 at Fri 06:30, for D1 at Fri 09:00
+    06:30  L2 is ready in T2
+    06:30  L2 is rebooked: R2 at Fri 06:55, then D1 at Fri 09:25
+    06:55  ROLL L2 from T2 on R2 at Fri 06:55, for D1 at Fri 09:25
+    07:00  L1 is rebooked: D1 at Fri 09:20
+    07:00  L2 is rebooked: D1 at Fri 09:45
+    07:11  L1 is marked: rolling for over 40m
+    07:20  L1 is resting from Fri 07:20
+    07:25  L2 is resting from Fri 07:25
+    09:20  DRY L1 in D1 at Fri 09:20
+    09:36  L2 is marked: resting for over 2h10m
+    09:45  L1 is finished: 40,000 g of leaf made 9,100 g
+    09:45  DRY L2 in D1 at Fri 09:45
+    10:10  L2 is finished: 40,000 g of leaf made 9,000 g
+    """
+
+  expect_replay(log, output, layout)
+}
+
 // A lot is ready 4 minutes after it opens, and then takes 2, 3 and 2 minutes.
 const quick_layout = """
   \{"troughs": ["T1", "T2", "T3", "T4"], "trough_grams": 50000, "rollers": ["R1"], "dryers": ["D1"],
