@@ -30,7 +30,7 @@ pub fn Roster.advise(self, now: MonotonicTime) -> Advice {
   // Only the station that has been silent longest is dropped, and only after 10 seconds.
   claim if result is :drop(id, dropped) {
     @stations.has(id)
-      and @stations[id].silent_since == dropped.silent_since
+      and identical(@stations[id], dropped)
       and now - dropped.silent_since >= 10s
       and every _, other in @stations { dropped.silent_since <= other.silent_since }
   }
