@@ -1,17 +1,15 @@
 # Notes
 
 ## Open questions
-- **Should a flood of connections be cleared faster?** Each one keeps its place for 10 seconds, so
-  at 1,024 open files the line moves by 512 in that time. Behind more than about 1,000 waiting ones,
-  `send` may give up after its 30 seconds, and its report is then still taken when its turn comes.
-  Behind 4,096, the most that Linux usually queues, that's 80 seconds.
-- **What should happen to leaf that has spoiled, or to a basket that was keyed in wrongly?** These
-  will have a ticket of their own. Nothing can be taken back or thrown out yet, and a late lot is
-  marked, and still goes through. Nor can a wrong weight of tea be put right once it's taken.
+- **Should `correct`, `withdraw` and `reject` be safe to send late?** They name only a ticket, which
+  can be used again at once. So one that's sent again after that acts on the new basket. In the same
+  way, a `basket` that's sent again after its withdrawal, rejection or discard is taken as new.
+- **Should a basket that's withdrawn or rejected from the queue leave a record?** It never had a
+  lot, so it's only in what the worker printed, and in its plot's totals.
 
 ## What must always hold
 1. Leaf from different trial plots never shares a lot.
-2. Every gram that came in is waiting for a trough, in a lot, or in a finished lot of its own plot.
+2. Each plot's grams received, as corrected, equal those queued, in lots, finished and discarded.
 3. Rolling never starts without a dryer booked for the end of the rest.
 4. No trough, roller or dryer is given two lots at once, or any lot while it's delayed or isn't in
    the layout.
@@ -22,6 +20,9 @@
    report that was answered `ok`.
 9. No lot is taken as making more tea than its last reading or its target weight, whichever is
    greater. A weight within that limit and the fresh weight is always taken from a drying lot.
+10. Every change to a lot's baskets shows in its record, and none rewrites a time or removes a
+    timing mark.
+11. A discarded or cancelled lot always gets its record, and never another order.
 
 ## Other rules
 - Everything is timed in whole minutes of the clock. A time that's over three days off is shown with
@@ -35,11 +36,27 @@
   fit in its plot's open trough closes that trough, and opens the next.
 - Baskets that find no trough wait in order of arrival, without holding up plots that have one open.
 - A ticket is refused while its leaf is in the factory, so a basket is safe to send twice until its
-  lot finishes. After that the ticket can be used again, and the same basket would count twice.
+  lot finishes or is discarded, or it's withdrawn or rejected. After that the ticket can be used
+  again, and the same basket would count twice.
+- A correction is held to the trough's load in the present layout, unless it changes nothing. A lot
+  becomes `overloaded` when a correction raises it to over that load, and a new layout neither sets
+  nor lifts the mark. It isn't a timing mark.
+- A mark that has gone and comes back is announced again. Nothing is announced when one goes.
+- A lot's wait for a trough still counts from its first basket's arrival if that one is withdrawn.
+- A record's `corrections` are in order of time. Each has `ticket`, `at`, `old_grams` and
+  `new_grams`. A withdrawn basket is there, and not in `baskets`.
+- A discarded or cancelled lot's record has 0 `made_grams`, with all its leaf as `lost_grams`, and
+  names only the machines that it went into. A cancelled lot has 0 `fresh_grams`.
+- After a restart, a lot that had just been discarded or cancelled may be announced again, as one
+  that had just finished may. A change to a basket is never announced twice.
+- A plot stays in `status` even if all of its baskets were withdrawn.
 - Names are ASCII letters, digits and `-_./`, and case matters: `p7` and `P7` are different plots.
 - Withering is timed from when the trough closes, and readings before then are refused. So is a
   reading of 22% of the fresh weight or less, or of more than 110%.
-- A later reading in the same minute replaces the earlier one.
+- A later reading in the same minute replaces the earlier one. If that one is being ignored after a
+  correction, it stays in the record, and counts again only at a weight that rules out the later.
+- Wherever a rule speaks of a lot's readings, it leaves out those that are being ignored. So does a
+  record's `withered_grams`.
 - A lot is ready when its last two readings are at or under the target, and it has had the shortest
   wither. An estimate alone never makes it ready, so a lot with a dead scale needs `ready`.
 - A ready lot stays ready, whatever later readings say. If the last is off target, it's rolled and
