@@ -17,9 +17,9 @@ test "a booking is announced again only when it has moved enough to matter" {
   var factory = with_ready_lots(1), announcer = Announcer()
   planner.settle(edit factory)
   expect announcer.news(factory) == ["ROLL L1 from T1 on R1 at Fri 21:00, for D1 at Fri 23:30"]
-  reports.apply(edit factory, :delay("D1", 160))
+  _ = reports.apply(edit factory, :delay("D1", 160))
   expect announcer.news(factory).is_empty()
-  reports.apply(edit factory, :delay("D1", 170))
+  _ = reports.apply(edit factory, :delay("D1", 170))
   expect announcer.news(factory) == ["L1 is rebooked: D1 at Fri 23:50"]
 }
 
@@ -27,7 +27,7 @@ test "a dryer that's out for a week doesn't seem to be booked for tonight" {
   var factory = with_ready_lots(1), announcer = Announcer()
   planner.settle(edit factory)
   _ = announcer.news(factory)
-  reports.apply(edit factory, :delay("D1", 7 * 24 * 60 + 160))
+  _ = reports.apply(edit factory, :delay("D1", 7 * 24 * 60 + 160))
   expect announcer.news(factory) == ["L1 is rebooked: D1 at 2027-01-15 23:40"]
 }
 
@@ -49,9 +49,9 @@ test "an overdue machine and a lot's mark are each announced once" {
 test "a lot that stops withering loses its booking" {
   var factory = with_baskets([("P1", 10_000)]), announcer = Announcer()
   factory.advance(evening - 1h)
-  reports.apply(edit factory, :weight("T1", 9_000))
+  _ = reports.apply(edit factory, :weight("T1", 9_000))
   _ = announcer.news(factory)
   factory.advance(evening)
-  reports.apply(edit factory, :weight("T1", 9_000))
+  _ = reports.apply(edit factory, :weight("T1", 9_000))
   expect announcer.news(factory) == ["L1 has lost its booking, since it isn't losing weight"]
 }

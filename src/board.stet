@@ -58,14 +58,16 @@ fn delay_lines(factory: Factory) -> List<Text> {
 
 fn plot_table(factory: Factory) -> List<Text> {
   if factory.accounts.is_empty() { return [] }
-  var rows: List<List<Text>> = [["Plot", "Received g", "Queued", "In lots", "Finished", "Tea made"]]
+  var rows: List<List<Text>> = [
+    ["Plot", "Received g", "Queued", "In lots", "Finished", "Discarded", "Tea made"],
+  ]
   for plot in factory.accounts.keys().sorted() {
     account = factory.accounts.get(plot) else panic("it's one of the keys")
     queued = factory.queue.sum(basket => if basket.plot == plot { Int(basket.grams) } else { 0 })
     in_lots = factory.lots.sum(lot => if lot.plot == plot { Int(lot.fresh_grams) } else { 0 })
-    grams = [account.received, queued, in_lots, account.finished, account.made]
+    grams = [account.received, queued, in_lots, account.finished, account.discarded, account.made]
     rows.push([plot] + grams.map(amount => amount.with_commas()))
   }
 
-  [unicode.format_table(rows, [:left, :right, :right, :right, :right, :right])]
+  [unicode.format_table(rows, [:left, :right, :right, :right, :right, :right, :right])]
 }

@@ -10,7 +10,7 @@ test "the board shows each lot, each delay, and where each plot's grams are" {
     with_baskets([("P2", 10_000), ("P1", 8_000), ("P3", 700), ("P4", 900)], small_layout())
   factory.advance(evening)
   for line in ["weight T2 4801", "ready L1", "delay D1 200"] {
-    reports.apply(edit factory, reports.parse(line))
+    _ = reports.apply(edit factory, reports.parse(line))
   }
 
   expect show(factory).lines() == [
@@ -23,11 +23,11 @@ test "the board shows each lot, each delay, and where each plot's grams are" {
     "",
     "D1 is delayed until 2027-01-09 00:20.",
     "",
-    "Plot  Received g  Queued  In lots  Finished  Tea made",
-    "P1         8,000       0    8,000         0         0",
-    "P2        10,000       0   10,000         0         0",
-    "P3           700       0      700         0         0",
-    "P4           900     900        0         0         0",
+    "Plot  Received g  Queued  In lots  Finished  Discarded  Tea made",
+    "P1         8,000       0    8,000         0          0         0",
+    "P2        10,000       0   10,000         0          0         0",
+    "P3           700       0      700         0          0         0",
+    "P4           900     900        0         0          0         0",
   ]
 }
 
@@ -45,7 +45,7 @@ test "each time that's shown or announced can be read, however far off it is" (
   var factory = with_ready_lots(2)
   planner.settle(edit factory)
   factory.advance(evening + time_down * 1m)
-  for machine in ["R1", "D1"] { reports.apply(edit factory, :delay(machine, delay)) }
+  for machine in ["R1", "D1"] { _ = reports.apply(edit factory, :delay(machine, delay)) }
 
   var announcer = Announcer()
   for text in [show(factory), announcer.news(factory).join("\n")] {

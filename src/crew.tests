@@ -56,6 +56,7 @@ pub fn Crew.note(edit self, report: Report, now: Moment) {
       if entry.place == trough { entry.last_weighed = now }
     }
     :ready(number) => @entry("L{number}").begin("ready", now)
+    :reject(ticket) => _ = @waiting.swap_remove(ticket) else panic("that basket isn't waiting")
   }
 }
 

@@ -1,5 +1,5 @@
 // All that's in the factory, and the only ways in which that can change.
-part machines
+part machines, discards
 
 import bytes { Bytes }
 import ./bookings { Booking, Slot }
@@ -8,9 +8,9 @@ import ./lots { Basket, Lot, Stage }
 import ./units { Grams, Minutes, Name, minutes, show_grams }
 import ./withering
 
-// The grams of fresh leaf that a plot has sent, how many of them are in lots that have left, and
-// the grams of tea that those lots made.
-pub data Account { received: Int = 0, finished: Int = 0, made: Int = 0 }
+// The grams of fresh leaf that a plot has sent, how many of them are in finished lots that have
+// left, the grams of tea that those lots made, and the grams of leaf that were thrown out.
+pub data Account { received: Int = 0, finished: Int = 0, made: Int = 0, discarded: Int = 0 }
 
 // Why a report wasn't accepted. It's sent back to whoever made it.
 pub data Refusal { reason: Text }
@@ -30,11 +30,12 @@ pub type Factory {
   // Its time just before the clock last jumped, unless it has been at rest since.
   pub readonly jumped_at: Moment? = none,
 }
-  // Every gram that a plot sent is in the queue, in a lot or finished.
+  // Every gram that a plot sent is in the queue, in a lot, finished or discarded.
   // allow(slow-guard): an estate has few plots, and only the worker writes this state.
   claim every plot, account in @accounts {
     account.received
       == account.finished
+        + account.discarded
         + @queue.sum(basket => if basket.plot == plot { basket.grams } else { 0 })
         + @lots.sum(lot => if lot.plot == plot { lot.fresh_grams } else { 0 })
   }
@@ -44,10 +45,12 @@ pub type Factory {
   claim every method except [receive] {
     every plot, account in old @accounts { @accounts.get(plot)?.received == account.received }
   }
-  // Only a lot's leaving changes what a plot has finished and made.
-  claim every method except [receive, remove_finished] { identical(@accounts, old @accounts) }
+  // Only leaf's leaving changes what a plot has finished, made and discarded.
+  claim every method except [receive, reject, remove_finished] {
+    identical(@accounts, old @accounts)
+  }
   // No basket is lost, doubled or altered while it's in the factory.
-  claim every method except [receive, remove_finished] {
+  claim every method except [receive, reject, remove_finished] {
     every basket: Basket { @copies_of(basket) == old @copies_of(basket) }
   }
   // No lot number is used twice. They rise, and a new one is above all that there have ever been.
@@ -200,6 +203,25 @@ fn Factory.has_ticket(self, ticket: Str) -> Bool {
     or @lots.any(lot => lot.baskets.any(basket => basket.ticket == ticket))
 }
 
+// A basket's position in the queue, or else its lot's position and its own in that lot.
+type Whereabouts = queued(position: Size) | loaded(index: Size, position: Size)
+
+// Finds the basket that a report names. A finished lot's record is final, so its baskets are gone.
+fn Factory.find_basket(self, ticket: Name) -> Whereabouts {
+  if @queue.find_where(basket => basket.ticket == ticket) is some(position) {
+    return :queued(position)
+  }
+
+  for index, lot in @lots {
+    if lot.stage is :finished { continue }
+    if lot.baskets.find_where(basket => basket.ticket == ticket) is some(position) {
+      return :loaded(index, position)
+    }
+  }
+
+  fail Refusal { reason: "basket {ticket} isn't here" }
+}
+
 pub fn Factory.receive(edit self, ticket: Name, plot: Name, grams: Grams) {
   claim fails == old (@has_ticket(ticket) or grams > @layout.trough_grams)
   claim if fails { identical(self, old self) }
@@ -215,7 +237,9 @@ pub fn Factory.receive(edit self, ticket: Name, plot: Name, grams: Grams) {
 
   claim if @accounts.get(plot) is some(account) {
     spec was = (old @accounts).get(plot) else Account {}
-    account.finished == was.finished and account.made == was.made
+    account.finished == was.finished
+      and account.made == was.made
+      and account.discarded == was.discarded
   }
 
   if @has_ticket(ticket) { fail Refusal { reason: "basket {ticket} is already here" } }

@@ -216,3 +216,12 @@ test "a jump of the clock in an empty factory marks nothing" {
   factory.fill_troughs()
   expect not factory.lots[0].has_doubtful_times
 }
+
+test "only a queued basket can be rejected, and its ticket can then be used again" {
+  var factory = with_baskets([("P1", 1_000), ("P2", 700)], small_layout(["T1"]))
+  expect factory.reject("B0") fails Refusal { reason: "basket B0 is already in L1" }
+  expect factory.reject("B1") == 700 and factory.queue.is_empty()
+  expect factory.reject("B1") fails Refusal { reason: "basket B1 isn't here" }
+  factory.receive("B1", "P2", 50)
+  expect factory.accounts.get("P2") == Account { received: 750, discarded: 700 }
+}

@@ -685,8 +685,8 @@ test "the status counts a lot that has just finished once, before and after a re
     expect run_command("status f").stdout.lines()[2..] == [
       "There are no lots in the factory.",
       "",
-      "Plot  Received g  Queued  In lots  Finished  Tea made",
-      "P1        10,000       0        0    10,000     2,300",
+      "Plot  Received g  Queued  In lots  Finished  Discarded  Tea made",
+      "P1        10,000       0        0    10,000          0     2,300",
     ]
   })
 }
@@ -695,10 +695,22 @@ test "the status can be read whether or not the worker is running" with scenario
   with_worker(process => {
     tell("basket B1 P1 10000")
     running = run_command("status f")
-    expect running.stdout.contains("P1        10,000       0   10,000         0         0")
+    expect running.stdout.contains(
+      "P1        10,000       0   10,000         0          0         0"
+    )
     process.signal(:kill)
     expect run_command("status f") == running
     expect run_command("status g") == failure("no worker has run in that folder")
+  })
+}
+
+test "a rejected basket is announced, and counted as discarded" with scenarios {
+  with_worker(process => {
+    for plot in 1..=5 { tell("basket B{plot} P{plot} 12000") }
+    tell("reject B5")
+    expect process.stdout().ends_with("  B5 is rejected: 12,000 g of leaf\n")
+    expect run_command("status f").stdout.lines().last()
+      == "P5        12,000       0        0         0     12,000         0"
   })
 }
 
@@ -734,8 +746,8 @@ test "whatever fails, an accepted report is kept, and a finished lot has its rec
 
     expect record_of("L1").weights.made_grams == 2_300
     expect run_command("status f").stdout.lines().last_items(2) == [
-      "P1        10,000       0        0    10,000     2,300",
-      "P2           700       0      700         0         0",
+      "P1        10,000       0        0    10,000          0     2,300",
+      "P2           700       0      700         0          0         0",
     ]
   })
 }

@@ -30,10 +30,12 @@ pub fn run(layout: Layout, log: Str, print: fn([u8]) fails io.Error) {
     }
 
     current.wait_until(at, print)
-    reports.apply(edit current.factory, reports.parse(report)) catch Refusal(refusal) {
+    headline = reports.apply(edit current.factory, reports.parse(report)) catch Refusal(refusal) {
       print("{show_time(at)}  line {index + 1} is refused: {refusal.reason}\n")
+      none
     }
 
+    if headline is some(text) { print("{show_time(at)}  {text}\n") }
     current.announce(print)
   }
 }

@@ -1,7 +1,7 @@
 // The lines that the gate, the scales, the machines and the crew send to the worker.
 import ./factory { Factory, Refusal }
 import ./planner
-import ./units { Grams, Minutes, Name }
+import ./units { Grams, Minutes, Name, show_grams }
 
 // A machine names the lot that it has finished, so that sending that twice can't end the next one.
 pub type Report =
@@ -11,9 +11,10 @@ pub type Report =
   | rolled(lot: Int)
   | dried(lot: Int, grams: Grams)
   | delay(machine: Name, length: Minutes)
+  | reject(ticket: Name)
 
 const forms = "basket TICKET PLOT GRAMS, weight TROUGH GRAMS, ready LOT, rolled LOT, "
-  + "dried LOT GRAMS or delay MACHINE MINUTES"
+  + "dried LOT GRAMS, delay MACHINE MINUTES or reject TICKET"
 
 pub fn parse(line: [u8]) -> Report {
   text = line.utf8() else fail Refusal { reason: "the line isn't UTF-8" }
@@ -24,6 +25,7 @@ pub fn parse(line: [u8]) -> Report {
     ["rolled", lot] => :rolled(lot_of(lot))
     ["dried", lot, grams] => :dried(lot_of(lot), grams_of(grams))
     ["delay", machine, length] => :delay(name_of(machine), minutes_of(length))
+    ["reject", ticket] => :reject(name_of(ticket))
     else => fail Refusal { reason: "expected {forms}" }
   }
 }
@@ -48,7 +50,8 @@ fn lot_of(word: Str) -> Int {
 }
 
 // Acts on a report, and on all that follows from it. One that's refused changes nothing.
-pub fn apply(edit factory: Factory, report: Report) {
+// If it changed a basket, this returns the line that says so, to go before the Announcer's news.
+pub fn apply(edit factory: Factory, report: Report) -> Text? {
   claim if fails { identical(factory, old factory) }
 
   // Leaf only comes in, or leaves a machine, when a report says so, and just as it says.
@@ -61,6 +64,9 @@ pub fn apply(edit factory: Factory, report: Report) {
   claim before Factory.weigh(_, trough, grams) { report == :weight(trough, grams) }
   claim before Factory.call_ready(_, lot) { report == :ready(lot) }
 
+  // And for putting a basket right, or throwing leaf out.
+  claim before Factory.reject(_, ticket) { report == :reject(ticket) }
+
   // No report is dropped or refused here. It stands or falls by the factory's own rules.
   claim succeeds
     or Factory.receive failed _
@@ -69,6 +75,7 @@ pub fn apply(edit factory: Factory, report: Report) {
     or Factory.end_rolling failed _
     or Factory.end_drying failed _
     or Factory.delay failed _
+    or Factory.reject failed _
   claim if succeeds {
     match report {
       :basket(ticket, plot, grams) => Factory.receive(_, ticket, plot, grams) returned _
@@ -77,9 +84,11 @@ pub fn apply(edit factory: Factory, report: Report) {
       :rolled(lot) => Factory.end_rolling(_, lot) returned _
       :dried(lot, grams) => Factory.end_drying(_, lot, grams) returned _
       :delay(machine, length) => Factory.delay(_, machine, length) returned _
+      :reject(ticket) => Factory.reject(_, ticket) returned _
     }
   }
 
+  var headline: Text? = none
   match report {
     :basket(ticket, plot, grams) => factory.receive(ticket, plot, grams)
     :weight(trough, grams) => factory.weigh(trough, grams)
@@ -87,7 +96,12 @@ pub fn apply(edit factory: Factory, report: Report) {
     :rolled(lot) => factory.end_rolling(lot)
     :dried(lot, grams) => factory.end_drying(lot, grams)
     :delay(machine, length) => factory.delay(machine, length)
+    :reject(ticket) => {
+      grams = factory.reject(ticket)
+      headline = "{ticket} is rejected: {show_grams(grams)} of leaf"
+    }
   }
 
   planner.settle(edit factory)
+  headline
 }

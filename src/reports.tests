@@ -7,6 +7,7 @@ test "each kind of report is read" {
   expect parse("rolled L20") == :rolled(20)
   expect parse("dried L3 2300") == :dried(3, 2_300)
   expect parse("delay D1 0") == :delay("D1", 0)
+  expect parse("reject B3") == :reject("B3")
 }
 
 test "a malformed report is refused" {
@@ -22,6 +23,7 @@ test "a malformed report is refused" {
     "rolled 1",
     "rolled L",
     "delay D1 1000001",
+    "reject",
   )
 
   expect parse(line) fails Refusal { .. }
@@ -32,7 +34,7 @@ test "a roller's report that's sent twice doesn't end the next lot" {
   var factory = with_ready_lots(2)
   planner.settle(edit factory)
   factory.advance(factory.now + 30m)
-  apply(edit factory, :rolled(1))
+  _ = apply(edit factory, :rolled(1))
   expect apply(edit factory, :rolled(1)) fails Refusal { reason: "L1 is resting, not rolling" }
   expect factory.lots.map(lot => lot.stage) == [:resting, :rolling]
 }

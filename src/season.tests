@@ -93,7 +93,7 @@ fn Floor.new(rollers: List<Name>, dryers: List<Name>) -> Floor {
 }
 
 fn Floor.send(edit self, report: Report) {
-  reports.apply(edit @factory, report) catch Refusal(_) { return @inspect() }
+  _ = reports.apply(edit @factory, report) catch Refusal(_) { return @inspect() }
   @crew.note(report, @factory.now)
   @inspect()
 }

@@ -105,15 +105,15 @@ fn Worker.answer(edit self, line: [u8]) -> Text {
 
   now = @read_clock()
   if now.round_down(1m) != @factory.now { @tick() }
-  reports.apply(edit @factory, reports.parse(line)) catch Refusal(refusal) {
+  headline = reports.apply(edit @factory, reports.parse(line)) catch Refusal(refusal) {
     return stations.refused(refusal.reason)
   }
 
-  @commit()
+  @commit(headline)
   stations.accepted
 }
 
-fn Worker.commit(edit self) {
+fn Worker.commit(edit self, headline: Text? = none) {
   // No order is given, and no record is filed, that a crash could take back.
   claim before io.write_stdout(_) { Folder.save returned _ }
   claim before Folder.file_record(_, _) { Folder.save returned _ }
@@ -133,6 +133,7 @@ fn Worker.commit(edit self) {
   }
 
   now = show_time(@factory.now)
+  if headline is some(line) { io.write_stdout("{now}  {line}\n") }
   for line in @announcer.news(@factory) { io.write_stdout("{now}  {line}\n") }
 
   // The saved state has these lots until the next save, by when their records are safe.
