@@ -4,7 +4,7 @@
 import ./bookings { Booking }
 import ./deviations
 import ./factory { Factory }
-import ./lots { Lot, Stage }
+import ./lots { CutOff, Lot, Stage }
 import ./units { show_day_time, show_grams }
 
 pub type Announcer {
@@ -26,6 +26,13 @@ pub fn Announcer.new() -> Announcer { Announcer {} }
 // Returns a line for each thing that's new since the last call.
 pub fn Announcer.news(edit self, factory: Factory) -> List<Text> {
   var lines = List<Text>()
+
+  // These go first, since the rest follows from them.
+  for ended in factory.cut_off {
+    lines.push(describe_end(ended))
+    _ = @lots.swap_remove(ended.lot.number)
+  }
+
   for machine in factory.layout.rollers + factory.layout.dryers {
     if not factory.is_overdue(machine) {
       @overdue_machines.swap_remove(machine)
@@ -98,6 +105,15 @@ fn describe_stage(lot: Lot, now: Moment) -> Text {
       "{label} is finished: {show_grams(lot.fresh_grams)} of leaf made {show_grams(made_grams)}"
     }
     else => "{label} is {lot.stage.name} in {lot.trough}"
+  }
+}
+
+fn describe_end(ended: CutOff) -> Text {
+  lot = ended.lot
+  match ended.cause {
+    :discarded(reason) => {
+      "{lot.label()} is discarded for {reason}: {show_grams(lot.fresh_grams)} of leaf"
+    }
   }
 }
 

@@ -57,6 +57,7 @@ pub fn Crew.note(edit self, report: Report, now: Moment) {
     }
     :ready(number) => @entry("L{number}").begin("ready", now)
     :reject(ticket) => _ = @waiting.swap_remove(ticket) else panic("that basket isn't waiting")
+    :discard(number, _) => @entry("L{number}").take_out("discarded", now)
   }
 }
 
@@ -154,7 +155,8 @@ pub fn Crew.check_record(edit self, record: Record) {
   @tea_made.get_or_insert(record.plot, 0) += entry.made_grams
   expect record.baskets == entry.baskets and entry.baskets.all(basket => basket.plot == record.plot)
   expect record.recipe == entry.recipe and record.weights.made_grams == entry.made_grams
-  expect "{record.trough} {record.roller} {record.dryer}" == entry.route.join(" ")
+  expect [some(record.trough), record.roller, record.dryer].filter_map(place => place).join(" ")
+    == entry.route.join(" ")
 
   stages = ["filling", "withering", "ready", "rolling", "resting", "drying", "finished"]
   times = [entry.baskets[0].arrived] + stages.map(stage => entry.began(stage))

@@ -15,3 +15,14 @@ pub fn Factory.reject(edit self, ticket: Name) -> Grams {
   account.discarded += basket.grams
   basket.grams
 }
+
+// Throws out a whole lot. Its place and its bookings go with it, but a machine's delay stands.
+pub fn Factory.discard(edit self, number: Int, reason: Name) {
+  index = @lots.find_where(lot => lot.number == number and lot.stage is not :finished)
+    else fail Refusal { reason: "L{number} isn't in the factory" }
+
+  lot = @lots.remove(index)
+  edit account = @accounts.get(lot.plot) else panic("every lot's plot has an account")
+  account.discarded += lot.fresh_grams
+  @cut_off.push(CutOff { lot, at: @now, cause: :discarded(reason) })
+}

@@ -4,7 +4,7 @@ part machines, discards
 import bytes { Bytes }
 import ./bookings { Booking, Slot }
 import ./layout { Layout }
-import ./lots { Basket, Lot, Stage }
+import ./lots { Basket, CutOff, Lot, Stage }
 import ./units { Grams, Minutes, Name, minutes, show_grams }
 import ./withering
 
@@ -29,6 +29,8 @@ pub type Factory {
   pub readonly clock_lead: Duration = 0s,
   // Its time just before the clock last jumped, unless it has been at rest since.
   pub readonly jumped_at: Moment? = none,
+  // The lots that have ended early, until their records are filed. Their grams are accounted for.
+  pub readonly cut_off: List<CutOff> = [],
 }
   // Every gram that a plot sent is in the queue, in a lot, finished or discarded.
   // allow(slow-guard): an estate has few plots, and only the worker writes this state.
@@ -46,11 +48,11 @@ pub type Factory {
     every plot, account in old @accounts { @accounts.get(plot)?.received == account.received }
   }
   // Only leaf's leaving changes what a plot has finished, made and discarded.
-  claim every method except [receive, reject, remove_finished] {
+  claim every method except [receive, reject, discard, remove_finished] {
     identical(@accounts, old @accounts)
   }
   // No basket is lost, doubled or altered while it's in the factory.
-  claim every method except [receive, reject, remove_finished] {
+  claim every method except [receive, reject, discard, remove_finished] {
     every basket: Basket { @copies_of(basket) == old @copies_of(basket) }
   }
   // No lot number is used twice. They rise, and a new one is above all that there have ever been.
@@ -76,13 +78,14 @@ pub type Factory {
       and if lot.stage is :drying { lot.dryer is some(dryer) and @layout.dryers.has(dryer) }
   }
   // Lots stay in the factory, keep their past and their recipes, and are timed by its clock.
-  claim every method except [remove_finished] { @follows_from(old @lots) }
+  claim every method except [discard, remove_finished] { @follows_from(old @lots) }
   // There's no other way into or out of a machine, and so no short cut to `finished`.
   claim every method except [
     start_rolling,
     end_rolling,
     start_drying,
     end_drying,
+    discard,
     remove_finished,
   ] {
     every index, lot in @lots {

@@ -1,4 +1,4 @@
-// The folder that a worker keeps: its layout, its saved state and the finished lots' records.
+// The folder that a worker keeps: its layout, its saved state and the lots' records.
 import bytes
 import crc
 import error

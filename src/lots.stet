@@ -58,6 +58,11 @@ pub type Lot {
 
 pub Lot is Bytes
 
+// A lot that didn't finish, just as it was when it ended. Its last stage is the one that was cut
+// off.
+pub data CutOff { lot: Lot, at: Moment, cause: Cause }
+pub type Cause = discarded(reason: Name)
+
 pub fn Lot.new(number: Int, trough: Name, recipe: Recipe, first: Basket, now: Moment) -> Lot {
   Lot {
     number,

@@ -206,7 +206,8 @@ spec fn tea_made(among: [Lot], plot: Str) -> Int {
   })
 }
 
-// Moves the finished lots' grams to their plots' accounts. File their records first.
+// Moves the finished lots' grams to their plots' accounts, and forgets the lots that were cut off.
+// File the records of both first.
 pub fn Factory.remove_finished(edit self) {
   // Just the finished lots leave.
   claim @lots == unfinished(old @lots) and @queue == old @queue
@@ -219,6 +220,7 @@ pub fn Factory.remove_finished(edit self) {
       and account.made == was.made + tea_made(old @lots, plot)
   }
 
+  @cut_off.clear()
   while @lots.find_where(lot => lot.stage is :finished) is some(index) {
     invariant unfinished(@lots) == unfinished(old @lots)
     invariant every plot, was in old @accounts {

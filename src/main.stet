@@ -31,6 +31,7 @@ claim never uses factory.Factory.call_ready except [reports.apply]
 
 // Or puts a basket right, or throws leaf out.
 claim never uses factory.Factory.reject except [reports.apply]
+claim never uses factory.Factory.discard except [reports.apply]
 
 const refused_exit_code = 3
 const byte_order_mark = "\u{feff}"

@@ -1,17 +1,19 @@
-// The record that's kept of each finished lot.
+// The record that's kept of each lot, however it ends.
 import json { Json }
 import ./deviations { Deviation }
 import ./layout { Recipe }
-import ./lots { Basket, Lot, Stage }
+import ./lots { Basket, CutOff, Lot, Stage }
 import ./units { Grams, Name }
 import ./withering { Reading }
 
 pub data Record {
   lot: Text,
   plot: Name,
+  outcome: Outcome,
+  reason: Name?,  // why it was discarded
   trough: Name,
-  roller: Name,
-  dryer: Name,
+  roller: Name?,
+  dryer: Name?,
   missed_timing: Bool,
   deviations: List<Deviation>,
   weights: Weights,
@@ -21,8 +23,10 @@ pub data Record {
   readings: List<Reading>,
 }
 
+pub type Outcome = finished | discarded
+
 // `withered_grams` is the trough's last reading, if it had one.
-pub data Weights { fresh_grams: Grams, withered_grams: Grams?, made_grams: Grams, lost_grams: Int }
+pub data Weights { fresh_grams: Grams, withered_grams: Grams?, made_grams: Int, lost_grams: Int }
 pub data Timing { stage: Stage, began: Moment, ended: Moment, minutes: Int }
 
 pub Record is Json
@@ -73,13 +77,33 @@ pub fn of(lot: Lot) -> Record {
     == result.baskets.sum(basket => basket.grams)
 
   made_grams = lot.made_grams else panic("a finished lot has been weighed")
-  missed = deviations.of_timing(lot, lot.since())
+  write_up(lot, lot.began, made_grams, :finished)
+}
+
+pub fn of_cut_off(ended: CutOff) -> Record {
+  times = ended.lot.began + [ended.at]
+  match ended.cause {
+    :discarded(reason) => write_up(ended.lot, times, 0, :discarded, reason)
+  }
+}
+
+// `times` has when each of its stages began, and then when the lot ended.
+fn write_up(
+  lot: Lot,
+  times: [Moment],
+  made_grams: Int,
+  outcome: Outcome,
+  reason: Name? = none,
+) -> Record {
+  missed = deviations.of_timing(lot, times[times.size - 1])
   Record {
     lot: lot.label(),
     plot: lot.plot,
+    outcome,
+    reason,
     trough: lot.trough,
-    roller: lot.roller else panic("a finished lot has been rolled"),
-    dryer: lot.dryer else panic("a finished lot has been dried"),
+    roller: lot.roller,
+    dryer: lot.dryer,
     missed_timing: not missed.is_empty(),
     deviations: missed + deviations.of_withering(lot),
     weights: Weights {
@@ -88,8 +112,8 @@ pub fn of(lot: Lot) -> Record {
       made_grams,
       lost_grams: lot.fresh_grams - made_grams,
     },
-    timings: List.filled_by(Int(Stage.finished), index => {
-      (began, ended) = (lot.began[index], lot.began[index + 1])
+    timings: List.filled_by(times.size - 1, index => {
+      (began, ended) = (times[index], times[index + 1])
       Timing { stage: Stage.all[index], began, ended, minutes: (ended - began) / 1m }
     }),
     recipe: lot.recipe,

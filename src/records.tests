@@ -1,4 +1,4 @@
-import ./factory { Factory }
+import ./factory { Factory, Refusal }
 import ./planner
 import ./samples { evening, with_ready_lots }
 
@@ -21,6 +21,7 @@ fn marks(factory: Factory) -> List<Text> {
 
 test "a record has a lot's weights and timings" {
   record = of(run_lot().lots[0])
+  expect record.outcome == :finished and record.reason is none
   expect not record.missed_timing and record.deviations.is_empty()
   expect record.weights
     == Weights { fresh_grams: 10_000, withered_grams: 5_500, made_grams: 2_300, lost_grams: 7_700 }
@@ -64,4 +65,38 @@ test "leaf that's called ready too soon is marked" {
   factory.advance(samples.dawn + 5h)
   factory.call_ready(1)
   expect marks(factory) == ["withering for under 10h00m", "called ready by hand"]
+}
+
+test "a discarded lot's record has its timings up to the end, and no tea" {
+  var factory = with_ready_lots(1)
+  factory.advance(evening + 91m)
+  planner.settle(edit factory)
+  factory.advance(factory.now + 1m)
+  factory.discard(1, "oil-leak")
+
+  // It's the same record however much later it's filed.
+  factory.advance(factory.now + each(0h, 9h))
+  record = of_cut_off(factory.cut_off[0])
+  expect record.outcome == :discarded and record.reason == "oil-leak"
+  expect record.roller == "R1" and record.dryer is none
+  expect record.weights
+    == Weights { fresh_grams: 10_000, withered_grams: 5_500, made_grams: 0, lost_grams: 10_000 }
+  expect record.timings.map(timing => "{timing.stage.name} {timing.minutes}").join(", ")
+    == "queued 0, filling 90, withering 810, ready 91, rolling 1"
+  expect record.deviations.map(deviation => deviation.describe()) == ["ready for over 1h30m"]
+  expect record.missed_timing
+}
+
+test "the stage that was cut off is marked if it was too long, but not if it was too short" {
+  var factory = with_ready_lots(1)
+  planner.settle(edit factory)
+  rolling = each(0, 40, 41)
+  factory.advance(evening + rolling * 1m)
+  factory.discard(1, "mould")
+  expect of_cut_off(factory.cut_off[0]).missed_timing == (rolling == 41)
+}
+
+test "a finished lot can't be discarded, even before it has left" {
+  var factory = run_lot()
+  expect factory.discard(1, "burnt") fails Refusal { reason: "L1 isn't in the factory" }
 }

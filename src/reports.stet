@@ -12,9 +12,10 @@ pub type Report =
   | dried(lot: Int, grams: Grams)
   | delay(machine: Name, length: Minutes)
   | reject(ticket: Name)
+  | discard(lot: Int, reason: Name)
 
 const forms = "basket TICKET PLOT GRAMS, weight TROUGH GRAMS, ready LOT, rolled LOT, "
-  + "dried LOT GRAMS, delay MACHINE MINUTES or reject TICKET"
+  + "dried LOT GRAMS, delay MACHINE MINUTES, reject TICKET or discard LOT REASON"
 
 pub fn parse(line: [u8]) -> Report {
   text = line.utf8() else fail Refusal { reason: "the line isn't UTF-8" }
@@ -26,6 +27,7 @@ pub fn parse(line: [u8]) -> Report {
     ["dried", lot, grams] => :dried(lot_of(lot), grams_of(grams))
     ["delay", machine, length] => :delay(name_of(machine), minutes_of(length))
     ["reject", ticket] => :reject(name_of(ticket))
+    ["discard", lot, reason] => :discard(lot_of(lot), name_of(reason))
     else => fail Refusal { reason: "expected {forms}" }
   }
 }
@@ -66,6 +68,7 @@ pub fn apply(edit factory: Factory, report: Report) -> Text? {
 
   // And for putting a basket right, or throwing leaf out.
   claim before Factory.reject(_, ticket) { report == :reject(ticket) }
+  claim before Factory.discard(_, lot, reason) { report == :discard(lot, reason) }
 
   // No report is dropped or refused here. It stands or falls by the factory's own rules.
   claim succeeds
@@ -76,6 +79,7 @@ pub fn apply(edit factory: Factory, report: Report) -> Text? {
     or Factory.end_drying failed _
     or Factory.delay failed _
     or Factory.reject failed _
+    or Factory.discard failed _
   claim if succeeds {
     match report {
       :basket(ticket, plot, grams) => Factory.receive(_, ticket, plot, grams) returned _
@@ -85,6 +89,7 @@ pub fn apply(edit factory: Factory, report: Report) -> Text? {
       :dried(lot, grams) => Factory.end_drying(_, lot, grams) returned _
       :delay(machine, length) => Factory.delay(_, machine, length) returned _
       :reject(ticket) => Factory.reject(_, ticket) returned _
+      :discard(lot, reason) => Factory.discard(_, lot, reason) returned _
     }
   }
 
@@ -100,6 +105,7 @@ pub fn apply(edit factory: Factory, report: Report) -> Text? {
       grams = factory.reject(ticket)
       headline = "{ticket} is rejected: {show_grams(grams)} of leaf"
     }
+    :discard(lot, reason) => factory.discard(lot, reason)
   }
 
   planner.settle(edit factory)

@@ -8,6 +8,7 @@ test "each kind of report is read" {
   expect parse("dried L3 2300") == :dried(3, 2_300)
   expect parse("delay D1 0") == :delay("D1", 0)
   expect parse("reject B3") == :reject("B3")
+  expect parse("discard L1 oil-leak") == :discard(1, "oil-leak")
 }
 
 test "a malformed report is refused" {
@@ -24,6 +25,9 @@ test "a malformed report is refused" {
     "rolled L",
     "delay D1 1000001",
     "reject",
+    "discard L1",
+    "discard L1 grey mould",
+    "discard L1 mould!",
   )
 
   expect parse(line) fails Refusal { .. }

@@ -127,10 +127,18 @@ fn Worker.commit(edit self, headline: Text? = none) {
     }
   }
 
+  claim before Factory.remove_finished(factory) {
+    every ended in factory.cut_off {
+      Folder.file_record(record: records.of_cut_off(ended)) returned _
+    }
+  }
+
   @folder.save(@factory)
   for lot in @factory.lots {
     if lot.stage is :finished { @folder.file_record(records.of(lot)) }
   }
+
+  for ended in @factory.cut_off { @folder.file_record(records.of_cut_off(ended)) }
 
   now = show_time(@factory.now)
   if headline is some(line) { io.write_stdout("{now}  {line}\n") }
