@@ -39,7 +39,7 @@ fn lot_table(factory: Factory) -> List<Text> {
 // The last reading, as a share of the fresh weight. It's rounded up, so that leaf never seems to
 // have reached its target before it has.
 fn weight(lot: Lot) -> Text {
-  last = lot.readings.last() else return ""
+  last = lot.last_reading() else return ""
   "{(last.grams * 100).ceil_div(lot.fresh_grams)}%"
 }
 

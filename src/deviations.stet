@@ -54,7 +54,7 @@ pub fn of_timing(lot: Lot, now: Moment) -> List<Deviation> {
 pub fn of_withering(lot: Lot) -> List<Deviation> {
   var found = List<Deviation>()
   if lot.is_ready_by_hand { found.push(:ready_by_hand) }
-  if not lot.is_in_trough() and lot.readings.last() is some(last) {
+  if not lot.is_in_trough() and lot.last_reading() is some(last) {
     target_centigrams = lot.fresh_grams * lot.recipe.wither_percent
     error_centigrams = (last.grams * 100 - target_centigrams).abs()
     if error_centigrams > lot.fresh_grams * lot.recipe.wither_tolerance_percent {

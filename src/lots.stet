@@ -111,7 +111,7 @@ spec fn Lot.is_timed_at(self, now: Moment, first: Int) -> Bool {
       if position == Int(Stage.withering) {
         began == min(now, @began[Int(Stage.filling)] + @recipe.fill_minutes * 1m)
       } else if position == Int(Stage.ready) and not @is_ready_by_hand {
-        @readings.last() is some(last)
+        @last_reading() is some(last)
           and began == max(last.at, @began[Int(Stage.withering)] + @recipe.wither_min_minutes * 1m)
       } else {
         began == now
@@ -164,6 +164,8 @@ pub fn Lot.close(edit self, now: Moment) {
   @stage = :withering
 }
 
+pub fn Lot.last_reading(self) -> Reading? { withering.last_reading(@readings, @fresh_grams) }
+
 // A second reading in the same minute replaces the first, so one that's sent twice counts once.
 pub fn Lot.weigh(edit self, grams: Grams, now: Moment) {
   proved require withering.is_plausible(grams, @fresh_grams)
@@ -175,7 +177,7 @@ pub fn Lot.weigh(edit self, grams: Grams, now: Moment) {
 // Withering is chemical too, so leaf that has lost its water early still gets the shortest time.
 fn Lot.withered_at(self) -> Moment? {
   if not withering.has_reached_target(@readings, @fresh_grams, @recipe) { return none }
-  max((try @readings.last()).at, @since() + minutes(@recipe.wither_min_minutes))
+  max((try @last_reading()).at, @since() + minutes(@recipe.wither_min_minutes))
 }
 
 pub fn Lot.is_withered(self, now: Moment) -> Bool {
@@ -258,14 +260,14 @@ pub fn Lot.start_drying(edit self, dryer: Name, now: Moment) {
 // a gram over the recipe's target, since then it may be the scale that was wrong.
 pub spec fn Lot.could_make(self, tea_grams: Grams) -> Bool {
   tea_grams <= @fresh_grams
-    and ((@readings.last() is some(last) and tea_grams <= last.grams)
+    and ((@last_reading() is some(last) and tea_grams <= last.grams)
       or (tea_grams - 1) * 100 < @fresh_grams * @recipe.wither_percent)
 }
 
 // The greater of its last reading and its target weight.
 pub fn Lot.most_tea(self) -> Int {
   target_grams = (@fresh_grams * @recipe.wither_percent).ceil_div(100)
-  last = @readings.last() else return target_grams
+  last = @last_reading() else return target_grams
   max(last.grams, target_grams)
 }
 

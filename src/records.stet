@@ -108,7 +108,7 @@ fn write_up(
     deviations: missed + deviations.of_withering(lot),
     weights: Weights {
       fresh_grams: lot.fresh_grams,
-      withered_grams: lot.readings.last()?.grams,
+      withered_grams: lot.last_reading()?.grams,
       made_grams,
       lost_grams: lot.fresh_grams - made_grams,
     },

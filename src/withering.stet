@@ -19,10 +19,20 @@ pub fn is_plausible(grams: Grams, fresh_grams: Grams) -> Bool {
   fresh_grams * dry_matter_percent < grams * 100 <= fresh_grams * 110
 }
 
+// A lot keeps its readings when its fresh weight is corrected. Those that aren't plausible at the
+// new weight are ignored, and of any others in one minute, only the last counts.
+pub fn last_reading(readings: [Reading], fresh_grams: Grams) -> Reading? {
+  readings.last_where(reading => is_plausible(reading.grams, fresh_grams))
+}
+
 // It takes two readings in a row, so that one knock on the scale can't send wet leaf to a roller.
 pub fn has_reached_target(readings: [Reading], fresh_grams: Grams, recipe: Recipe) -> Bool {
-  readings.size >= 2 and readings.last_items(2)
-    .all(reading => { reading.grams * 100 <= fresh_grams * recipe.wither_percent })
+  last = last_reading(readings, fresh_grams) else return false
+  before = readings.last_where(reading => {
+    reading.at != last.at and is_plausible(reading.grams, fresh_grams)
+  }) else return false
+
+  max(before.grams, last.grams) * 100 <= fresh_grams * recipe.wither_percent
 }
 
 // Returns when leaf that began to wither at `start` should be ready, or none if it isn't drying.
@@ -30,7 +40,7 @@ pub fn estimate(readings: [Reading], fresh_grams: Grams, recipe: Recipe, start: 
   earliest = start + minutes(recipe.wither_min_minutes)
   if has_reached_target(readings, fresh_grams, recipe) { return earliest }
 
-  recent = recent_readings(readings)
+  recent = recent_readings(readings, fresh_grams)
   if recent.is_empty() or recent[recent.size - 1].at - recent[0].at < shortest_trend {
     return start + minutes((recipe.wither_min_minutes + recipe.wither_max_minutes) / 2)
   }
@@ -39,9 +49,16 @@ pub fn estimate(readings: [Reading], fresh_grams: Grams, recipe: Recipe, start: 
 }
 
 // Returns the readings in the trend's window, and the one before them, in case they're sparse.
-fn recent_readings(readings: [Reading]) -> [Reading] {
-  latest = readings.last() else return readings
-  readings[readings.find_last_where(reading => reading.at <= latest.at - trend_window) else 0..]
+fn recent_readings(readings: [Reading], fresh_grams: Grams) -> List<Reading> {
+  var recent = List<Reading>()
+  for reading in reverse readings {
+    if not is_plausible(reading.grams, fresh_grams) or recent.last()?.at == reading.at { continue }
+    recent.push(reading)
+    if reading.at <= recent[0].at - trend_window { break }
+  }
+
+  recent.reverse()
+  recent
 }
 
 // Leaf loses a steady share of the water that it still has, so the logarithm of that water falls

@@ -42,3 +42,21 @@ test "leaf that isn't drying has no estimate" {
 test "no estimate is before the recipe's shortest wither" {
   expect minutes_to_ready([(0, 100_000), (60, 60_000)]) == 600
 }
+
+test "readings that aren't plausible, or were replaced, change nothing wherever they are" (
+  steps: List<(u8, u8, Bool)>,
+) {
+  var counted = List<Reading>(), kept = List<Reading>(), at = dawn
+  for (wait, loss, is_replaced) in steps {
+    at += (1 + Int(wait)) * 1m
+    reading = Reading { at, grams: 80_000 - 200 * Int(loss) }
+    counted.push(reading)
+    kept.push(Reading { at, grams: if is_replaced { 50_000 } else { 22_000 } })
+    kept.extend([reading, Reading { at, grams: 110_001 }, Reading { at: at + 1m, grams: 22_000 }])
+  }
+
+  expect last_reading(kept, 100_000) == counted.last()
+  expect has_reached_target(kept, 100_000, Recipe {})
+    == (counted.size >= 2 and counted.last_items(2).all(reading => reading.grams <= 55_000))
+  expect estimate(kept, 100_000, Recipe {}, dawn) == estimate(counted, 100_000, Recipe {}, dawn)
+}
