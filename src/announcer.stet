@@ -71,8 +71,10 @@ fn Told.catch_up(edit self, lot: Lot, now: Moment, edit lines: List<Text>) {
     if lot.stage is :rolling { @booking = lot.booking }
   }
 
-  for deviation in deviations.all(lot, now) {
-    mark = deviation.describe()
+  // A correction can take a mark away, and it's news again if it comes back.
+  marks = deviations.all(lot, now).map(deviation => deviation.describe())
+  @marks.retain(mark => marks.has(mark))
+  for mark in marks {
     if @marks.add(mark) { lines.push("{lot.label()} is marked: {mark}") }
   }
 

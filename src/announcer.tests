@@ -55,3 +55,12 @@ test "a lot that stops withering loses its booking" {
   _ = reports.apply(edit factory, :weight("T1", 9_000))
   expect announcer.news(factory) == ["L1 has lost its booking, since it isn't losing weight"]
 }
+
+test "a lot is announced as overloaded each time that it goes over" {
+  var factory = with_baskets([("P1", 30_000), ("P1", 1_000)]), announcer = Announcer()
+  _ = announcer.news(factory)
+  for (grams, is_news) in [(20_001, true), (25_000, false), (20_000, false), (20_001, true)] {
+    _ = factory.correct("B1", grams)
+    expect announcer.news(factory).join("") == if is_news { "L1 is marked: overloaded" } else { "" }
+  }
+}

@@ -59,3 +59,12 @@ test "each time that's shown or announced can be read, however far off it is" (
 
   expect tells_of(show(factory), "ready    ", evening, factory.now)
 }
+
+test "the board follows a correction, and leaves out a reading that's ignored" {
+  var factory = with_ready_lots(1)
+  grams = each(20_000, 1_000)
+  _ = factory.correct("B0", grams)
+  lines = show(factory).lines()
+  expect lines[3].words().get(6) == if grams == 1_000 { none } else { "28%" }
+  expect lines[6].words().get(1) == grams.with_commas()
+}

@@ -56,8 +56,18 @@ pub fn Crew.note(edit self, report: Report, now: Moment) {
       if entry.place == trough { entry.last_weighed = now }
     }
     :ready(number) => @entry("L{number}").begin("ready", now)
+    :correct(ticket, grams) => @reweigh(ticket, grams)
     :reject(ticket) => _ = @waiting.swap_remove(ticket) else panic("that basket isn't waiting")
     :discard(number, _) => @entry("L{number}").take_out("discarded", now)
+  }
+}
+
+fn Crew.reweigh(edit self, ticket: Str, grams: Int) {
+  if edit @waiting.get(ticket) is some(basket) { basket.grams = grams }
+  for _, edit entry in @book {
+    for edit basket in entry.baskets {
+      if basket.ticket == ticket { basket.grams = grams }
+    }
   }
 }
 

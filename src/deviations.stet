@@ -11,6 +11,7 @@ pub type Deviation =
   | off_target(WitherMiss)
   | ready_by_hand
   | clock_jumped
+  | overloaded
 
 pub data Miss { stage: Stage, minutes: Int, limit_minutes: Int }
 pub data WitherMiss { grams: Grams, target_grams: Int }
@@ -65,6 +66,7 @@ pub fn of_withering(lot: Lot) -> List<Deviation> {
     }
   }
 
+  if lot.is_overloaded { found.push(:overloaded) }
   found
 }
 
@@ -123,5 +125,6 @@ pub fn Deviation.describe(self) -> Text {
     :off_target(miss) => "withered to {show_grams(miss.grams)}, not {show_grams(miss.target_grams)}"
     :ready_by_hand => "called ready by hand"
     :clock_jumped => "the clock jumped, so its times may be wrong"
+    :overloaded => "overloaded"
   }
 }

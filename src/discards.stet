@@ -11,6 +11,7 @@ pub fn Factory.reject(edit self, ticket: Name) -> Grams {
   }
 
   basket = @queue.remove(position)
+  _ = @queued_corrections.swap_remove(ticket)
   edit account = @accounts.get(basket.plot) else panic("every basket's plot has an account")
   account.discarded += basket.grams
   basket.grams

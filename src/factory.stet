@@ -1,10 +1,10 @@
 // All that's in the factory, and the only ways in which that can change.
-part machines, discards
+part machines, corrections, discards
 
 import bytes { Bytes }
 import ./bookings { Booking, Slot }
 import ./layout { Layout }
-import ./lots { Basket, CutOff, Lot, Stage }
+import ./lots { Basket, Correction, CutOff, Lot, Stage }
 import ./units { Grams, Minutes, Name, minutes, show_grams }
 import ./withering
 
@@ -31,6 +31,8 @@ pub type Factory {
   pub readonly jumped_at: Moment? = none,
   // The lots that have ended early, until their records are filed. Their grams are accounted for.
   pub readonly cut_off: List<CutOff> = [],
+  // The changes to each queued basket, by its ticket. They go with it into its lot.
+  pub readonly queued_corrections: Map<Text, List<Correction>> = Map(),
 }
   // Every gram that a plot sent is in the queue, in a lot, finished or discarded.
   // allow(slow-guard): an estate has few plots, and only the worker writes this state.
@@ -43,16 +45,16 @@ pub type Factory {
   }
   claim every basket in @queue { @accounts.has(basket.plot) }
   claim every lot in @lots { @accounts.has(lot.plot) }
-  // Only a basket's arrival changes what a plot has sent.
-  claim every method except [receive] {
+  // Only a basket's arrival or its correction changes what a plot has sent.
+  claim every method except [receive, correct] {
     every plot, account in old @accounts { @accounts.get(plot)?.received == account.received }
   }
   // Only leaf's leaving changes what a plot has finished, made and discarded.
-  claim every method except [receive, reject, discard, remove_finished] {
+  claim every method except [receive, correct, reject, discard, remove_finished] {
     identical(@accounts, old @accounts)
   }
   // No basket is lost, doubled or altered while it's in the factory.
-  claim every method except [receive, reject, discard, remove_finished] {
+  claim every method except [receive, correct, reject, discard, remove_finished] {
     every basket: Basket { @copies_of(basket) == old @copies_of(basket) }
   }
   // No lot number is used twice. They rise, and a new one is above all that there have ever been.
@@ -78,7 +80,7 @@ pub type Factory {
       and if lot.stage is :drying { lot.dryer is some(dryer) and @layout.dryers.has(dryer) }
   }
   // Lots stay in the factory, keep their past and their recipes, and are timed by its clock.
-  claim every method except [discard, remove_finished] { @follows_from(old @lots) }
+  claim every method except [correct, discard, remove_finished] { @follows_from(old @lots) }
   // There's no other way into or out of a machine, and so no short cut to `finished`.
   claim every method except [
     start_rolling,
@@ -206,6 +208,13 @@ fn Factory.has_ticket(self, ticket: Str) -> Bool {
     or @lots.any(lot => lot.baskets.any(basket => basket.ticket == ticket))
 }
 
+// A basket is never split, so one trough has to hold it.
+fn Factory.check_load(self, grams: Grams) {
+  if grams > @layout.trough_grams {
+    fail Refusal { reason: "a trough only holds {show_grams(@layout.trough_grams)}" }
+  }
+}
+
 // A basket's position in the queue, or else its lot's position and its own in that lot.
 type Whereabouts = queued(position: Size) | loaded(index: Size, position: Size)
 
@@ -246,10 +255,7 @@ pub fn Factory.receive(edit self, ticket: Name, plot: Name, grams: Grams) {
   }
 
   if @has_ticket(ticket) { fail Refusal { reason: "basket {ticket} is already here" } }
-  if grams > @layout.trough_grams {
-    fail Refusal { reason: "a trough only holds {show_grams(@layout.trough_grams)}" }
-  }
-
+  @check_load(grams)
   @accounts.get_or_insert(plot, Account {}).received += grams
   @queue.push(Basket { ticket, plot, grams, arrived: @now })
 }
@@ -269,6 +275,7 @@ fn Factory.place(edit self, position: Size) -> Bool {
   basket = @queue[position]
   if @lots.find_where(lot => lot.stage is :filling and lot.plot == basket.plot) is some(open) {
     if @lots[open].add(basket, @layout.trough_grams) {
+      @lots[open].inherit(@queued_corrections.swap_remove(basket.ticket) else [])
       _ = @queue.remove(position)
       return true
     }
@@ -280,6 +287,7 @@ fn Factory.place(edit self, position: Size) -> Bool {
   @lots_opened += 1
   var lot = Lot.new(@lots_opened, trough, @layout.recipe, basket, @now)
   if @jumped_at is some(jump) and basket.arrived <= jump { lot.doubt_times() }
+  lot.inherit(@queued_corrections.swap_remove(basket.ticket) else [])
   @lots.push(lot)
   _ = @queue.remove(position)
   true

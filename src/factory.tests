@@ -225,3 +225,56 @@ test "only a queued basket can be rejected, and its ticket can then be used agai
   factory.receive("B1", "P2", 50)
   expect factory.accounts.get("P2") == Account { received: 750, discarded: 700 }
 }
+
+test "a correction is refused above a trough's load, unless it changes nothing" {
+  var factory = with_baskets([("P1", 50_000)])
+  before = factory
+  expect factory.correct("B9", 50_001) fails Refusal { reason: "basket B9 isn't here" }
+  expect factory.correct("B0", 50_001) fails Refusal { reason: "a trough only holds 50,000 g" }
+  expect factory.correct("B0", 50_000) == 50_000 and factory == before
+
+  factory.refit(Layout { ..small_layout(), trough_grams: 30_000 })
+  expect factory.correct("B0", 50_000) == 50_000
+  expect factory.correct("B0", 49_999) fails Refusal { reason: "a trough only holds 30,000 g" }
+}
+
+test "corrections can take a lot over the heaviest load that a layout can have" {
+  layout = Layout { ..small_layout(), trough_grams: 1_000_000_000 }
+  var factory = with_baskets([("P1", 1), ("P1", 1)], layout)
+  for ticket in ["B0", "B1"] { _ = factory.correct(ticket, 1_000_000_000) }
+  expect factory.lots[0].fresh_grams == 2_000_000_000 and factory.lots[0].is_overloaded
+}
+
+test "a ready lot stays ready, and a closed trough stays closed" {
+  var ready = with_ready_lots(1)
+  _ = ready.correct("B0", each(1_000, 6_000, 40_000))
+  expect ready.lots[0].stage == :ready and ready.lots[0].since() == evening
+
+  var closed = with_baskets([("P1", 30_000), ("P1", 30_000)], small_layout(["T1"]))
+  for ticket in ["B0", "B1"] { _ = closed.correct(ticket, 3_000) }
+  closed.fill_troughs()
+  expect closed.contents() == ["T1 P1 3000 withering"] and closed.queue.size == 1
+}
+
+test "a corrected lot still gets its shortest wither" {
+  var factory = withering_at(5h)
+  for minute in 1..=2 {
+    factory.advance(dawn + 5h + minute * 1m)
+    factory.weigh("T1", 11_000)
+  }
+
+  _ = factory.correct("B0", 20_000)
+  expect factory.lots[0].stage == :withering
+  factory.advance(dawn + 12h)
+  expect factory.lots[0].stage == :ready and factory.lots[0].since() == dawn + 690m
+}
+
+test "an ignored reading isn't replaced, but one minute's readings never make a lot ready" {
+  var factory = withering_at(15h)
+  factory.weigh("T1", 5_500)
+  _ = factory.correct("B0", 4_000)
+  factory.weigh("T1", 3_000)
+  _ = factory.correct("B0", 10_000)
+  expect factory.lots[0].readings.map(reading => reading.grams) == [5_500, 3_000]
+  expect factory.lots[0].stage == :withering
+}

@@ -2,10 +2,17 @@
 import bytes { Bytes }
 import ./bookings { Booking, Slot }
 import ./layout { Recipe }
-import ./units { Grams, Name, minutes }
+import ./units { Grams, LotGrams, Name, minutes }
 import ./withering { Reading }
 
 pub data Basket { ticket: Name, plot: Name, grams: Grams, arrived: Moment }
+
+// A change to a basket's weight.
+pub data Correction { ticket: Name, at: Moment, old_grams: Grams, new_grams: Int }
+
+pub fn Basket.correction(self, new_grams: Int, now: Moment) -> Correction {
+  Correction { ticket: @ticket, at: now, old_grams: @grams, new_grams }
+}
 
 // A lot goes through all of these, in order. `queued` is its first basket's wait for a trough.
 pub type Stage = queued | filling | withering | ready | rolling | resting | drying | finished
@@ -17,7 +24,7 @@ pub type Lot {
   // A lot keeps the recipe that it began with, even if the layout is changed.
   pub readonly recipe: Recipe,
   pub readonly baskets: List<Basket>,
-  pub readonly fresh_grams: Grams,
+  pub readonly fresh_grams: LotGrams,
   pub readonly stage: Stage,
   // When each stage began, up to the present one.
   pub readonly began: List<Moment>,
@@ -31,6 +38,10 @@ pub type Lot {
   pub readonly made_grams: Grams? = none,
   // Whether the clock jumped while its leaf was here, so that its times may not be true.
   pub readonly has_doubtful_times: Bool = false,
+  // Each change to its baskets, including those that were made in the queue.
+  pub readonly corrections: List<Correction> = [],
+  // Whether a correction has taken it over a trough's load, and none has brought it back.
+  pub readonly is_overloaded: Bool = false,
 }
   // Leaf from different trial plots never shares a lot.
   claim every basket in @baskets { basket.plot == @plot }
@@ -152,6 +163,30 @@ pub fn Lot.add(edit self, basket: Basket, trough_grams: Grams) -> Bool {
   true
 }
 
+// Takes over the changes that were made to a basket while it was queued.
+pub fn Lot.inherit(edit self, corrections: [Correction]) { @corrections.extend(corrections) }
+
+pub fn Lot.correct(edit self, position: Size, grams: Grams, trough_grams: Grams, now: Moment) {
+  require position < @baskets.size
+
+  was = @baskets[position]
+  @baskets[position].grams = grams
+  @fresh_grams += grams - was.grams
+  @corrections.push(was.correction(grams, now))
+  if grams > was.grams and @fresh_grams > trough_grams { @is_overloaded = true }
+  @follow_new_weight(trough_grams, now)
+}
+
+fn Lot.follow_new_weight(edit self, trough_grams: Grams, now: Moment) {
+  if @fresh_grams <= trough_grams { @is_overloaded = false }
+
+  // It may have had its readings long ago, but nobody could have rolled it until now.
+  if @is_withered(now) {
+    @began.push(now)
+    @stage = :ready
+  }
+}
+
 pub fn Lot.doubt_times(edit self) { @has_doubtful_times = true }
 
 pub fn Lot.closes_at(self) -> Moment { @began[Int(Stage.filling)] + minutes(@recipe.fill_minutes) }
@@ -167,10 +202,16 @@ pub fn Lot.close(edit self, now: Moment) {
 pub fn Lot.last_reading(self) -> Reading? { withering.last_reading(@readings, @fresh_grams) }
 
 // A second reading in the same minute replaces the first, so one that's sent twice counts once.
+// One that's being ignored is kept, since it may be the correction that was wrong.
 pub fn Lot.weigh(edit self, grams: Grams, now: Moment) {
   proved require withering.is_plausible(grams, @fresh_grams)
 
-  if @readings.last()?.at == now { _ = @readings.pop() }
+  if @readings.last() is some(last)
+      and last.at == now
+      and withering.is_plausible(last.grams, @fresh_grams) {
+    _ = @readings.pop()
+  }
+
   @readings.push(Reading { at: now, grams })
 }
 

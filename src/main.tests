@@ -316,6 +316,82 @@ test "a dryer's delay stands when its lot is discarded" with scenarios {
   expect_replay(log, output, layout)
 }
 
+test "once a basket is corrected, its true readings and its tea are taken" with scenarios {
+  log = """
+    06:00 basket B1 P1 1400
+    06:20 weight T1 9000
+    06:21 correct B1 14000
+    06:21 correct B1 14000
+    06:29 weight T1 7700
+    06:30 weight T1 7700
+    07:00 rolled L1
+    09:25 dried L1 3200
+    """
+
+  output = """
+    06:00  LOAD B1 into T1 for L1, of plot P1
+    06:10  L1 is withering in T1
+    06:10  L1 is booked: R1 at Fri 06:50, then D1 at Fri 09:20
+    06:20  line 2 is refused: 1,400 g of leaf can't weigh 9,000 g: check the scale
+    06:21  B1 is corrected from 1,400 g to 14,000 g
+    06:30  ROLL L1 from T1 on R1 at Fri 06:30, for D1 at Fri 09:00
+    07:00  L1 is resting from Fri 07:00
+    09:00  DRY L1 in D1 at Fri 09:00
+    09:25  L1 is finished: 14,000 g of leaf made 3,200 g
+    """
+
+  expect_replay(log, output)
+}
+
+test "a lot that a correction makes ready is ready from that minute" with scenarios {
+  layout = brief_layout.replace(`"fill_minutes"`, `"ready_minutes": 20, "fill_minutes"`)
+  log = """
+    06:00 basket B1 P1 20000
+    06:01 basket B2 P1 10000
+    06:31 weight T1 22000
+    06:32 weight T1 22000
+    06:33 delay R1 40
+    06:45 correct B2 20000
+    07:43 rolled L1
+    """
+
+  output = """
+    06:00  LOAD B1 into T1 for L1, of plot P1
+    06:01  LOAD B2 into T1 for L1, of plot P1
+    06:10  L1 is withering in T1
+    06:10  L1 is booked: R1 at Fri 06:50, then D1 at Fri 09:20
+    06:45  B2 is corrected from 10,000 g to 20,000 g
+    06:45  L1 is ready in T1
+    06:45  L1 is rebooked: R1 at Fri 07:13, then D1 at Fri 09:43
+    07:06  L1 is marked: ready for over 20m
+    07:13  ROLL L1 from T1 on R1 at Fri 07:13, for D1 at Fri 09:43
+    07:43  L1 is resting from Fri 07:43
+    """
+
+  expect_replay(log, output, layout)
+}
+
+test "a mistyped correction loses no readings" with scenarios {
+  log = """
+    06:00 basket B1 P1 40000
+    06:20 weight T1 22000
+    06:21 weight T1 22000
+    06:22 correct B1 4000
+    06:35 correct B1 40000
+    """
+
+  output = """
+    06:00  LOAD B1 into T1 for L1, of plot P1
+    06:10  L1 is withering in T1
+    06:10  L1 is booked: R1 at Fri 06:50, then D1 at Fri 09:20
+    06:22  B1 is corrected from 40,000 g to 4,000 g
+    06:35  B1 is corrected from 4,000 g to 40,000 g
+    06:35  ROLL L1 from T1 on R1 at Fri 06:35, for D1 at Fri 09:05
+    """
+
+  expect_replay(log, output)
+}
+
 // A lot is ready 4 minutes after it opens, and then takes 2, 3 and 2 minutes.
 const quick_layout = """
   \{"troughs": ["T1", "T2", "T3", "T4"], "trough_grams": 50000, "rollers": ["R1"], "dryers": ["D1"],

@@ -2,8 +2,8 @@
 import json { Json }
 import ./deviations { Deviation }
 import ./layout { Recipe }
-import ./lots { Basket, CutOff, Lot, Stage }
-import ./units { Grams, Name }
+import ./lots { Basket, Correction, CutOff, Lot, Stage }
+import ./units { Grams, LotGrams, Name }
 import ./withering { Reading }
 
 pub data Record {
@@ -20,13 +20,14 @@ pub data Record {
   timings: List<Timing>,
   recipe: Recipe,
   baskets: List<Basket>,
+  corrections: List<Correction>,
   readings: List<Reading>,
 }
 
 pub type Outcome = finished | discarded
 
-// `withered_grams` is the trough's last reading, if it had one.
-pub data Weights { fresh_grams: Grams, withered_grams: Grams?, made_grams: Int, lost_grams: Int }
+// `withered_grams` is the trough's last reading that isn't ignored, if it had one.
+pub data Weights { fresh_grams: LotGrams, withered_grams: Grams?, made_grams: Int, lost_grams: Int }
 pub data Timing { stage: Stage, began: Moment, ended: Moment, minutes: Int }
 
 pub Record is Json
@@ -118,6 +119,7 @@ fn write_up(
     }),
     recipe: lot.recipe,
     baskets: lot.baskets,
+    corrections: lot.corrections.sorted_by(correction => correction.at),
     readings: lot.readings,
   }
 }

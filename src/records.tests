@@ -1,6 +1,6 @@
 import ./factory { Factory, Refusal }
 import ./planner
-import ./samples { evening, with_ready_lots }
+import ./samples { dawn, evening, small_layout, with_baskets, with_ready_lots }
 
 // Takes a ready lot through the machines. Its rest is longer than 120 minutes if the dryer is late.
 fn run_lot(rolling: Int = 30, resting: Int = 120, drying: Int = 25) -> Factory {
@@ -96,7 +96,42 @@ test "the stage that was cut off is marked if it was too long, but not if it was
   expect of_cut_off(factory.cut_off[0]).missed_timing == (rolling == 41)
 }
 
-test "a finished lot can't be discarded, even before it has left" {
+test "a finished lot can't be changed, even before it has left" {
   var factory = run_lot()
+  expect factory.correct("B0", 9_000) fails Refusal { reason: "basket B0 isn't here" }
   expect factory.discard(1, "burnt") fails Refusal { reason: "L1 isn't in the factory" }
+}
+
+test "weight marks follow a correction, and an ignored reading stays in the record" {
+  var factory = with_ready_lots(1)
+  planner.settle(edit factory)
+  _ = factory.correct("B0", 20_000)
+  expect marks(factory) == ["withered to 5,500 g, not 11,000 g"]
+  _ = factory.correct("B0", 1_000)
+  expect marks(factory).is_empty() and factory.lots[0].most_tea() == 550
+
+  factory.discard(1, "mould")
+  record = of_cut_off(factory.cut_off[0])
+  expect record.readings.size == 2 and record.weights.withered_grams is none
+}
+
+test "a record lists the changes to its own baskets in order, even those made in the queue" {
+  baskets: List<(Name, Int)> = [("P1", 100), ("P2", 200), ("P2", 300), ("P2", 400)]
+  var factory = with_baskets(baskets, small_layout(["T1"]))
+  for minute, ticket in ["B3", "B2", "B1", "B0"] {
+    factory.advance(dawn + minute * 1m)
+    _ = factory.correct(ticket, 900)
+  }
+
+  _ = factory.reject("B3")
+  factory.receive("B3", "P2", 50)
+  factory.discard(1, "mould")
+  factory.fill_troughs()
+  _ = factory.correct("B2", 800)
+  factory.discard(2, "mould")
+  expect of_cut_off(factory.cut_off[1]).corrections == [
+    Correction { ticket: "B2", at: dawn + 1m, old_grams: 300, new_grams: 900 },
+    Correction { ticket: "B1", at: dawn + 2m, old_grams: 200, new_grams: 900 },
+    Correction { ticket: "B2", at: dawn + 3m, old_grams: 900, new_grams: 800 },
+  ]
 }

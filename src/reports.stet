@@ -11,11 +11,13 @@ pub type Report =
   | rolled(lot: Int)
   | dried(lot: Int, grams: Grams)
   | delay(machine: Name, length: Minutes)
+  | correct(ticket: Name, grams: Grams)
   | reject(ticket: Name)
   | discard(lot: Int, reason: Name)
 
 const forms = "basket TICKET PLOT GRAMS, weight TROUGH GRAMS, ready LOT, rolled LOT, "
-  + "dried LOT GRAMS, delay MACHINE MINUTES, reject TICKET or discard LOT REASON"
+  + "dried LOT GRAMS, delay MACHINE MINUTES, correct TICKET GRAMS, "
+  + "reject TICKET or discard LOT REASON"
 
 pub fn parse(line: [u8]) -> Report {
   text = line.utf8() else fail Refusal { reason: "the line isn't UTF-8" }
@@ -26,6 +28,7 @@ pub fn parse(line: [u8]) -> Report {
     ["rolled", lot] => :rolled(lot_of(lot))
     ["dried", lot, grams] => :dried(lot_of(lot), grams_of(grams))
     ["delay", machine, length] => :delay(name_of(machine), minutes_of(length))
+    ["correct", ticket, grams] => :correct(name_of(ticket), grams_of(grams))
     ["reject", ticket] => :reject(name_of(ticket))
     ["discard", lot, reason] => :discard(lot_of(lot), name_of(reason))
     else => fail Refusal { reason: "expected {forms}" }
@@ -67,6 +70,7 @@ pub fn apply(edit factory: Factory, report: Report) -> Text? {
   claim before Factory.call_ready(_, lot) { report == :ready(lot) }
 
   // And for putting a basket right, or throwing leaf out.
+  claim before Factory.correct(_, ticket, grams) { report == :correct(ticket, grams) }
   claim before Factory.reject(_, ticket) { report == :reject(ticket) }
   claim before Factory.discard(_, lot, reason) { report == :discard(lot, reason) }
 
@@ -78,6 +82,7 @@ pub fn apply(edit factory: Factory, report: Report) -> Text? {
     or Factory.end_rolling failed _
     or Factory.end_drying failed _
     or Factory.delay failed _
+    or Factory.correct failed _
     or Factory.reject failed _
     or Factory.discard failed _
   claim if succeeds {
@@ -88,6 +93,7 @@ pub fn apply(edit factory: Factory, report: Report) -> Text? {
       :rolled(lot) => Factory.end_rolling(_, lot) returned _
       :dried(lot, grams) => Factory.end_drying(_, lot, grams) returned _
       :delay(machine, length) => Factory.delay(_, machine, length) returned _
+      :correct(ticket, grams) => Factory.correct(_, ticket, grams) returned _
       :reject(ticket) => Factory.reject(_, ticket) returned _
       :discard(lot, reason) => Factory.discard(_, lot, reason) returned _
     }
@@ -101,6 +107,12 @@ pub fn apply(edit factory: Factory, report: Report) -> Text? {
     :rolled(lot) => factory.end_rolling(lot)
     :dried(lot, grams) => factory.end_drying(lot, grams)
     :delay(machine, length) => factory.delay(machine, length)
+    :correct(ticket, grams) => {
+      was = factory.correct(ticket, grams)
+      if was != grams {
+        headline = "{ticket} is corrected from {show_grams(was)} to {show_grams(grams)}"
+      }
+    }
     :reject(ticket) => {
       grams = factory.reject(ticket)
       headline = "{ticket} is rejected: {show_grams(grams)} of leaf"

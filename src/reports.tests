@@ -7,6 +7,7 @@ test "each kind of report is read" {
   expect parse("rolled L20") == :rolled(20)
   expect parse("dried L3 2300") == :dried(3, 2_300)
   expect parse("delay D1 0") == :delay("D1", 0)
+  expect parse("correct B1 14000") == :correct("B1", 14_000)
   expect parse("reject B3") == :reject("B3")
   expect parse("discard L1 oil-leak") == :discard(1, "oil-leak")
 }
@@ -24,6 +25,7 @@ test "a malformed report is refused" {
     "rolled 1",
     "rolled L",
     "delay D1 1000001",
+    "correct B1 0",
     "reject",
     "discard L1",
     "discard L1 grey mould",

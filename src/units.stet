@@ -9,9 +9,12 @@ pub fn is_name(text: Str) -> Bool {
     and text.bytes.all(byte => byte.is_letter() or byte.is_digit() or byte is '-' | '_' | '.' | '/')
 }
 
-// These two ranges are far beyond any factory's, and only keep nonsense out of the arithmetic.
+// These ranges are far beyond any factory's, and only keep nonsense out of the arithmetic.
 pub type Grams = Int where 1 <= it <= 1_000_000_000
 pub type Minutes = Int where 0 <= it <= 1_000_000
+
+// Corrections can take a lot over any trough's load. This is ten million of the heaviest baskets.
+pub type LotGrams = Int where 0 <= it <= 10_000_000_000_000_000
 
 // Sri Lanka keeps this offset from UTC all year.
 pub const estate_offset = 330m

@@ -1,6 +1,6 @@
 // Follows a trough's falling weight, and predicts when it will reach its target.
 import ./layout { Recipe, dry_matter_percent }
-import ./units { Grams, minutes }
+import ./units { Grams, LotGrams, minutes }
 
 pub data Reading { at: Moment, grams: Grams }
 
@@ -15,18 +15,18 @@ const furthest_estimate = 48h
 
 // A weight outside of these is the scale's fault. Leaf can't lose more than its water, and damp
 // air adds only a little.
-pub fn is_plausible(grams: Grams, fresh_grams: Grams) -> Bool {
+pub fn is_plausible(grams: Grams, fresh_grams: LotGrams) -> Bool {
   fresh_grams * dry_matter_percent < grams * 100 <= fresh_grams * 110
 }
 
 // A lot keeps its readings when its fresh weight is corrected. Those that aren't plausible at the
 // new weight are ignored, and of any others in one minute, only the last counts.
-pub fn last_reading(readings: [Reading], fresh_grams: Grams) -> Reading? {
+pub fn last_reading(readings: [Reading], fresh_grams: LotGrams) -> Reading? {
   readings.last_where(reading => is_plausible(reading.grams, fresh_grams))
 }
 
 // It takes two readings in a row, so that one knock on the scale can't send wet leaf to a roller.
-pub fn has_reached_target(readings: [Reading], fresh_grams: Grams, recipe: Recipe) -> Bool {
+pub fn has_reached_target(readings: [Reading], fresh_grams: LotGrams, recipe: Recipe) -> Bool {
   last = last_reading(readings, fresh_grams) else return false
   before = readings.last_where(reading => {
     reading.at != last.at and is_plausible(reading.grams, fresh_grams)
@@ -36,7 +36,12 @@ pub fn has_reached_target(readings: [Reading], fresh_grams: Grams, recipe: Recip
 }
 
 // Returns when leaf that began to wither at `start` should be ready, or none if it isn't drying.
-pub fn estimate(readings: [Reading], fresh_grams: Grams, recipe: Recipe, start: Moment) -> Moment? {
+pub fn estimate(
+  readings: [Reading],
+  fresh_grams: LotGrams,
+  recipe: Recipe,
+  start: Moment,
+) -> Moment? {
   earliest = start + minutes(recipe.wither_min_minutes)
   if has_reached_target(readings, fresh_grams, recipe) { return earliest }
 
@@ -49,7 +54,7 @@ pub fn estimate(readings: [Reading], fresh_grams: Grams, recipe: Recipe, start: 
 }
 
 // Returns the readings in the trend's window, and the one before them, in case they're sparse.
-fn recent_readings(readings: [Reading], fresh_grams: Grams) -> List<Reading> {
+fn recent_readings(readings: [Reading], fresh_grams: LotGrams) -> List<Reading> {
   var recent = List<Reading>()
   for reading in reverse readings {
     if not is_plausible(reading.grams, fresh_grams) or recent.last()?.at == reading.at { continue }
@@ -63,7 +68,7 @@ fn recent_readings(readings: [Reading], fresh_grams: Grams) -> List<Reading> {
 
 // Leaf loses a steady share of the water that it still has, so the logarithm of that water falls
 // in a straight line. This fits the line by least squares, and follows it down to the target.
-fn extrapolate(readings: [Reading], fresh_grams: Grams, recipe: Recipe) -> Moment? {
+fn extrapolate(readings: [Reading], fresh_grams: LotGrams, recipe: Recipe) -> Moment? {
   latest = readings[readings.size - 1].at
   points = readings.map(reading => {
     (F64((reading.at - latest) / 1m), log_water(reading.grams * 100, fresh_grams))
@@ -80,6 +85,6 @@ fn extrapolate(readings: [Reading], fresh_grams: Grams, recipe: Recipe) -> Momen
   latest + (try minutes_left.round().to_int(0, furthest_estimate / 1m)) * 1m
 }
 
-fn log_water(centigrams: Int, fresh_grams: Grams) -> F64 {
+fn log_water(centigrams: Int, fresh_grams: LotGrams) -> F64 {
   F64(centigrams - fresh_grams * dry_matter_percent).ln()
 }
