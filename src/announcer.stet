@@ -60,8 +60,10 @@ fn Told.catch_up(edit self, lot: Lot, now: Moment, edit lines: List<Text>) {
   if lot.is_in_trough() and lot.baskets.size > @basket_count {
     tickets = lot.baskets[@basket_count..].map(basket => basket.ticket).join(", ")
     lines.push("LOAD {tickets} into {lot.trough} for {lot.label()}, of plot {lot.plot}")
-    @basket_count = lot.baskets.size
   }
+
+  // A withdrawal lowers this. It never comes with a loading, as no basket waits for an open lot.
+  @basket_count = lot.baskets.size
 
   if lot.stage != @stage {
     lines.push(describe_stage(lot, now))
@@ -116,6 +118,7 @@ fn describe_end(ended: CutOff) -> Text {
     :discarded(reason) => {
       "{lot.label()} is discarded for {reason}: {show_grams(lot.fresh_grams)} of leaf"
     }
+    :cancelled => "{lot.label()} is cancelled"
   }
 }
 

@@ -27,3 +27,29 @@ pub fn Factory.correct(edit self, ticket: Name, grams: Grams) -> Grams {
   account.received += grams - basket.grams
   basket.grams
 }
+
+// Takes a basket that never came off the books. A lot that's left with none is cancelled.
+pub fn Factory.withdraw(edit self, ticket: Name) {
+  found = @find_basket(ticket)
+  basket = @basket_at(found)
+  match found {
+    :queued(position) => {
+      _ = @queue.remove(position)
+      _ = @queued_corrections.swap_remove(ticket)
+    }
+    :loaded(index, position) => {
+      is_only = @lots[index].baskets.size == 1
+      if is_only and not @lots[index].is_in_trough() {
+        fail Refusal { reason: "{@lots[index].label()} has left its trough: discard it" }
+      }
+
+      @lots[index].withdraw(position, @layout.trough_grams, @now)
+      if is_only {
+        @cut_off.push(CutOff { lot: @lots.remove(index), at: @now, cause: :cancelled })
+      }
+    }
+  }
+
+  edit account = @accounts.get(basket.plot) else panic("every basket's plot has an account")
+  account.received -= basket.grams
+}

@@ -57,6 +57,7 @@ pub fn Crew.note(edit self, report: Report, now: Moment) {
     }
     :ready(number) => @entry("L{number}").begin("ready", now)
     :correct(ticket, grams) => @reweigh(ticket, grams)
+    :withdraw(ticket) => @withdraw(ticket)
     :reject(ticket) => _ = @waiting.swap_remove(ticket) else panic("that basket isn't waiting")
     :discard(number, _) => @entry("L{number}").take_out("discarded", now)
   }
@@ -69,6 +70,11 @@ fn Crew.reweigh(edit self, ticket: Str, grams: Int) {
       if basket.ticket == ticket { basket.grams = grams }
     }
   }
+}
+
+fn Crew.withdraw(edit self, ticket: Str) {
+  _ = @waiting.swap_remove(ticket)
+  for _, edit entry in @book { entry.baskets.retain(basket => basket.ticket != ticket) }
 }
 
 fn Entry.take_out(edit self, stage: Str, now: Moment) {

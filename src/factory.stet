@@ -45,16 +45,16 @@ pub type Factory {
   }
   claim every basket in @queue { @accounts.has(basket.plot) }
   claim every lot in @lots { @accounts.has(lot.plot) }
-  // Only a basket's arrival or its correction changes what a plot has sent.
-  claim every method except [receive, correct] {
+  // Only a basket's arrival, correction or withdrawal changes what a plot has sent.
+  claim every method except [receive, correct, withdraw] {
     every plot, account in old @accounts { @accounts.get(plot)?.received == account.received }
   }
   // Only leaf's leaving changes what a plot has finished, made and discarded.
-  claim every method except [receive, correct, reject, discard, remove_finished] {
+  claim every method except [receive, correct, withdraw, reject, discard, remove_finished] {
     identical(@accounts, old @accounts)
   }
   // No basket is lost, doubled or altered while it's in the factory.
-  claim every method except [receive, correct, reject, discard, remove_finished] {
+  claim every method except [receive, correct, withdraw, reject, discard, remove_finished] {
     every basket: Basket { @copies_of(basket) == old @copies_of(basket) }
   }
   // No lot number is used twice. They rise, and a new one is above all that there have ever been.
@@ -80,13 +80,16 @@ pub type Factory {
       and if lot.stage is :drying { lot.dryer is some(dryer) and @layout.dryers.has(dryer) }
   }
   // Lots stay in the factory, keep their past and their recipes, and are timed by its clock.
-  claim every method except [correct, discard, remove_finished] { @follows_from(old @lots) }
+  claim every method except [correct, withdraw, discard, remove_finished] {
+    @follows_from(old @lots)
+  }
   // There's no other way into or out of a machine, and so no short cut to `finished`.
   claim every method except [
     start_rolling,
     end_rolling,
     start_drying,
     end_drying,
+    withdraw,
     discard,
     remove_finished,
   ] {

@@ -278,3 +278,16 @@ test "an ignored reading isn't replaced, but one minute's readings never make a 
   expect factory.lots[0].readings.map(reading => reading.grams) == [5_500, 3_000]
   expect factory.lots[0].stage == :withering
 }
+
+test "a new layout doesn't make a lot overloaded, and only a change to its baskets lifts that" {
+  var factory = with_baskets([("P1", 20_000), ("P1", 20_000), ("P1", 5_000)])
+  factory.refit(Layout { ..small_layout(), trough_grams: 30_000 })
+  factory.withdraw("B2")
+  _ = factory.correct("B1", 19_000)
+  expect not factory.lots[0].is_overloaded
+  _ = factory.correct("B1", 19_001)
+  factory.refit(small_layout())
+  expect factory.lots[0].is_overloaded
+  factory.withdraw("B1")
+  expect not factory.lots[0].is_overloaded
+}

@@ -7,7 +7,7 @@ import ./withering { Reading }
 
 pub data Basket { ticket: Name, plot: Name, grams: Grams, arrived: Moment }
 
-// A change to a basket's weight.
+// A change to a basket's weight. `new_grams` is 0 if it was withdrawn.
 pub data Correction { ticket: Name, at: Moment, old_grams: Grams, new_grams: Int }
 
 pub fn Basket.correction(self, new_grams: Int, now: Moment) -> Correction {
@@ -72,7 +72,7 @@ pub Lot is Bytes
 // A lot that didn't finish, just as it was when it ended. Its last stage is the one that was cut
 // off.
 pub data CutOff { lot: Lot, at: Moment, cause: Cause }
-pub type Cause = discarded(reason: Name)
+pub type Cause = discarded(reason: Name) | cancelled
 
 pub fn Lot.new(number: Int, trough: Name, recipe: Recipe, first: Basket, now: Moment) -> Lot {
   Lot {
@@ -174,6 +174,15 @@ pub fn Lot.correct(edit self, position: Size, grams: Grams, trough_grams: Grams,
   @fresh_grams += grams - was.grams
   @corrections.push(was.correction(grams, now))
   if grams > was.grams and @fresh_grams > trough_grams { @is_overloaded = true }
+  @follow_new_weight(trough_grams, now)
+}
+
+pub fn Lot.withdraw(edit self, position: Size, trough_grams: Grams, now: Moment) {
+  require position < @baskets.size
+
+  was = @baskets.remove(position)
+  @fresh_grams -= was.grams
+  @corrections.push(was.correction(0, now))
   @follow_new_weight(trough_grams, now)
 }
 

@@ -392,6 +392,109 @@ test "a mistyped correction loses no readings" with scenarios {
   expect_replay(log, output)
 }
 
+test "a basket is corrected in the dryer, but a lot's last can't be withdrawn" with scenarios {
+  log = """
+    06:00 basket B1 P1 1400
+    06:30 ready L1
+    07:00 rolled L1
+    09:24 dried L1 3200
+    09:24 withdraw B1
+    09:24 correct B1 14000
+    09:25 dried L1 7701
+    09:25 dried L1 3200
+    09:26 correct B1 15000
+    """
+
+  output = """
+    06:00  LOAD B1 into T1 for L1, of plot P1
+    06:10  L1 is withering in T1
+    06:10  L1 is booked: R1 at Fri 06:50, then D1 at Fri 09:20
+    06:30  ROLL L1 from T1 on R1 at Fri 06:30, for D1 at Fri 09:00
+    06:30  L1 is marked: called ready by hand
+    07:00  L1 is resting from Fri 07:00
+    09:00  DRY L1 in D1 at Fri 09:00
+    09:24  line 4 is refused: L1 was only 1,400 g when it was fresh
+    09:24  line 5 is refused: L1 has left its trough: discard it
+    09:24  B1 is corrected from 1,400 g to 14,000 g
+    09:25  line 7 is refused: L1 can't make over 7,700 g of tea: check the weight
+    09:25  L1 is finished: 14,000 g of leaf made 3,200 g
+    09:26  line 9 is refused: basket B1 isn't here
+    """
+
+  expect_replay(log, output)
+}
+
+test "a correction overloads a lot, and a withdrawal makes room in it" with scenarios {
+  log = """
+    06:00 basket B1 P1 30000
+    06:01 basket B2 P1 2500
+    06:02 basket B3 P1 20000
+    06:03 correct B2 60001
+    06:03 correct B9 60001
+    06:04 correct B2 25000
+    06:05 withdraw B3
+    06:05 withdraw B3
+    06:06 basket B3 P1 5000
+    06:07 basket B4 P1 1
+    """
+
+  output = """
+    06:00  LOAD B1 into T1 for L1, of plot P1
+    06:01  LOAD B2 into T1 for L1, of plot P1
+    06:02  LOAD B3 into T1 for L1, of plot P1
+    06:03  line 4 is refused: a trough only holds 60,000 g
+    06:03  line 5 is refused: basket B9 isn't here
+    06:04  B2 is corrected from 2,500 g to 25,000 g
+    06:04  L1 is marked: overloaded
+    06:05  B3 is withdrawn
+    06:05  line 8 is refused: basket B3 isn't here
+    06:06  LOAD B3 into T1 for L1, of plot P1
+    06:07  L1 is withering in T1
+    06:07  L1 is booked: R1 at Fri 06:47, then D1 at Fri 09:17
+    06:07  B4 of plot P1 waits for a trough
+    """
+
+  expect_replay(log, output)
+}
+
+test "a cancelled lot frees its trough, and tickets can be used again" with scenarios {
+  log = """
+    06:00 basket B1 P1 14000
+    06:01 basket B2 P2 12000
+    06:02 basket B3 P3 1100
+    06:03 basket B4 P2 9000
+    06:04 reject B1
+    06:05 reject B2
+    06:06 correct B3 11000
+    06:07 withdraw B4
+    06:08 withdraw B1
+    06:09 basket B2 P3 12000
+    06:10 discard L1 mould
+    06:11 discard L2 mould
+    06:12 basket B3 P1 8000
+    """
+
+  output = """
+    06:00  LOAD B1 into T1 for L1, of plot P1
+    06:01  B2 of plot P2 waits for a trough
+    06:02  B3 of plot P3 waits for a trough
+    06:03  B4 of plot P2 waits for a trough
+    06:04  line 5 is refused: basket B1 is already in L1
+    06:05  B2 is rejected: 12,000 g of leaf
+    06:06  B3 is corrected from 1,100 g to 11,000 g
+    06:07  B4 is withdrawn
+    06:08  B1 is withdrawn
+    06:08  L1 is cancelled
+    06:08  LOAD B3 into T1 for L2, of plot P3
+    06:09  LOAD B2 into T1 for L2, of plot P3
+    06:10  line 11 is refused: L1 isn't in the factory
+    06:11  L2 is discarded for mould: 23,000 g of leaf
+    06:12  LOAD B3 into T1 for L3, of plot P1
+    """
+
+  expect_replay(log, output)
+}
+
 // A lot is ready 4 minutes after it opens, and then takes 2, 3 and 2 minutes.
 const quick_layout = """
   \{"troughs": ["T1", "T2", "T3", "T4"], "trough_grams": 50000, "rollers": ["R1"], "dryers": ["D1"],

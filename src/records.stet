@@ -24,7 +24,7 @@ pub data Record {
   readings: List<Reading>,
 }
 
-pub type Outcome = finished | discarded
+pub type Outcome = finished | discarded | cancelled
 
 // `withered_grams` is the trough's last reading that isn't ignored, if it had one.
 pub data Weights { fresh_grams: LotGrams, withered_grams: Grams?, made_grams: Int, lost_grams: Int }
@@ -85,6 +85,7 @@ pub fn of_cut_off(ended: CutOff) -> Record {
   times = ended.lot.began + [ended.at]
   match ended.cause {
     :discarded(reason) => write_up(ended.lot, times, 0, :discarded, reason)
+    :cancelled => write_up(ended.lot, times, 0, :cancelled)
   }
 }
 

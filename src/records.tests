@@ -99,6 +99,7 @@ test "the stage that was cut off is marked if it was too long, but not if it was
 test "a finished lot can't be changed, even before it has left" {
   var factory = run_lot()
   expect factory.correct("B0", 9_000) fails Refusal { reason: "basket B0 isn't here" }
+  expect factory.withdraw("B0") fails Refusal { reason: "basket B0 isn't here" }
   expect factory.discard(1, "burnt") fails Refusal { reason: "L1 isn't in the factory" }
 }
 
@@ -133,5 +134,28 @@ test "a record lists the changes to its own baskets in order, even those made in
     Correction { ticket: "B2", at: dawn + 1m, old_grams: 300, new_grams: 900 },
     Correction { ticket: "B1", at: dawn + 2m, old_grams: 200, new_grams: 900 },
     Correction { ticket: "B2", at: dawn + 3m, old_grams: 900, new_grams: 800 },
+  ]
+}
+
+test "a cancelled lot's record has its withdrawals, and keeps its wait for a trough" {
+  var factory = with_baskets([("P1", 100), ("P2", 200)], small_layout(["T1"]))
+  factory.advance(dawn + 2h)
+  factory.receive("B2", "P2", 300)
+  factory.advance(dawn + 3h)
+  factory.discard(1, "mould")
+  factory.fill_troughs()
+  factory.withdraw("B1")
+  factory.advance(dawn + 5h)
+  factory.withdraw("B2")
+
+  record = of_cut_off(factory.cut_off[1])
+  expect record.outcome == :cancelled and record.reason is none and record.baskets.is_empty()
+  expect record.weights
+    == Weights { fresh_grams: 0, withered_grams: none, made_grams: 0, lost_grams: 0 }
+  expect record.timings.map(timing => timing.minutes) == [180, 90, 30]
+  expect record.deviations.map(deviation => deviation.describe()) == ["queued for over 2h00m"]
+  expect record.corrections == [
+    Correction { ticket: "B1", at: dawn + 3h, old_grams: 200, new_grams: 0 },
+    Correction { ticket: "B2", at: dawn + 5h, old_grams: 300, new_grams: 0 },
   ]
 }

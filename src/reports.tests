@@ -8,6 +8,7 @@ test "each kind of report is read" {
   expect parse("dried L3 2300") == :dried(3, 2_300)
   expect parse("delay D1 0") == :delay("D1", 0)
   expect parse("correct B1 14000") == :correct("B1", 14_000)
+  expect parse("withdraw B2") == :withdraw("B2")
   expect parse("reject B3") == :reject("B3")
   expect parse("discard L1 oil-leak") == :discard(1, "oil-leak")
 }
@@ -26,6 +27,7 @@ test "a malformed report is refused" {
     "rolled L",
     "delay D1 1000001",
     "correct B1 0",
+    "withdraw B1 B2",
     "reject",
     "discard L1",
     "discard L1 grey mould",
@@ -34,6 +36,19 @@ test "a malformed report is refused" {
 
   expect parse(line) fails Refusal { .. }
   expect parse([0xff]) fails Refusal { reason: "the line isn't UTF-8" }
+}
+
+test "the refusal of an unknown report lists every form" {
+  reason = "expected basket TICKET PLOT GRAMS, weight TROUGH GRAMS, ready LOT, rolled LOT, "
+    + "dried LOT GRAMS, delay MACHINE MINUTES, correct TICKET GRAMS, withdraw TICKET, "
+    + "reject TICKET or discard LOT REASON"
+
+  _ = parse("hello") catch refusal {
+    expect refusal.reason == reason
+    return
+  }
+
+  panic("it wasn't refused")
 }
 
 test "a roller's report that's sent twice doesn't end the next lot" {
