@@ -1,27 +1,38 @@
 // The crew on the floor. They never see the worker's state. They follow its printed orders, keep
 // their own book of where each lot is and since when, and hold each record against that.
 import ./layout { Layout, Recipe }
-import ./lots { Basket }
-import ./records { Record }
+import ./lots { Basket, Correction }
+import ./records { Outcome, Record }
 import ./reports { Report }
+import ./units { Name }
 
 pub type Crew {
   layout: Layout,
   waiting: Map<Text, Basket> = Map(),
+  // The changes to each basket that's waiting.
+  changes: Map<Text, List<Correction>> = Map(),
   book: Map<Text, Entry> = Map(),
   recorded: Set<Text> = Set(),
   free_at: Map<Text, Moment> = Map(),
+  pub readonly received: Map<Text, Int> = Map(),
+  pub readonly discarded: Map<Text, Int> = Map(),
   pub readonly tea_made: Map<Text, Int> = Map(),
 }
 
 type Entry {
+  plot: Text,
   recipe: Recipe,
   baskets: List<Basket> = [],
+  changes: List<Correction> = [],
   // Its trough, roller and dryer so far, and the one that it's in.
   route: List<Text> = [],
   place: Text? = none,
   times: Map<Text, Moment> = Map(),
+  readings: List<(Moment, Int)> = [],
+  // When it last had a reading or a new fresh weight.
   last_weighed: Moment? = none,
+  is_overloaded: Bool = false,
+  outcome: Outcome? = none,
   made_grams: Int = 0,
   is_marked_for_timing: Bool = false,
 }
@@ -44,37 +55,126 @@ pub fn Crew.take_up(edit self, layout: Layout) {
 // Notes a report that the worker has accepted.
 pub fn Crew.note(edit self, report: Report, now: Moment) {
   match report {
-    :basket(ticket, plot, grams) => @waiting[ticket] = Basket { ticket, plot, grams, arrived: now }
+    :basket(ticket, plot, grams) => {
+      @waiting[ticket] = Basket { ticket, plot, grams, arrived: now }
+      @changes[ticket] = []
+      @received.get_or_insert(plot, 0) += grams
+    }
     :rolled(number) => @entry("L{number}").take_out("resting", now)
     :dried(number, grams) => {
       edit entry = @entry("L{number}")
-      entry.take_out("finished", now)
+      entry.end(:finished, now)
       entry.made_grams = grams
     }
     :delay(machine, length) => @free_at[machine] = now + length * 1m
-    :weight(trough, _) => for _, edit entry in @book {
-      if entry.place == trough { entry.last_weighed = now }
+    :weight(trough, grams) => for _, edit entry in @book {
+      if entry.place == trough {
+        entry.readings.push((now, grams))
+        entry.last_weighed = now
+      }
     }
     :ready(number) => @entry("L{number}").begin("ready", now)
-    :correct(ticket, grams) => @reweigh(ticket, grams)
-    :withdraw(ticket) => @withdraw(ticket)
-    :reject(ticket) => _ = @waiting.swap_remove(ticket) else panic("that basket isn't waiting")
-    :discard(number, _) => @entry("L{number}").take_out("discarded", now)
-  }
-}
-
-fn Crew.reweigh(edit self, ticket: Str, grams: Int) {
-  if edit @waiting.get(ticket) is some(basket) { basket.grams = grams }
-  for _, edit entry in @book {
-    for edit basket in entry.baskets {
-      if basket.ticket == ticket { basket.grams = grams }
+    :correct(ticket, grams) => @reweigh(ticket, grams, now)
+    :withdraw(ticket) => @reweigh(ticket, 0, now)
+    :reject(ticket) => {
+      basket = @waiting.swap_remove(ticket) else panic("that basket isn't waiting")
+      @discarded.get_or_insert(basket.plot, 0) += basket.grams
+    }
+    :discard(number, _) => {
+      @entry("L{number}").end(:discarded, now)
+      entry = @entry("L{number}")
+      @discarded.get_or_insert(entry.plot, 0) += entry.fresh_grams()
     }
   }
 }
 
-fn Crew.withdraw(edit self, ticket: Str) {
-  _ = @waiting.swap_remove(ticket)
-  for _, edit entry in @book { entry.baskets.retain(basket => basket.ticket != ticket) }
+fn Crew.lot_with(self, ticket: Str) -> Text? {
+  @book.keys().first_where(label => @entry(label).baskets.any(basket => basket.ticket == ticket))
+}
+
+// Whether the worker should take a report that puts a basket right or throws leaf out.
+pub fn Crew.expects_ok(self, report: Report) -> Bool {
+  match report {
+    :correct(ticket, grams) => {
+      here = @waiting.values() + @book.values().flat_map(entry => entry.baskets)
+      basket = here.first_where(basket => basket.ticket == ticket) else return false
+      grams == basket.grams or grams <= @layout.trough_grams
+    }
+    :withdraw(ticket) => {
+      label = @lot_with(ticket) else return @waiting.has(ticket)
+      @entry(label).baskets.size > 1 or not @entry(label).times.has("rolling")
+    }
+    :reject(ticket) => @waiting.has(ticket)
+    :discard(number, _) => @book.has("L{number}")
+    else => panic("it's another kind of report")
+  }
+}
+
+// A withdrawn basket is one that really weighed 0 g.
+fn Crew.reweigh(edit self, ticket: Name, grams: Int, now: Moment) {
+  if @waiting.get(ticket) is some(basket) {
+    if grams == basket.grams { return }
+    change = Correction { ticket, at: now, old_grams: basket.grams, new_grams: grams }
+    @changes.get_or_insert(ticket, []).push(change)
+    @received.get_or_insert(basket.plot, 0) += grams - basket.grams
+    if grams == 0 {
+      _ = @waiting.swap_remove(ticket)
+    } else {
+      @waiting[ticket] = Basket { ..basket, grams }
+    }
+
+    return
+  }
+
+  edit entry =
+    @book.get(@lot_with(ticket) else panic("that basket isn't here")) else panic("it's a key")
+  position = entry.baskets.find_where(basket => basket.ticket == ticket) else panic("it has it")
+  was = entry.baskets[position].grams
+  if grams == was { return }
+  entry.changes.push(Correction { ticket, at: now, old_grams: was, new_grams: grams })
+  entry.last_weighed = now
+  if grams == 0 {
+    _ = entry.baskets.remove(position)
+  } else {
+    entry.baskets[position].grams = grams
+  }
+
+  entry.is_overloaded =
+    entry.fresh_grams() > @layout.trough_grams and (entry.is_overloaded or grams > was)
+  if entry.baskets.is_empty() { entry.end(:cancelled, now) }
+  @received.get_or_insert(entry.plot, 0) += grams - was
+}
+
+fn Entry.fresh_grams(self) -> Int { @baskets.sum(basket => Int(basket.grams)) }
+
+// Whether its last two readings that wouldn't be refused now are at or under its target.
+fn Entry.is_at_target(self) -> Bool {
+  var by_minute = Map<Int, Int>()
+  for (at, grams) in @readings {
+    if 22 * @fresh_grams() < 100 * grams <= 110 * @fresh_grams() { by_minute[at.seconds()] = grams }
+  }
+
+  by_minute.size >= 2
+    and by_minute.values()
+      .last_items(2)
+      .all(grams => 100 * grams <= @recipe.wither_percent * @fresh_grams())
+}
+
+// No lot is left withering once its weights say that it's ready.
+pub fn Crew.check_troughs(self, now: Moment) {
+  for _, entry in @book {
+    if entry.times.has("withering") and not entry.times.has("ready") and entry.is_at_target() {
+      expect now < entry.began("withering") + entry.recipe.wither_min_minutes * 1m
+    }
+  }
+}
+
+// Each lot that has ended has had its record checked, and so has left the book.
+pub fn Crew.has_every_record(self) -> Bool { @book.all((_, entry) => entry.outcome is none) }
+
+fn Entry.end(edit self, outcome: Outcome, now: Moment) {
+  @take_out("ended", now)
+  @outcome = outcome
 }
 
 fn Entry.take_out(edit self, stage: Str, now: Moment) {
@@ -94,6 +194,7 @@ fn Entry.close(edit self, now: Moment) {
 // So does the shortest wither, which is all that leaf at its target weight is waiting for.
 fn Entry.find_ready(edit self) {
   if @times.has("ready") { return }
+  expect @is_at_target()
   weighed = @last_weighed else panic("nobody has weighed that lot, or called it ready")
   @begin("ready", max(weighed, @began("withering") + @recipe.wither_min_minutes * 1m))
 }
@@ -102,8 +203,8 @@ pub fn Crew.hear(edit self, line: Str, now: Moment) {
   plain = line.replace(",", "")
   words = plain.words().list()
   match words {
-    ["LOAD", .., "into", trough, "for", label, "of", "plot", _] => {
-      @load(words[1..words.size - 7], trough, label, now)
+    ["LOAD", .., "into", trough, "for", label, "of", "plot", plot] => {
+      @load(words[1..words.size - 7], trough, label, plot, now)
     }
     ["ROLL", label, "from", trough, "on", roller, .., "for", dryer, "at", _, _] => {
       @roll(label, trough, roller, dryer, now)
@@ -117,6 +218,7 @@ pub fn Crew.hear(edit self, line: Str, now: Moment) {
 }
 
 fn Crew.move_lot(edit self, label: Str, stage: Str, place: Str, now: Moment) {
+  expect @entry(label).outcome is none
   if @entry(label).times.has(stage) {
     expect @entry(label).place == place
     return
@@ -130,19 +232,22 @@ fn Crew.move_lot(edit self, label: Str, stage: Str, place: Str, now: Moment) {
   entry.begin(stage, now)
 }
 
-fn Crew.load(edit self, tickets: [Str], trough: Str, label: Str, now: Moment) {
+fn Crew.load(edit self, tickets: [Str], trough: Str, label: Str, plot: Str, now: Moment) {
   expect @layout.troughs.has(trough) and not @recorded.has(label)
-  _ = @book.get_or_insert(label, Entry { recipe: @layout.recipe })
+  _ = @book.get_or_insert(label, Entry { plot, recipe: @layout.recipe })
   @move_lot(label, "filling", trough, now)
   for ticket in tickets {
     if @entry(label).baskets.any(basket => basket.ticket == ticket) { continue }
     loaded = @waiting.swap_remove(ticket) else panic("that basket isn't waiting")
     @entry(label).baskets.push(loaded)
+    @entry(label).begin("queued", loaded.arrived)
+    changes = @changes.swap_remove(ticket) else panic("it has been waiting")
+    @entry(label).changes.extend(changes)
     entry = @entry(label)
     expect entry.baskets.sum(basket => basket.grams) <= @layout.trough_grams
 
     // Only the first basket's wait is timed, so no other may have waited longer.
-    expect now - loaded.arrived <= entry.began("filling") - entry.baskets[0].arrived
+    expect now - loaded.arrived <= entry.began("filling") - entry.began("queued")
   }
 }
 
@@ -174,23 +279,46 @@ pub fn Crew.check_record(edit self, record: Record) {
   expect [some(record.trough), record.roller, record.dryer].filter_map(place => place).join(" ")
     == entry.route.join(" ")
 
-  stages = ["filling", "withering", "ready", "rolling", "resting", "drying", "finished"]
-  times = [entry.baskets[0].arrived] + stages.map(stage => entry.began(stage))
-  expect record.timings.map(timing => timing.began) == times[..7]
+  expect record.outcome == entry.outcome
+    and record.deviations.has(:overloaded) == entry.is_overloaded
+  expect record.corrections == entry.changes.sorted_by(change => change.at)
+  expect record.weights.fresh_grams == entry.fresh_grams()
+
+  stages = ["queued", "filling", "withering", "ready", "rolling", "resting", "drying", "ended"]
+  times = stages.filter_map(stage => entry.times.get(stage))
+  is_finished = record.outcome is :finished
+  expect times.size == 8 or not is_finished
+  expect record.timings.map(timing => timing.began) == times[..times.size - 1]
   expect record.timings.map(timing => timing.ended) == times[1..]
 
-  taken = List.filled_by(7, index => (times[index + 1] - times[index]) / 1m)
-  expect record.missed_timing == is_off_schedule(taken, entry.recipe)
+  taken = List.filled_by(times.size - 1, index => (times[index + 1] - times[index]) / 1m)
+  whole = if is_finished { taken[..] } else { taken[..taken.size - 1] }
+  expect record.missed_timing == (is_late(taken, entry.recipe) or is_early(whole, entry.recipe))
   expect entry.is_marked_for_timing == record.missed_timing
 }
 
-fn is_off_schedule(minutes: [Int], recipe: Recipe) -> Bool {
-  [queued, _, withering, ready, rolling, resting, drying] = minutes else panic("seven stages")
-  queued > recipe.queue_minutes
-    or withering < recipe.wither_min_minutes
-    or withering > recipe.wither_max_minutes
-    or ready > recipe.ready_minutes
-    or (rolling - recipe.roll_minutes).abs() > recipe.tolerance_minutes
-    or resting - recipe.rest_minutes > recipe.tolerance_minutes
-    or (drying - recipe.dry_minutes).abs() > recipe.tolerance_minutes
+// These two take the minutes of each stage that a lot reached, from its wait in the queue.
+fn is_late(minutes: [Int], recipe: Recipe) -> Bool {
+  slack = recipe.tolerance_minutes
+  limits: List<(Int, Int)> = [
+    (0, recipe.queue_minutes),
+    (2, recipe.wither_max_minutes),
+    (3, recipe.ready_minutes),
+    (4, recipe.roll_minutes + slack),
+    (5, recipe.rest_minutes + slack),
+    (6, recipe.dry_minutes + slack),
+  ]
+
+  limits.any(((stage, most)) => minutes.get(stage) is some(taken) and taken > most)
+}
+
+fn is_early(minutes: [Int], recipe: Recipe) -> Bool {
+  slack = recipe.tolerance_minutes
+  limits: List<(Int, Int)> = [
+    (2, recipe.wither_min_minutes),
+    (4, recipe.roll_minutes - slack),
+    (6, recipe.dry_minutes - slack),
+  ]
+
+  limits.any(((stage, fewest)) => minutes.get(stage) is some(taken) and taken < fewest)
 }

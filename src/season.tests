@@ -27,6 +27,19 @@ type Step =
   | delay(is_dryer: Bool, is_second: Bool, length: Short)
   | restart(hours_down: Few, minutes_down: Short, Edit)
 
+// Each names one of the last few tickets or lots, which may have gone.
+type Mend =
+  | correct(back: Recent, Weight)
+  | withdraw(back: Recent)
+  | reject(back: Recent)
+  | discard(back: Recent)
+  | reuse_ticket(back: Recent, plot: Few)
+
+type Recent = Int where 0 <= it <= 5
+type Weight = Int where 0 <= it < true_grams.size
+
+const true_grams = [4_000, 10_000, 25_000, 40_000, 50_000]
+
 // What the operator writes in the layout while the worker is down.
 data Edit {
   recipe: RecipeNumber,
@@ -85,6 +98,7 @@ type Floor {
   // Each accepted basket's ticket, with its plot and grams, until it turns up in a record.
   unrecorded: Map<Text, (Text, Int)> = Map(),
   tickets: Int = 0,
+  reused_tickets: Int = 0,
 }
 
 fn Floor.new(rollers: List<Name>, dryers: List<Name>) -> Floor {
@@ -92,10 +106,26 @@ fn Floor.new(rollers: List<Name>, dryers: List<Name>) -> Floor {
   Floor { factory: Factory(layout, dawn), announcer: Announcer(), crew: Crew(layout) }
 }
 
-fn Floor.send(edit self, report: Report) {
-  _ = reports.apply(edit @factory, report) catch Refusal(_) { return @inspect() }
+fn Floor.send(edit self, report: Report) { _ = @is_taken(report) }
+
+fn Floor.is_taken(edit self, report: Report) -> Bool {
+  _ = reports.apply(edit @factory, report) catch Refusal(_) {
+    @inspect()
+    return false
+  }
+
   @crew.note(report, @factory.now)
+  match report {
+    :correct(ticket, grams) => {
+      edit basket = @unrecorded.get(ticket) else panic("that basket isn't here")
+      basket.1 = grams
+    }
+    :withdraw(ticket) | :reject(ticket) => expect @unrecorded.swap_remove(ticket) is not none
+    else => {}
+  }
+
   @inspect()
+  true
 }
 
 fn Floor.tick(edit self, length: Duration = 1m) {
@@ -150,18 +180,42 @@ fn Floor.take_step(edit self, step: Step) {
   }
 }
 
+fn Floor.mend(edit self, mend: Mend) {
+  report: Report = match mend {
+    :correct(back, weight) => :correct("B{@tickets - back}", true_grams[weight])
+    :withdraw(back) => :withdraw("B{@tickets - back}")
+    :reject(back) => :reject("B{@tickets - back}")
+    :discard(back) => :discard(@factory.lots_opened - back, "mould")
+    :reuse_ticket(back, plot) => {
+      ticket = "B{@tickets - back}"
+      is_free = not @unrecorded.has(ticket)
+      if is_free {
+        @unrecorded[ticket] = ("P{plot}", 10_000)
+        @reused_tickets += 1
+      }
+
+      expect @is_taken(:basket(ticket, "P{plot}", 10_000)) == is_free
+      return
+    }
+  }
+
+  is_expected = @crew.expects_ok(report)
+  expect @is_taken(report) == is_expected
+}
+
 fn Floor.inspect(edit self) {
   for line in @announcer.news(@factory) { @crew.hear(line, @factory.now) }
-  for lot in @factory.lots {
-    expect lot.fresh_grams <= 50_000
-    if lot.stage is not :finished { continue }
-    record = records.of(lot)
+  expect @factory.lots.all(lot => lot.fresh_grams <= 50_000 or lot.is_overloaded)
+  finished = @factory.lots.filter(lot => lot.stage is :finished).map(lot => records.of(lot))
+  for record in finished + @factory.cut_off.map(ended => records.of_cut_off(ended)) {
     @crew.check_record(record)
     for basket in record.baskets {
       expect @unrecorded.swap_remove(basket.ticket) == (record.plot, basket.grams)
     }
   }
 
+  expect @crew.has_every_record()
+  @crew.check_troughs(@factory.now)
   @factory.remove_finished()
   check_plan(@factory)
 }
@@ -212,10 +266,13 @@ fn Floor.run_smoothly(edit self) {
 }
 
 fn Floor.finish_every_lot(edit self) {
-  for _ in 0..30 + 20 * @tickets { @run_smoothly() }
+  for _ in 0..30 + 20 * (@tickets + @reused_tickets) { @run_smoothly() }
   expect @unrecorded.is_empty()
   for plot, account in @factory.accounts {
-    expect account.finished == account.received and @crew.tea_made.get(plot) == account.made
+    expect account.finished + account.discarded == account.received
+    expect @crew.received.get(plot) == account.received
+    expect (@crew.discarded.get(plot) else 0) == account.discarded
+    expect (@crew.tea_made.get(plot) else 0) == account.made
   }
 }
 
@@ -273,6 +330,28 @@ test "the same holds of a long run, with smooth minutes between its upsets" (see
   for _ in 0..100 {
     floor.take_step(draw_step(edit rng))
     for _ in 0..rng.below(3) { floor.run_smoothly() }
+  }
+
+  floor.finish_every_lot()
+}
+
+fn draw_mend(edit rng: random.Rng) -> Mend {
+  back = rng.below(6)
+  match rng.below(10) {
+    0..=3 => :correct(back, rng.below(true_grams.size))
+    4 | 5 => :withdraw(back)
+    6 => :reject(back)
+    7 => :discard(back)
+    else => :reuse_ticket(back, rng.below(3))
+  }
+}
+
+test "and of one in which baskets are put right, and leaf is thrown out" (seed: u64) {
+  var floor = floor_with(true, true), rng = random.new(seed)
+  for _ in 0..60 {
+    floor.take_step(draw_step(edit rng))
+    for _ in 0..rng.below(3) { floor.mend(draw_mend(edit rng)) }
+    if rng.below(3) == 0 { floor.run_smoothly() }
   }
 
   floor.finish_every_lot()
