@@ -8,3 +8,18 @@ test "a state that the first version saved can still be read" {
     == [:finished, :drying, :resting, :rolling, :ready, :withering, :filling]
   expect saved.queue.map(basket => basket.ticket) == ["B8"]
 }
+
+test "the leaf in that state can be put right and thrown out" {
+  var saved = decode_state(first_state) else panic("it can't be read")
+  saved.remove_finished()
+  for lot in copy saved.lots {
+    _ = saved.correct(lot.baskets[0].ticket, 1)
+    saved.discard(lot.number, "mould")
+  }
+
+  saved.withdraw("B8")
+  expect saved.accounts.all(
+    (_, account) => account.received == account.finished + account.discarded
+  )
+  expect saved.cut_off.size == 6 and decode_state(encode_state(saved)) == saved
+}

@@ -1035,3 +1035,65 @@ test "whatever fails, an accepted report is kept, and a finished lot has its rec
     ]
   })
 }
+
+test "whatever fails, a change to a basket is kept, and a lot that's cut off has its record"
+    with scenarios {
+  with_worker(_ => {
+    for plot in 1..=5 { tell("basket B{plot} P{plot} 1400") }
+    reports = ["correct B5 14000", "withdraw B1", "discard L5 mould"]
+    accepted = simulate(() => reports.map(report => send_until_answered(report)))
+
+    scenarios.power_loss()
+    _ = start_worker()
+    for index in 1..=2 {
+      exit_code = run_command("send f {reports[index]}").exit_code
+      expect exit_code == 3 or (exit_code == 0 and not accepted[index])
+    }
+
+    expect record_of("L1").outcome == :cancelled
+    record = record_of("L5")
+    changes = record.corrections.map(change => "{change.old_grams} {change.new_grams}")
+    expect changes == ["1400 14000"] or (changes.is_empty() and not accepted[0])
+    grams = if changes.is_empty() { "1,400" } else { "14,000" }
+    status = run_command("status f").stdout
+      .lines()
+      .last_items(5)
+      .map(line => line.words().list().join(" "))
+    expect status[0] == "P1 0 0 0 0 0 0" and status[4] == "P5 {grams} 0 0 0 {grams} 0"
+  })
+}
+
+test "stations that mend and throw out the same leaf at once change it just once" with scenarios {
+  with_worker(process => {
+    for plot in 1..=5 { tell("basket B{plot} P{plot} 1400") }
+    input = "correct B3 14000\nreject B5\nwithdraw B1\ndiscard L2 mould\n"
+    answers = tasks.map_index(4, _ => run_command("send f", input: input).stdout).join("")
+    expect answers.count("ok\n") == 7 and answers.count("refused: ") == 9
+    for news in ["B3 is corrected", "B5 is rejected", "L1 is cancelled", "L2 is discarded"] {
+      expect process.stdout().count(news) == 1
+    }
+  })
+}
+
+test "a correction that's made in the queue outlasts a restart, and isn't announced again"
+    with scenarios {
+  with_worker(process => {
+    for plot in 1..=5 { tell("basket B{plot} P{plot} 1400") }
+    tell("correct B5 14000")
+    process.signal(:kill)
+    second = start_worker()
+    tell("withdraw B1")
+    expect second.stdout().lines().last_items(3).map(line => line.cut_text("  ").1)
+      == ["B1 is withdrawn", "L1 is cancelled", "LOAD B5 into T1 for L5, of plot P5"]
+    expect not second.stdout().contains("corrected")
+
+    tell("withdraw B5")
+    record = json.parse(read_file("f/records/L5.json") else panic("there's no record"))
+    expect record.at("outcome").text() == "cancelled"
+    changes = record.at("corrections").list(f: change => {
+      "{change.at("ticket").text()} {change.at("old_grams").int()} {change.at("new_grams").int()}"
+    })
+
+    expect changes == ["B5 1400 14000", "B5 14000 0"]
+  })
+}
