@@ -27,15 +27,15 @@ type Step =
   | delay(is_dryer: Bool, is_second: Bool, length: Short)
   | restart(hours_down: Few, minutes_down: Short, Edit)
 
-// Each names one of the last few tickets or lots, which may have gone.
+// There are few tickets, so that they're often named, and often used again.
 type Mend =
-  | correct(back: Recent, Weight)
-  | withdraw(back: Recent)
-  | reject(back: Recent)
-  | discard(back: Recent)
-  | reuse_ticket(back: Recent, plot: Few)
+  | arrive(Ticket, plot: Few)
+  | correct(Ticket, Weight)
+  | withdraw(Ticket)
+  | reject(Ticket)
+  | discard(lots_back: Few)
 
-type Recent = Int where 0 <= it <= 5
+type Ticket = Int where 0 <= it <= 7
 type Weight = Int where 0 <= it < true_grams.size
 
 const true_grams = [4_000, 10_000, 25_000, 40_000, 50_000]
@@ -98,7 +98,6 @@ type Floor {
   // Each accepted basket's ticket, with its plot and grams, until it turns up in a record.
   unrecorded: Map<Text, (Text, Int)> = Map(),
   tickets: Int = 0,
-  reused_tickets: Int = 0,
 }
 
 fn Floor.new(rollers: List<Name>, dryers: List<Name>) -> Floor {
@@ -182,18 +181,14 @@ fn Floor.take_step(edit self, step: Step) {
 
 fn Floor.mend(edit self, mend: Mend) {
   report: Report = match mend {
-    :correct(back, weight) => :correct("B{@tickets - back}", true_grams[weight])
-    :withdraw(back) => :withdraw("B{@tickets - back}")
-    :reject(back) => :reject("B{@tickets - back}")
-    :discard(back) => :discard(@factory.lots_opened - back, "mould")
-    :reuse_ticket(back, plot) => {
-      ticket = "B{@tickets - back}"
+    :correct(ticket, weight) => :correct("B{ticket}", true_grams[weight])
+    :withdraw(ticket) => :withdraw("B{ticket}")
+    :reject(ticket) => :reject("B{ticket}")
+    :discard(lots_back) => :discard(@factory.lots_opened - lots_back, "mould")
+    :arrive(number, plot) => {
+      ticket = "B{number}"
       is_free = not @unrecorded.has(ticket)
-      if is_free {
-        @unrecorded[ticket] = ("P{plot}", 10_000)
-        @reused_tickets += 1
-      }
-
+      if is_free { @unrecorded[ticket] = ("P{plot}", 10_000) }
       expect @is_taken(:basket(ticket, "P{plot}", 10_000)) == is_free
       return
     }
@@ -266,7 +261,7 @@ fn Floor.run_smoothly(edit self) {
 }
 
 fn Floor.finish_every_lot(edit self) {
-  for _ in 0..30 + 20 * (@tickets + @reused_tickets) { @run_smoothly() }
+  for _ in 0..30 + 20 * @tickets { @run_smoothly() }
   expect @unrecorded.is_empty()
   for plot, account in @factory.accounts {
     expect account.finished + account.discarded == account.received
@@ -336,22 +331,23 @@ test "the same holds of a long run, with smooth minutes between its upsets" (see
 }
 
 fn draw_mend(edit rng: random.Rng) -> Mend {
-  back = rng.below(6)
-  match rng.below(10) {
-    0..=3 => :correct(back, rng.below(true_grams.size))
-    4 | 5 => :withdraw(back)
-    6 => :reject(back)
-    7 => :discard(back)
-    else => :reuse_ticket(back, rng.below(3))
+  match rng.below(16) {
+    0..=5 => :arrive(rng.below(8), rng.below(3))
+    6..=11 => :correct(rng.below(8), rng.below(true_grams.size))
+    12 | 13 => :withdraw(rng.below(8))
+    14 => :reject(rng.below(8))
+    else => :discard(rng.below(3))
   }
 }
 
 test "and of one in which baskets are put right, and leaf is thrown out" (seed: u64) {
   var floor = floor_with(true, true), rng = random.new(seed)
-  for _ in 0..60 {
-    floor.take_step(draw_step(edit rng))
-    for _ in 0..rng.below(3) { floor.mend(draw_mend(edit rng)) }
-    if rng.below(3) == 0 { floor.run_smoothly() }
+  floor.tickets = 8
+  for _ in 0..100 {
+    step = draw_step(edit rng)
+    if step is not :basket(_, _) { floor.take_step(step) }
+    for _ in 0..rng.below(5) { floor.mend(draw_mend(edit rng)) }
+    if rng.below(4) == 0 { floor.run_smoothly() }
   }
 
   floor.finish_every_lot()
