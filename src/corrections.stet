@@ -8,8 +8,45 @@ fn Factory.basket_at(self, found: Whereabouts) -> Basket {
   }
 }
 
+// Of these lots, only the one at `index` has changed.
+spec fn Factory.keeps_other_lots(self, earlier: [Lot], index: Size) -> Bool {
+  @lots.size == earlier.size
+    and every other, was in earlier { other == index or @lots[other] == was }
+}
+
 // Gives a basket its true weight, and returns the one that it had.
 pub fn Factory.correct(edit self, ticket: Name, grams: Grams) -> Grams {
+  claim succeeds
+    == old (@locate(ticket) is some(found)
+      and (grams <= @layout.trough_grams or grams == @basket_at(found).grams))
+  claim if fails or result == grams { identical(self, old self) }
+
+  // Just that basket changes, and the change is listed where the basket is.
+  claim if succeeds and old @locate(ticket) is some(found) {
+    spec was = (old self).basket_at(found)
+    result == was.grams and @has_entered(old self, was.plot, grams - was.grams, 0)
+  }
+
+  claim if succeeds and result != grams and old @locate(ticket) is some(:queued(position)) {
+    lots.is_corrected(@queue, old @queue, position, grams)
+      and lots.lists_change(
+        @changes_in_queue(ticket),
+        (old self).changes_in_queue(ticket),
+        old @queue[position],
+        grams,
+        @now,
+      )
+      and @keeps_changes_in_queue(old self, ticket)
+      and @lots == old @lots
+  }
+
+  claim if succeeds and result != grams and old @locate(ticket) is some(:loaded(index, position)) {
+    @keeps_other_lots(old @lots, index)
+      and @lots[index].is_reweighed(old @lots[index], position, grams, @layout.trough_grams, @now)
+      and @queue == old @queue
+      and identical(@queued_corrections, old @queued_corrections)
+  }
+
   found = @find_basket(ticket)
   basket = @basket_at(found)
   if grams == basket.grams { return grams }
@@ -30,6 +67,44 @@ pub fn Factory.correct(edit self, ticket: Name, grams: Grams) -> Grams {
 
 // Takes a basket that never came off the books. A lot that's left with none is cancelled.
 pub fn Factory.withdraw(edit self, ticket: Name) {
+  claim succeeds == match old @locate(ticket) {
+    some(:queued(_)) => true
+    some(:loaded(index, _)) =>
+      old (@lots[index].baskets.size > 1 or @lots[index].stage is :filling | :withering | :ready)
+    none => false
+  }
+
+  claim if fails { identical(self, old self) }
+  claim if succeeds and old @locate(ticket) is some(found) {
+    spec was = (old self).basket_at(found)
+    @has_entered(old self, was.plot, -was.grams, 0)
+  }
+
+  claim if old @locate(ticket) is some(:queued(position)) {
+    @has_dequeued(old self, position) and @lots == old @lots and @cut_off == old @cut_off
+  }
+
+  // The change is listed in its lot, even if that's the end of the lot.
+  claim if succeeds and old @locate(ticket) is some(:loaded(index, position)) {
+    spec was = old @lots[index]
+    @queue == old @queue
+      and identical(@queued_corrections, old @queued_corrections)
+      and if was.baskets.size > 1 {
+        @keeps_other_lots(old @lots, index)
+          and @lots[index].is_reweighed(was, position, 0, @layout.trough_grams, @now)
+          and @cut_off == old @cut_off
+      } else {
+        @has_cut_off(old self, index, :cancelled)
+          and @cut_off[@cut_off.size - 1].lot.is_reweighed(
+            was,
+            position,
+            0,
+            @layout.trough_grams,
+            @now,
+          )
+      }
+  }
+
   found = @find_basket(ticket)
   basket = @basket_at(found)
   match found {

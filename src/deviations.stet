@@ -52,7 +52,7 @@ pub fn of_timing(lot: Lot, now: Moment) -> List<Deviation> {
   found
 }
 
-pub fn of_withering(lot: Lot) -> List<Deviation> {
+fn of_withering(lot: Lot) -> List<Deviation> {
   var found = List<Deviation>()
   if lot.is_ready_by_hand { found.push(:ready_by_hand) }
   if not lot.is_in_trough() and lot.last_reading() is some(last) {
@@ -113,8 +113,22 @@ pub fn all(lot: Lot, now: Moment) -> List<Deviation> {
   // A lot is marked from the minute that it misses its timing, and not just in its record.
   claim names_each_miss(result, lot, now)
   claim result.has(:clock_jumped) == lot.has_doubtful_times
+  claim result.has(:overloaded) == lot.is_overloaded
 
   of_timing(lot, now) + of_withering(lot)
+}
+
+// Putting a basket right never takes a timing mark away.
+pub proof fn marks_outlast_a_change(
+  lot: Lot,
+  was: Lot,
+  position: Size,
+  grams: Int,
+  trough_grams: Grams,
+  now: Moment,
+) {
+  require lot.is_reweighed(was, position, grams, trough_grams, now)
+  claim every mark in of_timing(was, now) { of_timing(lot, now).has(mark) }
 }
 
 // The words stay the same while an overrun grows, so they also tell one deviation from another.

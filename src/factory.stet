@@ -57,6 +57,16 @@ pub type Factory {
   claim every method except [receive, correct, withdraw, reject, discard, remove_finished] {
     every basket: Basket { @copies_of(basket) == old @copies_of(basket) }
   }
+  // Nor is a change to a basket.
+  claim every method except [correct, withdraw, reject, discard, remove_finished] {
+    every change: Correction { @entries_of(change) == old @entries_of(change) }
+  }
+  // A lot that's cut off is never among the lots again, and waits as it was for its record.
+  // allow(slow-guard): the worker files each one as soon as it's saved.
+  claim every ended in @cut_off {
+    ended.lot.number <= @lots_opened and every lot in @lots { lot.number != ended.lot.number }
+  }
+  claim every method except [withdraw, discard, remove_finished] { @cut_off == old @cut_off }
   // No lot number is used twice. They rise, and a new one is above all that there have ever been.
   claim every lot in @lots { lot.number <= @lots_opened }
   // allow(slow-guard): there are about as many lots as troughs and machines.
@@ -121,6 +131,41 @@ spec fn Factory.follows_from(self, earlier: [Lot]) -> Bool {
 
 spec fn Factory.copies_of(self, basket: Basket) -> Int {
   @queue.count_of(basket) + @lots.sum(lot => lot.baskets.count_of(basket))
+}
+
+spec fn Factory.entries_of(self, change: Correction) -> Int {
+  @queued_corrections.values().sum(changes => changes.count_of(change))
+    + @lots.sum(lot => lot.corrections.count_of(change))
+}
+
+spec fn Factory.changes_in_queue(self, ticket: Str) -> [Correction] {
+  if @queued_corrections.get(ticket) is some(changes) { changes } else { [] }
+}
+
+// Every other ticket's changes are as they were.
+spec fn Factory.keeps_changes_in_queue(self, was: Factory, ticket: Str) -> Bool {
+  every other: Text {
+    other == ticket or @queued_corrections.get(other) == was.queued_corrections.get(other)
+  }
+}
+
+// The queued basket at this position has left the queue, and left no changes for its ticket.
+spec fn Factory.has_dequeued(self, was: Factory, position: Size) -> Bool {
+  position < was.queue.size
+    and @queue == was.queue[..position] + was.queue[position + 1..]
+    and not @queued_corrections.has(was.queue[position].ticket)
+    and @keeps_changes_in_queue(was, was.queue[position].ticket)
+}
+
+// The accounts are as they were, but for these additions to one plot's.
+spec fn Factory.has_entered(self, was: Factory, plot: Str, received: Int, discarded: Int) -> Bool {
+  @accounts.size == was.accounts.size and every name, before in was.accounts {
+    @accounts.get(name) is some(account)
+      and account.received == before.received + (if name == plot { received } else { 0 })
+      and account.discarded == before.discarded + (if name == plot { discarded } else { 0 })
+      and account.finished == before.finished
+      and account.made == before.made
+  }
 }
 
 spec fn Factory.has_lot_at(self, number: Int, stage: Stage) -> Bool {
@@ -221,8 +266,22 @@ fn Factory.check_load(self, grams: Grams) {
 // A basket's position in the queue, or else its lot's position and its own in that lot.
 type Whereabouts = queued(position: Size) | loaded(index: Size, position: Size)
 
-// Finds the basket that a report names. A finished lot's record is final, so its baskets are gone.
-fn Factory.find_basket(self, ticket: Name) -> Whereabouts {
+// A finished lot's record is final, so its baskets are gone.
+fn Factory.locate(self, ticket: Name) -> Whereabouts? {
+  claim match result {
+    some(:queued(position)) => @queue.get(position)?.ticket == ticket
+    some(:loaded(index, position)) => {
+      @lots.get(index) is some(lot)
+        and lot.stage is not :finished
+        and lot.baskets.get(position)?.ticket == ticket
+    }
+    none => {
+      (every basket in @queue { basket.ticket != ticket }) and every lot in @lots {
+        lot.stage is :finished or every basket in lot.baskets { basket.ticket != ticket }
+      }
+    }
+  }
+
   if @queue.find_where(basket => basket.ticket == ticket) is some(position) {
     return :queued(position)
   }
@@ -234,7 +293,12 @@ fn Factory.find_basket(self, ticket: Name) -> Whereabouts {
     }
   }
 
-  fail Refusal { reason: "basket {ticket} isn't here" }
+  none
+}
+
+// Finds the basket that a report names.
+fn Factory.find_basket(self, ticket: Name) -> Whereabouts {
+  @locate(ticket) else fail Refusal { reason: "basket {ticket} isn't here" }
 }
 
 pub fn Factory.receive(edit self, ticket: Name, plot: Name, grams: Grams) {
@@ -267,6 +331,10 @@ pub fn Factory.receive(edit self, ticket: Name, plot: Name, grams: Grams) {
 pub fn Factory.fill_troughs(edit self) {
   var position = 0
   while position < @queue.size {
+    invariant every index, lot in @lots {
+      lot.stage is :filling | :withering or (old @lots).get(index) == lot
+    }
+
     if not @place(position) { position += 1 }
   }
 }
@@ -274,6 +342,15 @@ pub fn Factory.fill_troughs(edit self) {
 // Moves one basket from the queue to a lot. Returns false if it has to go on waiting.
 fn Factory.place(edit self, position: Size) -> Bool {
   require position < @queue.size
+
+  // A basket takes its changes with it, into the lot that it joins.
+  claim if result {
+    spec moved = old @queue[position]
+    @has_dequeued(old self, position) and any lot in @lots {
+      lot.baskets.last() == moved
+        and lot.corrections.ends_with((old self).changes_in_queue(moved.ticket))
+    }
+  }
 
   basket = @queue[position]
   if @lots.find_where(lot => lot.stage is :filling and lot.plot == basket.plot) is some(open) {

@@ -145,12 +145,65 @@ pub spec fn Lot.follows_from(self, was: Lot, now: Moment) -> Bool {
     and @trough == was.trough
     and @recipe == was.recipe
     and was.baskets.is_prefix_of(@baskets)
+    and was.corrections.is_prefix_of(@corrections)
+    and @is_overloaded == was.is_overloaded
     and was.began.is_prefix_of(@began)
     and @is_timed_at(now, was.began.size)
     and (if was.has_doubtful_times { @has_doubtful_times })
     and (if Int(was.stage) >= Int(Stage.rolling) { @roller == was.roller })
     and (if Int(was.stage) >= Int(Stage.drying) { @dryer == was.dryer })
     and if was.stage is :finished { @made_grams == was.made_grams }
+}
+
+// It's `was`, except that the basket at this position now has this weight, or has gone if that's 0.
+// The change is listed. The only new time is that a withering lot may be ready from now.
+pub spec fn Lot.is_reweighed(
+  self,
+  was: Lot,
+  position: Size,
+  grams: Int,
+  trough_grams: Grams,
+  now: Moment,
+) -> Bool {
+  position < was.baskets.size
+    and (if grams == 0 {
+      @baskets == was.baskets[..position] + was.baskets[position + 1..]
+    } else {
+      is_corrected(@baskets, was.baskets, position, grams)
+    })
+    and lists_change(@corrections, was.corrections, was.baskets[position], grams, now)
+    and @is_overloaded
+      == (@fresh_grams > trough_grams and (was.is_overloaded or @fresh_grams > was.fresh_grams))
+    and (@began == was.began or (was.stage is :withering and @began == was.began + [now]))
+    and (@number, @plot, @trough, @recipe) == (was.number, was.plot, was.trough, was.recipe)
+    and (@roller, @dryer, @booking, @made_grams)
+      == (was.roller, was.dryer, was.booking, was.made_grams)
+    and @readings == was.readings
+    and @is_ready_by_hand == was.is_ready_by_hand
+    and @has_doubtful_times == was.has_doubtful_times
+}
+
+// They're the same baskets, except that the one at this position has this weight.
+pub spec fn is_corrected(baskets: [Basket], earlier: [Basket], position: Size, grams: Int) -> Bool {
+  baskets.size == earlier.size and every index, was in earlier {
+    spec basket = baskets[index]
+    (basket.ticket, basket.plot, basket.arrived) == (was.ticket, was.plot, was.arrived)
+      and basket.grams == if index == position { grams } else { was.grams }
+  }
+}
+
+// The list has one more entry, which says that this basket was given this weight now.
+pub spec fn lists_change(
+  list: [Correction],
+  earlier: [Correction],
+  was: Basket,
+  grams: Int,
+  now: Moment,
+) -> Bool {
+  list.last() is some(last)
+    and list == earlier + [last]
+    and (last.ticket, last.at, last.old_grams) == (was.ticket, now, was.grams)
+    and last.new_grams == grams
 }
 
 // Returns false if the basket doesn't fit.
@@ -168,6 +221,7 @@ pub fn Lot.inherit(edit self, corrections: [Correction]) { @corrections.extend(c
 
 pub fn Lot.correct(edit self, position: Size, grams: Grams, trough_grams: Grams, now: Moment) {
   require position < @baskets.size
+  claim @is_reweighed(old self, position, grams, trough_grams, now)
 
   was = @baskets[position]
   @baskets[position].grams = grams
@@ -179,6 +233,7 @@ pub fn Lot.correct(edit self, position: Size, grams: Grams, trough_grams: Grams,
 
 pub fn Lot.withdraw(edit self, position: Size, trough_grams: Grams, now: Moment) {
   require position < @baskets.size
+  claim @is_reweighed(old self, position, 0, trough_grams, now)
 
   was = @baskets.remove(position)
   @fresh_grams -= was.grams

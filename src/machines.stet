@@ -211,6 +211,7 @@ spec fn tea_made(among: [Lot], plot: Str) -> Int {
 pub fn Factory.remove_finished(edit self) {
   // Just the finished lots leave.
   claim @lots == unfinished(old @lots) and @queue == old @queue
+  claim identical(@queued_corrections, old @queued_corrections)
 
   // Each plot is credited with the leaf and the tea of its own lots that left.
   claim @accounts.size == old @accounts.size
@@ -218,6 +219,7 @@ pub fn Factory.remove_finished(edit self) {
     @accounts.get(plot) is some(account)
       and account.finished == was.finished + leaf_finished(old @lots, plot)
       and account.made == was.made + tea_made(old @lots, plot)
+      and account.discarded == was.discarded
   }
 
   @cut_off.clear()

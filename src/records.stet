@@ -51,6 +51,13 @@ spec fn kept_its_timing(lot: Lot) -> Bool {
     and -slack <= minutes_in(lot, :drying) - recipe.dry_minutes <= slack
 }
 
+// It has each change to the lot's baskets, and each reading, even if that's ignored.
+spec fn shows_every_change(record: Record, lot: Lot) -> Bool {
+  is_permutation(record.corrections, lot.corrections)
+    and record.readings == lot.readings
+    and record.deviations.has(:overloaded) == lot.is_overloaded
+}
+
 pub fn of(lot: Lot) -> Record {
   require lot.stage is :finished
 
@@ -77,11 +84,45 @@ pub fn of(lot: Lot) -> Record {
   claim result.weights.made_grams + result.weights.lost_grams
     == result.baskets.sum(basket => basket.grams)
 
+  claim result.outcome is :finished and result.reason is none
+  claim shows_every_change(result, lot)
+
   made_grams = lot.made_grams else panic("a finished lot has been weighed")
   write_up(lot, lot.began, made_grams, :finished)
 }
 
 pub fn of_cut_off(ended: CutOff) -> Record {
+  spec lot = ended.lot
+
+  // It shows the lot's own label, recipe, places and baskets, how it ended, and no tea.
+  claim result.lot == lot.label() and result.recipe == lot.recipe
+  claim result.trough == lot.trough and lot.roller == result.roller and lot.dryer == result.dryer
+  claim result.baskets == lot.baskets
+    and result.plot == lot.plot
+    and shows_every_change(result, lot)
+  claim match ended.cause {
+    :discarded(reason) => result.outcome is :discarded and result.reason == reason
+    :cancelled => result.outcome is :cancelled and result.reason is none
+  }
+
+  claim result.weights.fresh_grams == lot.fresh_grams
+    and result.weights.made_grams == 0
+    and result.weights.lost_grams == lot.fresh_grams
+
+  // Its timings go up to the end.
+  claim result.timings.size == lot.began.size and every index, timing in result.timings {
+    Int(timing.stage) == index
+      and timing.began == lot.began[index]
+      and timing.ended == (lot.began.get(index + 1) else ended.at)
+      and timing.minutes == (timing.ended - timing.began) / 1m
+  }
+
+  // It keeps the marks that it had then, so the stage that was cut off isn't too short.
+  claim deviations.names_each_miss(result.deviations, lot, ended.at)
+  claim result.deviations.has(:clock_jumped) == lot.has_doubtful_times
+  claim result.missed_timing
+    == result.deviations.any(mark => mark is :too_short(_) | :too_long(_) | :clock_jumped)
+
   times = ended.lot.began + [ended.at]
   match ended.cause {
     :discarded(reason) => write_up(ended.lot, times, 0, :discarded, reason)
@@ -97,7 +138,7 @@ fn write_up(
   outcome: Outcome,
   reason: Name? = none,
 ) -> Record {
-  missed = deviations.of_timing(lot, times[times.size - 1])
+  end = times[times.size - 1]
   Record {
     lot: lot.label(),
     plot: lot.plot,
@@ -106,8 +147,8 @@ fn write_up(
     trough: lot.trough,
     roller: lot.roller,
     dryer: lot.dryer,
-    missed_timing: not missed.is_empty(),
-    deviations: missed + deviations.of_withering(lot),
+    missed_timing: not deviations.of_timing(lot, end).is_empty(),
+    deviations: deviations.all(lot, end),
     weights: Weights {
       fresh_grams: lot.fresh_grams,
       withered_grams: lot.last_reading()?.grams,

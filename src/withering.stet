@@ -22,6 +22,16 @@ pub fn is_plausible(grams: Grams, fresh_grams: LotGrams) -> Bool {
 // A lot keeps its readings when its fresh weight is corrected. Those that aren't plausible at the
 // new weight are ignored, and of any others in one minute, only the last counts.
 pub fn last_reading(readings: [Reading], fresh_grams: LotGrams) -> Reading? {
+  claim (result is none)
+    == every reading in readings { not is_plausible(reading.grams, fresh_grams) }
+  claim if result is some(found) {
+    any position, reading in readings {
+      reading == found and every later in position..readings.size {
+        (22 * fresh_grams < 100 * readings[later].grams <= 110 * fresh_grams) == (later == position)
+      }
+    }
+  }
+
   readings.last_where(reading => is_plausible(reading.grams, fresh_grams))
 }
 
