@@ -65,14 +65,19 @@ pub fn estimate(
 
 // Returns the readings in the trend's window, and the one before them, in case they're sparse.
 fn recent_readings(readings: [Reading], fresh_grams: LotGrams) -> List<Reading> {
+  latest = last_reading(readings, fresh_grams) else return []
+  first = readings.find_last_where(reading => {
+    reading.at <= latest.at - trend_window and is_plausible(reading.grams, fresh_grams)
+  }) else 0
+
   var recent = List<Reading>()
-  for reading in reverse readings {
-    if not is_plausible(reading.grams, fresh_grams) or recent.last()?.at == reading.at { continue }
+  recent.reserve(readings.size - first)
+  for reading in readings[first..] {
+    if not is_plausible(reading.grams, fresh_grams) { continue }
+    if recent.last()?.at == reading.at { _ = recent.pop() }
     recent.push(reading)
-    if reading.at <= recent[0].at - trend_window { break }
   }
 
-  recent.reverse()
   recent
 }
 
