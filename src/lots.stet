@@ -134,6 +134,7 @@ spec fn Lot.is_timed_at(self, now: Moment, first: Int) -> Bool {
 // It was opened now, on this recipe, and its wait counts from its first basket's arrival.
 pub spec fn Lot.is_opened_at(self, now: Moment, recipe: Recipe) -> Bool {
   @recipe == recipe
+    and not @is_overloaded
     and @baskets.first()?.arrived == @began[Int(Stage.queued)]
     and @is_timed_at(now, Int(Stage.filling))
 }
