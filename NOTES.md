@@ -49,6 +49,8 @@
   names only the machines that it went into. A cancelled lot has 0 `fresh_grams`.
 - After a restart, a lot that had just been discarded or cancelled may be announced again, as one
   that had just finished may. A change to a basket is never announced twice.
+- If the worker stops within a minute of filing a record, it files the same one again when it
+  starts. If it was upgraded in between, that adds `outcome` and `corrections`.
 - A plot stays in `status` even if all of its baskets were withdrawn.
 - Names are ASCII letters, digits and `-_./`, and case matters: `p7` and `P7` are different plots.
 - Withering is timed from when the trough closes, and readings before then are refused. So is a

@@ -2,8 +2,8 @@
 
 `tealots` is the worker for a research estate's tea factory. It groups arriving baskets into troughs
 by trial plot, follows their withering through scale readings, books a roller and a dryer with the
-prescribed rest between them, and rebooks when a machine reports a delay. Each finished lot gets a
-record of its weights, timings and deviations.
+prescribed rest between them, and rebooks when a machine reports a delay. Each lot gets a record of
+its weights, timings and deviations, however it ends.
 
 ## Try it
 
@@ -22,8 +22,9 @@ And this runs the real worker, in a folder of its own:
 
 The worker prints its orders (`LOAD`, `ROLL` and `DRY`), bookings and marks as they happen, in Sri
 Lankan time. It saves every change, so it can be stopped at any point. When it starts again, it
-repeats the orders that still stand. A finished lot's record is in data/records/, as L1.json and so
-on, with its times in UTC.
+repeats the orders that still stand. A lot's record is in data/records/, as L1.json and so on, with
+its times in UTC. Its `outcome` is `finished`, `discarded` (with a `reason`) or `cancelled`, and its
+`corrections` list each change to its baskets, even those that were made in the queue.
 
 ## Reports
 
@@ -36,6 +37,10 @@ finds no room, the worker hangs up on the station that has been silent longest, 
 standard error. That one has to have been silent for 10 seconds, and until then the new one waits.
 While there's room, nobody is dropped.
 
+So a flood of connections is cleared at 512 every 10 seconds. Behind more than about 1,000 waiting
+ones, `send` may give up after its 30 seconds, and its report is then still taken when its turn
+comes. Behind 4,096, the most that Linux usually queues, that's 80 seconds.
+
 | Report | Meaning |
 |-|-|
 | `basket B1 P7 14000` | Basket B1 has come from plot P7, with 14,000 g of leaf. |
@@ -44,9 +49,30 @@ While there's room, nobody is dropped.
 | `rolled L1` | L1 is off its roller, and its rest begins. |
 | `dried L1 6900` | L1 is out of its dryer, and made 6,900 g of tea. |
 | `delay D1 40` | Roller or dryer D1 won't be free for the next 40 minutes. 0 lifts a delay. |
+| `correct B1 14000` | Basket B1 really weighed 14,000 g. |
+| `withdraw B2` | Basket B2 never came. |
+| `reject B3` | Basket B3 was thrown out while it was queued. |
+| `discard L1 mould` | All of L1 was thrown out. The reason is written like a name. |
 
 A lot can't make more tea than its last reading or its target weight, whichever is greater, or than
 its fresh weight. A `dried` that says more is refused, and the lot stays in its dryer.
+
+A basket can be corrected or withdrawn while it's queued, or in a lot at any stage. The lot's
+target, estimate, bookings, weight marks and tea limit follow its new fresh weight.
+- A reading that would be refused at the new weight is ignored while that's so, and stays in the
+  record.
+- A withering lot that now counts as withered is ready from that minute. A ready lot stays ready,
+  and a closed trough stays closed.
+- A lot that's corrected to over a trough's load is marked `overloaded`, until a correction or a
+  withdrawal brings it back. No one basket can be corrected to over that load.
+- Withdrawing a lot's only basket cancels the lot. Once rolling has begun, it has to be discarded.
+
+A lot can be discarded at any stage. Its trough or machine and its bookings are free at once, though
+a machine's delay stands. A discarded or cancelled lot keeps its timing marks, but the stage that
+was cut off isn't marked as too short. `status` counts rejected baskets and discarded lots as
+`Discarded`. The tickets of withdrawn, rejected and discarded baskets can be used again.
+
+**A filed record is final, tea weight included.** Once a lot has ended, no report can change it.
 
 ## The layout
 
@@ -79,11 +105,25 @@ because the clock jumped. NOTES.md has the finer rules.
 
 **Plots and grams**
 - A lot only ever holds baskets from one plot, and so does its record.
-- No basket is lost, doubled or altered between its arrival and its lot's leaving. For each plot,
-  the grams received equal the grams that are queued, in lots or finished. Only a basket's arrival
-  changes the grams received.
-- A lot only finishes when a `dried` report names it, and only finished lots leave. A plot's
-  finished grams and tea made only change then, by just the leaf and the tea of its own lots.
+- No basket is lost, doubled or altered between its arrival and its lot's leaving, except as a
+  report says. For each plot, the grams received equal the grams that are queued, in lots, finished
+  or discarded. Only a basket's arrival, correction or withdrawal changes the grams received.
+- A lot only finishes when a `dried` report names it, and otherwise only leaves if it's discarded or
+  loses its only basket. A plot's finished grams and tea made only change when a finished lot
+  leaves, by just the leaf and the tea of its own lots.
+
+**Putting right and throwing out**
+- `correct`, `withdraw`, `reject` and `discard` are each taken exactly when the rules above allow.
+  Each changes just the basket or the lot that it names, and moves just those grams in its own
+  plot's account. Correcting to the same weight changes nothing.
+- Each change to a basket is listed with its ticket, time, and old and new grams. One that's made
+  in the queue goes with the basket into its lot, and the lot's record has them all.
+- A change to a basket rewrites no time, and removes no timing mark or reading. The only time that
+  it can add is that a withering lot is ready from that minute.
+- A lot becomes `overloaded` just when a correction raises it to over a trough's load, and stays so
+  until a correction or a withdrawal leaves it within that load.
+- A discarded or cancelled lot is never again among the lots that can be booked or started. That
+  nothing more is printed for it is only tested.
 
 **Machines**
 - A lot starts rolling only with a dryer booked for the very end of its rest. That dryer is in the
@@ -100,7 +140,8 @@ because the clock jumped. NOTES.md has the finer rules.
 - Each stage is timed from the factory's time when it began. The wait for a trough counts from the
   first basket's arrival. Even if the worker is down, withering counts from the end of the filling
   time, and a lot that its scale makes ready waits from its last reading or the end of its shortest
-  wither, whichever is later. A lot's times and recipe never change afterwards.
+  wither, whichever is later, unless a change to a basket made it ready. A lot's times and recipe
+  never change afterwards.
 - A lot's timing marks name exactly the stages that have run over so far, or that ended too soon.
   Its record has those marks, and says `missed_timing` exactly when there was such a stage, or the
   lot is marked `clock_jumped`. Noting a jump gives every unfinished lot that mark, for good.
@@ -109,11 +150,12 @@ because the clock jumped. NOTES.md has the finer rules.
 - No lot number is used twice, so long as the saved state is kept. Refusing an older copy that would
   replace a record is only tested.
 - The worker files a lot's record before that lot leaves. The record has the lot's own number,
-  baskets, recipe, places, times and tea, and its tea and loss add up to its baskets' weight.
+  baskets, recipe, places, times, outcome and tea, and its tea and loss add up to its baskets'
+  weight. That goes for a discarded or cancelled lot too, whose timings run up to its end.
 - `ready` and `rolled` are always taken for a lot at that stage. `dried` is taken for a drying lot
-  exactly when its tea is within both its fresh weight and the greater of its last reading and its
-  target weight. A refused report changes nothing. Only a report sets or lifts a delay, adds a
-  reading or calls a lot ready.
+  exactly when its tea is within both its fresh weight and the greater of its target weight and its
+  last reading that isn't ignored. A refused report changes nothing. Only a report sets or lifts a
+  delay, adds a reading or calls a lot ready.
 - The state is saved between taking a report and saying `ok`, and before any order is printed. The
   bytes that are saved always read back as the same state. Passing the answer on to the station is
   only tested.
@@ -128,14 +170,15 @@ modules can call. None of this shows that a lot is ever started, or that the flo
 
 ## What's only tested
 
-- The estimates of readiness, when a lot counts as withered, and the marks that aren't about timing.
+- The estimates of readiness, when a lot counts as withered, and the marks for a lot's withered
+  weight and for calling it ready by hand.
 - The planner: that bookings never overlap, that every lot gets through, and that rolled leaf never
   waits if the machines keep their times. These are tried on generated runs of a small factory,
   which have several recipes. For the first two, they also have edited layouts and hours of
   downtime.
 - That every order and timing mark is announced, and that no basket waits longer than its lot's
   first. In those runs, a crew that hears only the announcements checks each record against its own
-  book.
+  book. Some runs also have corrections, withdrawals, rejections and discards.
 - Reading reports, a record's JSON, and the rest of what's printed.
 - That when the clock is changed, either the factory's time stays true or its leaf is marked, queued
   leaf included. The arithmetic is proved, but not all of the worker's use of it. The change that it
