@@ -1,15 +1,18 @@
 # Notes
 
 ## Open questions
-- **Should `correct`, `withdraw` and `reject` be safe to send late?** They name only a ticket, which
-  can be used again at once. So one that's sent again after that acts on the new basket. In the same
-  way, a `basket` that's sent again after its withdrawal, rejection or discard is taken as new.
-- **Should a basket that's withdrawn or rejected from the queue leave a record?** It never had a
-  lot, so it's only in what the worker printed, and in its plot's totals.
+- **What should happen when a basket that shares its lot has the wrong plot?** Relabelling it would
+  put two plots in one lot, against rule 1, or else change the other baskets, against rule 12. So
+  it's refused, even if they're all wrong. If it really is another plot's leaf, the lot is mixed,
+  and no report can say so but `discard`.
+- **Should a lot be marked for the wait of a basket that isn't its first?** After a relabelling, a
+  basket can join an open lot having waited longer than that lot's first did. To keep rule 5, the
+  lot is marked if that wait was over `queue_minutes`.
 
 ## What must always hold
 1. Leaf from different trial plots never shares a lot.
-2. Each plot's grams received, as corrected, equal those queued, in lots, finished and discarded.
+2. Each plot's grams received, as corrected and relabelled, equal those queued, in lots, finished
+   and discarded.
 3. Rolling never starts without a dryer booked for the end of the rest.
 4. No trough, roller or dryer is given two lots at once, or any lot while it's delayed or isn't in
    the layout.
@@ -23,6 +26,7 @@
 10. Every change to a lot's baskets shows in its record, and none rewrites a time or removes a
     timing mark.
 11. A discarded or cancelled lot always gets its record, and never another order.
+12. A relabelling rewrites no time or weight, and changes no other basket.
 
 ## Other rules
 - Everything is timed in whole minutes of the clock. A time that's over three days off is shown with
@@ -43,15 +47,22 @@
   nor lifts the mark. It isn't a timing mark.
 - A mark that has gone and comes back is announced again. Nothing is announced when one goes.
 - A lot's wait for a trough still counts from its first basket's arrival if that one is withdrawn.
-- A record's `corrections` are in order of time. Each has `ticket`, `at`, `old_grams` and
-  `new_grams`. A withdrawn basket is there, and not in `baskets`.
+- A lot's `queued` mark gives the longest wait of any basket that went into it, even one that was
+  then withdrawn. The `queued` stage in its record's `timings` is still its first basket's wait.
+- Giving a basket the plot that it has is `ok` even if it shares its lot. Once a lot's other baskets
+  have been withdrawn, the one that's left can be relabelled.
+- When an open trough is relabelled, the new plot's queued baskets go into it at once, and one that
+  doesn't fit closes it. Its filling time doesn't start again.
+- A record's `corrections` are in order of time. Each has `ticket` and `at`, and then either
+  `old_grams` and `new_grams`, or `old_plot` and `new_plot`. A withdrawn basket is there, and not in
+  `baskets`.
 - A discarded or cancelled lot's record has 0 `made_grams`, with all its leaf as `lost_grams`, and
   names only the machines that it went into. A cancelled lot has 0 `fresh_grams`.
 - After a restart, a lot that had just been discarded or cancelled may be announced again, as one
   that had just finished may. A change to a basket is never announced twice.
 - If the worker stops within a minute of filing a record, it files the same one again when it
   starts. If it was upgraded in between, that adds `outcome` and `corrections`.
-- A plot stays in `status` even if all of its baskets were withdrawn.
+- A plot stays in `status` even if all of its baskets were withdrawn or relabelled.
 - Names are ASCII letters, digits and `-_./`, and case matters: `p7` and `P7` are different plots.
 - Withering is timed from when the trough closes, and readings before then are refused. So is a
   reading of 22% of the fresh weight or less, or of more than 110%.
