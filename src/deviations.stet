@@ -38,8 +38,11 @@ fn of_stage(lot: Lot, stage: Stage, now: Moment) -> Deviation? {
   began = try lot.began.get(Int(stage))
   ended = lot.began.get(Int(stage) + 1)
   minutes = ((ended else now) - began) / 1m
-  if minutes > most {
-    return :too_long(Miss { stage, minutes, limit_minutes: most })
+
+  // After a relabelling, a basket can join a lot having waited longer than its first did.
+  longest = if stage is :queued { max(minutes, lot.later_wait / 1m) } else { minutes }
+  if longest > most {
+    return :too_long(Miss { stage, minutes: longest, limit_minutes: most })
   }
 
   if ended is none or minutes >= fewest { return none }
@@ -70,9 +73,10 @@ fn of_withering(lot: Lot) -> List<Deviation> {
   found
 }
 
-spec fn is_overrun(stage: Stage, minutes: Int, recipe: Recipe) -> Bool {
+spec fn is_overrun(stage: Stage, minutes: Int, lot: Lot) -> Bool {
+  recipe = lot.recipe
   match stage {
-    :queued => minutes > recipe.queue_minutes
+    :queued => minutes > recipe.queue_minutes or lot.later_wait / 1m > recipe.queue_minutes
     :withering => minutes > recipe.wither_max_minutes
     :ready => minutes > recipe.ready_minutes
     :rolling => minutes - recipe.roll_minutes > recipe.tolerance_minutes
@@ -100,7 +104,7 @@ pub spec fn names_each_miss(marks: [Deviation], lot: Lot, now: Moment) -> Bool {
       spec ended = lot.began.get(Int(stage) + 1)
       spec minutes = ((ended else now) - began) / 1m
       marks.any(mark => mark is :too_long(miss) and miss.stage == stage)
-          == is_overrun(stage, minutes, lot.recipe)
+          == is_overrun(stage, minutes, lot)
         and marks.any(mark => mark is :too_short(miss) and miss.stage == stage)
           == (ended is not none and is_cut_short(stage, minutes, lot.recipe))
     } else {

@@ -354,7 +354,7 @@ fn Factory.place(edit self, position: Size) -> Bool {
 
   basket = @queue[position]
   if @lots.find_where(lot => lot.stage is :filling and lot.plot == basket.plot) is some(open) {
-    if @lots[open].add(basket, @layout.trough_grams) {
+    if @lots[open].add(basket, @layout.trough_grams, @now) {
       @lots[open].inherit(@queued_corrections.swap_remove(basket.ticket) else [])
       _ = @queue.remove(position)
       return true

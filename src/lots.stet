@@ -42,6 +42,8 @@ pub type Lot {
   pub readonly corrections: List<Correction> = [],
   // Whether a correction has taken it over a trough's load, and none has brought it back.
   pub readonly is_overloaded: Bool = false,
+  // The longest that any basket waited before it joined the first.
+  pub readonly later_wait: Duration = 0s,
 }
   // Leaf from different trial plots never shares a lot.
   claim every basket in @baskets { basket.plot == @plot }
@@ -131,12 +133,25 @@ spec fn Lot.is_timed_at(self, now: Moment, first: Int) -> Bool {
   }
 }
 
+// The baskets from position `first` on joined it now. It has the longest of their waits and this
+// earlier one.
+spec fn Lot.has_timed_waits(self, now: Moment, first: Int, earlier: Duration) -> Bool {
+  @later_wait >= earlier
+    and (every position, basket in @baskets {
+      if position >= first { now - basket.arrived <= @later_wait }
+    })
+    and (@later_wait == earlier or any position, basket in @baskets {
+      position >= first and now - basket.arrived == @later_wait
+    })
+}
+
 // It was opened now, on this recipe, and its wait counts from its first basket's arrival.
 pub spec fn Lot.is_opened_at(self, now: Moment, recipe: Recipe) -> Bool {
   @recipe == recipe
     and not @is_overloaded
     and @baskets.first()?.arrived == @began[Int(Stage.queued)]
     and @is_timed_at(now, Int(Stage.filling))
+    and @has_timed_waits(now, 1, 0s)
 }
 
 // It's the same lot as `was`. Nothing in its past has changed, and any new stage began now.
@@ -150,6 +165,7 @@ pub spec fn Lot.follows_from(self, was: Lot, now: Moment) -> Bool {
     and @is_overloaded == was.is_overloaded
     and was.began.is_prefix_of(@began)
     and @is_timed_at(now, was.began.size)
+    and @has_timed_waits(now, was.baskets.size, was.later_wait)
     and (if was.has_doubtful_times { @has_doubtful_times })
     and (if Int(was.stage) >= Int(Stage.rolling) { @roller == was.roller })
     and (if Int(was.stage) >= Int(Stage.drying) { @dryer == was.dryer })
@@ -173,6 +189,7 @@ pub spec fn Lot.is_reweighed(
       is_corrected(@baskets, was.baskets, position, grams)
     })
     and lists_change(@corrections, was.corrections, was.baskets[position], grams, now)
+    and @later_wait == was.later_wait
     and @is_overloaded
       == (@fresh_grams > trough_grams and (was.is_overloaded or @fresh_grams > was.fresh_grams))
     and (@began == was.began or (was.stage is :withering and @began == was.began + [now]))
@@ -208,12 +225,13 @@ pub spec fn lists_change(
 }
 
 // Returns false if the basket doesn't fit.
-pub fn Lot.add(edit self, basket: Basket, trough_grams: Grams) -> Bool {
+pub fn Lot.add(edit self, basket: Basket, trough_grams: Grams, now: Moment) -> Bool {
   proved require @stage is :filling and basket.plot == @plot
 
   if @fresh_grams + basket.grams > trough_grams { return false }
   @baskets.push(basket)
   @fresh_grams += basket.grams
+  @later_wait = max(@later_wait, now - basket.arrived)
   true
 }
 

@@ -44,6 +44,7 @@ spec fn kept_its_timing(lot: Lot) -> Bool {
   recipe = lot.recipe
   slack = recipe.tolerance_minutes
   0 <= minutes_in(lot, :queued) <= recipe.queue_minutes
+    and lot.later_wait / 1m <= recipe.queue_minutes
     and recipe.wither_min_minutes <= minutes_in(lot, :withering) <= recipe.wither_max_minutes
     and 0 <= minutes_in(lot, :ready) <= recipe.ready_minutes
     and -slack <= minutes_in(lot, :rolling) - recipe.roll_minutes <= slack

@@ -51,6 +51,27 @@ test "a lot is marked while it's still waiting" {
   expect marks(factory) == ["ready for over 1h30m"]
 }
 
+test "a lot is marked for a later basket's wait, for good, and keeps its times" {
+  var factory = with_baskets([("P1", 100)], small_layout(recipe: Recipe { queue_minutes: 5 }))
+  factory.receive("B1", "P1", 200)
+  wait = each(5, 6)
+  factory.advance(dawn + wait * 1m)
+  factory.receive("B2", "P1", 300)
+  factory.fill_troughs()
+  if each(false, true) { factory.withdraw("B1") }
+  factory.discard(1, "mould")
+
+  record = of_cut_off(factory.cut_off[0])
+  expect record.timings.map(timing => timing.minutes) == [0, wait]
+  expect record.missed_timing == (wait == 6)
+  expect json.encode(record.deviations)
+    == if wait == 5 {
+      "[]"
+    } else {
+      `[{"kind":"too_long","stage":"queued","minutes":6,"limit_minutes":5}]`
+    }
+}
+
 test "leaf that's rolled too dry is marked" {
   var factory = with_ready_lots(1)
   grams = each(5_200, 5_199)
