@@ -65,6 +65,37 @@ pub fn Factory.correct(edit self, ticket: Name, grams: Grams) -> Grams {
   basket.grams
 }
 
+// Gives a basket its true plot, and returns the one that it had.
+pub fn Factory.relabel(edit self, ticket: Name, plot: Name) -> Name {
+  found = @find_basket(ticket)
+  basket = @basket_at(found)
+  if plot == basket.plot { return plot }
+
+  match found {
+    :queued(position) => {
+      @queue[position].plot = plot
+      @queued_corrections.get_or_insert(ticket, []).push(basket.relabelling(plot, @now))
+    }
+    :loaded(index, _) => {
+      // The others can't change, and leaf from different plots never shares a lot.
+      if @lots[index].baskets.size > 1 {
+        fail Refusal {
+          reason: "basket {ticket} shares {@lots[index].label()} with other baskets of plot "
+            + "{basket.plot}, and a lot can't mix plots",
+        }
+      }
+
+      if @lots[index].stage is :filling and @open_lot(plot) is not none { @lots[index].close(@now) }
+      @lots[index].relabel(plot, @now)
+    }
+  }
+
+  edit account = @accounts.get(basket.plot) else panic("every basket's plot has an account")
+  account.received -= basket.grams
+  @accounts.get_or_insert(plot, Account {}).received += basket.grams
+  basket.plot
+}
+
 // Takes a basket that never came off the books. A lot that's left with none is cancelled.
 pub fn Factory.withdraw(edit self, ticket: Name) {
   claim succeeds == match old @locate(ticket) {

@@ -75,6 +75,7 @@ pub fn Crew.note(edit self, report: Report, now: Moment) {
     }
     :ready(number) => @entry("L{number}").begin("ready", now)
     :correct(ticket, grams) => @reweigh(ticket, grams, now)
+    :relabel(_, _) => panic("no run relabels a basket yet")
     :withdraw(ticket) => @reweigh(ticket, 0, now)
     :reject(ticket) => {
       basket = @waiting.swap_remove(ticket) else panic("that basket isn't waiting")

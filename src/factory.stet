@@ -45,20 +45,34 @@ pub type Factory {
   }
   claim every basket in @queue { @accounts.has(basket.plot) }
   claim every lot in @lots { @accounts.has(lot.plot) }
-  // Only a basket's arrival, correction or withdrawal changes what a plot has sent.
-  claim every method except [receive, correct, withdraw] {
+  // Only a basket's arrival, correction, relabelling or withdrawal changes what a plot has sent.
+  claim every method except [receive, correct, relabel, withdraw] {
     every plot, account in old @accounts { @accounts.get(plot)?.received == account.received }
   }
   // Only leaf's leaving changes what a plot has finished, made and discarded.
-  claim every method except [receive, correct, withdraw, reject, discard, remove_finished] {
-    identical(@accounts, old @accounts)
-  }
+  claim every method except [
+    receive,
+    correct,
+    relabel,
+    withdraw,
+    reject,
+    discard,
+    remove_finished,
+  ] { identical(@accounts, old @accounts) }
   // No basket is lost, doubled or altered while it's in the factory.
-  claim every method except [receive, correct, withdraw, reject, discard, remove_finished] {
+  claim every method except [
+    receive,
+    correct,
+    relabel,
+    withdraw,
+    reject,
+    discard,
+    remove_finished,
+  ] {
     every basket: Basket { @copies_of(basket) == old @copies_of(basket) }
   }
   // Nor is a change to a basket.
-  claim every method except [correct, withdraw, reject, discard, remove_finished] {
+  claim every method except [correct, relabel, withdraw, reject, discard, remove_finished] {
     every change: Correction { @entries_of(change) == old @entries_of(change) }
   }
   // A lot that's cut off is never among the lots again, and waits as it was for its record.
@@ -90,7 +104,7 @@ pub type Factory {
       and if lot.stage is :drying { lot.dryer is some(dryer) and @layout.dryers.has(dryer) }
   }
   // Lots stay in the factory, keep their past and their recipes, and are timed by its clock.
-  claim every method except [correct, withdraw, discard, remove_finished] {
+  claim every method except [correct, relabel, withdraw, discard, remove_finished] {
     @follows_from(old @lots)
   }
   // There's no other way into or out of a machine, and so no short cut to `finished`.
@@ -353,7 +367,7 @@ fn Factory.place(edit self, position: Size) -> Bool {
   }
 
   basket = @queue[position]
-  if @lots.find_where(lot => lot.stage is :filling and lot.plot == basket.plot) is some(open) {
+  if @open_lot(basket.plot) is some(open) {
     if @lots[open].add(basket, @layout.trough_grams, @now) {
       @lots[open].inherit(@queued_corrections.swap_remove(basket.ticket) else [])
       _ = @queue.remove(position)
@@ -371,6 +385,11 @@ fn Factory.place(edit self, position: Size) -> Bool {
   @lots.push(lot)
   _ = @queue.remove(position)
   true
+}
+
+// Returns the position of the lot whose trough is still taking this plot's baskets.
+fn Factory.open_lot(self, plot: Name) -> Size? {
+  @lots.find_where(lot => lot.stage is :filling and lot.plot == plot)
 }
 
 fn Factory.free_trough(self) -> Name? {

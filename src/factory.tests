@@ -291,3 +291,19 @@ test "a new layout doesn't make a lot overloaded, and only a change to its baske
   factory.withdraw("B1")
   expect not factory.lots[0].is_overloaded
 }
+
+test "a basket that shares its lot can't be relabelled until the others are withdrawn" {
+  var factory = with_baskets([("P7", 1_000), ("P7", 700)])
+  factory.advance(dawn + each(0h, 5h))
+  before = factory
+  expect factory.relabel("B1", "P1") fails Refusal {
+    reason: "basket B1 shares L1 with other baskets of plot P7, and a lot can't mix plots",
+  }
+
+  expect factory.relabel("B1", "P7") == "P7" and factory == before
+
+  factory.withdraw("B0")
+  expect factory.relabel("B1", "P1") == "P7" and factory.lots[0].plot == "P1"
+  expect factory.accounts.get("P7") == Account {}
+  expect factory.accounts.get("P1") == Account { received: 700 }
+}

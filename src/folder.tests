@@ -1,3 +1,5 @@
+import ./lots { Correction }
+
 // The first version of the program saved this. Each claim that's added to a saved type is tested
 // as the state is read, so it mustn't turn this one away.
 const first_state: [u8] = embed "golden/first.state"
@@ -22,4 +24,22 @@ test "the leaf in that state can be put right and thrown out" {
     (_, account) => account.received == account.finished + account.discarded
   )
   expect saved.cut_off.size == 6 and decode_state(encode_state(saved)) == saved
+}
+
+// The last version whose corrections were all of weights saved this.
+const corrected_state: [u8] = embed "golden/corrected.state"
+
+test "a state with corrections from before relabelling keeps them, and can be relabelled" {
+  var saved = decode_state(corrected_state) else panic("it can't be read")
+  for ticket in ["B1", "B3"] { _ = saved.relabel(ticket, "P1") }
+  saved.fill_troughs()
+  at = saved.now
+  expect saved.lots[0].corrections == [
+    Correction { ticket: "B1", at, old_grams: 1_400, new_grams: 14_000 },
+    Correction { ticket: "B2", at, old_grams: 900, new_grams: 0 },
+    Correction { ticket: "B1", at, old_plot: "P7", new_plot: "P1" },
+    Correction { ticket: "B3", at, old_grams: 1_200, new_grams: 12_000 },
+    Correction { ticket: "B3", at, old_plot: "P2", new_plot: "P1" },
+  ]
+  expect decode_state(encode_state(saved)) == saved
 }

@@ -7,11 +7,22 @@ import ./withering { Reading }
 
 pub data Basket { ticket: Name, plot: Name, grams: Grams, arrived: Moment }
 
-// A change to a basket's weight. `new_grams` is 0 if it was withdrawn.
-pub data Correction { ticket: Name, at: Moment, old_grams: Grams, new_grams: Int }
+// A change to either a basket's weight or its plot. `new_grams` is 0 if it was withdrawn.
+pub data Correction {
+  ticket: Name,
+  at: Moment,
+  old_grams: Grams? = none,
+  new_grams: Int? = none,
+  old_plot: Name? = none,
+  new_plot: Name? = none,
+}
 
 pub fn Basket.correction(self, new_grams: Int, now: Moment) -> Correction {
   Correction { ticket: @ticket, at: now, old_grams: @grams, new_grams }
+}
+
+pub fn Basket.relabelling(self, new_plot: Name, now: Moment) -> Correction {
+  Correction { ticket: @ticket, at: now, old_plot: @plot, new_plot }
 }
 
 // A lot goes through all of these, in order. `queued` is its first basket's wait for a trough.
@@ -220,8 +231,9 @@ pub spec fn lists_change(
 ) -> Bool {
   list.last() is some(last)
     and list == earlier + [last]
-    and (last.ticket, last.at, last.old_grams) == (was.ticket, now, was.grams)
-    and last.new_grams == grams
+    and (last.ticket, last.at) == (was.ticket, now)
+    and (last.old_grams == was.grams and last.new_grams == grams)
+    and (last.old_plot is none and last.new_plot is none)
 }
 
 // Returns false if the basket doesn't fit.
@@ -258,6 +270,15 @@ pub fn Lot.withdraw(edit self, position: Size, trough_grams: Grams, now: Moment)
   @fresh_grams -= was.grams
   @corrections.push(was.correction(0, now))
   @follow_new_weight(trough_grams, now)
+}
+
+// Its only basket is really from this plot, and so the whole lot is.
+pub fn Lot.relabel(edit self, plot: Name, now: Moment) {
+  proved require @baskets.size == 1
+
+  @corrections.push(@baskets[0].relabelling(plot, now))
+  @baskets[0].plot = plot
+  @plot = plot
 }
 
 fn Lot.follow_new_weight(edit self, trough_grams: Grams, now: Moment) {

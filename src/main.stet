@@ -31,6 +31,7 @@ claim never uses factory.Factory.call_ready except [reports.apply]
 
 // Or puts a basket right, or throws leaf out.
 claim never uses factory.Factory.correct except [reports.apply]
+claim never uses factory.Factory.relabel except [reports.apply]
 claim never uses factory.Factory.withdraw except [reports.apply]
 claim never uses factory.Factory.reject except [reports.apply]
 claim never uses factory.Factory.discard except [reports.apply]

@@ -495,6 +495,194 @@ test "a cancelled lot frees its trough, and tickets can be used again" with scen
   expect_replay(log, output)
 }
 
+fn short_queue_layout() -> Text {
+  brief_layout.replace(`"fill_minutes"`, `"queue_minutes": 5, "fill_minutes"`)
+}
+
+test "a queued basket that's relabelled joins its new plot's open trough" with scenarios {
+  log = """
+    06:00 basket B1 P1 20000
+    06:01 basket B2 P7 14000
+    06:03 relabel B2 P1
+    06:10 weight T1 34000
+    """
+
+  output = """
+    06:00  LOAD B1 into T1 for L1, of plot P1
+    06:01  B2 of plot P7 waits for a trough
+    06:03  B2 is relabelled from plot P7 to plot P1
+    06:03  LOAD B2 into T1 for L1, of plot P1
+    06:10  L1 is withering in T1
+    06:10  L1 is booked: R1 at Fri 06:50, then D1 at Fri 09:20
+    """
+
+  expect_replay(log, output)
+}
+
+test "a relabelled basket keeps its arrival time and its place in the queue" with scenarios {
+  log = """
+    06:00 basket B1 P1 20000
+    06:01 basket B2 P2 14000
+    06:02 basket B3 P3 12000
+    06:05 relabel B2 P4
+    06:08 discard L1 mould
+    """
+
+  output = """
+    06:00  LOAD B1 into T1 for L1, of plot P1
+    06:01  B2 of plot P2 waits for a trough
+    06:02  B3 of plot P3 waits for a trough
+    06:05  B2 is relabelled from plot P2 to plot P4
+    06:08  L1 is discarded for mould: 20,000 g of leaf
+    06:08  LOAD B2 into T1 for L2, of plot P4
+    06:08  L2 is marked: queued for over 5m
+    """
+
+  expect_replay(log, output, short_queue_layout())
+}
+
+test "a relabelled basket that doesn't fit closes its new plot's trough" with scenarios {
+  log = """
+    06:00 basket B1 P1 50000
+    06:01 basket B2 P7 14000
+    06:03 relabel B2 P1
+    """
+
+  output = """
+    06:00  LOAD B1 into T1 for L1, of plot P1
+    06:01  B2 of plot P7 waits for a trough
+    06:03  B2 is relabelled from plot P7 to plot P1
+    06:03  L1 is withering in T1
+    06:03  L1 is booked: R1 at Fri 06:43, then D1 at Fri 09:13
+    """
+
+  expect_replay(log, output)
+}
+
+test "a relabelled trough stays open, for the new plot" with scenarios {
+  log = """
+    06:00 basket B1 P7 14000
+    06:01 basket B2 P1 12000
+    06:04 relabel B1 P1
+    06:05 basket B3 P7 9000
+    06:06 basket B4 P1 11000
+    06:10 weight T1 37000
+    """
+
+  output = """
+    06:00  LOAD B1 into T1 for L1, of plot P7
+    06:01  B2 of plot P1 waits for a trough
+    06:04  B1 is relabelled from plot P7 to plot P1
+    06:04  LOAD B2 into T1 for L1, of plot P1
+    06:05  B3 of plot P7 waits for a trough
+    06:06  LOAD B4 into T1 for L1, of plot P1
+    06:10  L1 is withering in T1
+    06:10  L1 is booked: R1 at Fri 06:50, then D1 at Fri 09:20
+    """
+
+  expect_replay(log, output)
+}
+
+test "a relabelled trough closes if the new plot already has one open" with scenarios {
+  log = """
+    06:00 basket B1 P7 14000
+    06:01 basket B2 P1 12000
+    06:04 relabel B1 P1
+    06:05 basket B3 P1 9000
+    06:11 weight T2 21000
+    """
+
+  output = """
+    06:00  LOAD B1 into T1 for L1, of plot P7
+    06:01  LOAD B2 into T2 for L2, of plot P1
+    06:04  B1 is relabelled from plot P7 to plot P1
+    06:04  L1 is withering in T1
+    06:04  L1 is booked: R1 at Fri 06:44, then D1 at Fri 09:14
+    06:05  LOAD B3 into T2 for L2, of plot P1
+    06:11  L2 is withering in T2
+    06:11  L2 is booked: R1 at Fri 07:14, then D1 at Fri 09:44
+    """
+
+  expect_replay(log, output, brief_layout.replace(`"T1"`, `"T1", "T2"`))
+}
+
+test "a lot is relabelled at any stage until it's finished" with scenarios {
+  log = """
+    06:00 basket B1 P7 40000
+    06:29 weight T1 22000
+    06:29 relabel B1 P2
+    06:30 weight T1 22000
+    07:00 rolled L1
+    07:30 relabel B1 P1
+    09:25 dried L1 9000
+    09:26 relabel B1 P7
+    """
+
+  output = """
+    06:00  LOAD B1 into T1 for L1, of plot P7
+    06:10  L1 is withering in T1
+    06:10  L1 is booked: R1 at Fri 06:50, then D1 at Fri 09:20
+    06:29  B1 is relabelled from plot P7 to plot P2
+    06:30  ROLL L1 from T1 on R1 at Fri 06:30, for D1 at Fri 09:00
+    07:00  L1 is resting from Fri 07:00
+    07:30  B1 is relabelled from plot P2 to plot P1
+    09:00  DRY L1 in D1 at Fri 09:00
+    09:25  L1 is finished: 40,000 g of leaf made 9,000 g
+    09:26  line 8 is refused: basket B1 isn't here
+    """
+
+  expect_replay(log, output)
+}
+
+test "the same plot changes nothing, and a basket that isn't here can't be relabelled"
+    with scenarios {
+  log = """
+    06:00 basket B1 P7 14000
+    06:01 basket B2 P2 12000
+    06:02 relabel B1 P7
+    06:02 relabel B2 P2
+    06:03 relabel B9 P1
+    06:04 reject B2
+    06:05 relabel B2 P7
+    06:06 basket B3 P7 9000
+    """
+
+  output = """
+    06:00  LOAD B1 into T1 for L1, of plot P7
+    06:01  B2 of plot P2 waits for a trough
+    06:03  line 5 is refused: basket B9 isn't here
+    06:04  B2 is rejected: 12,000 g of leaf
+    06:05  line 7 is refused: basket B2 isn't here
+    06:06  LOAD B3 into T1 for L1, of plot P7
+    """
+
+  expect_replay(log, output)
+}
+
+test "a relabelling doesn't hide a basket's long wait in a lot whose first had none"
+    with scenarios {
+  (report, headline, plot) = each(
+    ("relabel B2 P1", "B2 is relabelled from plot P7 to plot P1", "P1"),
+    ("relabel B1 P7", "B1 is relabelled from plot P1 to plot P7", "P7"),
+  )
+
+  log = """
+    06:00 basket B1 P1 20000
+    06:01 basket B2 P7 14000
+    06:07 {report}
+    """
+
+  output = """
+    06:00  LOAD B1 into T1 for L1, of plot P1
+    06:01  B2 of plot P7 waits for a trough
+    06:07  {headline}
+    06:07  LOAD B2 into T1 for L1, of plot {plot}
+    06:07  L1 is marked: queued for over 5m
+    """
+
+  expect_replay(log, output, short_queue_layout())
+}
+
 // A lot is ready 4 minutes after it opens, and then takes 2, 3 and 2 minutes.
 const quick_layout = """
   \{"troughs": ["T1", "T2", "T3", "T4"], "trough_grams": 50000, "rollers": ["R1"], "dryers": ["D1"],
@@ -1052,8 +1240,8 @@ test "whatever fails, a change to a basket is kept, and a lot that's cut off has
 
     expect record_of("L1").outcome == :cancelled
     record = record_of("L5")
-    changes = record.corrections.map(change => "{change.old_grams} {change.new_grams}")
-    expect changes == ["1400 14000"] or (changes.is_empty() and not accepted[0])
+    changes = record.corrections.map(change => (change.old_grams, change.new_grams))
+    expect changes == [(some(1_400), some(14_000))] or (changes.is_empty() and not accepted[0])
     grams = if changes.is_empty() { "1,400" } else { "14,000" }
     status = run_command("status f").stdout
       .lines()

@@ -120,6 +120,7 @@ test "the stage that was cut off is marked if it was too long, but not if it was
 test "a finished lot can't be changed, even before it has left" {
   var factory = run_lot()
   expect factory.correct("B0", 9_000) fails Refusal { reason: "basket B0 isn't here" }
+  expect factory.relabel("B0", each("P1", "P2")) fails Refusal { reason: "basket B0 isn't here" }
   expect factory.withdraw("B0") fails Refusal { reason: "basket B0 isn't here" }
   expect factory.discard(1, "burnt") fails Refusal { reason: "L1 isn't in the factory" }
 }

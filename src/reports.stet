@@ -12,12 +12,13 @@ pub type Report =
   | dried(lot: Int, grams: Grams)
   | delay(machine: Name, length: Minutes)
   | correct(ticket: Name, grams: Grams)
+  | relabel(ticket: Name, plot: Name)
   | withdraw(ticket: Name)
   | reject(ticket: Name)
   | discard(lot: Int, reason: Name)
 
 const forms = "basket TICKET PLOT GRAMS, weight TROUGH GRAMS, ready LOT, rolled LOT, "
-  + "dried LOT GRAMS, delay MACHINE MINUTES, correct TICKET GRAMS, "
+  + "dried LOT GRAMS, delay MACHINE MINUTES, correct TICKET GRAMS, relabel TICKET PLOT, "
   + "withdraw TICKET, reject TICKET or discard LOT REASON"
 
 pub fn parse(line: [u8]) -> Report {
@@ -30,6 +31,7 @@ pub fn parse(line: [u8]) -> Report {
     ["dried", lot, grams] => :dried(lot_of(lot), grams_of(grams))
     ["delay", machine, length] => :delay(name_of(machine), minutes_of(length))
     ["correct", ticket, grams] => :correct(name_of(ticket), grams_of(grams))
+    ["relabel", ticket, plot] => :relabel(name_of(ticket), name_of(plot))
     ["withdraw", ticket] => :withdraw(name_of(ticket))
     ["reject", ticket] => :reject(name_of(ticket))
     ["discard", lot, reason] => :discard(lot_of(lot), name_of(reason))
@@ -73,6 +75,7 @@ pub fn apply(edit factory: Factory, report: Report) -> Text? {
 
   // And for putting a basket right, or throwing leaf out.
   claim before Factory.correct(_, ticket, grams) { report == :correct(ticket, grams) }
+  claim before Factory.relabel(_, ticket, plot) { report == :relabel(ticket, plot) }
   claim before Factory.withdraw(_, ticket) { report == :withdraw(ticket) }
   claim before Factory.reject(_, ticket) { report == :reject(ticket) }
   claim before Factory.discard(_, lot, reason) { report == :discard(lot, reason) }
@@ -86,6 +89,7 @@ pub fn apply(edit factory: Factory, report: Report) -> Text? {
     or Factory.end_drying failed _
     or Factory.delay failed _
     or Factory.correct failed _
+    or Factory.relabel failed _
     or Factory.withdraw failed _
     or Factory.reject failed _
     or Factory.discard failed _
@@ -98,6 +102,7 @@ pub fn apply(edit factory: Factory, report: Report) -> Text? {
       :dried(lot, grams) => Factory.end_drying(_, lot, grams) returned _
       :delay(machine, length) => Factory.delay(_, machine, length) returned _
       :correct(ticket, grams) => Factory.correct(_, ticket, grams) returned _
+      :relabel(ticket, plot) => Factory.relabel(_, ticket, plot) returned _
       :withdraw(ticket) => Factory.withdraw(_, ticket) returned _
       :reject(ticket) => Factory.reject(_, ticket) returned _
       :discard(lot, reason) => Factory.discard(_, lot, reason) returned _
@@ -116,6 +121,12 @@ pub fn apply(edit factory: Factory, report: Report) -> Text? {
       was = factory.correct(ticket, grams)
       if was != grams {
         headline = "{ticket} is corrected from {show_grams(was)} to {show_grams(grams)}"
+      }
+    }
+    :relabel(ticket, plot) => {
+      was = factory.relabel(ticket, plot)
+      if was != plot {
+        headline = "{ticket} is relabelled from plot {was} to plot {plot}"
       }
     }
     :withdraw(ticket) => {

@@ -8,6 +8,7 @@ test "each kind of report is read" {
   expect parse("dried L3 2300") == :dried(3, 2_300)
   expect parse("delay D1 0") == :delay("D1", 0)
   expect parse("correct B1 14000") == :correct("B1", 14_000)
+  expect parse("relabel B2 P1") == :relabel("B2", "P1")
   expect parse("withdraw B2") == :withdraw("B2")
   expect parse("reject B3") == :reject("B3")
   expect parse("discard L1 oil-leak") == :discard(1, "oil-leak")
@@ -27,6 +28,9 @@ test "a malformed report is refused" {
     "rolled L",
     "delay D1 1000001",
     "correct B1 0",
+    "relabel B1",
+    "relabel B1 P1 P2",
+    "relabel B1 P1!",
     "withdraw B1 B2",
     "reject",
     "discard L1",
@@ -40,8 +44,8 @@ test "a malformed report is refused" {
 
 test "the refusal of an unknown report lists every form" {
   reason = "expected basket TICKET PLOT GRAMS, weight TROUGH GRAMS, ready LOT, rolled LOT, "
-    + "dried LOT GRAMS, delay MACHINE MINUTES, correct TICKET GRAMS, withdraw TICKET, "
-    + "reject TICKET or discard LOT REASON"
+    + "dried LOT GRAMS, delay MACHINE MINUTES, correct TICKET GRAMS, relabel TICKET PLOT, "
+    + "withdraw TICKET, reject TICKET or discard LOT REASON"
 
   _ = parse("hello") catch refusal {
     expect refusal.reason == reason
