@@ -14,6 +14,8 @@ pub type Crew {
   book: Map<Text, Entry> = Map(),
   recorded: Set<Text> = Set(),
   free_at: Map<Text, Moment> = Map(),
+  // The plot that a basket has just been given, if that was the last report.
+  new_plot: Text? = none,
   pub readonly received: Map<Text, Int> = Map(),
   pub readonly discarded: Map<Text, Int> = Map(),
   pub readonly tea_made: Map<Text, Int> = Map(),
@@ -28,6 +30,7 @@ type Entry {
   route: List<Text> = [],
   place: Text? = none,
   times: Map<Text, Moment> = Map(),
+  longest_wait: Duration = 0s,
   readings: List<(Moment, Int)> = [],
   // When it last had a reading or a new fresh weight.
   last_weighed: Moment? = none,
@@ -54,6 +57,7 @@ pub fn Crew.take_up(edit self, layout: Layout) {
 
 // Notes a report that the worker has accepted.
 pub fn Crew.note(edit self, report: Report, now: Moment) {
+  @new_plot = none
   match report {
     :basket(ticket, plot, grams) => {
       @waiting[ticket] = Basket { ticket, plot, grams, arrived: now }
@@ -75,7 +79,7 @@ pub fn Crew.note(edit self, report: Report, now: Moment) {
     }
     :ready(number) => @entry("L{number}").begin("ready", now)
     :correct(ticket, grams) => @reweigh(ticket, grams, now)
-    :relabel(_, _) => panic("no run relabels a basket yet")
+    :relabel(ticket, plot) => @relabel(ticket, plot, now)
     :withdraw(ticket) => @reweigh(ticket, 0, now)
     :reject(ticket) => {
       basket = @waiting.swap_remove(ticket) else panic("that basket isn't waiting")
@@ -100,6 +104,10 @@ pub fn Crew.expects_ok(self, report: Report) -> Bool {
       here = @waiting.values() + @book.values().flat_map(entry => entry.baskets)
       basket = here.first_where(basket => basket.ticket == ticket) else return false
       grams == basket.grams or grams <= @layout.trough_grams
+    }
+    :relabel(ticket, plot) => {
+      label = @lot_with(ticket) else return @waiting.has(ticket)
+      @entry(label).baskets.all(basket => basket.ticket == ticket or basket.plot == plot)
     }
     :withdraw(ticket) => {
       label = @lot_with(ticket) else return @waiting.has(ticket)
@@ -146,6 +154,27 @@ fn Crew.reweigh(edit self, ticket: Name, grams: Int, now: Moment) {
   @received.get_or_insert(entry.plot, 0) += grams - was
 }
 
+fn Crew.relabel(edit self, ticket: Name, plot: Name, now: Moment) {
+  label = @lot_with(ticket)
+  here = @waiting.values() + @book.values().flat_map(entry => entry.baskets)
+  was = here.first_where(basket => basket.ticket == ticket) else panic("that basket isn't here")
+  if was.plot == plot { return }
+  @received.get_or_insert(was.plot, 0) -= was.grams
+  @received.get_or_insert(plot, 0) += was.grams
+  @new_plot = plot
+
+  change = Correction { ticket, at: now, old_plot: was.plot, new_plot: plot }
+  if label is some(lot) {
+    edit entry = @entry(lot)
+    entry.plot = plot
+    entry.baskets = [Basket { ..was, plot }]
+    entry.changes.push(change)
+  } else {
+    @waiting[ticket] = Basket { ..was, plot }
+    @changes.get_or_insert(ticket, []).push(change)
+  }
+}
+
 fn Entry.fresh_grams(self) -> Int { @baskets.sum(basket => Int(basket.grams)) }
 
 // Whether its last two readings that wouldn't be refused now are at or under its target.
@@ -168,6 +197,16 @@ pub fn Crew.check_troughs(self, now: Moment) {
       expect now < entry.began("withering") + entry.recipe.wither_min_minutes * 1m
     }
   }
+}
+
+// No plot has two troughs open, or a basket that's waiting while it has one.
+pub fn Crew.check_open_troughs(self) {
+  var plots = Set<Text>()
+  for _, entry in @book {
+    if not entry.times.has("withering") { expect plots.add(entry.plot) }
+  }
+
+  expect @waiting.all((_, basket) => not plots.has(basket.plot))
 }
 
 // Each lot that has ended has had its record checked, and so has left the book.
@@ -236,6 +275,7 @@ fn Crew.move_lot(edit self, label: Str, stage: Str, place: Str, now: Moment) {
 fn Crew.load(edit self, tickets: [Str], trough: Str, label: Str, plot: Str, now: Moment) {
   expect @layout.troughs.has(trough) and not @recorded.has(label)
   _ = @book.get_or_insert(label, Entry { plot, recipe: @layout.recipe })
+  expect @entry(label).plot == plot
   @move_lot(label, "filling", trough, now)
   for ticket in tickets {
     if @entry(label).baskets.any(basket => basket.ticket == ticket) { continue }
@@ -244,11 +284,13 @@ fn Crew.load(edit self, tickets: [Str], trough: Str, label: Str, plot: Str, now:
     @entry(label).begin("queued", loaded.arrived)
     changes = @changes.swap_remove(ticket) else panic("it has been waiting")
     @entry(label).changes.extend(changes)
-    entry = @entry(label)
+    edit entry = @entry(label)
+    entry.longest_wait = max(entry.longest_wait, now - loaded.arrived)
     expect entry.baskets.sum(basket => basket.grams) <= @layout.trough_grams
 
-    // Only the first basket's wait is timed, so no other may have waited longer.
-    expect now - loaded.arrived <= entry.began("filling") - entry.began("queued")
+    // Only a relabelling brings in a basket that has waited longer than the first.
+    is_relabelled = @new_plot == plot
+    expect is_relabelled or now - loaded.arrived <= entry.began("filling") - entry.began("queued")
   }
 }
 
@@ -294,7 +336,11 @@ pub fn Crew.check_record(edit self, record: Record) {
 
   taken = List.filled_by(times.size - 1, index => (times[index + 1] - times[index]) / 1m)
   whole = if is_finished { taken[..] } else { taken[..taken.size - 1] }
-  expect record.missed_timing == (is_late(taken, entry.recipe) or is_early(whole, entry.recipe))
+  has_long_wait = entry.longest_wait > entry.recipe.queue_minutes * 1m
+  expect record.missed_timing
+    == (has_long_wait or is_late(taken, entry.recipe) or is_early(whole, entry.recipe))
+  expect record.deviations.any(mark => mark is :too_long(miss) and miss.stage is :queued)
+    == has_long_wait
   expect entry.is_marked_for_timing == record.missed_timing
 }
 

@@ -31,6 +31,7 @@ type Step =
 type Mend =
   | arrive(Ticket, plot: Few)
   | correct(Ticket, Weight)
+  | relabel(Ticket, plot: Few)
   | withdraw(Ticket)
   | reject(Ticket)
   | discard(lots_back: Few)
@@ -119,6 +120,10 @@ fn Floor.is_taken(edit self, report: Report) -> Bool {
       edit basket = @unrecorded.get(ticket) else panic("that basket isn't here")
       basket.1 = grams
     }
+    :relabel(ticket, plot) => {
+      edit basket = @unrecorded.get(ticket) else panic("that basket isn't here")
+      basket.0 = plot
+    }
     :withdraw(ticket) | :reject(ticket) => expect @unrecorded.swap_remove(ticket) is not none
     else => {}
   }
@@ -182,6 +187,7 @@ fn Floor.take_step(edit self, step: Step) {
 fn Floor.mend(edit self, mend: Mend) {
   report: Report = match mend {
     :correct(ticket, weight) => :correct("B{ticket}", true_grams[weight])
+    :relabel(ticket, plot) => :relabel("B{ticket}", "P{plot}")
     :withdraw(ticket) => :withdraw("B{ticket}")
     :reject(ticket) => :reject("B{ticket}")
     :discard(lots_back) => :discard(@factory.lots_opened - lots_back, "mould")
@@ -211,6 +217,7 @@ fn Floor.inspect(edit self) {
 
   expect @crew.has_every_record()
   @crew.check_troughs(@factory.now)
+  @crew.check_open_troughs()
   @factory.remove_finished()
   check_plan(@factory)
 }
@@ -340,14 +347,38 @@ fn draw_mend(edit rng: random.Rng) -> Mend {
   }
 }
 
-test "and of one in which baskets are put right, and leaf is thrown out" (seed: u64) {
+fn run_with_mends(seed: u64, has_relabels: Bool) {
   var floor = floor_with(true, true), rng = random.new(seed)
   floor.tickets = 8
   for _ in 0..100 {
     step = draw_step(edit rng)
     if step is not :basket(_, _) { floor.take_step(step) }
     for _ in 0..rng.below(5) { floor.mend(draw_mend(edit rng)) }
+    if has_relabels { floor.mend(:relabel(rng.below(8), rng.below(3))) }
     if rng.below(4) == 0 { floor.run_smoothly() }
+  }
+
+  floor.finish_every_lot()
+}
+
+test "and of one in which baskets are put right, and leaf is thrown out" (seed: u64) {
+  run_with_mends(seed, has_relabels: false)
+}
+
+test "and of one in which baskets are relabelled too" (seed: u64) {
+  run_with_mends(seed, has_relabels: true)
+}
+
+// In those runs, a basket seldom waits too long while a trough that it could join is still open.
+test "however baskets are relabelled, a lot is marked if any of them waited too long" (seed: u64) {
+  var floor = floor_with(true, true), rng = random.new(seed)
+  slow_filling = Recipe { ..recipe, queue_minutes: 2, fill_minutes: 6 }
+  floor.restart(0m, Layout { ..floor.factory.layout, troughs: ["T2"], recipe: slow_filling })
+  floor.tickets = 8
+  for _ in 0..30 {
+    floor.mend(:arrive(rng.below(8), rng.below(3)))
+    floor.mend(:relabel(rng.below(8), rng.below(3)))
+    floor.run_smoothly()
   }
 
   floor.finish_every_lot()
