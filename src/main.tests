@@ -1285,3 +1285,74 @@ test "a correction that's made in the queue outlasts a restart, and isn't announ
     expect changes == ["B5 1400 14000", "B5 14000 0"]
   })
 }
+
+test "relabellings outlast a restart, move the grams in the status, and reach the record"
+    with scenarios {
+  with_worker(process => {
+    for plot in 1..=5 { tell("basket B{plot} P{plot} {plot}00") }
+    tell("relabel B5 P6")
+    tell("relabel B1 P2")
+    process.signal(:kill)
+    second = start_worker()
+    expect not second.stdout().contains("relabelled")
+    expect run_command("status f").stdout.lines().last_items(6) == [
+      "P1             0       0        0         0          0         0",
+      "P2           300       0      300         0          0         0",
+      "P3           300       0      300         0          0         0",
+      "P4           400       0      400         0          0         0",
+      "P5             0       0        0         0          0         0",
+      "P6           500     500        0         0          0         0",
+    ]
+
+    for report in ["withdraw B1", "correct B5 550", "relabel B5 P7", "discard L5 mould"] {
+      tell(report)
+    }
+
+    record = json.parse(read_file("f/records/L5.json") else panic("there's no record"))
+    expect record.at("plot").text() == "P7"
+      and record.at("baskets").item(0).at("plot").text() == "P7"
+    at = json.encode(record_of("L5").baskets[0].arrived)
+    expect json.encode(record.at("corrections").tree()).replace(at, "AT")
+      == [
+        `[{"ticket":"B5","at":AT,"old_plot":"P5","new_plot":"P6"}`,
+        `{"ticket":"B5","at":AT,"old_grams":500,"new_grams":550}`,
+        `{"ticket":"B5","at":AT,"old_plot":"P6","new_plot":"P7"}]`,
+      ].join(",")
+  })
+}
+
+test "whatever fails, a relabelling is kept, and moves its grams just once" with scenarios {
+  with_worker(_ => {
+    tell("basket B1 P7 1400")
+    is_accepted = simulate(() => send_until_answered("relabel B1 P1"))
+
+    scenarios.power_loss()
+    _ = start_worker()
+    if not is_accepted { tell("relabel B1 P1") }
+    tell("discard L1 mould")
+    expect record_of("L1").plot == "P1" and record_of("L1").corrections.size == 1
+    expect run_command("status f").stdout.lines().last_items(2) == [
+      "P1         1,400       0        0         0      1,400         0",
+      "P7             0       0        0         0          0         0",
+    ]
+  })
+}
+
+test "stations that relabel one basket at once each find it as the last left it" with scenarios {
+  with_worker(process => {
+    tell("basket B1 P7 1400")
+    answers = tasks.map_index(6, index => run_command("send f relabel B1 P{index % 3}").stdout)
+    expect answers.all(answer => answer == "ok\n")
+    tell("discard L1 mould")
+
+    record = record_of("L1")
+    var plot = "P7"
+    for change in record.corrections {
+      expect change.old_plot == plot and change.new_plot != plot
+      plot = change.new_plot else panic("it's a relabelling")
+    }
+
+    expect record.plot == plot and record.corrections.size >= 3
+    expect process.stdout().count("B1 is relabelled") == record.corrections.size
+  })
+}
