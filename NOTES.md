@@ -47,8 +47,9 @@
   nor lifts the mark. It isn't a timing mark.
 - A mark that has gone and comes back is announced again. Nothing is announced when one goes.
 - A lot's wait for a trough still counts from its first basket's arrival if that one is withdrawn.
-- A lot's `queued` mark gives the longest wait of any basket that went into it, even one that was
-  then withdrawn. The `queued` stage in its record's `timings` is still its first basket's wait.
+- A lot has one `queued` mark at most. It gives its first basket's wait if that was too long, and
+  otherwise the longest of the others', even one that was then withdrawn. The `queued` stage in its
+  record's `timings` is always its first basket's wait.
 - Giving a basket the plot that it has is `ok` even if it shares its lot. Once a lot's other baskets
   have been withdrawn, the one that's left can be relabelled.
 - When an open trough is relabelled, the new plot's queued baskets go into it at once, and one that

@@ -14,6 +14,23 @@ spec fn Factory.keeps_other_lots(self, earlier: [Lot], index: Size) -> Bool {
     and every other, was in earlier { other == index or @lots[other] == was }
 }
 
+// The accounts are as they were, but that this basket's grams count as received from another plot,
+// which may be new.
+spec fn Factory.has_transferred(self, was: Factory, basket: Basket, plot: Name) -> Bool {
+  every name: Text {
+    if name == basket.plot or name == plot {
+      spec before = was.accounts.get(name) else Account {}
+      @accounts.get(name) is some(account)
+        and account.received
+          == before.received + (if name == plot { basket.grams } else { -basket.grams })
+        and (account.finished, account.made, account.discarded)
+          == (before.finished, before.made, before.discarded)
+    } else {
+      @accounts.get(name) == was.accounts.get(name)
+    }
+  }
+}
+
 // Gives a basket its true weight, and returns the one that it had.
 pub fn Factory.correct(edit self, ticket: Name, grams: Grams) -> Grams {
   claim succeeds
@@ -67,6 +84,42 @@ pub fn Factory.correct(edit self, ticket: Name, grams: Grams) -> Grams {
 
 // Gives a basket its true plot, and returns the one that it had.
 pub fn Factory.relabel(edit self, ticket: Name, plot: Name) -> Name {
+  claim succeeds == match old @locate(ticket) {
+    some(:queued(_)) => true
+    some(:loaded(index, _)) => old (@lots[index].baskets.size == 1 or @lots[index].plot == plot)
+    none => false
+  }
+
+  claim if fails or result == plot { identical(self, old self) }
+  claim if succeeds and old @locate(ticket) is some(found) {
+    spec was = (old self).basket_at(found)
+    result == was.plot and if result != plot { @has_transferred(old self, was, plot) }
+  }
+
+  // Just that basket changes, and the change is listed where the basket is.
+  claim if succeeds and result != plot and old @locate(ticket) is some(:queued(position)) {
+    lots.has_new_plot(@queue, old @queue, position, plot)
+      and lots.lists_new_plot(
+        @changes_in_queue(ticket),
+        (old self).changes_in_queue(ticket),
+        old @queue[position],
+        plot,
+        @now,
+      )
+      and @keeps_changes_in_queue(old self, ticket)
+      and @lots == old @lots
+  }
+
+  claim if succeeds and result != plot and old @locate(ticket) is some(:loaded(index, _)) {
+    spec was = old @lots[index]
+    spec closes = was.stage is :filling
+      and any lot in old @lots { lot.stage is :filling and lot.plot == plot }
+    @keeps_other_lots(old @lots, index)
+      and @lots[index].is_relabelled(was, plot, closes, @now)
+      and @queue == old @queue
+      and identical(@queued_corrections, old @queued_corrections)
+  }
+
   found = @find_basket(ticket)
   basket = @basket_at(found)
   if plot == basket.plot { return plot }

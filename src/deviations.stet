@@ -3,7 +3,7 @@
 import json { Json }
 import ./layout { Recipe }
 import ./lots { Lot, Stage }
-import ./units { Grams, show_grams, show_minutes }
+import ./units { Grams, Name, show_grams, show_minutes }
 
 pub type Deviation =
   | too_short(Miss)
@@ -38,19 +38,24 @@ fn of_stage(lot: Lot, stage: Stage, now: Moment) -> Deviation? {
   began = try lot.began.get(Int(stage))
   ended = lot.began.get(Int(stage) + 1)
   minutes = ((ended else now) - began) / 1m
-
-  // After a relabelling, a basket can join a lot having waited longer than its first did.
-  longest = if stage is :queued { max(minutes, lot.later_wait / 1m) } else { minutes }
-  if longest > most {
-    return :too_long(Miss { stage, minutes: longest, limit_minutes: most })
+  if minutes > most {
+    return :too_long(Miss { stage, minutes, limit_minutes: most })
   }
 
   if ended is none or minutes >= fewest { return none }
   :too_short(Miss { stage, minutes, limit_minutes: fewest })
 }
 
+// After a relabelling, a basket that has waited too long can join a lot whose first didn't.
+fn of_later_wait(lot: Lot, now: Moment) -> Deviation? {
+  (minutes, most) = (lot.later_wait / 1m, lot.recipe.queue_minutes)
+  if minutes <= most or of_stage(lot, :queued, now) is some(:too_long(_)) { return none }
+  :too_long(Miss { stage: :queued, minutes, limit_minutes: most })
+}
+
 pub fn of_timing(lot: Lot, now: Moment) -> List<Deviation> {
   var found = Stage.all.filter_map(stage => of_stage(lot, stage, now))
+  if of_later_wait(lot, now) is some(mark) { found.insert(0, mark) }
   if lot.has_doubtful_times { found.push(:clock_jumped) }
   found
 }
@@ -132,6 +137,18 @@ pub proof fn marks_outlast_a_change(
   now: Moment,
 ) {
   require lot.is_reweighed(was, position, grams, trough_grams, now)
+  claim every mark in of_timing(was, now) { of_timing(lot, now).has(mark) }
+}
+
+// Nor does relabelling one.
+pub proof fn marks_outlast_a_relabelling(
+  lot: Lot,
+  was: Lot,
+  plot: Name,
+  closes: Bool,
+  now: Moment,
+) {
+  require lot.is_relabelled(was, plot, closes, now)
   claim every mark in of_timing(was, now) { of_timing(lot, now).has(mark) }
 }
 

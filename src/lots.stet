@@ -236,6 +236,53 @@ pub spec fn lists_change(
     and (last.old_plot is none and last.new_plot is none)
 }
 
+// It's `was`, except that it and its only basket are now of this plot. The change is listed. The
+// only new time is that it withers from now, if its trough closes.
+pub spec fn Lot.is_relabelled(self, was: Lot, plot: Name, closes: Bool, now: Moment) -> Bool {
+  @plot == plot
+    and was.baskets.size == 1
+    and has_new_plot(@baskets, was.baskets, 0, plot)
+    and lists_new_plot(@corrections, was.corrections, was.baskets[0], plot, now)
+    and (if closes {
+      was.stage is :filling
+        and @began.last() is some(closed)
+        and @began == was.began + [closed]
+        and @is_timed_at(now, was.began.size)
+    } else {
+      @began == was.began
+    })
+    and (@number, @trough, @recipe) == (was.number, was.trough, was.recipe)
+    and (@roller, @dryer, @booking, @made_grams)
+      == (was.roller, was.dryer, was.booking, was.made_grams)
+    and (@fresh_grams == was.fresh_grams and @readings == was.readings)
+    and (@is_ready_by_hand, @has_doubtful_times, @is_overloaded, @later_wait)
+      == (was.is_ready_by_hand, was.has_doubtful_times, was.is_overloaded, was.later_wait)
+}
+
+// They're the same baskets, except that the one at this position is of this plot.
+pub spec fn has_new_plot(baskets: [Basket], earlier: [Basket], position: Size, plot: Name) -> Bool {
+  baskets.size == earlier.size and every index, was in earlier {
+    spec basket = baskets[index]
+    (basket.ticket, basket.grams, basket.arrived) == (was.ticket, was.grams, was.arrived)
+      and basket.plot == if index == position { plot } else { was.plot }
+  }
+}
+
+// The list has one more entry, which says that this basket was given this plot now.
+pub spec fn lists_new_plot(
+  list: [Correction],
+  earlier: [Correction],
+  was: Basket,
+  plot: Name,
+  now: Moment,
+) -> Bool {
+  list.last() is some(last)
+    and list == earlier + [last]
+    and (last.ticket, last.at) == (was.ticket, now)
+    and (last.old_plot == was.plot and last.new_plot == plot)
+    and (last.old_grams is none and last.new_grams is none)
+}
+
 // Returns false if the basket doesn't fit.
 pub fn Lot.add(edit self, basket: Basket, trough_grams: Grams, now: Moment) -> Bool {
   proved require @stage is :filling and basket.plot == @plot

@@ -72,6 +72,19 @@ test "a lot is marked for a later basket's wait, for good, and keeps its times" 
     }
 }
 
+test "a lot that's marked for its first basket's wait keeps just that mark" {
+  var factory = with_baskets([("P1", 100), ("P2", 200), ("P3", 300)], small_layout(["T1"]))
+  factory.advance(dawn + 3h)
+  factory.discard(1, "mould")
+  factory.fill_troughs()
+  factory.advance(dawn + 4h)
+  _ = factory.relabel("B2", "P2")
+  factory.fill_troughs()
+  expect factory.queue.is_empty()
+    and json.encode(deviations.all(factory.lots[0], factory.now))
+      == `[{"kind":"too_long","stage":"queued","minutes":180,"limit_minutes":120}]`
+}
+
 test "leaf that's rolled too dry is marked" {
   var factory = with_ready_lots(1)
   grams = each(5_200, 5_199)
