@@ -50,6 +50,7 @@ comes. Behind 4,096, the most that Linux usually queues, that's 80 seconds.
 | `dried L1 6900` | L1 is out of its dryer, and made 6,900 g of tea. |
 | `delay D1 40` | Roller or dryer D1 won't be free for the next 40 minutes. 0 lifts a delay. |
 | `correct B1 14000` | Basket B1 really weighed 14,000 g. |
+| `relabel B2 P1` | Basket B2 really came from plot P1. |
 | `withdraw B2` | Basket B2 never came. |
 | `reject B3` | Basket B3 was thrown out while it was queued. |
 | `discard L1 mould` | All of L1 was thrown out. The reason is written like a name. |
@@ -67,12 +68,27 @@ target, estimate, bookings, weight marks and tea limit follow its new fresh weig
   withdrawal brings it back. No one basket can be corrected to over that load.
 - Withdrawing a lot's only basket cancels the lot. Once rolling has begun, it has to be discarded.
 
+A basket can be relabelled while it's queued, or alone in a lot at any stage. Its grams move to the
+new plot in `status`, and its lot's `corrections` give the `old_plot` and the `new_plot`.
+- A queued basket keeps its arrival time and its place, and is loaded like any of its new plot.
+- A loaded basket stays where it is, and its lot carries on under the new plot, with its number,
+  times, readings and marks. A trough that's still filling stays open for that plot, unless the plot
+  already has one open, and then it closes now.
+- **A basket that shares its lot is refused,** since a lot never mixes plots.
+- If a basket that has waited over `queue_minutes` then joins an open lot, that lot is marked.
+
 A lot can be discarded at any stage. Its trough or machine and its bookings are free at once, though
 a machine's delay stands. A discarded or cancelled lot keeps its timing marks, but the stage that
 was cut off isn't marked as too short. `status` counts rejected baskets and discarded lots as
 `Discarded`. The tickets of withdrawn, rejected and discarded baskets can be used again.
 
 **A filed record is final, tea weight included.** Once a lot has ended, no report can change it.
+
+**A report acts on whichever basket has its ticket when it's taken,** even if it was sent late. So
+crews shouldn't reuse a ticket on the same day.
+
+**A basket that's withdrawn or rejected from the queue gets no record.** It's only in what the
+worker printed, and a rejected one is in its plot's totals.
 
 ## The layout
 
@@ -107,7 +123,8 @@ because the clock jumped. NOTES.md has the finer rules.
 - A lot only ever holds baskets from one plot, and so does its record.
 - No basket is lost, doubled or altered between its arrival and its lot's leaving, except as a
   report says. For each plot, the grams received equal the grams that are queued, in lots, finished
-  or discarded. Only a basket's arrival, correction or withdrawal changes the grams received.
+  or discarded. Only a basket's arrival, correction, relabelling or withdrawal changes the grams
+  received.
 - A lot only finishes when a `dried` report names it, and otherwise only leaves if it's discarded or
   loses its only basket. A plot's finished grams and tea made only change when a finished lot
   leaves, by just the leaf and the tea of its own lots.
@@ -116,10 +133,15 @@ because the clock jumped. NOTES.md has the finer rules.
 - `correct`, `withdraw`, `reject` and `discard` are each taken exactly when the rules above allow.
   Each changes just the basket or the lot that it names, and moves just those grams in its own
   plot's account. Correcting to the same weight changes nothing.
-- Each change to a basket is listed with its ticket, time, and old and new grams. One that's made
-  in the queue goes with the basket into its lot, and the lot's record has them all.
+- `relabel` is taken exactly when its basket is queued, is alone in an unfinished lot, or is in one
+  that already has that plot. It changes just the plot of that basket and of its lot, and no weight,
+  and moves just that basket's grams between the two plots. Giving the same plot changes nothing.
+- Each change to a basket is listed with its ticket, time, and old and new grams or plot. One that's
+  made in the queue goes with the basket into its lot, and the lot's record has them all.
 - A change to a basket rewrites no time, and removes no timing mark or reading. The only time that
-  it can add is that a withering lot is ready from that minute.
+  a new weight can add is that a withering lot is ready from that minute. A relabelling can only add
+  the closing of its lot's open trough, and does so just when the new plot has one open too. Which
+  baskets are then loaded is only tested.
 - A lot becomes `overloaded` just when a correction raises it to over a trough's load, and stays so
   until a correction or a withdrawal leaves it within that load.
 - A discarded or cancelled lot is never again among the lots that can be booked or started. That
@@ -143,8 +165,9 @@ because the clock jumped. NOTES.md has the finer rules.
   wither, whichever is later, unless a change to a basket made it ready. A lot's times and recipe
   never change afterwards.
 - A lot's timing marks name exactly the stages that have run over so far, or that ended too soon.
-  Its record has those marks, and says `missed_timing` exactly when there was such a stage, or the
-  lot is marked `clock_jumped`. Noting a jump gives every unfinished lot that mark, for good.
+  Its wait for a trough has run over if that of any basket that went into it did. Its record has
+  those marks, and says `missed_timing` exactly when there was such a stage, or the lot is marked
+  `clock_jumped`. Noting a jump gives every unfinished lot that mark, for good.
 
 **Records and reports**
 - No lot number is used twice, so long as the saved state is kept. Refusing an older copy that would
@@ -176,15 +199,17 @@ modules can call. None of this shows that a lot is ever started, or that the flo
   waits if the machines keep their times. These are tried on generated runs of a small factory,
   which have several recipes. For the first two, they also have edited layouts and hours of
   downtime.
-- That every order and timing mark is announced, and that no basket waits longer than its lot's
-  first. In those runs, a crew that hears only the announcements checks each record against its own
-  book. Some runs also have corrections, withdrawals, rejections and discards.
+- That every order and timing mark is announced, that no plot has two troughs open, and that only a
+  relabelling brings in a basket that has waited longer than its lot's first. In those runs, a crew
+  that hears only the announcements checks each record against its own book. Some runs also have
+  corrections, relabellings, withdrawals, rejections and discards.
 - Reading reports, a record's JSON, and the rest of what's printed.
 - That when the clock is changed, either the factory's time stays true or its leaf is marked, queued
   leaf included. The arithmetic is proved, but not all of the worker's use of it. The change that it
   can't detect is left out.
 - That accepted reports and records survive kills, power cuts and disk faults, in simulation.
-- That a state from the first version can still be read, and that a damaged one is turned away.
+- That states from the first version and from before `relabel` can still be read, and that a damaged
+  one is turned away.
 - Several stations at once, and more than there's room for, in simulation and on real sockets.
 
 ## What's checked as it runs
