@@ -119,6 +119,11 @@ because the clock jumped. NOTES.md has the finer rules.
 
 ## What's proved
 
+A rule about a report covers that report's own change. The worker then loads troughs, rebooks and
+starts lots, under the other rules here. Which baskets it loads is only tested, and so is closing a
+trough when the next basket doesn't fit. Nothing here shows that a lot is ever started, or that the
+floor obeys an order.
+
 **Plots and grams**
 - A lot only ever holds baskets from one plot, and so does its record.
 - No basket is lost, doubled or altered between its arrival and its lot's leaving, except as a
@@ -134,40 +139,45 @@ because the clock jumped. NOTES.md has the finer rules.
   Each changes just the basket or the lot that it names, and moves just those grams in its own
   plot's account. Correcting to the same weight changes nothing.
 - `relabel` is taken exactly when its basket is queued, is alone in an unfinished lot, or is in one
-  that already has that plot. It changes just the plot of that basket and of its lot, and no weight,
-  and moves just that basket's grams between the two plots. Giving the same plot changes nothing.
-- Each change to a basket is listed with its ticket, time, and old and new grams or plot. One that's
-  made in the queue goes with the basket into its lot, and the lot's record has them all.
-- A change to a basket rewrites no time, and removes no timing mark or reading. The only time that
-  a new weight can add is that a withering lot is ready from that minute. A relabelling can only add
-  the closing of its lot's open trough, and does so just when the new plot has one open too. Which
-  baskets are then loaded is only tested.
-- A lot becomes `overloaded` just when a correction raises it to over a trough's load, and stays so
-  until a correction or a withdrawal leaves it within that load.
-- A discarded or cancelled lot is never again among the lots that can be booked or started. That
-  nothing more is printed for it is only tested.
+  that already has that plot. It gives that basket and its lot the new plot, changes no weight, and
+  moves just that basket's grams between the two plots. Giving the same plot changes nothing.
+- A lot's record lists each change to its baskets, even one made in the queue, with the ticket, the
+  time, and the old and new grams or plot.
+- A change to a basket rewrites no time, and removes no timing mark or reading. It can move a lot on
+  in only two ways. A new weight can make a withering lot ready from that minute. And relabelling an
+  open trough closes it if the new plot already has one open.
+- A lot is marked `overloaded` just when a correction raises it to over a trough's load, and stays
+  so until a correction or a withdrawal leaves it within that load. That loading never overfills a
+  trough is only tested.
+- A discarded or cancelled lot is never booked or started again. That nothing more is printed for it
+  is only tested.
 
 **Machines**
 - A lot starts rolling only with a dryer booked for the very end of its rest. That dryer is in the
-  layout, and isn't delayed past then, overdue with another lot, due to be still drying one, or
-  booked by another lot for any of that time. Once a lot is rolling, it's never without a booking,
-  though a delay, a new layout, or any lot's early or late machine can still move it.
+  layout, and isn't delayed past then, due to be still drying another lot, or booked by another for
+  any of that time.
+- Nor is that dryer overdue with another lot, **except in the minute of a `delay` of 0 for it.** A
+  lot can then be rolled for a dryer that's still stuck. REVIEWS.md has this bug.
+- Once a lot is rolling, it always has a dryer booked. A delay, a new layout, or any lot's early or
+  late machine can still move that booking.
 - Drying never starts before the rest is over, counting in whole minutes of the factory's time.
 - No two lots are in the same trough, roller or dryer, and each of those is in the layout. No lot
   goes into a machine that's delayed, and a delay stands until it's over or is replaced.
-- A `ROLL` or `DRY` order names the machine that its lot is counted as being in, and no rebooking
-  changes that.
+- A `ROLL` order names the roller that the lot's record will show, and a `DRY` order the dryer.
 
 **Timing**
-- Each stage is timed from the factory's time when it began. The wait for a trough counts from the
-  first basket's arrival. Even if the worker is down, withering counts from the end of the filling
-  time, and a lot that its scale makes ready waits from its last reading or the end of its shortest
-  wither, whichever is later, unless a change to a basket made it ready. A lot's times and recipe
-  never change afterwards.
+- Each stage is timed from when it began, and the wait for a trough from the first basket's arrival.
+  A lot's times and recipe never change afterwards.
+- Two stages begin even while the worker is down. Withering begins when the filling time runs out,
+  at the latest. A lot that its scale makes ready is ready from its last reading or the end of its
+  shortest wither, whichever is later.
 - A lot's timing marks name exactly the stages that have run over so far, or that ended too soon.
-  Its wait for a trough has run over if that of any basket that went into it did. Its record has
-  those marks, and says `missed_timing` exactly when there was such a stage, or the lot is marked
-  `clock_jumped`. Noting a jump gives every unfinished lot that mark, for good.
+  Its wait for a trough has run over if any of its baskets waited too long. The minutes that a mark
+  gives are only tested.
+- When the running worker sees the clock jump, every unfinished lot is marked `clock_jumped`, for
+  good. Marking lots for a jump that it finds as it starts is only tested.
+- A record has its lot's timing marks, `clock_jumped` included, and says `missed_timing` exactly
+  when there is one.
 
 **Records and reports**
 - No lot number is used twice, so long as the saved state is kept. Refusing an older copy that would
@@ -175,26 +185,23 @@ because the clock jumped. NOTES.md has the finer rules.
 - The worker files a lot's record before that lot leaves. The record has the lot's own number,
   baskets, recipe, places, times, outcome and tea, and its tea and loss add up to its baskets'
   weight. That goes for a discarded or cancelled lot too, whose timings run up to its end.
-- `ready` and `rolled` are always taken for a lot at that stage. `dried` is taken for a drying lot
-  exactly when its tea is within both its fresh weight and the greater of its target weight and its
-  last reading that isn't ignored. A refused report changes nothing. Only a report sets or lifts a
-  delay, adds a reading or calls a lot ready.
+- `ready` is always taken for a withering lot, and `rolled` for a rolling one. `dried` is taken for
+  a drying lot exactly when its tea is within the limit given under Reports.
+- A refused report changes nothing. Only a report can lift a delay early. That only a report starts
+  a delay, adds a reading or calls a lot ready by hand isn't proved.
 - The state is saved between taking a report and saying `ok`, and before any order is printed. The
   bytes that are saved always read back as the same state. Passing the answer on to the station is
   only tested.
 
 **Stations**
 - A station is only chosen to be dropped when there's no room, and it has been silent longest, for
-  10 seconds or more. A new one is never told to wait past the time when there's such a station.
-  Timing the silences, hanging up and taking the new station on are only tested.
-
-Rules about a change are proved of each of the factory's own methods, which are all that other
-modules can call. None of this shows that a lot is ever started, or that the floor obeys an order.
+  10 seconds or more. A new one is only made to wait until there's such a station. Timing the
+  silences, hanging up and taking the new station on are only tested.
 
 ## What's only tested
 
-- The estimates of readiness, when a lot counts as withered, and the marks for a lot's withered
-  weight and for calling it ready by hand.
+- That a scale's readings are taken and kept, the estimates of readiness, when a lot counts as
+  withered, and the marks for a lot's withered weight and for calling it ready by hand.
 - The planner: that bookings never overlap, that every lot gets through, and that rolled leaf never
   waits if the machines keep their times. These are tried on generated runs of a small factory,
   which have several recipes. For the first two, they also have edited layouts and hours of
