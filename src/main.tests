@@ -1,4 +1,5 @@
 // These tests run the real main on a simulated machine.
+import io
 import json
 import tasks
 import server/scenarios {
@@ -847,6 +848,21 @@ test "a second worker doesn't start" with scenarios {
   with_worker(_ => {
     expect run_command("run f") == failure("another worker is using f")
     tell("basket B1 P1 5")
+  })
+}
+
+test "a worker whose folder is moved aside doesn't save over the next one's basket" with scenarios {
+  with_worker(_ => {
+    tell("basket A1 P1 5000")
+    scenarios.main_host().run_function(() => io.rename("f", "old"))
+    write_file("f/layout.json", quick_layout)
+    second = start_command("run f")
+    scenarios.wait(1s)
+    tell("basket B1 P7 14000")
+    second.signal(:term)
+    scenarios.wait(2m)
+    expect run_command("status f").stdout.lines().last()
+      == "P7        14,000       0   14,000         0          0         0"
   })
 }
 
