@@ -36,6 +36,19 @@ claim never uses factory.Factory.withdraw except [reports.apply]
 claim never uses factory.Factory.reject except [reports.apply]
 claim never uses factory.Factory.discard except [reports.apply]
 
+// A name can come to mean another worker's folder, so nothing is ever written by name. A run opens
+// one folder to write in, and has its lock before it does.
+claim never uses files except [
+  files.read,
+  io.Folder.open_to_edit,
+  io.Folder.lock,
+  io.Folder.make_folders,
+  io.Folder.save,
+]
+
+claim before io.Folder.open_to_edit(_) { not io.Folder.open_to_edit called }
+claim before io.Folder.save(_, _, _, _, _) { io.Folder.lock returned _ }
+
 const refused_exit_code = 3
 const byte_order_mark = "\u{feff}"
 

@@ -1,4 +1,5 @@
 // These tests run the real main on a simulated machine.
+import file_details
 import io
 import json
 import tasks
@@ -863,6 +864,82 @@ test "a worker whose folder is moved aside doesn't save over the next one's bask
     scenarios.wait(2m)
     expect run_command("status f").stdout.lines().last()
       == "P7        14,000       0   14,000         0          0         0"
+  })
+}
+
+// Everything in a folder, with each file's bytes. A save that's under way has a hidden file there.
+fn contents_of(top: Path) -> List<(Text, List<u8>?)> {
+  scenarios.main_host().run_function(() => {
+    io.walk(top, _ => true).map(entry => {
+      (entry.name, read_file_bytes("{top.display()}/{entry.name}"))
+    })
+  })
+}
+
+test "whenever its folder is moved or removed, a worker leaves what takes its place alone"
+    with scenarios {
+  is_removed = each(false, true)
+  is_copy = each(false, true)
+
+  // Each sync takes a second. So this is before the report, or at any step of saving and filing it.
+  head_start: Duration? = each(none, some(each(0..6) * 1s + 500ms))
+  with_worker(first => {
+    tell("basket A1 P1 5000")
+    scenarios.set_disk_fault(:slow(1s), optional: true)
+    var sender: HostProcess? = none
+    if head_start is some(length) {
+      sender = start_command("send f discard L1 mould")
+      scenarios.wait(length)
+    }
+
+    files = contents_of("f").filter(((name, _)) => is_copy or name == "layout.json")
+    scenarios.main_host().run_function(() => {
+      io.rename("f", "old", durable: false)
+      if is_removed {
+        scenarios.set_disk_fault(:ok)
+        io.remove_tree("old", durable: false)
+      }
+    })
+
+    for (name, contents) in files {
+      if contents is some(bytes) { write_file("f/{name}", bytes) }
+    }
+
+    replacement = contents_of("f")
+    answer = (sender else start_command("send old discard L1 mould")).wait_for_exit(40s)
+    scenarios.wait(2m)
+    expect contents_of("f") == replacement
+    expect first.exit_code() == 1
+      and first.stderr().lines().last()
+        == "tealots: the folder f has been moved, removed or replaced"
+
+    // Whatever it did accept is in its own folder.
+    if answer == 0 and not is_removed {
+      expect read_file("old/records/L1.json") is not none
+      expect run_command("status old").stdout.lines().last()
+        == "P1         5,000       0        0         0      5,000         0"
+    }
+  })
+}
+
+test "a worker follows the links inside its folder" with scenarios {
+  with_worker(first => {
+    tell("basket B1 P1 5000")
+    first.signal(:kill)
+    scenarios.main_host().run_function(() => {
+      io.make_folders("f/season/records")
+      for name in ["layout.json", "state"] { io.rename("f/{name}", "f/season/{name}") }
+      top = io.Folder.open_to_edit("f")
+      for name in ["layout.json", "state", "records"] {
+        file_details.make_symlink_below(top, name, "season/{name}")
+      }
+    })
+
+    before = read_file_bytes("f/season/state")
+    _ = start_worker()
+    tell("discard L1 mould")
+    expect read_file("f/season/records/L1.json") is not none
+    expect read_file_bytes("f/season/state") != before
   })
 }
 
