@@ -27,6 +27,7 @@
     timing mark.
 11. A discarded or cancelled lot always gets its record, and never another order.
 12. A relabelling rewrites no time or weight, and changes no other basket.
+13. No worker writes over another's state or records.
 
 ## Other rules
 - Everything is timed in whole minutes of the clock. A time that's over three days off is shown with
@@ -102,6 +103,9 @@
 - The worker exits with 1 if it can't save or print. It won't start if its state is damaged, is
   missing while there are records, or is older than a record. To start from such a backup anyway,
   move the newer records elsewhere: their lot numbers will be used again.
+- A worker whose folder is moved, removed or replaced stops with 1 at its next save, which is within
+  a minute. A save that was already under way goes to its own folder. Links inside the folder are
+  followed, but a save fails at one that leads to nothing.
 - Two things can't be detected: a clock that's changed while the worker is down, and a backup with
   no record since. README.md gives these limits.
 - A line of over 4,096 bytes ends that station's connection. A last line with no newline may have

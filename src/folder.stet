@@ -2,6 +2,7 @@
 import bytes
 import crc
 import error
+import file_details
 import io
 import json
 import system
@@ -21,13 +22,6 @@ pub fn read_layout(path: Path) -> Layout {
 }
 
 pub fn Folder.layout(self) -> Layout { read_layout("{@top}/layout.json") }
-
-// The system releases the lock however this process ends.
-pub fn Folder.lock(self) -> io.Lock {
-  io.lock("{@top}/", 0s) catch io.Error { reason: :busy, .. } {
-    fail error.other("another worker is using {@top.display()}")
-  }
-}
 
 // Returns none if no worker has run here yet.
 pub fn Folder.load(self) -> Factory? {
@@ -58,11 +52,57 @@ fn lot_number(file_name: Str) -> Int? {
   (try label.strip_prefix("L")).to_int()
 }
 
-pub fn Folder.save(self, factory: Factory) {
-  claim if succeeds { io.save returned _ }
-  claim before io.save(_, contents, durable) { durable and contents == encode_state(factory) }
+// A folder that this worker has to itself. It's written through `opened`, so even a save that's
+// under way can't reach another folder that takes its name.
+pub type LockedFolder { top: Path, opened: io.Folder, lock: io.Lock }
 
-  io.save("{@top}/state", encode_state(factory))
+// The system releases the lock however this process ends.
+pub fn Folder.lock(self) -> LockedFolder {
+  opened = io.Folder.open_to_edit(@top)
+  lock = opened.lock(0s) catch io.Error { reason: :busy, .. } {
+    fail error.other("another worker is using {@top.display()}")
+  }
+
+  LockedFolder { top: @top, opened, lock }
+}
+
+// Fails unless the name still leads to the folder that was locked.
+fn LockedFolder.check_in_place(self) {
+  if io.stat(@top) is some(named) and @opened.stat() is some(own) and named.is_same_file(own) {
+    return
+  }
+
+  fail error.other("the folder {@top.display()} has been moved, removed or replaced")
+}
+
+// An open folder follows no links, so the operator's are looked up by name. What's found by name,
+// here or as the worker starts, can only be trusted if the folder is still in place afterwards.
+fn LockedFolder.write(self, name: Str, contents: [u8]) {
+  claim if succeeds { io.Folder.save returned _ }
+  claim before io.Folder.save(_, path, saved, _, durable) {
+    durable
+      and saved == contents
+      and last file_details.resolve_inside_text(_, name, _) returned found
+      and path == found
+      and LockedFolder.check_in_place returned _
+  }
+
+  {
+    path = file_details.resolve_inside_text(@top, name, :follow)
+    @check_in_place()
+    if path.cut_last('/') is (parent, some(_)) { @opened.make_folders(parent) }
+    @opened.save(path, contents)
+  } catch e {
+    @check_in_place()
+    fail e
+  }
+}
+
+pub fn LockedFolder.save(self, factory: Factory) {
+  claim if succeeds { LockedFolder.write returned _ }
+  claim before LockedFolder.write(_, _, contents) { contents == encode_state(factory) }
+
+  @write("state", encode_state(factory))
 }
 
 // This is followed by a checksum of the rest. The first versions saved just the rest.
@@ -88,17 +128,16 @@ pub proof fn state_reads_back(factory: Factory) {
   claim decode_state(encode_state(factory)) == factory
 }
 
-fn Folder.record_path(self, label: Str) -> Path { "{@top}/records/{label}.json" }
+fn record_name(label: Str) -> Text { "records/{label}.json" }
 fn record_text(record: Record) -> Text { json.pretty(json.encode(record)) + "\n" }
 
 // It's safe to do this again after a crash.
-pub fn Folder.file_record(self, record: Record) {
+pub fn LockedFolder.file_record(self, record: Record) {
   // The whole record is saved, in a file that's named for its lot.
-  claim if succeeds { io.save returned _ }
-  claim before io.save(path, contents, durable) {
-    durable and path == @record_path(record.lot) and contents == record_text(record).bytes
+  claim if succeeds { LockedFolder.write returned _ }
+  claim before LockedFolder.write(_, name, contents) {
+    name == record_name(record.lot) and contents == record_text(record).bytes
   }
 
-  io.make_folders("{@top}/records")
-  io.save(@record_path(record.lot), record_text(record))
+  @write(record_name(record.lot), record_text(record))
 }

@@ -7,7 +7,7 @@ import tasks
 import server/mailbox
 import ./announcer { Announcer }
 import ./factory { Factory, Refusal }
-import ./folder { Folder }
+import ./folder { Folder, LockedFolder }
 import ./planner
 import ./records
 import ./reports
@@ -15,15 +15,15 @@ import ./stations { Desk }
 import ./timekeeper { Timekeeper }
 import ./units { show_time }
 
-type Worker { folder: Folder, factory: Factory, announcer: Announcer, timekeeper: Timekeeper }
+type Worker { folder: LockedFolder, factory: Factory, announcer: Announcer, timekeeper: Timekeeper }
 
 // Every change is saved as it's made, so it's safe to end this by any signal.
 pub fn run(home: Folder) {
   // There's no way round the rules on `tick` and `commit`.
   claim never uses Factory.advance except [Worker.tick]
   claim never uses Factory.remove_finished except [Worker.commit]
-  claim never uses Folder.save except [Worker.commit]
-  claim never uses Folder.file_record except [Worker.commit]
+  claim never uses LockedFolder.save except [Worker.commit]
+  claim never uses LockedFolder.file_record except [Worker.commit]
   claim never uses Stdout except [Worker.commit]
 
   // Lot numbers and accounts only start afresh if there's no saved state.
@@ -31,7 +31,7 @@ pub fn run(home: Folder) {
   claim Factory.new.calls.size <= 1
   claim before Worker.work(_) { Folder.check_records returned _ }
 
-  _lock = home.lock()
+  locked = home.lock()
   layout = home.layout()
   var factory = home.load() else Factory(layout, Clock.now().round_down(1m))
   home.check_records(factory)
@@ -41,7 +41,7 @@ pub fn run(home: Folder) {
 
   keeper = timekeeper.resume(factory.now, factory.clock_lead, Clock.now(), Clock.monotonic())
   if keeper.has_jumped { factory.note_clock_jump() }
-  var worker = Worker { folder: home, factory, announcer: Announcer(), timekeeper: keeper }
+  var worker = Worker { folder: locked, factory, announcer: Announcer(), timekeeper: keeper }
 
   listener = net.listen_at(home.socket())
   with Desk = mailbox.new() {
@@ -115,21 +115,21 @@ fn Worker.answer(edit self, line: [u8]) -> Text {
 
 fn Worker.commit(edit self, headline: Text? = none) {
   // No order is given, and no record is filed, that a crash could take back.
-  claim before io.write_stdout(_) { Folder.save returned _ }
-  claim before Folder.file_record(_, _) { Folder.save returned _ }
-  claim if succeeds { Folder.save returned _ }
-  claim before Folder.save(_, saved) { identical(saved, old @factory) }
+  claim before io.write_stdout(_) { LockedFolder.save returned _ }
+  claim before LockedFolder.file_record(_, _) { LockedFolder.save returned _ }
+  claim if succeeds { LockedFolder.save returned _ }
+  claim before LockedFolder.save(_, saved) { identical(saved, old @factory) }
 
   // No lot leaves until its own record has been filed.
   claim before Factory.remove_finished(factory) {
     every lot in factory.lots {
-      if lot.stage is :finished { Folder.file_record(record: records.of(lot)) returned _ }
+      if lot.stage is :finished { LockedFolder.file_record(record: records.of(lot)) returned _ }
     }
   }
 
   claim before Factory.remove_finished(factory) {
     every ended in factory.cut_off {
-      Folder.file_record(record: records.of_cut_off(ended)) returned _
+      LockedFolder.file_record(record: records.of_cut_off(ended)) returned _
     }
   }
 

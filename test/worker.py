@@ -4,6 +4,7 @@ import json
 import os
 import resource
 import select
+import shutil
 import signal
 import socket
 import subprocess
@@ -125,6 +126,14 @@ try:
     assert not is_dropped(gate) and is_dropped(silent[0])
     assert drops_logged() == 3
     assert tealots("status", "f").stdout.splitlines()[-1].split()[:2] == ["P8", "750"]
+
+    # A copy takes the folder's place. The worker stops rather than save its next report there.
+    os.rename("f", "old")
+    shutil.copytree("old", "f", ignore=shutil.ignore_patterns("socket", ".*"))
+    copied = tealots("status", "f").stdout
+    assert tealots("send", "old", "discard", "L1", "mould").returncode == 1
+    assert worker.wait(30) == 1
+    assert sorted(os.listdir("f")) == ["layout.json", "state"] and tealots("status", "f").stdout == copied
 finally:
     worker.kill()
     worker.wait()
