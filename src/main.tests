@@ -2,6 +2,7 @@
 import file_details
 import io
 import json
+import net
 import tasks
 import server/scenarios {
   CommandResult, HostProcess, becomes_true, read_file, read_file_bytes, remove_file, run_command,
@@ -835,6 +836,19 @@ test "wherever a station's input is cut off, just its whole lines are taken" wit
     status = run_command("status f").stdout
     received = status.lines().first_where(line => line.starts_with("P1"))?.words().get(1) else "0"
     expect received == "{whole.sum(((_, grams)) => grams)}"
+  })
+}
+
+test "a station that hangs up without reading has all ten of its baskets taken" with scenarios {
+  with_worker(process => {
+    scenarios.main_host().run_function(() => {
+      station = net.connect_at("f/socket")
+      station.add(List.filled_by(10, index => "basket B{index} P1 1000\n").join(""))
+    })
+
+    scenarios.wait(1s)
+    expect process.stdout().lines().map(line => line.cut_text("  ").1 else line).join("\n")
+      == List.filled_by(10, index => "LOAD B{index} into T1 for L1, of plot P1").join("\n")
   })
 }
 
