@@ -5,7 +5,7 @@ import server/scenarios { HostProcess, start_command }
 const small_room = 3
 
 // Stands in for the worker. It prints each line that it takes, and answers with the same line. One
-// takes it 15 seconds.
+// takes it 15 seconds, and the answer to another is more than a socket holds.
 fn echo_lines() -> u8 {
   listener = net.listen_at("socket") catch _ { return 1 }
   with Desk = mailbox.new() {
@@ -13,7 +13,7 @@ fn echo_lines() -> u8 {
       () => mailbox.serve(Desk, line => {
         if line == "slow".bytes { _ = tasks.sleep(15s) }
         Console.print(line.utf8_lossy())
-        line.utf8_lossy()
+        line.utf8_lossy().repeat(if line == "long".bytes { 250_000 } else { 1 })
       }),
       () => serve(listener, small_room),
     )
@@ -174,5 +174,67 @@ test "whoever comes, speaks or goes, each station is served, kept and dropped ju
     crowd.wait(2h)
     crowd.check(worker)
     expect not crowd.fates.has(:waiting)
+  })
+}
+
+// A station that writes some lines and goes, whether or not it has been taken on or answered.
+data Visit { lines: Choice, has_half_line: Bool, stay: Pause, reads_answers: Bool }
+
+test "however soon stations hang up, each whole line is taken once, and in order" (
+  visits: [Visit; 6],
+  is_worker_busy: Bool,
+  is_socket_full: Bool,
+) with scenarios {
+  with_socket(worker => {
+    var holders = List.filled_by(if is_socket_full { small_room } else { 1 }, _ => Caller())
+    if is_worker_busy { holders[0].send("slow\n") }
+    var sent = List<Text>()
+    for index, visit in visits {
+      var caller = Caller()
+      caller.send(List.filled_by(visit.lines, line => "{index} says {line}\n").join(""))
+      if visit.has_half_line { caller.send("{index} says 14") }
+      if visit.stay > 0 { _ = tasks.sleep(visit.stay * 1ms) }
+      if visit.reads_answers { _ = caller.is_dropped() }
+      sent.push(caller.whole_lines())
+    }
+
+    _ = tasks.sleep(1m)
+    for index, lines in sent {
+      expect worker.stdout().lines().filter(line => line.starts_with("{index} ")) == lines.lines()
+    }
+  })
+}
+
+test "a station that never reads has all its lines taken, however long it stays" with scenarios {
+  stay = each(5s, 1m)
+  with_socket(worker => {
+    var caller = Caller()
+    caller.send("long\nsecond\nthird\n")
+    _ = tasks.sleep(stay)
+    Net.close(caller.connection)
+    _ = tasks.sleep(1s)
+    expect worker.stdout() == caller.sent
+  })
+}
+
+test "one that the worker has given up answering can still report" with scenarios {
+  with_socket(worker => {
+    var caller = Caller()
+    caller.send("long\n")
+    _ = tasks.sleep(1m)
+    caller.send("second\n")
+    _ = tasks.sleep(1s)
+    expect worker.stdout() == caller.sent
+  })
+}
+
+test "one that's dropped for not reading has no more of its lines taken" with scenarios {
+  with_socket(worker => {
+    var deaf = Caller()
+    deaf.send("long\nsecond\n")
+    _ = tasks.sleep(1s)
+    _others = List.filled_by(small_room, _ => Caller())
+    _ = tasks.sleep(1m)
+    expect worker.stdout() == "long\n" and worker.stderr().count("dropped a station") == 1
   })
 }

@@ -127,6 +127,32 @@ try:
     assert drops_logged() == 3
     assert tealots("status", "f").stdout.splitlines()[-1].split()[:2] == ["P8", "750"]
 
+    # Two stations hang up with answers unread, which resets their connections. It's while the worker
+    # is held up and has no room, and they're next to go. One had left the worker's write stuck.
+    worker.kill()
+    worker.wait()
+    worker = start_worker(open_files=64)
+    deaf = connect()
+    deaf.sendall(b"x\n" * 2000 + b"basket B5 P9 1\n")
+    hasty = connect()
+    hasty.sendall(b"basket B6 P9 20\n")
+    time.sleep(2)
+    silent = [connect() for _ in range(30)]
+    time.sleep(11)
+    worker.send_signal(signal.SIGSTOP)
+    os.waitpid(worker.pid, os.WUNTRACED)
+    newcomers = [connect(), connect()]
+    hasty.sendall(b"basket B7 P9 3\ncorrect B7 30\ncorrect B7 300\nbasket B8 P9 40")
+    deaf.close()
+    hasty.close()
+    worker.send_signal(signal.SIGCONT)
+    for _ in range(200):
+        account = tealots("status", "f").stdout.splitlines()[-1].split()[:2]
+        if account == ["P9", "321"]:
+            break
+        time.sleep(0.1)
+    assert account == ["P9", "321"], account
+
     # A copy takes the folder's place. The worker stops rather than save its next report there.
     os.rename("f", "old")
     shutil.copytree("old", "f", ignore=shutil.ignore_patterns("socket", ".*"))
