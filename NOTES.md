@@ -110,6 +110,9 @@
   no record since. README.md gives these limits.
 - A line of over 4,096 bytes ends that station's connection. A last line with no newline may have
   been cut off, so the socket ignores it and `send` refuses it.
+- A station that hangs up still has each of its whole lines taken or refused, in order. So does one
+  that leaves the worker unable to write an answer for 30 seconds, but it gets no more answers on
+  that connection. Lines from different connections take turns, even if they're from one station.
 - There's room for one station for every two open files that the worker may have, and for each
   128 KB of any limit on its memory. New stations are taken on in the order that they connected.
 - A station's silence counts from when the worker took or refused its last whole line, or else from

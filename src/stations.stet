@@ -74,12 +74,13 @@ fn next_station(listener: net.Conn) -> tasks.Next<(net.Conn, Place)> {
 }
 
 // If the worker has been held up, as by a slow disk, a station that has spoken can still look
-// silent. One that won't read its answer isn't let off, however much more it has sent.
+// silent. So can one that has hung up, whose reset hides any lines that it left. One that won't
+// read its answer isn't let off while it stays, however much more it has sent.
 fn is_owed_a_turn(station: Station) -> Bool {
   match station.activity {
-    :listening => Net.peek(station.connection) is :has_input
+    :listening => Net.peek(station.connection) is :has_input | :broken
     :deciding => true
-    :answering => false
+    :answering => Net.peek(station.connection) is :broken
   }
 }
 
@@ -96,16 +97,28 @@ fn free_place(id: Int) {
   place_freed.wake_all()
 }
 
-// A line that's cut off is never passed on, since the start of a weight is also a weight.
+// A line that's cut off is never passed on, since the start of a weight is also a weight. Every
+// whole one is, even once the station has hung up or stopped reading.
 fn answer_lines(station: net.Conn, place: Place) {
-  var lines = streams.LineReader.new_fail_fast(max_line_bytes)
+  var lines = streams.LineReader.new_fail_fast(max_line_bytes), write_failure: error.Error? = none
   while station.next_line(edit lines) {
     Served.note(place.id, :deciding, Clock.monotonic())
     answer = mailbox.call(Desk, copy lines.line())
     Served.note(place.id, :answering, Clock.monotonic())
-    station.add(answer + "\n")
+
+    // Part of a failed answer may have gone, so no other can follow it.
+    if write_failure is none {
+      station.add(answer + "\n") catch e {
+        // It has been dropped, or the worker is stopping.
+        if tasks.is_canceled() { fail e }
+        write_failure = e
+      }
+    }
+
     Served.note(place.id, :listening, Clock.monotonic())
   }
+
+  if write_failure is some(e) { fail e }
 }
 
 // A station's end of the socket.
