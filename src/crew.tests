@@ -14,6 +14,7 @@ pub type Crew {
   book: Map<Text, Entry> = Map(),
   recorded: Set<Text> = Set(),
   free_at: Map<Text, Moment> = Map(),
+  called_overdue: Set<Text> = Set(),
   // The plot that a basket has just been given, if that was the last report.
   new_plot: Text? = none,
   pub readonly received: Map<Text, Int> = Map(),
@@ -70,6 +71,7 @@ pub fn Crew.note(edit self, report: Report, now: Moment) {
       entry.end(:finished, now)
       entry.made_grams = grams
     }
+    :delay(machine, 0) => _ = @free_at.swap_remove(machine)
     :delay(machine, length) => @free_at[machine] = now + length * 1m
     :weight(trough, grams) => for _, edit entry in @book {
       if entry.place == trough {
@@ -199,6 +201,28 @@ pub fn Crew.check_troughs(self, now: Moment) {
   }
 }
 
+// Whether a machine still has a lot after both its recipe's time and any that it asked for.
+fn Crew.is_overdue(self, machine: Str, now: Moment) -> Bool {
+  if @free_at.get(machine) is some(promised) and now <= promised { return false }
+  entry = @book.values().first_where(entry => entry.place == machine) else return false
+  if entry.times.has("drying") {
+    now > entry.began("drying") + entry.recipe.dry_minutes * 1m
+  } else {
+    now > entry.began("rolling") + entry.recipe.roll_minutes * 1m
+  }
+}
+
+// Each time that a machine becomes overdue, the crew hears so in that minute.
+pub fn Crew.check_machines(edit self, now: Moment) {
+  for machine in @layout.rollers + @layout.dryers {
+    if @is_overdue(machine, now) {
+      expect @called_overdue.has(machine)
+    } else {
+      @called_overdue.swap_remove(machine)
+    }
+  }
+}
+
 // No plot has two troughs open, or a basket that's waiting while it has one.
 pub fn Crew.check_open_troughs(self) {
   var plots = Set<Text>()
@@ -250,6 +274,10 @@ pub fn Crew.hear(edit self, line: Str, now: Moment) {
       @roll(label, trough, roller, dryer, now)
     }
     ["DRY", label, "in", dryer, ..] => @dry(label, dryer, now)
+    [machine, "is", "overdue", ..] => {
+      expect @is_overdue(machine, now)
+      @called_overdue.add(machine)
+    }
     [label, "is", "withering", ..] => @entry(label).close(now)
     [label, "is", "ready", ..] => @entry(label).find_ready()
     [label, "is", "marked:", _, "for", ..] => @entry(label).is_marked_for_timing = true
@@ -299,7 +327,7 @@ fn Crew.roll(edit self, label: Str, trough: Str, roller: Str, dryer: Str, now: M
   expect entry.route[0] == trough and @layout.rollers.has(roller) and @layout.dryers.has(dryer)
   if not entry.times.has("rolling") {
     rest_end = now + (entry.recipe.roll_minutes + entry.recipe.rest_minutes) * 1m
-    expect (@free_at.get(dryer) else now) <= rest_end
+    expect (@free_at.get(dryer) else now) <= rest_end and not @is_overdue(dryer, now)
   }
 
   @entry(label).find_ready()

@@ -10,6 +10,18 @@ pub fn Factory.delay(edit self, machine: Name, length: Minutes) {
     if other != machine { @delays.get(other) == free_at }
   }
 
+  // Only asking for more time excuses a machine that has kept a lot past its recipe's.
+  claim if succeeds {
+    @is_overdue(machine) == (length == 0 and any lot in @lots {
+      (lot.stage is :rolling
+        and lot.roller == machine
+        and @now > lot.since() + lot.recipe.roll_minutes * 1m)
+        or (lot.stage is :drying
+          and lot.dryer == machine
+          and @now > lot.since() + lot.recipe.dry_minutes * 1m)
+    })
+  }
+
   if not @layout.has_machine(machine) {
     fail Refusal { reason: "there's no roller or dryer {machine}" }
   }

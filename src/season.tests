@@ -218,6 +218,7 @@ fn Floor.inspect(edit self) {
   expect @crew.has_every_record()
   @crew.check_troughs(@factory.now)
   @crew.check_open_troughs()
+  @crew.check_machines(@factory.now)
   @factory.remove_finished()
   check_plan(@factory)
 }
@@ -332,6 +333,24 @@ test "the same holds of a long run, with smooth minutes between its upsets" (see
   for _ in 0..100 {
     floor.take_step(draw_step(edit rng))
     for _ in 0..rng.below(3) { floor.run_smoothly() }
+  }
+
+  floor.finish_every_lot()
+}
+
+// Those runs seldom lift the delay of a machine that's stuck while a lot is ready.
+test "however delays are given and lifted, nothing is rolled for an overdue dryer" (seed: u64) {
+  var rng = random.new(seed)
+  var floor = floor_with(true, rng.below(2) == 0)
+  for _ in 0..20 {
+    floor.take_step(:basket(rng.below(3), 0))
+    for step in [Step.wait(rng.below(6)), :call_ready, :end_rolling] { floor.take_step(step) }
+    for length in [rng.below(16), 0] {
+      floor.take_step(:delay(rng.below(3) > 0, rng.below(3) == 0, length))
+      floor.take_step(:wait(rng.below(2)))
+    }
+
+    if rng.below(4) == 0 { floor.take_step(:end_drying) }
   }
 
   floor.finish_every_lot()
