@@ -28,6 +28,7 @@
 11. A discarded or cancelled lot always gets its record, and never another order.
 12. A relabelling rewrites no time or weight, and changes no other basket.
 13. No worker writes over another's state or records.
+14. Nothing is ever rolled for an overdue dryer.
 
 ## Other rules
 - Everything is timed in whole minutes of the clock. A time that's over three days off is shown with
@@ -82,9 +83,11 @@
 - Rolled leaf has first call on the dryers, in the order that its rests end. So a late roller's lot
   keeps its turn, even if a lot that was on time then waits and is marked too. The other lots are
   booked in the order that they're ready, and may be rolled while another roller is overdue.
-- A machine that keeps a lot past its time, and hasn't reported a delay, is overdue. Nothing is
-  rolled for an overdue dryer, and nothing at all while a rolled lot is counting on one.
-- A delay replaces the machine's last one, and stands even if its lot comes out sooner.
+- A machine that keeps a lot past its time, and past any delay that it has, is overdue. Nothing at
+  all is rolled while a rolled lot is counting on an overdue dryer.
+- A delay replaces the machine's last one, and stands even if its lot comes out sooner. A delay of 0
+  leaves it as if it had none, so it may be announced as overdue in that minute. With no delay to
+  lift, that's `ok` and does nothing.
 - A rebooking is announced once it has moved by a tenth of the time left, and by at least 5 minutes
   (30 while withering), or once a withered lot's next machine changes. `status` has the exact plan.
 - The target weight that limits a lot's tea is its own `wither_percent` of its fresh weight, rounded

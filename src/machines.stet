@@ -1,32 +1,40 @@
 // The factory's rollers and dryers. A plan only proposes when to use them, and these rules decide.
 part of factory
 
-// Notes that a machine won't be free for this long from now. It replaces any earlier delay.
+// Notes that a machine won't be free for this long from now. It replaces any earlier delay, and 0
+// just lifts that.
 pub fn Factory.delay(edit self, machine: Name, length: Minutes) {
   claim fails == not (@layout.rollers.has(machine) or @layout.dryers.has(machine))
   claim if fails { identical(self, old self) }
-  claim if succeeds { @delays.get(machine) == @now + length * 1m }
+  claim if succeeds and length > 0 { @delays.get(machine) == @now + length * 1m }
+  claim if succeeds and length == 0 { not @delays.has(machine) }
+  claim if length == 0 and not (old @delays).has(machine) { self == old self }
   claim every other, free_at in old @delays {
     if other != machine { @delays.get(other) == free_at }
   }
 
   // Only asking for more time excuses a machine that has kept a lot past its recipe's.
   claim if succeeds {
-    @is_overdue(machine) == (length == 0 and any lot in @lots {
-      (lot.stage is :rolling
-        and lot.roller == machine
-        and @now > lot.since() + lot.recipe.roll_minutes * 1m)
-        or (lot.stage is :drying
-          and lot.dryer == machine
-          and @now > lot.since() + lot.recipe.dry_minutes * 1m)
-    })
+    @is_overdue(machine)
+      == (length == 0 and any lot in @lots {
+        (lot.stage is :rolling
+            and lot.roller == machine
+            and @now > lot.since() + lot.recipe.roll_minutes * 1m)
+          or (lot.stage is :drying
+            and lot.dryer == machine
+            and @now > lot.since() + lot.recipe.dry_minutes * 1m)
+      })
   }
 
   if not @layout.has_machine(machine) {
     fail Refusal { reason: "there's no roller or dryer {machine}" }
   }
 
-  @delays[machine] = @now + minutes(length)
+  if length == 0 {
+    _ = @delays.swap_remove(machine)
+  } else {
+    @delays[machine] = @now + minutes(length)
+  }
 }
 
 // Returns now, unless the machine has reported a delay that isn't over.
