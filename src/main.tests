@@ -761,6 +761,56 @@ test "lifting a delay that a stuck dryer doesn't have does nothing" with scenari
   expect_replay(log, output)
 }
 
+test "tea with a dropped digit is refused, and the lot stays in its dryer" with scenarios {
+  log = """
+    06:00 basket B1 P1 40000
+    06:29 weight T1 22000
+    06:30 weight T1 22000
+    07:00 rolled L1
+    09:25 dried L1 900
+    09:25 dried L1 9000
+    """
+
+  output = """
+    06:00  LOAD B1 into T1 for L1, of plot P1
+    06:10  L1 is withering in T1
+    06:10  L1 is booked: R1 at Fri 06:50, then D1 at Fri 09:20
+    06:30  ROLL L1 from T1 on R1 at Fri 06:30, for D1 at Fri 09:00
+    07:00  L1 is resting from Fri 07:00
+    09:00  DRY L1 in D1 at Fri 09:00
+    09:25  line 5 is refused: L1 can't make under 2,000 g of tea: check the weight, or discard it
+    09:25  L1 is finished: 40,000 g of leaf made 9,000 g
+    """
+
+  expect_replay(log, output)
+}
+
+test "the least tea follows the corrected weight, rounded up" with scenarios {
+  log = """
+    06:00 basket B1 P1 40000
+    06:29 weight T1 22000
+    06:30 weight T1 22000
+    07:00 rolled L1
+    09:20 correct B1 40001
+    09:24 dried L1 2000
+    09:25 dried L1 2001
+    """
+
+  output = """
+    06:00  LOAD B1 into T1 for L1, of plot P1
+    06:10  L1 is withering in T1
+    06:10  L1 is booked: R1 at Fri 06:50, then D1 at Fri 09:20
+    06:30  ROLL L1 from T1 on R1 at Fri 06:30, for D1 at Fri 09:00
+    07:00  L1 is resting from Fri 07:00
+    09:00  DRY L1 in D1 at Fri 09:00
+    09:20  B1 is corrected from 40,000 g to 40,001 g
+    09:24  line 6 is refused: L1 can't make under 2,001 g of tea: check the weight, or discard it
+    09:25  L1 is finished: 40,001 g of leaf made 2,001 g
+    """
+
+  expect_replay(log, output)
+}
+
 // A lot is ready 4 minutes after it opens, and then takes 2, 3 and 2 minutes.
 const quick_layout = """
   \{"troughs": ["T1", "T2", "T3", "T4"], "trough_grams": 50000, "rollers": ["R1"], "dryers": ["D1"],
