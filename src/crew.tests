@@ -177,6 +177,8 @@ fn Crew.relabel(edit self, ticket: Name, plot: Name, now: Moment) {
   }
 }
 
+pub fn Crew.fresh_grams_of(self, label: Str) -> Int? { (try @book.get(label)).fresh_grams() }
+
 fn Entry.fresh_grams(self) -> Int { @baskets.sum(basket => Int(basket.grams)) }
 
 // Whether its last two readings that wouldn't be refused now are at or under its target.

@@ -448,12 +448,19 @@ pub fn Lot.start_drying(edit self, dryer: Name, now: Moment) {
   @stage = :drying
 }
 
-// Tea never outweighs its fresh leaf. Nor does it outweigh the withered leaf, unless it's less than
-// a gram over the recipe's target, since then it may be the scale that was wrong.
+// Tea is at least a twentieth of its fresh leaf, and never outweighs it. Nor does it outweigh the withered leaf, unless it's less than a gram over the recipe's target, since then it may be the scale that was wrong.
 pub spec fn Lot.could_make(self, tea_grams: Grams) -> Bool {
-  tea_grams <= @fresh_grams
+  tea_grams <= @fresh_grams <= 20 * tea_grams
     and ((@last_reading() is some(last) and tea_grams <= last.grams)
       or (tea_grams - 1) * 100 < @fresh_grams * @recipe.wither_percent)
+}
+
+// Whatever its recipe and its readings, a lot isn't kept in its dryer with a usual yield, of 20% to
+// 30%. Nor is it finished with that weight less its last digit.
+pub proof fn limits_suit_a_usual_yield(lot: Lot, tea_grams: Grams) {
+  require 20 * lot.fresh_grams <= 100 * tea_grams <= 30 * lot.fresh_grams
+  claim lot.could_make(tea_grams)
+  claim if tea_grams >= 10 { not lot.could_make(tea_grams / 10) }
 }
 
 // The greater of its last reading and its target weight.
@@ -466,7 +473,7 @@ pub fn Lot.most_tea(self) -> Int {
 pub fn Lot.end_drying(edit self, made_grams: Grams, now: Moment) {
   proved require @stage is :drying
 
-  // As a claim on the type, this would turn away an older state whose tea was too heavy.
+  // As a claim on the type, this would turn away an older state whose tea was outside the limits.
   proved require @could_make(made_grams)
 
   @made_grams = made_grams

@@ -153,6 +153,14 @@ fn Floor.oldest(self, stage: Stage) -> Int {
   @factory.lots.first_where(lot => lot.stage == stage)?.number else 0
 }
 
+// Reports a gram less than the least tea that this lot could make, and then that least.
+fn Floor.unload_dryer(edit self, number: Int) {
+  fresh_grams = @crew.fresh_grams_of("L{number}") else return @send(:dried(number, 2_000))
+  least = (fresh_grams + 19) / 20
+  expect not @is_taken(:dried(number, least - 1))
+  expect @is_taken(:dried(number, least))
+}
+
 fn Floor.take_step(edit self, step: Step) {
   match step {
     :basket(plot, size) => {
@@ -174,7 +182,7 @@ fn Floor.take_step(edit self, step: Step) {
     }
     :call_ready => @send(:ready(@oldest(:withering)))
     :end_rolling => @send(:rolled(@oldest(:rolling)))
-    :end_drying => @send(:dried(@oldest(:drying), 2_000))
+    :end_drying => @unload_dryer(@oldest(:drying))
     :delay(is_dryer, is_second, length) => {
       @send(
         :delay((if is_dryer { "D" } else { "R" }) + (if is_second { "2" } else { "1" }), length)
@@ -262,9 +270,7 @@ fn Floor.run_smoothly(edit self) {
       @send(:rolled(lot.number))
     }
 
-    if lot.stage is :drying and elapsed >= lot.recipe.dry_minutes * 1m {
-      @send(:dried(lot.number, 2_000))
-    }
+    if lot.stage is :drying and elapsed >= lot.recipe.dry_minutes * 1m { @unload_dryer(lot.number) }
   }
 }
 
