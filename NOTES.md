@@ -21,8 +21,9 @@
 7. No lot number is used twice.
 8. Silent connections never keep a working station out for good, and dropping one never loses a
    report that was answered `ok`.
-9. No lot is taken as making more tea than its last reading or its target weight, whichever is
-   greater. A weight within that limit and the fresh weight is always taken from a drying lot.
+9. Tea is taken from a drying lot exactly when it's within both limits. The lower is a twentieth of
+   its fresh weight, as corrected, rounded up. The upper is its last reading or its target weight,
+   whichever is greater, but no more than its fresh weight.
 10. Every change to a lot's baskets shows in its record, and none rewrites a time or removes a
     timing mark.
 11. A discarded or cancelled lot always gets its record, and never another order.

@@ -56,10 +56,12 @@ comes. Behind 4,096, the most that Linux usually queues, that's 80 seconds.
 | `discard L1 mould` | All of L1 was thrown out. The reason is written like a name. |
 
 A lot can't make more tea than its last reading or its target weight, whichever is greater, or than
-its fresh weight. A `dried` that says more is refused, and the lot stays in its dryer.
+its fresh weight. Nor can it make less than a twentieth of its fresh weight, rounded up to a whole
+gram. A `dried` outside those limits is refused, and the lot stays in its dryer. If it really made
+less, `discard` it. Any weight within them is taken, and is final.
 
 A basket can be corrected or withdrawn while it's queued, or in a lot at any stage. The lot's
-target, estimate, bookings, weight marks and tea limit follow its new fresh weight.
+target, estimate, bookings, weight marks and tea limits follow its new fresh weight.
 - A reading that would be refused at the new weight is ignored while that's so, and stays in the
   record.
 - A withering lot that now counts as withered is ready from that minute. A ready lot stays ready,

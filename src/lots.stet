@@ -448,7 +448,9 @@ pub fn Lot.start_drying(edit self, dryer: Name, now: Moment) {
   @stage = :drying
 }
 
-// Tea is at least a twentieth of its fresh leaf, and never outweighs it. Nor does it outweigh the withered leaf, unless it's less than a gram over the recipe's target, since then it may be the scale that was wrong.
+// Tea is at least a twentieth of its fresh leaf, and never outweighs it. Nor does it outweigh the
+// withered leaf, unless it's less than a gram over the recipe's target, since then it may be the
+// scale that was wrong.
 pub spec fn Lot.could_make(self, tea_grams: Grams) -> Bool {
   tea_grams <= @fresh_grams <= 20 * tea_grams
     and ((@last_reading() is some(last) and tea_grams <= last.grams)
@@ -462,6 +464,8 @@ pub proof fn limits_suit_a_usual_yield(lot: Lot, tea_grams: Grams) {
   claim lot.could_make(tea_grams)
   claim if tea_grams >= 10 { not lot.could_make(tea_grams / 10) }
 }
+
+pub fn Lot.least_tea(self) -> Int { @fresh_grams.ceil_div(20) }
 
 // The greater of its last reading and its target weight.
 pub fn Lot.most_tea(self) -> Int {

@@ -207,6 +207,14 @@ pub fn Factory.end_drying(edit self, number: Int, made_grams: Grams) {
     }
   }
 
+  least_tea = @lots[index].least_tea()
+  if made_grams < least_tea {
+    fail Refusal {
+      reason: "L{number} can't make under {show_grams(least_tea)} of tea: "
+        + "check the weight, or discard it",
+    }
+  }
+
   @lots[index].end_drying(made_grams, @now)
 }
 
