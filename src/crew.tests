@@ -35,6 +35,7 @@ type Entry {
   readings: List<(Moment, Int)> = [],
   // When it last had a reading or a new fresh weight.
   last_weighed: Moment? = none,
+  is_told_of_silence: Bool = false,
   is_overloaded: Bool = false,
   outcome: Outcome? = none,
   made_grams: Int = 0,
@@ -49,8 +50,11 @@ fn Crew.entry(self, label: Str) -> edit Entry {
 
 pub fn Crew.take_up(edit self, layout: Layout) {
   places = layout.troughs + layout.rollers + layout.dryers
-  for _, entry in @book {
+  for _, edit entry in @book {
     if entry.place is some(place) { expect places.has(place) }
+
+    // A worker that's restarted tells of a silence again.
+    entry.is_told_of_silence = false
   }
 
   @layout = layout
@@ -75,6 +79,10 @@ pub fn Crew.note(edit self, report: Report, now: Moment) {
     :delay(machine, length) => @free_at[machine] = now + length * 1m
     :weight(trough, grams) => for _, edit entry in @book {
       if entry.place == trough {
+        if entry.readings.last() is some((at, earlier)) and at == now and entry.counts(earlier) {
+          _ = entry.readings.pop()
+        }
+
         entry.readings.push((now, grams))
         entry.last_weighed = now
       }
@@ -181,11 +189,30 @@ pub fn Crew.fresh_grams_of(self, label: Str) -> Int? { (try @book.get(label)).fr
 
 fn Entry.fresh_grams(self) -> Int { @baskets.sum(basket => Int(basket.grams)) }
 
-// Whether its last two readings that wouldn't be refused now are at or under its target.
+// Whether a reading wouldn't be refused now.
+fn Entry.counts(self, grams: Int) -> Bool {
+  22 * @fresh_grams() < 100 * grams <= 110 * @fresh_grams()
+}
+
+// Whether it has been withering for all of the last two hours, with no reading that counts.
+fn Entry.is_silent(self, now: Moment) -> Bool {
+  if not @times.has("withering") or @times.has("ready") { return false }
+  @began("withering") < now - 2h
+    and not @readings.any(((at, grams)) => at >= now - 2h and @counts(grams))
+}
+
+// The crew has heard of each scale that's silent, and will need to hear of its next silence.
+pub fn Crew.check_scales(edit self, now: Moment) {
+  for _, edit entry in @book {
+    if entry.is_silent(now) { expect entry.is_told_of_silence } else { entry.is_told_of_silence = false }
+  }
+}
+
+// Whether its last two readings that count are at or under its target.
 fn Entry.is_at_target(self) -> Bool {
   var by_minute = Map<Int, Int>()
   for (at, grams) in @readings {
-    if 22 * @fresh_grams() < 100 * grams <= 110 * @fresh_grams() { by_minute[at.seconds()] = grams }
+    if @counts(grams) { by_minute[at.seconds()] = grams }
   }
 
   by_minute.size >= 2
@@ -282,6 +309,13 @@ pub fn Crew.hear(edit self, line: Str, now: Moment) {
     }
     [label, "is", "withering", ..] => @entry(label).close(now)
     [label, "is", "ready", ..] => @entry(label).find_ready()
+    [label, "has", "had", "no", "reading", .., "check", scale, "scale", "or", "call", "it", "ready"] => {
+      edit entry = @entry(label)
+      expect entry.is_silent(now) and not entry.is_told_of_silence
+      expect scale == "{entry.route[0]}'s"
+      entry.is_told_of_silence = true
+    }
+    [label, "is", "rebooked:", ..] => expect not @entry(label).is_silent(now)
     [label, "is", "marked:", _, "for", ..] => @entry(label).is_marked_for_timing = true
     else => {}
   }

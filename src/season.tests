@@ -225,6 +225,7 @@ fn Floor.inspect(edit self) {
 
   expect @crew.has_every_record()
   @crew.check_troughs(@factory.now)
+  @crew.check_scales(@factory.now)
   @crew.check_open_troughs()
   @crew.check_machines(@factory.now)
   @factory.remove_finished()
@@ -392,6 +393,25 @@ test "and of one in which baskets are put right, and leaf is thrown out" (seed: 
 
 test "and of one in which baskets are relabelled too" (seed: u64) {
   run_with_mends(seed, has_relabels: true)
+}
+
+// Those runs are busy, so a scale is only ever silent for long while the worker is down.
+test "however scales stop and start, the crew hears once of each silence" (seed: u64) {
+  var floor = floor_with(true, true), rng = random.new(seed)
+  floor.tickets = 8
+  for _ in 0..20 {
+    floor.mend(:arrive(rng.below(8), rng.below(3)))
+    floor.mend(:correct(rng.below(8), rng.below(true_grams.size)))
+    floor.take_step(:weigh(rng.below(3), rng.below(4) == 0))
+    step = draw_step(edit rng)
+    if step is not :basket(_, _) { floor.take_step(step) }
+
+    // Two of these end just either side of two hours.
+    floor.tick(58m)
+    floor.take_step(:wait(rng.below(5)))
+  }
+
+  floor.finish_every_lot()
 }
 
 // In those runs, a basket seldom waits too long while a trough that it could join is still open.
