@@ -76,6 +76,13 @@
   record's `withered_grams`.
 - A lot is ready when its last two readings are at or under the target, and it has had the shortest
   wither. An estimate alone never makes it ready, so a lot with a dead scale needs `ready`.
+- A withering lot is silent once its last reading is over 120 minutes old, or, with none, its trough
+  closed over 120 minutes ago. That's so even if it's only waiting for its shortest wither. It isn't
+  a mark, and changes no booking, record or `status`.
+- Each silence is announced once, after that lot's new marks, and again after a restart. A
+  correction can begin or end one, by changing which readings count.
+- A silent lot gets no `is rebooked` line, though it may get `is booked` or lose its booking.
+  Afterwards, its booking is compared with the last one that was announced.
 - A ready lot stays ready, whatever later readings say. If the last is off target, it's rolled and
   marked.
 - The estimate comes from the last three hours of readings, and the one before. Until they span half

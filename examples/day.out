@@ -5,10 +5,17 @@
 2027-01-08 08:30  L1 is booked: R1 at Fri 23:30, then D1 at Sat 02:00
 2027-01-08 08:40  L2 is withering in T2
 2027-01-08 08:40  L2 is booked: R1 at Sat 00:00, then D1 at Sat 02:30
+2027-01-08 11:01  L1 has had no reading for over 2h00m: check T1's scale, or call it ready
+2027-01-08 11:01  L2 has had no reading for over 2h00m: check T2's scale, or call it ready
 2027-01-08 12:00  L1 is rebooked: R1 at Fri 21:58, then D1 at Sat 00:28
 2027-01-08 13:44  L2 is rebooked: R1 at Fri 23:04, then D1 at Sat 01:34
+2027-01-08 14:01  L1 has had no reading for over 2h00m: check T1's scale, or call it ready
+2027-01-08 14:01  L2 has had no reading for over 2h00m: check T2's scale, or call it ready
 2027-01-08 15:00  line 12 is refused: 12,000 g of leaf can't weigh 12 g: check the scale
-2027-01-08 22:27  L1 is rebooked: R1 at Fri 22:28, then D1 at Sat 00:58
+2027-01-08 17:01  L1 has had no reading for over 2h00m: check T1's scale, or call it ready
+2027-01-08 20:01  L1 has had no reading for over 2h00m: check T1's scale, or call it ready
+2027-01-08 20:01  L2 has had no reading for over 2h00m: check T2's scale, or call it ready
+2027-01-08 22:30  L1 is rebooked: R1 at Fri 22:31, then D1 at Sat 01:01
 2027-01-08 22:40  ROLL L1 from T1 on R1 at Fri 22:40, for D1 at Sat 01:10
 2027-01-08 22:50  L2 is ready in T2
 2027-01-08 22:50  L2 is rebooked: R1 at Fri 23:10, then D1 at Sat 01:40

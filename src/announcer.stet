@@ -5,7 +5,8 @@ import ./bookings { Booking }
 import ./deviations
 import ./factory { Factory }
 import ./lots { CutOff, Lot, Stage }
-import ./units { show_day_time, show_grams }
+import ./units { show_day_time, show_grams, show_minutes }
+import ./withering { silence_minutes }
 
 pub type Announcer {
   lots: Map<Int, Told> = Map(),
@@ -19,6 +20,7 @@ type Told {
   stage: Stage = :filling,
   booking: Booking? = none,
   marks: Set<Text> = Set(),
+  is_silent: Bool = false,
 }
 
 pub fn Announcer.new() -> Announcer { Announcer {} }
@@ -80,6 +82,10 @@ fn Told.catch_up(edit self, lot: Lot, now: Moment, edit lines: List<Text>) {
     if @marks.add(mark) { lines.push("{lot.label()} is marked: {mark}") }
   }
 
+  is_silent = lot.is_silent(now)
+  if is_silent and not @is_silent { lines.push(describe_silence(lot)) }
+  @is_silent = is_silent
+
   if booking_news(lot, @booking, now) is some(line) {
     lines.push("{lot.label()} {line}")
     @booking = lot.booking
@@ -112,6 +118,11 @@ fn describe_stage(lot: Lot, now: Moment) -> Text {
   }
 }
 
+fn describe_silence(lot: Lot) -> Text {
+  "{lot.label()} has had no reading for over {show_minutes(silence_minutes)}: "
+    + "check {lot.trough}'s scale, or call it ready"
+}
+
 fn describe_end(ended: CutOff) -> Text {
   lot = ended.lot
   match ended.cause {
@@ -139,8 +150,10 @@ fn booking_news(lot: Lot, told: Booking?, now: Moment) -> Text? {
 }
 
 // Estimates move with every reading. The further off a lot's next step is, the more it has to move
-// before anyone needs to hear of it, and the machines don't matter while it's withering.
+// before anyone needs to hear of it, and the machines don't matter while it's withering. With a
+// silent scale, it's only a guess.
 fn is_worth_telling(lot: Lot, told: Booking, booking: Booking, now: Moment) -> Bool {
+  if lot.is_silent(now) { return false }
   (was, next) = if lot.is_in_trough() { (told.roll, booking.roll) } else { (told.dry, booking.dry) }
   moved = (next.from - was.from).abs()
   if lot.stage is :withering { return moved >= max(30m, (next.from - now) / 10) }

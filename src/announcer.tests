@@ -1,6 +1,6 @@
 import ./planner
 import ./reports
-import ./samples { evening, with_baskets, with_ready_lots }
+import ./samples { dawn, evening, with_baskets, with_ready_lots }
 
 test "each basket is sent to its trough, or told to wait, once" {
   factory = with_baskets([("P1", 1_000), ("P2", 1_000), ("P3", 1_000), ("P1", 1_000)])
@@ -63,4 +63,52 @@ test "a lot is announced as overloaded each time that it goes over" {
     _ = factory.correct("B1", grams)
     expect announcer.news(factory).join("") == if is_news { "L1 is marked: overloaded" } else { "" }
   }
+}
+
+test "a silence comes after its lot's new marks, and a restart repeats it with the booking" {
+  var factory = with_baskets([("P1", 10_000)]), announcer = Announcer()
+  factory.advance(dawn + 2h)
+  planner.settle(edit factory)
+  _ = announcer.news(factory)
+  factory.advance(dawn + 22h)
+  planner.settle(edit factory)
+  news: List<Text> = [
+    "L1 is marked: withering for over 20h00m",
+    "L1 has had no reading for over 2h00m: check T1's scale, or call it ready",
+  ]
+
+  expect announcer.news(factory) == news
+  var restarted = Announcer()
+  expect restarted.news(factory)[2..]
+    == news + ["L1 is booked: R1 at Sat 04:01, then D1 at Sat 06:31"]
+}
+
+test "a reading that a correction rules out doesn't put off a silence" {
+  var factory = with_baskets([("P1", 10_000)]), announcer = Announcer()
+  factory.advance(dawn + 5h)
+  _ = reports.apply(edit factory, :weight("T1", 9_000))
+  _ = announcer.news(factory)
+  for (grams, is_news) in [(1_000, true), (2_000, false), (10_000, false), (1_000, true)] {
+    _ = reports.apply(edit factory, :correct("B0", grams))
+    expect announcer.news(factory).count(line => line.contains("no reading"))
+      == if is_news { 1 } else { 0 }
+  }
+}
+
+test "after a silence, a booking is compared with the last one that was announced" {
+  var factory = with_baskets([("P1", 10_000)]), announcer = Announcer()
+  factory.advance(dawn + 2h)
+  planner.settle(edit factory)
+  _ = announcer.news(factory)
+  factory.advance(dawn + 4h)
+  _ = reports.apply(edit factory, :delay("R1", 20 * 60))
+  expect announcer.news(factory).size == 1
+
+  // If the delay is lifted first, the booking is back where the crew last heard that it was.
+  is_lifted = each(false, true)
+  if is_lifted { _ = reports.apply(edit factory, :delay("R1", 0)) }
+  expect announcer.news(factory).is_empty()
+  _ = reports.apply(edit factory, :weight("T1", 9_000))
+  expect announcer.news(factory).join("")
+    == if is_lifted { "" } else { "L1 is rebooked: R1 at Sat 06:00, then D1 at Sat 08:30" }
 }

@@ -204,7 +204,11 @@ fn Entry.is_silent(self, now: Moment) -> Bool {
 // The crew has heard of each scale that's silent, and will need to hear of its next silence.
 pub fn Crew.check_scales(edit self, now: Moment) {
   for _, edit entry in @book {
-    if entry.is_silent(now) { expect entry.is_told_of_silence } else { entry.is_told_of_silence = false }
+    if entry.is_silent(now) {
+      expect entry.is_told_of_silence
+    } else {
+      entry.is_told_of_silence = false
+    }
   }
 }
 
@@ -309,7 +313,21 @@ pub fn Crew.hear(edit self, line: Str, now: Moment) {
     }
     [label, "is", "withering", ..] => @entry(label).close(now)
     [label, "is", "ready", ..] => @entry(label).find_ready()
-    [label, "has", "had", "no", "reading", .., "check", scale, "scale", "or", "call", "it", "ready"] => {
+    [
+      label,
+      "has",
+      "had",
+      "no",
+      "reading",
+      ..,
+      "check",
+      scale,
+      "scale",
+      "or",
+      "call",
+      "it",
+      "ready",
+    ] => {
       edit entry = @entry(label)
       expect entry.is_silent(now) and not entry.is_told_of_silence
       expect scale == "{entry.route[0]}'s"

@@ -352,6 +352,12 @@ pub fn Lot.close(edit self, now: Moment) {
 
 pub fn Lot.last_reading(self) -> Reading? { withering.last_reading(@readings, @fresh_grams) }
 
+// Whether it has been withering for too long with nothing from its scale.
+pub fn Lot.is_silent(self, now: Moment) -> Bool {
+  @stage is :withering
+    and now - (@last_reading()?.at else @since()) > minutes(withering.silence_minutes)
+}
+
 // A second reading in the same minute replaces the first, so one that's sent twice counts once.
 // One that's being ignored is kept, since it may be the correction that was wrong.
 pub fn Lot.weigh(edit self, grams: Grams, now: Moment) {

@@ -13,6 +13,9 @@ const shortest_trend = 30m
 // Leaf that would take longer than this has stopped withering, and isn't given a time.
 const furthest_estimate = 48h
 
+// A scale that gives no reading for longer than this may be dead.
+pub const silence_minutes = 120
+
 // A weight outside of these is the scale's fault. Leaf can't lose more than its water, and damp
 // air adds only a little.
 pub fn is_plausible(grams: Grams, fresh_grams: LotGrams) -> Bool {
