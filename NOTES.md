@@ -1,13 +1,7 @@
 # Notes
 
 ## Open questions
-- **What should happen when a basket that shares its lot has the wrong plot?** Relabelling it would
-  put two plots in one lot, against rule 1, or else change the other baskets, against rule 12. So
-  it's refused, even if they're all wrong. If it really is another plot's leaf, the lot is mixed,
-  and no report can say so but `discard`.
-- **Should a lot be marked for the wait of a basket that isn't its first?** After a relabelling, a
-  basket can join an open lot having waited longer than that lot's first did. To keep rule 5, the
-  lot is marked if that wait was over `queue_minutes`.
+There are none.
 
 ## What must always hold
 1. Leaf from different trial plots never shares a lot.

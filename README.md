@@ -26,11 +26,18 @@ repeats the orders that still stand. A lot's record is in data/records/, as L1.j
 its times in UTC. Its `outcome` is `finished`, `discarded` (with a `reason`) or `cancelled`, and its
 `corrections` list each change to its baskets, even those that were made in the queue.
 
+If a withering lot has had no reading for over two hours, the worker says so once, and prints no
+rebookings for it until that's over. Check its scale, or call it `ready` when it has withered.
+
+Stop the worker before you move its folder. If the folder is moved, removed or replaced while it
+runs, it leaves the new one alone, and within a minute says why and exits with 1.
+
 ## Reports
 
 Each station runs `send`, which reads lines from standard input if it's given no report, or writes
 lines to the Unix socket data/socket. The answer is `ok`, or `refused:` and why. `send` exits with 3
-if a report was refused, and with 1 if there was no answer.
+if a report was refused, and with 1 if there was no answer. A station that hangs up without reading
+still has each of its whole lines taken or refused, once and in order.
 
 There's room for 512 stations at once, under the usual limit of 1,024 open files. When a new one
 finds no room, the worker hangs up on the station that has been silent longest, and notes that on
@@ -77,7 +84,18 @@ new plot in `status`, and its lot's `corrections` give the `old_plot` and the `n
   times, readings and marks. A trough that's still filling stays open for that plot, unless the plot
   already has one open, and then it closes now.
 - **A basket that shares its lot is refused,** since a lot never mixes plots.
-- If a basket that has waited over `queue_minutes` then joins an open lot, that lot is marked.
+- **Any basket's long wait marks its lot.** So if one that has waited over `queue_minutes` then joins
+  an open lot, that lot is marked. It carries on, and the crew has nothing to send. If the leaf has
+  spoiled, `reject` the basket while it's queued, and don't relabel it.
+
+When a basket that shares its lot has the wrong plot, the crew goes by where its leaf is:
+- If it hasn't been tipped in yet, `withdraw` it, and send its `basket` again with the right plot.
+  Its wait then counts from that report.
+- If all of the lot is from one other plot, and its trough is still filling, `withdraw` all but one
+  basket, `relabel` that one, and send the others again. If that plot has another trough open, this
+  one closes, so move their leaf as the `LOAD` orders say.
+- If two plots' leaf has been mixed, `discard` the lot, as in `discard L1 mixed`. Any lot that's left
+  to finish counts for the plot in its record, which shows no doubt.
 
 A lot can be discarded at any stage. Its trough or machine and its bookings are free at once, though
 a machine's delay stands. A discarded or cancelled lot keeps its timing marks, but the stage that
@@ -110,6 +128,17 @@ one lot. It's read when the worker starts. Its `recipe` may change any of these:
 
 A lot that goes outside these limits is marked, and carries on. So is one whose times may be wrong
 because the clock jumped. NOTES.md has the finer rules.
+
+## Limits
+
+- **A lot can't be moved out of a failed machine,** even if another is idle. It stays there until
+  it's reported `rolled` or `dried`, or is discarded.
+- **A `discard` can't be undone,** and other leaf may be ordered into that lot's place at once.
+- **Wet leaf can be left to be rolled** by two false low readings, or by a correction after its lot
+  is ready, since a ready lot stays ready.
+- **A clock that's put forward and then put right misdates lots** until the factory is empty.
+- **The worker waits if nobody reads its output,** and answers no reports meanwhile.
+- **`send` needs `--` before a name that begins with `-`,** as in `send data -- basket -7 P1 900`.
 
 ## What it can't detect
 
@@ -158,8 +187,8 @@ floor obeys an order.
 - A lot starts rolling only with a dryer booked for the very end of its rest. That dryer is in the
   layout, and isn't delayed past then, due to be still drying another lot, or booked by another for
   any of that time.
-- Nor is that dryer overdue with another lot, **except in the minute of a `delay` of 0 for it.** A
-  lot can then be rolled for a dryer that's still stuck. REVIEWS.md has this bug.
+- Nor is that dryer overdue with another lot. A `delay` of 0 leaves a machine with no delay, and so
+  overdue just if it has kept a lot past its recipe's time.
 - Once a lot is rolling, it always has a dryer booked. A delay, a new layout, or any lot's early or
   late machine can still move that booking.
 - Drying never starts before the rest is over, counting in whole minutes of the factory's time.
@@ -188,12 +217,15 @@ floor obeys an order.
   baskets, recipe, places, times, outcome and tea, and its tea and loss add up to its baskets'
   weight. That goes for a discarded or cancelled lot too, whose timings run up to its end.
 - `ready` is always taken for a withering lot, and `rolled` for a rolling one. `dried` is taken for
-  a drying lot exactly when its tea is within the limit given under Reports.
+  a drying lot exactly when its tea is within both limits given under Reports. So a yield of 20% to
+  30% is always taken, and never once it has lost its last digit.
 - A refused report changes nothing. Only a report can lift a delay early. That only a report starts
   a delay, adds a reading or calls a lot ready by hand isn't proved.
 - The state is saved between taking a report and saying `ok`, and before any order is printed. The
   bytes that are saved always read back as the same state. Passing the answer on to the station is
   only tested.
+- A run only saves files through the one folder that it opened, and only once it has taken the
+  lock. Stopping when that folder is moved, removed or replaced is only tested.
 
 **Stations**
 - A station is only chosen to be dropped when there's no room, and it has been silent longest, for
@@ -212,6 +244,8 @@ floor obeys an order.
   relabelling brings in a basket that has waited longer than its lot's first. In those runs, a crew
   that hears only the announcements checks each record against its own book. Some runs also have
   corrections, relabellings, withdrawals, rejections and discards.
+- That each silent scale and overdue machine is announced in its first minute, and that a silent lot
+  gets no `is rebooked` line. The same crew checks those.
 - Reading reports, a record's JSON, and the rest of what's printed.
 - That when the clock is changed, either the factory's time stays true or its leaf is marked, queued
   leaf included. The arithmetic is proved, but not all of the worker's use of it. The change that it
@@ -219,7 +253,8 @@ floor obeys an order.
 - That accepted reports and records survive kills, power cuts and disk faults, in simulation.
 - That states from the first version and from before `relabel` can still be read, and that a damaged
   one is turned away.
-- Several stations at once, and more than there's room for, in simulation and on real sockets.
+- Several stations at once, more than there's room for, and ones that hang up early, in simulation
+  and on real sockets.
 
 ## What's checked as it runs
 

@@ -1,5 +1,8 @@
 # Reviews
 
+Each review describes the program as it was then. Both bugs have since been fixed, and so have the
+lost reports of a station that hangs up, and too little tea. README.md has today's limits.
+
 ## 2027-01-08, after `relabel`
 
 One bug was found, and it's a small one.
