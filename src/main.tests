@@ -8,6 +8,7 @@ import server/scenarios {
   CommandResult, HostProcess, becomes_true, read_file, read_file_bytes, remove_file, run_command,
   start_command, write_file,
 }
+import ./layout { Names, Recipe }
 import ./records { Record }
 
 const example_layout: [u8] = embed "../examples/layout.json"
@@ -43,21 +44,28 @@ test "a replay stops at a line with no time, or one that goes back" with scenari
 
 test "a bad layout is reported" with scenarios {
   with_tool(() => {
-    write_file("layout.json", example_layout.replace("D2", "D1"))
+    write_file("layout.json", json.encode(brief_layout(dryers: ["D1", "D1"])))
     expect run_command("replay layout.json day.log") == failure(`"layout.json": D1 is named twice`)
   })
 }
 
-const brief_layout = """
-  \{"troughs": ["T1"], "trough_grams": 60000, "rollers": ["R1"], "dryers": ["D1"],
-   "recipe": \{"fill_minutes": 10, "wither_min_minutes": 20, "wither_max_minutes": 60}}
-  """
+// A trough closes after 10 minutes, and its leaf should wither for 20 to 60.
+const brief_recipe = Recipe { fill_minutes: 10, wither_min_minutes: 20, wither_max_minutes: 60 }
+
+fn brief_layout(
+  troughs: Names = ["T1"],
+  rollers: Names = ["R1"],
+  dryers: Names = ["D1"],
+  recipe: Recipe = brief_recipe,
+) -> Layout {
+  Layout { troughs, trough_grams: 60_000, rollers, dryers, recipe }
+}
 
 fn dated(lines: Str) -> Text { lines.lines().map(line => "2027-01-08 {line}\n").join("") }
 
-fn expect_replay(log: Str, output: Str, layout: Str = brief_layout) {
+fn expect_replay(log: Str, output: Str, layout: Layout = brief_layout()) {
   with_tool(() => {
-    write_file("layout.json", layout)
+    write_file("layout.json", json.encode(layout))
     write_file("day.log", dated(log))
     expect run_command("replay layout.json day.log") == CommandResult { stdout: dated(output) }
   })
@@ -198,7 +206,7 @@ test "a reading over the fresh weight doesn't let more tea than that in" with sc
 }
 
 test "a late roller's lot keeps its turn, so dryers go in the order that rests end" with scenarios {
-  layout = brief_layout.replace(`"T1"`, `"T1", "T2"`).replace(`"R1"`, `"R1", "R2"`)
+  layout = brief_layout(troughs: ["T1", "T2"], rollers: ["R1", "R2"])
   log = """
     06:00 basket B1 P1 40000
     06:00 basket B2 P2 40000
@@ -240,7 +248,7 @@ test "a late roller's lot keeps its turn, so dryers go in the order that rests e
 }
 
 test "a discarded lot frees its roller and its bookings at once" with scenarios {
-  layout = brief_layout.replace(`"T1"`, `"T1", "T2"`)
+  layout = brief_layout(troughs: ["T1", "T2"])
   log = """
     06:00 basket B1 P1 40000
     06:00 basket B2 P2 30000
@@ -279,7 +287,7 @@ test "a discarded lot frees its roller and its bookings at once" with scenarios 
 }
 
 test "a dryer's delay stands when its lot is discarded" with scenarios {
-  layout = brief_layout.replace(`"T1"`, `"T1", "T2"`)
+  layout = brief_layout(troughs: ["T1", "T2"])
   log = """
     06:00 basket B1 P1 40000
     06:00 basket B2 P2 30000
@@ -347,7 +355,7 @@ test "once a basket is corrected, its true readings and its tea are taken" with 
 }
 
 test "a lot that a correction makes ready is ready from that minute" with scenarios {
-  layout = brief_layout.replace(`"fill_minutes"`, `"ready_minutes": 20, "fill_minutes"`)
+  layout = brief_layout(recipe: Recipe { ..brief_recipe, ready_minutes: 20 })
   log = """
     06:00 basket B1 P1 20000
     06:01 basket B2 P1 10000
@@ -498,9 +506,7 @@ test "a cancelled lot frees its trough, and tickets can be used again" with scen
   expect_replay(log, output)
 }
 
-fn short_queue_layout() -> Text {
-  brief_layout.replace(`"fill_minutes"`, `"queue_minutes": 5, "fill_minutes"`)
-}
+const short_queue_layout = brief_layout(recipe: Recipe { ..brief_recipe, queue_minutes: 5 })
 
 test "a queued basket that's relabelled joins its new plot's open trough" with scenarios {
   log = """
@@ -541,7 +547,7 @@ test "a relabelled basket keeps its arrival time and its place in the queue" wit
     06:08  L2 is marked: queued for over 5m
     """
 
-  expect_replay(log, output, short_queue_layout())
+  expect_replay(log, output, short_queue_layout)
 }
 
 test "a relabelled basket that doesn't fit closes its new plot's trough" with scenarios {
@@ -606,7 +612,7 @@ test "a relabelled trough closes if the new plot already has one open" with scen
     06:11  L2 is booked: R1 at Fri 07:14, then D1 at Fri 09:44
     """
 
-  expect_replay(log, output, brief_layout.replace(`"T1"`, `"T1", "T2"`))
+  expect_replay(log, output, brief_layout(troughs: ["T1", "T2"]))
 }
 
 test "a lot is relabelled at any stage until it's finished" with scenarios {
@@ -683,11 +689,12 @@ test "a relabelling doesn't hide a basket's long wait in a lot whose first had n
     06:07  L1 is marked: queued for over 5m
     """
 
-  expect_replay(log, output, short_queue_layout())
+  expect_replay(log, output, short_queue_layout)
 }
 
 test "lifting a stuck dryer's delay makes it overdue at once, and rolls nothing" with scenarios {
-  layout = brief_layout.replace(`"T1"`, `"T1", "T2"`).replace(": 60}", ": 480}")
+  recipe = Recipe { ..brief_recipe, wither_max_minutes: 480 }
+  layout = brief_layout(troughs: ["T1", "T2"], recipe: recipe)
   log = """
     06:00 basket B1 P1 10000
     06:00 basket B2 P2 10000
@@ -836,7 +843,8 @@ test "a dead scale is announced once, and its lot is rebooked no more" with scen
 }
 
 test "a refused reading doesn't put off a silence, and each silence is announced" with scenarios {
-  layout = brief_layout.replace(": 20,", ": 240,").replace(": 60}", ": 600}")
+  recipe = Recipe { ..brief_recipe, wither_min_minutes: 240, wither_max_minutes: 600 }
+  layout = brief_layout(recipe: recipe)
   log = """
     06:00 basket B1 P1 10000
     07:50 weight T1 100
@@ -861,11 +869,25 @@ test "a refused reading doesn't put off a silence, and each silence is announced
 }
 
 // A lot is ready 4 minutes after it opens, and then takes 2, 3 and 2 minutes.
-const quick_layout = """
-  \{"troughs": ["T1", "T2", "T3", "T4"], "trough_grams": 50000, "rollers": ["R1"], "dryers": ["D1"],
-   "recipe": \{"fill_minutes": 2, "wither_min_minutes": 2, "wither_max_minutes": 10,
-     "roll_minutes": 2, "rest_minutes": 3, "dry_minutes": 2, "tolerance_minutes": 1}}
-  """
+const quick_recipe = Recipe {
+  fill_minutes: 2,
+  wither_min_minutes: 2,
+  wither_max_minutes: 10,
+  roll_minutes: 2,
+  rest_minutes: 3,
+  dry_minutes: 2,
+  tolerance_minutes: 1,
+}
+
+fn quick_layout(
+  rollers: Names = ["R1"],
+  dryers: Names = ["D1"],
+  recipe: Recipe = quick_recipe,
+) -> Layout {
+  Layout { troughs: ["T1", "T2", "T3", "T4"], trough_grams: 50_000, rollers, dryers, recipe }
+}
+
+fn write_layout(layout: Layout) { write_file("f/layout.json", json.encode(layout)) }
 
 fn start_worker() -> HostProcess {
   process = start_command("run f")
@@ -873,8 +895,8 @@ fn start_worker() -> HostProcess {
   process
 }
 
-fn with_worker(layout: Str = quick_layout, scene: fn(HostProcess)) {
-  scenarios.run(main, autostart: false, files: [("f/layout.json", layout)], () => {
+fn with_worker(layout: Layout = quick_layout(), scene: fn(HostProcess)) {
+  scenarios.run(main, autostart: false, files: [("f/layout.json", json.encode(layout))], () => {
     scene(start_worker())
   })
 }
@@ -937,8 +959,8 @@ test "a lot whose rest ran out while the worker was down is dried, and marked" w
 }
 
 test "a lot that became ready while the worker was down is marked for its wait" with scenarios {
-  recipe = `"wither_min_minutes": 5, "ready_minutes": 1`
-  with_worker(layout: quick_layout.replace(`"wither_min_minutes": 2`, recipe), process => {
+  recipe = Recipe { ..quick_recipe, wither_min_minutes: 5, ready_minutes: 1 }
+  with_worker(layout: quick_layout(recipe: recipe), process => {
     dry_out_first_lot(process)
     process.signal(:kill)
     scenarios.wait(7m)
@@ -1044,7 +1066,7 @@ test "a worker whose folder is moved aside doesn't save over the next one's bask
   with_worker(_ => {
     tell("basket A1 P1 5000")
     scenarios.main_host().run_function(() => io.rename("f", "old"))
-    write_file("f/layout.json", quick_layout)
+    write_layout(quick_layout())
     second = start_command("run f")
     scenarios.wait(1s)
     tell("basket B1 P7 14000")
@@ -1235,13 +1257,10 @@ test "after a restart, a lot keeps its own recipe and uses the new layout's drye
   with_worker(process => {
     roll_first_lot(process)
     process.signal(:kill)
-    write_file("f/layout.json", quick_layout.replace("R1", "R2"))
+    write_layout(quick_layout(rollers: ["R2"]))
     expect run_command("run f") == failure("the layout leaves out the place where L1 is rolling")
 
-    write_file(
-      "f/layout.json",
-      quick_layout.replace("D1", "D2").replace(`"rest_minutes": 3`, `"rest_minutes": 60`),
-    )
+    write_layout(quick_layout(dryers: ["D2"], recipe: Recipe { ..quick_recipe, rest_minutes: 60 }))
     second = start_worker()
     tell("rolled L1")
     wait_to_hear(second, "DRY L1 in D2")
@@ -1253,8 +1272,7 @@ test "a lot's own recipe limits its tea, and a refused weight reaches no record"
   with_worker(process => {
     roll_first_lot(process)
     process.signal(:kill)
-    recipe = "\"wither_percent\": {percent}, \"fill_minutes\""
-    write_file("f/layout.json", quick_layout.replace(`"fill_minutes"`, recipe))
+    write_layout(quick_layout(recipe: Recipe { ..quick_recipe, wither_percent: percent }))
     second = start_worker()
     tell("rolled L1")
     wait_to_hear(second, "DRY L1")
