@@ -24,6 +24,136 @@ fn failure(message: Str) -> CommandResult {
   CommandResult { exit_code: 1, stderr: "tealots: {message}\n" }
 }
 
+// A trough closes after 10 minutes, and its leaf should wither for 20 to 60.
+const brief_recipe = Recipe { fill_minutes: 10, wither_min_minutes: 20, wither_max_minutes: 60 }
+
+fn brief_layout(
+  troughs: Names = ["T1"],
+  rollers: Names = ["R1"],
+  dryers: Names = ["D1"],
+  recipe: Recipe = brief_recipe,
+) -> Layout {
+  Layout { troughs, trough_grams: 60_000, rollers, dryers, recipe }
+}
+
+fn dated(lines: Str) -> Text { lines.lines().map(line => "2027-01-08 {line}\n").join("") }
+
+fn expect_replay(log: Str, output: Str, layout: Layout = brief_layout()) {
+  with_tool(() => {
+    write_file("layout.json", json.encode(layout))
+    write_file("day.log", dated(log))
+    expect run_command("replay layout.json day.log") == CommandResult { stdout: dated(output) }
+  })
+}
+
+// A lot is ready 4 minutes after it opens, and then takes 2, 3 and 2 minutes.
+const quick_recipe = Recipe {
+  fill_minutes: 2,
+  wither_min_minutes: 2,
+  wither_max_minutes: 10,
+  roll_minutes: 2,
+  rest_minutes: 3,
+  dry_minutes: 2,
+  tolerance_minutes: 1,
+}
+
+fn quick_layout(
+  rollers: Names = ["R1"],
+  dryers: Names = ["D1"],
+  recipe: Recipe = quick_recipe,
+) -> Layout {
+  Layout { troughs: ["T1", "T2", "T3", "T4"], trough_grams: 50_000, rollers, dryers, recipe }
+}
+
+fn write_layout(layout: Layout) { write_file("f/layout.json", json.encode(layout)) }
+
+fn start_worker() -> HostProcess {
+  process = start_command("run f")
+  expect becomes_true(5s, () => run_command("send f hello").exit_code == 3)
+  process
+}
+
+fn with_worker(layout: Layout = quick_layout(), scene: fn(HostProcess)) {
+  scenarios.run(main, autostart: false, files: [("f/layout.json", json.encode(layout))], () => {
+    scene(start_worker())
+  })
+}
+
+fn tell(report: Str) {
+  expect run_command("send f {report}") == CommandResult { stdout: "ok\n" }
+}
+
+fn wait_to_hear(process: HostProcess, text: Str) {
+  expect becomes_true(5m, () => process.stdout().contains(text))
+}
+
+// The lines that a worker has printed, without their times.
+fn news_from(process: HostProcess) -> List<Text> {
+  process.stdout().lines().map(line => Text(line.cut_text("  ").1 else panic("a line has no time")))
+}
+
+fn status_lines() -> List<Text> {
+  run_command("status f").stdout.lines().map(line => Text(line))
+}
+
+fn saved_state() -> List<u8> { read_file_bytes("f/state") else panic("there's no state") }
+
+fn record_text_of(lot: Str) -> Text {
+  read_file("f/records/{lot}.json") else panic("there's no record")
+}
+
+fn record_of(lot: Str) -> Record { json.decode<Record>(record_text_of(lot)) }
+
+// Sends a report as a careful station would, with a worker restarted whenever there's no answer.
+// Returns whether the worker said that it had taken it.
+fn send_until_answered(report: Str) -> Bool {
+  for _ in 0..3 {
+    answer = run_command("send f {report}")
+    if answer.exit_code is 0 | 3 { return answer.exit_code == 0 }
+    _ = start_command("run f")
+    scenarios.wait(1s)
+  }
+
+  false
+}
+
+// Opens L1 to L4 with baskets B1 to B4, and leaves B5 in the queue. B1 is of plot P1, and so on.
+fn fill_troughs_and_queue_one(grams: Int) {
+  for plot in 1..=5 { tell("basket B{plot} P{plot} {grams}") }
+}
+
+// Brings a new L1 down to its target weight, a minute into its withering.
+fn wither_first_lot(process: HostProcess) {
+  tell("basket B1 P1 10000")
+  wait_to_hear(process, "L1 is withering")
+  tell("weight T1 5500")
+  scenarios.wait(1m)
+  tell("weight T1 5450")
+}
+
+// Leaves a new L1 on the roller.
+fn roll_first_lot(process: HostProcess) {
+  wither_first_lot(process)
+  wait_to_hear(process, "ROLL L1")
+}
+
+// Leaves a new L1 at the start of its rest, having kept its timing so far. The clock is changed
+// just before the roller reports.
+fn rest_first_lot(process: HostProcess, clock_change: Duration = 0s) {
+  roll_first_lot(process)
+  scenarios.wait(2m)
+  scenarios.move_clock(clock_change)
+  tell("rolled L1")
+}
+
+// Takes L1 on from its rest, dries it for its recipe's time, and returns its record.
+fn finish_first_lot(process: HostProcess) -> Record {
+  wait_to_hear(process, "DRY L1")
+  scenarios.wait(2m)
+  tell("dried L1 2300")
+  record_of("L1")
+}
+
 test "the example day is replayed" with scenarios {
   with_tool(() => {
     expect run_command("replay layout.json day.log")
@@ -46,28 +176,6 @@ test "a bad layout is reported" with scenarios {
   with_tool(() => {
     write_file("layout.json", json.encode(brief_layout(dryers: ["D1", "D1"])))
     expect run_command("replay layout.json day.log") == failure(`"layout.json": D1 is named twice`)
-  })
-}
-
-// A trough closes after 10 minutes, and its leaf should wither for 20 to 60.
-const brief_recipe = Recipe { fill_minutes: 10, wither_min_minutes: 20, wither_max_minutes: 60 }
-
-fn brief_layout(
-  troughs: Names = ["T1"],
-  rollers: Names = ["R1"],
-  dryers: Names = ["D1"],
-  recipe: Recipe = brief_recipe,
-) -> Layout {
-  Layout { troughs, trough_grams: 60_000, rollers, dryers, recipe }
-}
-
-fn dated(lines: Str) -> Text { lines.lines().map(line => "2027-01-08 {line}\n").join("") }
-
-fn expect_replay(log: Str, output: Str, layout: Layout = brief_layout()) {
-  with_tool(() => {
-    write_file("layout.json", json.encode(layout))
-    write_file("day.log", dated(log))
-    expect run_command("replay layout.json day.log") == CommandResult { stdout: dated(output) }
   })
 }
 
@@ -868,75 +976,11 @@ test "a refused reading doesn't put off a silence, and each silence is announced
   expect_replay(log, output, layout)
 }
 
-// A lot is ready 4 minutes after it opens, and then takes 2, 3 and 2 minutes.
-const quick_recipe = Recipe {
-  fill_minutes: 2,
-  wither_min_minutes: 2,
-  wither_max_minutes: 10,
-  roll_minutes: 2,
-  rest_minutes: 3,
-  dry_minutes: 2,
-  tolerance_minutes: 1,
-}
-
-fn quick_layout(
-  rollers: Names = ["R1"],
-  dryers: Names = ["D1"],
-  recipe: Recipe = quick_recipe,
-) -> Layout {
-  Layout { troughs: ["T1", "T2", "T3", "T4"], trough_grams: 50_000, rollers, dryers, recipe }
-}
-
-fn write_layout(layout: Layout) { write_file("f/layout.json", json.encode(layout)) }
-
-fn start_worker() -> HostProcess {
-  process = start_command("run f")
-  expect becomes_true(5s, () => run_command("send f hello").exit_code == 3)
-  process
-}
-
-fn with_worker(layout: Layout = quick_layout(), scene: fn(HostProcess)) {
-  scenarios.run(main, autostart: false, files: [("f/layout.json", json.encode(layout))], () => {
-    scene(start_worker())
-  })
-}
-
-fn tell(report: Str) {
-  expect run_command("send f {report}") == CommandResult { stdout: "ok\n" }
-}
-
-fn wait_to_hear(process: HostProcess, text: Str) {
-  expect becomes_true(5m, () => process.stdout().contains(text))
-}
-
-fn record_of(lot: Str) -> Record {
-  json.decode<Record>(read_file("f/records/{lot}.json") else panic("there's no record"))
-}
-
-// Brings L1 down to its target weight, a minute into its withering.
-fn dry_out_first_lot(process: HostProcess) {
-  tell("basket B1 P1 10000")
-  wait_to_hear(process, "L1 is withering")
-  tell("weight T1 5500")
-  scenarios.wait(1m)
-  tell("weight T1 5450")
-}
-
-// Leaves L1 on the roller.
-fn roll_first_lot(process: HostProcess) {
-  dry_out_first_lot(process)
-  wait_to_hear(process, "ROLL L1")
-}
-
 test "the worker takes a lot from the gate to its record" with scenarios {
   with_worker(process => {
-    roll_first_lot(process)
-    scenarios.wait(2m)
-    tell("rolled L1")
-    wait_to_hear(process, "DRY L1 in D1")
-    scenarios.wait(2m)
-    tell("dried L1 2300")
-    record = record_of("L1")
+    rest_first_lot(process)
+    record = finish_first_lot(process)
+    expect process.stdout().contains("DRY L1 in D1")
     expect record.timings.map(timing => timing.minutes) == [0, 2, 2, 0, 2, 3, 2]
     expect record.deviations.is_empty() and record.weights.lost_grams == 7_700
   })
@@ -944,24 +988,19 @@ test "the worker takes a lot from the gate to its record" with scenarios {
 
 test "a lot whose rest ran out while the worker was down is dried, and marked" with scenarios {
   with_worker(process => {
-    roll_first_lot(process)
-    scenarios.wait(2m)
-    tell("rolled L1")
+    rest_first_lot(process)
     process.signal(:kill)
     scenarios.wait(20m)
     second = start_worker()
-    wait_to_hear(second, "DRY L1")
     wait_to_hear(second, "L1 is marked: resting for over 4m")
-    scenarios.wait(2m)
-    tell("dried L1 2300")
-    expect record_of("L1").missed_timing
+    expect finish_first_lot(second).missed_timing
   })
 }
 
 test "a lot that became ready while the worker was down is marked for its wait" with scenarios {
   recipe = Recipe { ..quick_recipe, wither_min_minutes: 5, ready_minutes: 1 }
   with_worker(layout: quick_layout(recipe: recipe), process => {
-    dry_out_first_lot(process)
+    wither_first_lot(process)
     process.signal(:kill)
     scenarios.wait(7m)
     second = start_worker()
@@ -972,10 +1011,8 @@ test "a lot that became ready while the worker was down is marked for its wait" 
 
 test "lot numbers go on rising after a restart of an empty factory" with scenarios {
   with_worker(process => {
-    roll_first_lot(process)
-    tell("rolled L1")
-    wait_to_hear(process, "DRY L1")
-    tell("dried L1 2300")
+    rest_first_lot(process)
+    _ = finish_first_lot(process)
 
     // L1 is in the saved state until the next minute's save.
     scenarios.wait(each(0m, 2m))
@@ -1029,8 +1066,8 @@ test "wherever a station's input is cut off, just its whole lines are taken" wit
     whole = [("120\r\n", 120), ("340\n", 340)].filter(((ending, _)) => sent.contains(ending))
     expect answers.count("ok\n") == whole.size
 
-    status = run_command("status f").stdout
-    received = status.lines().first_where(line => line.starts_with("P1"))?.words().get(1) else "0"
+    status = status_lines()
+    received = status.first_where(line => line.starts_with("P1"))?.words().get(1) else "0"
     expect received == "{whole.sum(((_, grams)) => grams)}"
   })
 }
@@ -1043,8 +1080,8 @@ test "a station that hangs up without reading has all ten of its baskets taken" 
     })
 
     scenarios.wait(1s)
-    expect process.stdout().lines().map(line => line.cut_text("  ").1 else line).join("\n")
-      == List.filled_by(10, index => "LOAD B{index} into T1 for L1, of plot P1").join("\n")
+    expect news_from(process)
+      == List.filled_by(10, index => "LOAD B{index} into T1 for L1, of plot P1")
   })
 }
 
@@ -1072,7 +1109,7 @@ test "a worker whose folder is moved aside doesn't save over the next one's bask
     tell("basket B1 P7 14000")
     second.signal(:term)
     scenarios.wait(2m)
-    expect run_command("status f").stdout.lines().last()
+    expect status_lines().last()
       == "P7        14,000       0   14,000         0          0         0"
   })
 }
@@ -1174,8 +1211,6 @@ test "a worker doesn't start afresh over damaged or missing state" with scenario
   })
 }
 
-fn saved_state() -> List<u8> { read_file_bytes("f/state") else panic("there's no state") }
-
 test "a worker doesn't start from a state in which one bit has changed" with scenarios {
   with_worker(process => {
     tell("basket TICKET-1 P1 10000")
@@ -1208,10 +1243,8 @@ test "a state is turned away whichever of its bytes is changed, and wherever it'
 test "a worker doesn't start from a backup that's older than a record" with scenarios {
   with_worker(process => {
     backup = saved_state()
-    roll_first_lot(process)
-    tell("rolled L1")
-    wait_to_hear(process, "DRY L1")
-    tell("dried L1 2300")
+    rest_first_lot(process)
+    _ = finish_first_lot(process)
     process.signal(:kill)
     write_file("f/state", backup)
     second = start_command("run f")
@@ -1289,8 +1322,7 @@ test "a lot's own recipe limits its tea, and a refused weight reaches no record"
 
 test "a rest still ends if the clock is set back" with scenarios {
   with_worker(process => {
-    roll_first_lot(process)
-    tell("rolled L1")
+    rest_first_lot(process)
     scenarios.move_clock(-24h)
     wait_to_hear(process, "DRY L1")
     expect process.stderr().contains("the clock has gone back")
@@ -1306,16 +1338,10 @@ test "a rest still ends if the clock is set back" with scenarios {
 test "time that the worker is down still counts after the clock was set back" with scenarios {
   set_back = each(15m, 1h, 100h)
   with_worker(process => {
-    roll_first_lot(process)
-    scenarios.wait(2m)
-    scenarios.move_clock(-set_back)
-    tell("rolled L1")
+    rest_first_lot(process, clock_change: -set_back)
     process.signal(:kill)
     scenarios.wait(20m)
-    wait_to_hear(start_worker(), "DRY L1")
-    scenarios.wait(2m)
-    tell("dried L1 2300")
-    record = record_of("L1")
+    record = finish_first_lot(start_worker())
     expect record.missed_timing
     expect record.timings.map(timing => timing.minutes) == [0, 2, 2, 0, 2, 20, 2]
   })
@@ -1324,10 +1350,7 @@ test "time that the worker is down still counts after the clock was set back" wi
 test "a rest isn't cut short when a clock that was set back is put right" with scenarios {
   (set_back, is_restarted) = each((1h, false), (100h, false), (100h, true))
   with_worker(process => {
-    roll_first_lot(process)
-    scenarios.wait(2m)
-    scenarios.move_clock(-set_back)
-    tell("rolled L1")
+    rest_first_lot(process, clock_change: -set_back)
     if is_restarted { process.signal(:kill) }
     scenarios.move_clock(set_back)
     if is_restarted { _ = start_worker() }
@@ -1339,21 +1362,6 @@ test "a rest isn't cut short when a clock that was set back is put right" with s
   })
 }
 
-// Leaves L1 at the start of its rest, having kept its timing so far.
-fn rest_first_lot(process: HostProcess, clock_change: Duration = 0s) {
-  roll_first_lot(process)
-  scenarios.wait(2m)
-  scenarios.move_clock(clock_change)
-  tell("rolled L1")
-}
-
-fn dry_first_lot(process: HostProcess) -> Record {
-  wait_to_hear(process, "DRY L1")
-  scenarios.wait(2m)
-  tell("dried L1 2300")
-  record_of("L1")
-}
-
 test "a rest that's cut short by a clock that's put forward is marked" with scenarios {
   with_worker(process => {
     rest_first_lot(process)
@@ -1361,12 +1369,12 @@ test "a rest that's cut short by a clock that's put forward is marked" with scen
     tell("delay R1 0")
     expect process.stdout().contains("DRY L1")
     expect process.stdout().contains("L1 is marked: the clock jumped")
-    record = dry_first_lot(process)
+    record = finish_first_lot(process)
     expect record.missed_timing and record.deviations == [:clock_jumped]
   })
 }
 
-test "so is one that's cut short by a clock that's put right while the worker is down"
+test "a rest that's cut short by a clock that's put right while the worker is down is marked"
     with scenarios {
   with_worker(process => {
     rest_first_lot(process, clock_change: -3m)
@@ -1374,17 +1382,17 @@ test "so is one that's cut short by a clock that's put right while the worker is
     scenarios.move_clock(3m)
     second = start_worker()
     expect second.stdout().contains("DRY L1")
-    expect dry_first_lot(second).missed_timing
+    expect finish_first_lot(second).missed_timing
   })
 }
 
-test "and one that runs over in a power cut that loses the clock's time" with scenarios {
+test "a rest that runs over in a power cut that loses the clock's time is marked" with scenarios {
   with_worker(process => {
     rest_first_lot(process)
     scenarios.power_loss()
     scenarios.wait(5h)
     scenarios.move_clock(-100h)
-    expect dry_first_lot(start_worker()).missed_timing
+    expect finish_first_lot(start_worker()).missed_timing
   })
 }
 
@@ -1408,7 +1416,7 @@ test "whatever the clock does, a lot is marked unless its rest was really kept" 
     process = if time_down is none { first } else { start_worker() }
     wait_to_hear(process, "DRY L1")
     real_minutes = (Clock.monotonic() - rolled_at + 30s) / 1m
-    record = dry_first_lot(process)
+    record = finish_first_lot(process)
     if not record.missed_timing {
       expect 3 <= real_minutes <= 4 and record.timings[5].minutes == real_minutes
     }
@@ -1422,13 +1430,11 @@ test "whatever the clock does, a lot is marked unless its rest was really kept" 
 test "the status counts a lot that has just finished once, before and after a restart"
     with scenarios {
   with_worker(process => {
-    roll_first_lot(process)
-    tell("rolled L1")
-    wait_to_hear(process, "DRY L1")
-    tell("dried L1 2300")
+    rest_first_lot(process)
+    _ = finish_first_lot(process)
     process.signal(:kill)
     if each(false, true) { _ = start_worker() }
-    expect run_command("status f").stdout.lines()[2..] == [
+    expect status_lines()[2..] == [
       "There are no lots in the factory.",
       "",
       "Plot  Received g  Queued  In lots  Finished  Discarded  Tea made",
@@ -1452,10 +1458,10 @@ test "the status can be read whether or not the worker is running" with scenario
 
 test "a rejected basket is announced, and counted as discarded" with scenarios {
   with_worker(process => {
-    for plot in 1..=5 { tell("basket B{plot} P{plot} 12000") }
+    fill_troughs_and_queue_one(12_000)
     tell("reject B5")
     expect process.stdout().ends_with("  B5 is rejected: 12,000 g of leaf\n")
-    expect run_command("status f").stdout.lines().last()
+    expect status_lines().last()
       == "P5        12,000       0        0         0     12,000         0"
   })
 }
@@ -1466,17 +1472,16 @@ test "a discarded lot has its record, is counted once, and gets no order after a
     roll_first_lot(process)
     backup = saved_state()
     tell("discard L1 mould")
-    filed = read_file("f/records/L1.json") else panic("there's no record")
+    filed = record_text_of("L1")
     expect filed.contains(`"outcome": "discarded"`) and filed.contains(`"reason": "mould"`)
 
     process.signal(:kill)
     scenarios.wait(5m)
     second = start_worker()
     scenarios.wait(10m)
-    expect second.stdout().lines().map(line => line.cut_text("  ").1)
-      == ["L1 is discarded for mould: 10,000 g of leaf"]
+    expect news_from(second) == ["L1 is discarded for mould: 10,000 g of leaf"]
     expect read_file("f/records/L1.json") == filed
-    expect run_command("status f").stdout.lines().last()
+    expect status_lines().last()
       == "P1        10,000       0        0         0     10,000         0"
 
     second.signal(:kill)
@@ -1485,24 +1490,10 @@ test "a discarded lot has its record, is counted once, and gets no order after a
   })
 }
 
-// Sends a report as a careful station would, with a worker restarted whenever there's no answer.
-// Returns whether the worker said that it had taken it.
-fn send_until_answered(report: Str) -> Bool {
-  for _ in 0..3 {
-    answer = run_command("send f {report}")
-    if answer.exit_code is 0 | 3 { return answer.exit_code == 0 }
-    _ = start_command("run f")
-    scenarios.wait(1s)
-  }
-
-  false
-}
-
 test "whatever fails, an accepted report is kept, and a finished lot has its record"
     with scenarios {
   with_worker(process => {
-    roll_first_lot(process)
-    tell("rolled L1")
+    rest_first_lot(process)
     wait_to_hear(process, "DRY L1")
     reports = ["basket B2 P2 700", "dried L1 2300"]
     accepted = simulate(() => reports.map(report => send_until_answered(report)))
@@ -1516,7 +1507,7 @@ test "whatever fails, an accepted report is kept, and a finished lot has its rec
     }
 
     expect record_of("L1").weights.made_grams == 2_300
-    expect run_command("status f").stdout.lines().last_items(2) == [
+    expect status_lines().last_items(2) == [
       "P1        10,000       0        0    10,000          0     2,300",
       "P2           700       0      700         0          0         0",
     ]
@@ -1526,7 +1517,7 @@ test "whatever fails, an accepted report is kept, and a finished lot has its rec
 test "whatever fails, a change to a basket is kept, and a lot that's cut off has its record"
     with scenarios {
   with_worker(_ => {
-    for plot in 1..=5 { tell("basket B{plot} P{plot} 1400") }
+    fill_troughs_and_queue_one(1_400)
     reports = ["correct B5 14000", "withdraw B1", "discard L5 mould"]
     accepted = simulate(() => reports.map(report => send_until_answered(report)))
 
@@ -1542,17 +1533,14 @@ test "whatever fails, a change to a basket is kept, and a lot that's cut off has
     changes = record.corrections.map(change => (change.old_grams, change.new_grams))
     expect changes == [(some(1_400), some(14_000))] or (changes.is_empty() and not accepted[0])
     grams = if changes.is_empty() { "1,400" } else { "14,000" }
-    status = run_command("status f").stdout
-      .lines()
-      .last_items(5)
-      .map(line => line.words().list().join(" "))
+    status = status_lines().last_items(5).map(line => line.words().list().join(" "))
     expect status[0] == "P1 0 0 0 0 0 0" and status[4] == "P5 {grams} 0 0 0 {grams} 0"
   })
 }
 
 test "stations that mend and throw out the same leaf at once change it just once" with scenarios {
   with_worker(process => {
-    for plot in 1..=5 { tell("basket B{plot} P{plot} 1400") }
+    fill_troughs_and_queue_one(1_400)
     input = "correct B3 14000\nreject B5\nwithdraw B1\ndiscard L2 mould\n"
     answers = tasks.map_index(4, _ => run_command("send f", input: input).stdout).join("")
     expect answers.count("ok\n") == 7 and answers.count("refused: ") == 9
@@ -1565,17 +1553,17 @@ test "stations that mend and throw out the same leaf at once change it just once
 test "a correction that's made in the queue outlasts a restart, and isn't announced again"
     with scenarios {
   with_worker(process => {
-    for plot in 1..=5 { tell("basket B{plot} P{plot} 1400") }
+    fill_troughs_and_queue_one(1_400)
     tell("correct B5 14000")
     process.signal(:kill)
     second = start_worker()
     tell("withdraw B1")
-    expect second.stdout().lines().last_items(3).map(line => line.cut_text("  ").1)
+    expect news_from(second).last_items(3)
       == ["B1 is withdrawn", "L1 is cancelled", "LOAD B5 into T1 for L5, of plot P5"]
     expect not second.stdout().contains("corrected")
 
     tell("withdraw B5")
-    record = json.parse(read_file("f/records/L5.json") else panic("there's no record"))
+    record = json.parse(record_text_of("L5"))
     expect record.at("outcome").text() == "cancelled"
     changes = record.at("corrections").list(f: change => {
       "{change.at("ticket").text()} {change.at("old_grams").int()} {change.at("new_grams").int()}"
@@ -1594,7 +1582,7 @@ test "relabellings outlast a restart, move the grams in the status, and reach th
     process.signal(:kill)
     second = start_worker()
     expect not second.stdout().contains("relabelled")
-    expect run_command("status f").stdout.lines().last_items(6) == [
+    expect status_lines().last_items(6) == [
       "P1             0       0        0         0          0         0",
       "P2           300       0      300         0          0         0",
       "P3           300       0      300         0          0         0",
@@ -1607,7 +1595,7 @@ test "relabellings outlast a restart, move the grams in the status, and reach th
       tell(report)
     }
 
-    record = json.parse(read_file("f/records/L5.json") else panic("there's no record"))
+    record = json.parse(record_text_of("L5"))
     expect record.at("plot").text() == "P7"
       and record.at("baskets").item(0).at("plot").text() == "P7"
     at = json.encode(record_of("L5").baskets[0].arrived)
@@ -1630,7 +1618,7 @@ test "whatever fails, a relabelling is kept, and moves its grams just once" with
     if not is_accepted { tell("relabel B1 P1") }
     tell("discard L1 mould")
     expect record_of("L1").plot == "P1" and record_of("L1").corrections.size == 1
-    expect run_command("status f").stdout.lines().last_items(2) == [
+    expect status_lines().last_items(2) == [
       "P1         1,400       0        0         0      1,400         0",
       "P7             0       0        0         0          0         0",
     ]

@@ -36,7 +36,9 @@ type Mend =
   | reject(Ticket)
   | discard(lots_back: Few)
 
-type Ticket = Int where 0 <= it <= 7
+const ticket_count = 8
+
+type Ticket = Int where 0 <= it < ticket_count
 type Weight = Int where 0 <= it < true_grams.size
 
 const true_grams = [4_000, 10_000, 25_000, 40_000, 50_000]
@@ -98,6 +100,7 @@ type Floor {
   crew: Crew,
   // Each accepted basket's ticket, with its plot and grams, until it turns up in a record.
   unrecorded: Map<Text, (Text, Int)> = Map(),
+  // How many baskets `Step.basket` has sent. Each has a new ticket, unlike those of a Mend.
   tickets: Int = 0,
 }
 
@@ -276,7 +279,9 @@ fn Floor.run_smoothly(edit self) {
 }
 
 fn Floor.finish_every_lot(edit self) {
-  for _ in 0..30 + 20 * @tickets { @run_smoothly() }
+  // Each basket that's still here may be a lot of its own.
+  minutes_allowed = 30 + 20 * @unrecorded.size
+  for _ in 0..minutes_allowed { @run_smoothly() }
   expect @unrecorded.is_empty()
   for plot, account in @factory.accounts {
     expect account.finished + account.discarded == account.received
@@ -335,7 +340,7 @@ fn draw_step(edit rng: random.Rng) -> Step {
 }
 
 // A generated list is short and all upsets, so it seldom has several recipes in the machines.
-test "the same holds of a long run, with smooth minutes between its upsets" (seed: u64) {
+test "in a long run of upsets, no machine is booked twice, and no basket is lost" (seed: u64) {
   var floor = floor_with(true, true), rng = random.new(seed)
   for _ in 0..100 {
     floor.take_step(draw_step(edit rng))
@@ -345,7 +350,7 @@ test "the same holds of a long run, with smooth minutes between its upsets" (see
   floor.finish_every_lot()
 }
 
-// Those runs seldom lift the delay of a machine that's stuck while a lot is ready.
+// Steps from `draw_step` seldom lift the delay of a machine that's stuck while a lot is ready.
 test "however delays are given and lifted, nothing is rolled for an overdue dryer" (seed: u64) {
   var rng = random.new(seed)
   var floor = floor_with(true, rng.below(2) == 0)
@@ -365,43 +370,46 @@ test "however delays are given and lifted, nothing is rolled for an overdue drye
 
 fn draw_mend(edit rng: random.Rng) -> Mend {
   match rng.below(16) {
-    0..=5 => :arrive(rng.below(8), rng.below(3))
-    6..=11 => :correct(rng.below(8), rng.below(true_grams.size))
-    12 | 13 => :withdraw(rng.below(8))
-    14 => :reject(rng.below(8))
+    0..=5 => :arrive(rng.below(ticket_count), rng.below(3))
+    6..=11 => :correct(rng.below(ticket_count), rng.below(true_grams.size))
+    12 | 13 => :withdraw(rng.below(ticket_count))
+    14 => :reject(rng.below(ticket_count))
     else => :discard(rng.below(3))
   }
 }
 
 fn run_with_mends(seed: u64, has_relabels: Bool) {
   var floor = floor_with(true, true), rng = random.new(seed)
-  floor.tickets = 8
   for _ in 0..100 {
     step = draw_step(edit rng)
     if step is not :basket(_, _) { floor.take_step(step) }
     for _ in 0..rng.below(5) { floor.mend(draw_mend(edit rng)) }
-    if has_relabels { floor.mend(:relabel(rng.below(8), rng.below(3))) }
+    if has_relabels { floor.mend(:relabel(rng.below(ticket_count), rng.below(3))) }
     if rng.below(4) == 0 { floor.run_smoothly() }
   }
 
   floor.finish_every_lot()
 }
 
-test "and of one in which baskets are put right, and leaf is thrown out" (seed: u64) {
+test "however baskets are put right or thrown out, the records agree with the crew's book" (
+  seed: u64,
+) {
   run_with_mends(seed, has_relabels: false)
 }
 
-test "and of one in which baskets are relabelled too" (seed: u64) {
+test "however relabellings are mixed with other changes, the records agree with the crew's book" (
+  seed: u64,
+) {
   run_with_mends(seed, has_relabels: true)
 }
 
-// Those runs are busy, so a scale is only ever silent for long while the worker is down.
+// In a busy run, a scale is only ever silent for long while the worker is down. So this one is
+// quiet.
 test "however scales stop and start, the crew hears once of each silence" (seed: u64) {
   var floor = floor_with(true, true), rng = random.new(seed)
-  floor.tickets = 8
   for _ in 0..20 {
-    floor.mend(:arrive(rng.below(8), rng.below(3)))
-    floor.mend(:correct(rng.below(8), rng.below(true_grams.size)))
+    floor.mend(:arrive(rng.below(ticket_count), rng.below(3)))
+    floor.mend(:correct(rng.below(ticket_count), rng.below(true_grams.size)))
     floor.take_step(:weigh(rng.below(3), rng.below(4) == 0))
     step = draw_step(edit rng)
     if step is not :basket(_, _) { floor.take_step(step) }
@@ -414,15 +422,14 @@ test "however scales stop and start, the crew hears once of each silence" (seed:
   floor.finish_every_lot()
 }
 
-// In those runs, a basket seldom waits too long while a trough that it could join is still open.
+// With one trough that fills slowly, a basket often waits too long and then joins an open lot.
 test "however baskets are relabelled, a lot is marked if any of them waited too long" (seed: u64) {
   var floor = floor_with(true, true), rng = random.new(seed)
   slow_filling = Recipe { ..recipe, queue_minutes: 2, fill_minutes: 6 }
   floor.restart(0m, Layout { ..floor.factory.layout, troughs: ["T2"], recipe: slow_filling })
-  floor.tickets = 8
   for _ in 0..30 {
-    floor.mend(:arrive(rng.below(8), rng.below(3)))
-    floor.mend(:relabel(rng.below(8), rng.below(3)))
+    floor.mend(:arrive(rng.below(ticket_count), rng.below(3)))
+    floor.mend(:relabel(rng.below(ticket_count), rng.below(3)))
     floor.run_smoothly()
   }
 
@@ -447,7 +454,7 @@ test "if the machines keep to their times, no rolled leaf waits a minute for its
   }
 }
 
-test "nor does rolled leaf wait if each lot has a recipe of its own" (
+test "if the machines keep to their times, no rolled leaf waits, though each lot has its own recipe" (
   two_rollers: Bool,
   two_dryers: Bool,
   arrivals: [(Few, Few, Few); 10],
