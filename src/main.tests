@@ -25,9 +25,9 @@ fn failure(message: Str) -> CommandResult {
 }
 
 // A trough closes after 10 minutes, and its leaf should wither for 20 to 60.
-const brief_recipe = Recipe { fill_minutes: 10, wither_min_minutes: 20, wither_max_minutes: 60 }
+pub const brief_recipe = Recipe { fill_minutes: 10, wither_min_minutes: 20, wither_max_minutes: 60 }
 
-fn brief_layout(
+pub fn brief_layout(
   troughs: Names = ["T1"],
   rollers: Names = ["R1"],
   dryers: Names = ["D1"],
@@ -38,7 +38,7 @@ fn brief_layout(
 
 fn dated(lines: Str) -> Text { lines.lines().map(line => "2027-01-08 {line}\n").join("") }
 
-fn expect_replay(log: Str, output: Str, layout: Layout = brief_layout()) {
+pub fn expect_replay(log: Str, output: Str, layout: Layout = brief_layout()) {
   with_tool(() => {
     write_file("layout.json", json.encode(layout))
     write_file("day.log", dated(log))
@@ -47,7 +47,7 @@ fn expect_replay(log: Str, output: Str, layout: Layout = brief_layout()) {
 }
 
 // A lot is ready 4 minutes after it opens, and then takes 2, 3 and 2 minutes.
-const quick_recipe = Recipe {
+pub const quick_recipe = Recipe {
   fill_minutes: 2,
   wither_min_minutes: 2,
   wither_max_minutes: 10,
@@ -57,7 +57,7 @@ const quick_recipe = Recipe {
   tolerance_minutes: 1,
 }
 
-fn quick_layout(
+pub fn quick_layout(
   rollers: Names = ["R1"],
   dryers: Names = ["D1"],
   recipe: Recipe = quick_recipe,
@@ -65,25 +65,25 @@ fn quick_layout(
   Layout { troughs: ["T1", "T2", "T3", "T4"], trough_grams: 50_000, rollers, dryers, recipe }
 }
 
-fn write_layout(layout: Layout) { write_file("f/layout.json", json.encode(layout)) }
+pub fn write_layout(layout: Layout) { write_file("f/layout.json", json.encode(layout)) }
 
-fn start_worker() -> HostProcess {
+pub fn start_worker() -> HostProcess {
   process = start_command("run f")
   expect becomes_true(5s, () => run_command("send f hello").exit_code == 3)
   process
 }
 
-fn with_worker(layout: Layout = quick_layout(), scene: fn(HostProcess)) {
+pub fn with_worker(layout: Layout = quick_layout(), scene: fn(HostProcess)) {
   scenarios.run(main, autostart: false, files: [("f/layout.json", json.encode(layout))], () => {
     scene(start_worker())
   })
 }
 
-fn tell(report: Str) {
+pub fn tell(report: Str) {
   expect run_command("send f {report}") == CommandResult { stdout: "ok\n" }
 }
 
-fn wait_to_hear(process: HostProcess, text: Str) {
+pub fn wait_to_hear(process: HostProcess, text: Str) {
   expect becomes_true(5m, () => process.stdout().contains(text))
 }
 
@@ -102,7 +102,7 @@ fn record_text_of(lot: Str) -> Text {
   read_file("f/records/{lot}.json") else panic("there's no record")
 }
 
-fn record_of(lot: Str) -> Record { json.decode<Record>(record_text_of(lot)) }
+pub fn record_of(lot: Str) -> Record { json.decode<Record>(record_text_of(lot)) }
 
 // Sends a report as a careful station would, with a worker restarted whenever there's no answer.
 // Returns whether the worker said that it had taken it.
@@ -132,7 +132,7 @@ fn wither_first_lot(process: HostProcess) {
 }
 
 // Leaves a new L1 on the roller.
-fn roll_first_lot(process: HostProcess) {
+pub fn roll_first_lot(process: HostProcess) {
   wither_first_lot(process)
   wait_to_hear(process, "ROLL L1")
 }
@@ -177,182 +177,6 @@ test "a bad layout is reported" with scenarios {
     write_file("layout.json", json.encode(brief_layout(dryers: ["D1", "D1"])))
     expect run_command("replay layout.json day.log") == failure(`"layout.json": D1 is named twice`)
   })
-}
-
-test "tea that outweighs its withered leaf is refused, and the lot stays in its dryer"
-    with scenarios {
-  log = """
-    06:00 basket B1 P1 40000
-    06:29 weight T1 22000
-    06:30 weight T1 22000
-    07:00 rolled L1
-    09:25 dried L1 39000
-    09:26 dried L1 9000
-    """
-
-  output = """
-    06:00  LOAD B1 into T1 for L1, of plot P1
-    06:10  L1 is withering in T1
-    06:10  L1 is booked: R1 at Fri 06:50, then D1 at Fri 09:20
-    06:30  ROLL L1 from T1 on R1 at Fri 06:30, for D1 at Fri 09:00
-    07:00  L1 is resting from Fri 07:00
-    09:00  DRY L1 in D1 at Fri 09:00
-    09:25  line 5 is refused: L1 can't make over 22,000 g of tea: check the weight
-    09:26  D1 is overdue, and has to report its lot or a delay
-    09:26  L1 is finished: 40,000 g of leaf made 9,000 g
-    """
-
-  expect_replay(log, output)
-}
-
-test "a lot that was rolled wet can make as much tea as its last reading" with scenarios {
-  log = """
-    06:00 basket B1 P1 40000
-    06:20 weight T1 33000
-    06:29 weight T1 30000
-    06:30 ready L1
-    07:00 rolled L1
-    09:25 dried L1 30001
-    09:26 dried L1 30000
-    """
-
-  output = """
-    06:00  LOAD B1 into T1 for L1, of plot P1
-    06:10  L1 is withering in T1
-    06:10  L1 is booked: R1 at Fri 06:50, then D1 at Fri 09:20
-    06:30  ROLL L1 from T1 on R1 at Fri 06:30, for D1 at Fri 09:00
-    06:30  L1 is marked: called ready by hand
-    06:30  L1 is marked: withered to 30,000 g, not 22,000 g
-    07:00  L1 is resting from Fri 07:00
-    09:00  DRY L1 in D1 at Fri 09:00
-    09:25  line 6 is refused: L1 can't make over 30,000 g of tea: check the weight
-    09:26  D1 is overdue, and has to report its lot or a delay
-    09:26  L1 is finished: 40,000 g of leaf made 30,000 g
-    """
-
-  expect_replay(log, output)
-}
-
-test "a scale that read too low doesn't keep a true weight of tea out" with scenarios {
-  log = """
-    06:00 basket B1 P1 40000
-    06:29 weight T1 9000
-    06:30 weight T1 9000
-    07:00 rolled L1
-    09:25 dried L1 22001
-    09:26 dried L1 9400
-    """
-
-  output = """
-    06:00  LOAD B1 into T1 for L1, of plot P1
-    06:10  L1 is withering in T1
-    06:10  L1 is booked: R1 at Fri 06:50, then D1 at Fri 09:20
-    06:30  ROLL L1 from T1 on R1 at Fri 06:30, for D1 at Fri 09:00
-    06:30  L1 is marked: withered to 9,000 g, not 22,000 g
-    07:00  L1 is resting from Fri 07:00
-    09:00  DRY L1 in D1 at Fri 09:00
-    09:25  line 5 is refused: L1 can't make over 22,000 g of tea: check the weight
-    09:26  D1 is overdue, and has to report its lot or a delay
-    09:26  L1 is finished: 40,000 g of leaf made 9,400 g
-    """
-
-  expect_replay(log, output)
-}
-
-test "with no reading, a lot can make its target weight, rounded up" with scenarios {
-  log = """
-    06:00 basket B1 P1 10001
-    06:30 ready L1
-    07:00 rolled L1
-    09:25 dried L1 10002
-    09:26 dried L1 5502
-    09:27 dried L1 5501
-    """
-
-  output = """
-    06:00  LOAD B1 into T1 for L1, of plot P1
-    06:10  L1 is withering in T1
-    06:10  L1 is booked: R1 at Fri 06:50, then D1 at Fri 09:20
-    06:30  ROLL L1 from T1 on R1 at Fri 06:30, for D1 at Fri 09:00
-    06:30  L1 is marked: called ready by hand
-    07:00  L1 is resting from Fri 07:00
-    09:00  DRY L1 in D1 at Fri 09:00
-    09:25  line 4 is refused: L1 was only 10,001 g when it was fresh
-    09:26  D1 is overdue, and has to report its lot or a delay
-    09:26  line 5 is refused: L1 can't make over 5,501 g of tea: check the weight
-    09:27  L1 is finished: 10,001 g of leaf made 5,501 g
-    """
-
-  expect_replay(log, output)
-}
-
-test "a reading over the fresh weight doesn't let more tea than that in" with scenarios {
-  log = """
-    06:00 basket B1 P1 40000
-    06:29 weight T1 42000
-    06:30 ready L1
-    07:00 rolled L1
-    09:25 dried L1 40001
-    09:26 dried L1 40000
-    """
-
-  output = """
-    06:00  LOAD B1 into T1 for L1, of plot P1
-    06:10  L1 is withering in T1
-    06:10  L1 is booked: R1 at Fri 06:50, then D1 at Fri 09:20
-    06:30  ROLL L1 from T1 on R1 at Fri 06:30, for D1 at Fri 09:00
-    06:30  L1 is marked: called ready by hand
-    06:30  L1 is marked: withered to 42,000 g, not 22,000 g
-    07:00  L1 is resting from Fri 07:00
-    09:00  DRY L1 in D1 at Fri 09:00
-    09:25  line 5 is refused: L1 was only 40,000 g when it was fresh
-    09:26  D1 is overdue, and has to report its lot or a delay
-    09:26  L1 is finished: 40,000 g of leaf made 40,000 g
-    """
-
-  expect_replay(log, output)
-}
-
-test "a late roller's lot keeps its turn, so dryers go in the order that rests end" with scenarios {
-  layout = brief_layout(troughs: ["T1", "T2"], rollers: ["R1", "R2"])
-  log = """
-    06:00 basket B1 P1 40000
-    06:00 basket B2 P2 40000
-    06:29 weight T1 22000
-    06:29 weight T2 22000
-    06:30 weight T1 22000
-    06:30 weight T2 22000
-    07:00 delay R1 20
-    07:20 rolled L1
-    07:25 rolled L2
-    09:45 dried L1 9100
-    10:10 dried L2 9000
-    """
-
-  output = """
-    06:00  LOAD B1 into T1 for L1, of plot P1
-    06:00  LOAD B2 into T2 for L2, of plot P2
-    06:10  L1 is withering in T1
-    06:10  L1 is booked: R1 at Fri 06:50, then D1 at Fri 09:20
-    06:10  L2 is withering in T2
-    06:10  L2 is booked: R2 at Fri 07:15, then D1 at Fri 09:45
-    06:30  ROLL L1 from T1 on R1 at Fri 06:30, for D1 at Fri 09:00
-    06:30  L2 is ready in T2
-    06:30  L2 is rebooked: R2 at Fri 06:55, then D1 at Fri 09:25
-    06:55  ROLL L2 from T2 on R2 at Fri 06:55, for D1 at Fri 09:25
-    07:00  L1 is rebooked: D1 at Fri 09:20
-    07:00  L2 is rebooked: D1 at Fri 09:45
-    07:11  L1 is marked: rolling for over 40m
-    07:20  L1 is resting from Fri 07:20
-    07:25  L2 is resting from Fri 07:25
-    09:20  DRY L1 in D1 at Fri 09:20
-    09:36  L2 is marked: resting for over 2h10m
-    09:45  L1 is finished: 40,000 g of leaf made 9,100 g
-    09:45  DRY L2 in D1 at Fri 09:45
-    10:10  L2 is finished: 40,000 g of leaf made 9,000 g
-    """
-
-  expect_replay(log, output, layout)
 }
 
 test "a discarded lot frees its roller and its bookings at once" with scenarios {
@@ -800,182 +624,6 @@ test "a relabelling doesn't hide a basket's long wait in a lot whose first had n
   expect_replay(log, output, short_queue_layout)
 }
 
-test "lifting a stuck dryer's delay makes it overdue at once, and rolls nothing" with scenarios {
-  recipe = Recipe { ..brief_recipe, wither_max_minutes: 480 }
-  layout = brief_layout(troughs: ["T1", "T2"], recipe: recipe)
-  log = """
-    06:00 basket B1 P1 10000
-    06:00 basket B2 P2 10000
-    06:30 ready L1
-    07:00 rolled L1
-    07:55 weight T2 7000
-    09:30 delay D1 600
-    09:40 ready L2
-    09:50 delay D1 0
-    09:52 delay D1 0
-    09:54 dried L1 2200
-    """
-
-  output = """
-    06:00  LOAD B1 into T1 for L1, of plot P1
-    06:00  LOAD B2 into T2 for L2, of plot P2
-    06:10  L1 is withering in T1
-    06:10  L1 is booked: R1 at Fri 10:20, then D1 at Fri 12:50
-    06:10  L2 is withering in T2
-    06:10  L2 is booked: R1 at Fri 10:50, then D1 at Fri 13:20
-    06:30  ROLL L1 from T1 on R1 at Fri 06:30, for D1 at Fri 09:00
-    06:30  L1 is marked: called ready by hand
-    06:30  L2 is rebooked: R1 at Fri 10:20, then D1 at Fri 12:50
-    07:00  L1 is resting from Fri 07:00
-    09:00  DRY L1 in D1 at Fri 09:00
-    09:26  D1 is overdue, and has to report its lot or a delay
-    09:30  L2 is rebooked: R1 at Fri 17:00, then D1 at Fri 19:30
-    09:36  L1 is marked: drying for over 35m
-    09:40  L2 is ready in T2
-    09:40  L2 is marked: called ready by hand
-    09:50  D1 is overdue, and has to report its lot or a delay
-    09:50  L2 is rebooked: R1 at Fri 09:51, then D1 at Fri 12:21
-    09:54  L1 is finished: 10,000 g of leaf made 2,200 g
-    09:54  ROLL L2 from T2 on R1 at Fri 09:54, for D1 at Fri 12:24
-    09:54  L2 is marked: withered to 7,000 g, not 5,500 g
-    """
-
-  expect_replay(log, output, layout)
-}
-
-test "lifting a delay that a stuck dryer doesn't have does nothing" with scenarios {
-  log = """
-    06:00 basket B1 P1 10000
-    06:30 ready L1
-    07:00 rolled L1
-    08:30 basket B2 P2 10000
-    09:27 ready L2
-    09:28 delay D1 0
-    09:30 dried L1 2200
-    """
-
-  output = """
-    06:00  LOAD B1 into T1 for L1, of plot P1
-    06:10  L1 is withering in T1
-    06:10  L1 is booked: R1 at Fri 06:50, then D1 at Fri 09:20
-    06:30  ROLL L1 from T1 on R1 at Fri 06:30, for D1 at Fri 09:00
-    06:30  L1 is marked: called ready by hand
-    07:00  L1 is resting from Fri 07:00
-    08:30  LOAD B2 into T1 for L2, of plot P2
-    08:40  L2 is withering in T1
-    08:40  L2 is booked: R1 at Fri 09:20, then D1 at Fri 11:50
-    09:00  DRY L1 in D1 at Fri 09:00
-    09:26  D1 is overdue, and has to report its lot or a delay
-    09:27  L2 is ready in T1
-    09:27  L2 is marked: called ready by hand
-    09:27  L2 is rebooked: R1 at Fri 09:28, then D1 at Fri 11:58
-    09:30  L1 is finished: 10,000 g of leaf made 2,200 g
-    09:30  ROLL L2 from T1 on R1 at Fri 09:30, for D1 at Fri 12:00
-    """
-
-  expect_replay(log, output)
-}
-
-test "tea with a dropped digit is refused, and the lot stays in its dryer" with scenarios {
-  log = """
-    06:00 basket B1 P1 40000
-    06:29 weight T1 22000
-    06:30 weight T1 22000
-    07:00 rolled L1
-    09:25 dried L1 900
-    09:25 dried L1 9000
-    """
-
-  output = """
-    06:00  LOAD B1 into T1 for L1, of plot P1
-    06:10  L1 is withering in T1
-    06:10  L1 is booked: R1 at Fri 06:50, then D1 at Fri 09:20
-    06:30  ROLL L1 from T1 on R1 at Fri 06:30, for D1 at Fri 09:00
-    07:00  L1 is resting from Fri 07:00
-    09:00  DRY L1 in D1 at Fri 09:00
-    09:25  line 5 is refused: L1 can't make under 2,000 g of tea: check the weight, or discard it
-    09:25  L1 is finished: 40,000 g of leaf made 9,000 g
-    """
-
-  expect_replay(log, output)
-}
-
-test "the least tea follows the corrected weight, rounded up" with scenarios {
-  log = """
-    06:00 basket B1 P1 40000
-    06:29 weight T1 22000
-    06:30 weight T1 22000
-    07:00 rolled L1
-    09:20 correct B1 40001
-    09:24 dried L1 2000
-    09:25 dried L1 2001
-    """
-
-  output = """
-    06:00  LOAD B1 into T1 for L1, of plot P1
-    06:10  L1 is withering in T1
-    06:10  L1 is booked: R1 at Fri 06:50, then D1 at Fri 09:20
-    06:30  ROLL L1 from T1 on R1 at Fri 06:30, for D1 at Fri 09:00
-    07:00  L1 is resting from Fri 07:00
-    09:00  DRY L1 in D1 at Fri 09:00
-    09:20  B1 is corrected from 40,000 g to 40,001 g
-    09:24  line 6 is refused: L1 can't make under 2,001 g of tea: check the weight, or discard it
-    09:25  L1 is finished: 40,001 g of leaf made 2,001 g
-    """
-
-  expect_replay(log, output)
-}
-
-test "a dead scale is announced once, and its lot is rebooked no more" with scenarios {
-  log = """
-    06:00 basket B1 P1 10000
-    06:20 weight T1 9000
-    12:00 ready L1
-    """
-
-  output = """
-    06:00  LOAD B1 into T1 for L1, of plot P1
-    06:10  L1 is withering in T1
-    06:10  L1 is booked: R1 at Fri 06:50, then D1 at Fri 09:20
-    07:11  L1 is marked: withering for over 1h00m
-    07:19  L1 is rebooked: R1 at Fri 07:20, then D1 at Fri 09:50
-    07:49  L1 is rebooked: R1 at Fri 07:50, then D1 at Fri 10:20
-    08:19  L1 is rebooked: R1 at Fri 08:20, then D1 at Fri 10:50
-    08:21  L1 has had no reading for over 2h00m: check T1's scale, or call it ready
-    12:00  ROLL L1 from T1 on R1 at Fri 12:00, for D1 at Fri 14:30
-    12:00  L1 is marked: called ready by hand
-    12:00  L1 is marked: withered to 9,000 g, not 5,500 g
-    """
-
-  expect_replay(log, output)
-}
-
-test "a refused reading doesn't put off a silence, and each silence is announced" with scenarios {
-  recipe = Recipe { ..brief_recipe, wither_min_minutes: 240, wither_max_minutes: 600 }
-  layout = brief_layout(recipe: recipe)
-  log = """
-    06:00 basket B1 P1 10000
-    07:50 weight T1 100
-    08:20 weight T1 7000
-    10:20 weight T1 6000
-    12:30 discard L1 mould
-    """
-
-  output = """
-    06:00  LOAD B1 into T1 for L1, of plot P1
-    06:10  L1 is withering in T1
-    06:10  L1 is booked: R1 at Fri 13:10, then D1 at Fri 15:40
-    07:50  line 2 is refused: 10,000 g of leaf can't weigh 100 g: check the scale
-    08:11  L1 has had no reading for over 2h00m: check T1's scale, or call it ready
-    10:20  L1 is rebooked: R1 at Fri 11:32, then D1 at Fri 14:02
-    12:01  L1 is rebooked: R1 at Fri 12:02, then D1 at Fri 14:32
-    12:21  L1 has had no reading for over 2h00m: check T1's scale, or call it ready
-    12:30  L1 is discarded for mould: 10,000 g of leaf
-    """
-
-  expect_replay(log, output, layout)
-}
-
 test "the worker takes a lot from the gate to its record" with scenarios {
   with_worker(process => {
     rest_first_lot(process)
@@ -1297,26 +945,6 @@ test "after a restart, a lot keeps its own recipe and uses the new layout's drye
     second = start_worker()
     tell("rolled L1")
     wait_to_hear(second, "DRY L1 in D2")
-  })
-}
-
-test "a lot's own recipe limits its tea, and a refused weight reaches no record" with scenarios {
-  percent = each(30, 95)
-  with_worker(process => {
-    roll_first_lot(process)
-    process.signal(:kill)
-    write_layout(quick_layout(recipe: Recipe { ..quick_recipe, wither_percent: percent }))
-    second = start_worker()
-    tell("rolled L1")
-    wait_to_hear(second, "DRY L1")
-    expect run_command("send f dried L1 5501") == CommandResult {
-      exit_code: 3,
-      stdout: "refused: L1 can't make over 5,500 g of tea: check the weight\n",
-    }
-
-    expect read_file("f/records/L1.json") is none
-    tell("dried L1 5500")
-    expect record_of("L1").weights.made_grams == 5_500
   })
 }
 
