@@ -20,7 +20,7 @@ fn with_tool(scene: fn()) {
   scenarios.run(main, autostart: false, files: files, scene)
 }
 
-fn failure(message: Str) -> CommandResult {
+pub fn failure(message: Str) -> CommandResult {
   CommandResult { exit_code: 1, stderr: "tealots: {message}\n" }
 }
 
@@ -88,17 +88,17 @@ pub fn wait_to_hear(process: HostProcess, text: Str) {
 }
 
 // The lines that a worker has printed, without their times.
-fn news_from(process: HostProcess) -> List<Text> {
+pub fn news_from(process: HostProcess) -> List<Text> {
   process.stdout().lines().map(line => Text(line.cut_text("  ").1 else panic("a line has no time")))
 }
 
-fn status_lines() -> List<Text> {
+pub fn status_lines() -> List<Text> {
   run_command("status f").stdout.lines().map(line => Text(line))
 }
 
-fn saved_state() -> List<u8> { read_file_bytes("f/state") else panic("there's no state") }
+pub fn saved_state() -> List<u8> { read_file_bytes("f/state") else panic("there's no state") }
 
-fn record_text_of(lot: Str) -> Text {
+pub fn record_text_of(lot: Str) -> Text {
   read_file("f/records/{lot}.json") else panic("there's no record")
 }
 
@@ -106,7 +106,7 @@ pub fn record_of(lot: Str) -> Record { json.decode<Record>(record_text_of(lot)) 
 
 // Sends a report as a careful station would, with a worker restarted whenever there's no answer.
 // Returns whether the worker said that it had taken it.
-fn send_until_answered(report: Str) -> Bool {
+pub fn send_until_answered(report: Str) -> Bool {
   for _ in 0..3 {
     answer = run_command("send f {report}")
     if answer.exit_code is 0 | 3 { return answer.exit_code == 0 }
@@ -118,7 +118,7 @@ fn send_until_answered(report: Str) -> Bool {
 }
 
 // Opens L1 to L4 with baskets B1 to B4, and leaves B5 in the queue. B1 is of plot P1, and so on.
-fn fill_troughs_and_queue_one(grams: Int) {
+pub fn fill_troughs_and_queue_one(grams: Int) {
   for plot in 1..=5 { tell("basket B{plot} P{plot} {grams}") }
 }
 
@@ -177,451 +177,6 @@ test "a bad layout is reported" with scenarios {
     write_file("layout.json", json.encode(brief_layout(dryers: ["D1", "D1"])))
     expect run_command("replay layout.json day.log") == failure(`"layout.json": D1 is named twice`)
   })
-}
-
-test "a discarded lot frees its roller and its bookings at once" with scenarios {
-  layout = brief_layout(troughs: ["T1", "T2"])
-  log = """
-    06:00 basket B1 P1 40000
-    06:00 basket B2 P2 30000
-    06:30 ready L1
-    06:30 ready L2
-    06:40 discard L1 oil-leak
-    06:41 rolled L1
-    07:10 rolled L2
-    09:15 delay D1 30
-    09:16 discard L2 burnt
-    09:17 dried L2 7000
-    """
-
-  output = """
-    06:00  LOAD B1 into T1 for L1, of plot P1
-    06:00  LOAD B2 into T2 for L2, of plot P2
-    06:10  L1 is withering in T1
-    06:10  L1 is booked: R1 at Fri 06:50, then D1 at Fri 09:20
-    06:10  L2 is withering in T2
-    06:10  L2 is booked: R1 at Fri 07:20, then D1 at Fri 09:50
-    06:30  ROLL L1 from T1 on R1 at Fri 06:30, for D1 at Fri 09:00
-    06:30  L1 is marked: called ready by hand
-    06:30  L2 is ready in T2
-    06:30  L2 is marked: called ready by hand
-    06:30  L2 is rebooked: R1 at Fri 07:00, then D1 at Fri 09:30
-    06:40  L1 is discarded for oil-leak: 40,000 g of leaf
-    06:40  ROLL L2 from T2 on R1 at Fri 06:40, for D1 at Fri 09:10
-    06:41  line 6 is refused: L1 isn't in the factory
-    07:10  L2 is resting from Fri 07:10
-    09:10  DRY L2 in D1 at Fri 09:10
-    09:16  L2 is discarded for burnt: 30,000 g of leaf
-    09:17  line 10 is refused: L2 isn't in the factory
-    """
-
-  expect_replay(log, output, layout)
-}
-
-test "a dryer's delay stands when its lot is discarded" with scenarios {
-  layout = brief_layout(troughs: ["T1", "T2"])
-  log = """
-    06:00 basket B1 P1 40000
-    06:00 basket B2 P2 30000
-    06:30 ready L1
-    06:30 ready L2
-    07:00 rolled L1
-    07:30 rolled L2
-    09:10 delay D1 60
-    09:15 discard L1 burnt
-    09:50 delay D1 0
-    10:15 dried L2 7000
-    """
-
-  output = """
-    06:00  LOAD B1 into T1 for L1, of plot P1
-    06:00  LOAD B2 into T2 for L2, of plot P2
-    06:10  L1 is withering in T1
-    06:10  L1 is booked: R1 at Fri 06:50, then D1 at Fri 09:20
-    06:10  L2 is withering in T2
-    06:10  L2 is booked: R1 at Fri 07:20, then D1 at Fri 09:50
-    06:30  ROLL L1 from T1 on R1 at Fri 06:30, for D1 at Fri 09:00
-    06:30  L1 is marked: called ready by hand
-    06:30  L2 is ready in T2
-    06:30  L2 is marked: called ready by hand
-    06:30  L2 is rebooked: R1 at Fri 07:00, then D1 at Fri 09:30
-    07:00  L1 is resting from Fri 07:00
-    07:00  ROLL L2 from T2 on R1 at Fri 07:00, for D1 at Fri 09:30
-    07:30  L2 is resting from Fri 07:30
-    09:00  DRY L1 in D1 at Fri 09:00
-    09:10  L2 is rebooked: D1 at Fri 10:10
-    09:15  L1 is discarded for burnt: 40,000 g of leaf
-    09:41  L2 is marked: resting for over 2h10m
-    09:50  DRY L2 in D1 at Fri 09:50
-    10:15  L2 is finished: 30,000 g of leaf made 7,000 g
-    """
-
-  expect_replay(log, output, layout)
-}
-
-test "once a basket is corrected, its true readings and its tea are taken" with scenarios {
-  log = """
-    06:00 basket B1 P1 1400
-    06:20 weight T1 9000
-    06:21 correct B1 14000
-    06:21 correct B1 14000
-    06:29 weight T1 7700
-    06:30 weight T1 7700
-    07:00 rolled L1
-    09:25 dried L1 3200
-    """
-
-  output = """
-    06:00  LOAD B1 into T1 for L1, of plot P1
-    06:10  L1 is withering in T1
-    06:10  L1 is booked: R1 at Fri 06:50, then D1 at Fri 09:20
-    06:20  line 2 is refused: 1,400 g of leaf can't weigh 9,000 g: check the scale
-    06:21  B1 is corrected from 1,400 g to 14,000 g
-    06:30  ROLL L1 from T1 on R1 at Fri 06:30, for D1 at Fri 09:00
-    07:00  L1 is resting from Fri 07:00
-    09:00  DRY L1 in D1 at Fri 09:00
-    09:25  L1 is finished: 14,000 g of leaf made 3,200 g
-    """
-
-  expect_replay(log, output)
-}
-
-test "a lot that a correction makes ready is ready from that minute" with scenarios {
-  layout = brief_layout(recipe: Recipe { ..brief_recipe, ready_minutes: 20 })
-  log = """
-    06:00 basket B1 P1 20000
-    06:01 basket B2 P1 10000
-    06:31 weight T1 22000
-    06:32 weight T1 22000
-    06:33 delay R1 40
-    06:45 correct B2 20000
-    07:43 rolled L1
-    """
-
-  output = """
-    06:00  LOAD B1 into T1 for L1, of plot P1
-    06:01  LOAD B2 into T1 for L1, of plot P1
-    06:10  L1 is withering in T1
-    06:10  L1 is booked: R1 at Fri 06:50, then D1 at Fri 09:20
-    06:45  B2 is corrected from 10,000 g to 20,000 g
-    06:45  L1 is ready in T1
-    06:45  L1 is rebooked: R1 at Fri 07:13, then D1 at Fri 09:43
-    07:06  L1 is marked: ready for over 20m
-    07:13  ROLL L1 from T1 on R1 at Fri 07:13, for D1 at Fri 09:43
-    07:43  L1 is resting from Fri 07:43
-    """
-
-  expect_replay(log, output, layout)
-}
-
-test "a mistyped correction loses no readings" with scenarios {
-  log = """
-    06:00 basket B1 P1 40000
-    06:20 weight T1 22000
-    06:21 weight T1 22000
-    06:22 correct B1 4000
-    06:35 correct B1 40000
-    """
-
-  output = """
-    06:00  LOAD B1 into T1 for L1, of plot P1
-    06:10  L1 is withering in T1
-    06:10  L1 is booked: R1 at Fri 06:50, then D1 at Fri 09:20
-    06:22  B1 is corrected from 40,000 g to 4,000 g
-    06:35  B1 is corrected from 4,000 g to 40,000 g
-    06:35  ROLL L1 from T1 on R1 at Fri 06:35, for D1 at Fri 09:05
-    """
-
-  expect_replay(log, output)
-}
-
-test "a basket is corrected in the dryer, but a lot's last can't be withdrawn" with scenarios {
-  log = """
-    06:00 basket B1 P1 1400
-    06:30 ready L1
-    07:00 rolled L1
-    09:24 dried L1 3200
-    09:24 withdraw B1
-    09:24 correct B1 14000
-    09:25 dried L1 7701
-    09:25 dried L1 3200
-    09:26 correct B1 15000
-    """
-
-  output = """
-    06:00  LOAD B1 into T1 for L1, of plot P1
-    06:10  L1 is withering in T1
-    06:10  L1 is booked: R1 at Fri 06:50, then D1 at Fri 09:20
-    06:30  ROLL L1 from T1 on R1 at Fri 06:30, for D1 at Fri 09:00
-    06:30  L1 is marked: called ready by hand
-    07:00  L1 is resting from Fri 07:00
-    09:00  DRY L1 in D1 at Fri 09:00
-    09:24  line 4 is refused: L1 was only 1,400 g when it was fresh
-    09:24  line 5 is refused: L1 has left its trough: discard it
-    09:24  B1 is corrected from 1,400 g to 14,000 g
-    09:25  line 7 is refused: L1 can't make over 7,700 g of tea: check the weight
-    09:25  L1 is finished: 14,000 g of leaf made 3,200 g
-    09:26  line 9 is refused: basket B1 isn't here
-    """
-
-  expect_replay(log, output)
-}
-
-test "a correction overloads a lot, and a withdrawal makes room in it" with scenarios {
-  log = """
-    06:00 basket B1 P1 30000
-    06:01 basket B2 P1 2500
-    06:02 basket B3 P1 20000
-    06:03 correct B2 60001
-    06:03 correct B9 60001
-    06:04 correct B2 25000
-    06:05 withdraw B3
-    06:05 withdraw B3
-    06:06 basket B3 P1 5000
-    06:07 basket B4 P1 1
-    """
-
-  output = """
-    06:00  LOAD B1 into T1 for L1, of plot P1
-    06:01  LOAD B2 into T1 for L1, of plot P1
-    06:02  LOAD B3 into T1 for L1, of plot P1
-    06:03  line 4 is refused: a trough only holds 60,000 g
-    06:03  line 5 is refused: basket B9 isn't here
-    06:04  B2 is corrected from 2,500 g to 25,000 g
-    06:04  L1 is marked: overloaded
-    06:05  B3 is withdrawn
-    06:05  line 8 is refused: basket B3 isn't here
-    06:06  LOAD B3 into T1 for L1, of plot P1
-    06:07  L1 is withering in T1
-    06:07  L1 is booked: R1 at Fri 06:47, then D1 at Fri 09:17
-    06:07  B4 of plot P1 waits for a trough
-    """
-
-  expect_replay(log, output)
-}
-
-test "a cancelled lot frees its trough, and tickets can be used again" with scenarios {
-  log = """
-    06:00 basket B1 P1 14000
-    06:01 basket B2 P2 12000
-    06:02 basket B3 P3 1100
-    06:03 basket B4 P2 9000
-    06:04 reject B1
-    06:05 reject B2
-    06:06 correct B3 11000
-    06:07 withdraw B4
-    06:08 withdraw B1
-    06:09 basket B2 P3 12000
-    06:10 discard L1 mould
-    06:11 discard L2 mould
-    06:12 basket B3 P1 8000
-    """
-
-  output = """
-    06:00  LOAD B1 into T1 for L1, of plot P1
-    06:01  B2 of plot P2 waits for a trough
-    06:02  B3 of plot P3 waits for a trough
-    06:03  B4 of plot P2 waits for a trough
-    06:04  line 5 is refused: basket B1 is already in L1
-    06:05  B2 is rejected: 12,000 g of leaf
-    06:06  B3 is corrected from 1,100 g to 11,000 g
-    06:07  B4 is withdrawn
-    06:08  B1 is withdrawn
-    06:08  L1 is cancelled
-    06:08  LOAD B3 into T1 for L2, of plot P3
-    06:09  LOAD B2 into T1 for L2, of plot P3
-    06:10  line 11 is refused: L1 isn't in the factory
-    06:11  L2 is discarded for mould: 23,000 g of leaf
-    06:12  LOAD B3 into T1 for L3, of plot P1
-    """
-
-  expect_replay(log, output)
-}
-
-const short_queue_layout = brief_layout(recipe: Recipe { ..brief_recipe, queue_minutes: 5 })
-
-test "a queued basket that's relabelled joins its new plot's open trough" with scenarios {
-  log = """
-    06:00 basket B1 P1 20000
-    06:01 basket B2 P7 14000
-    06:03 relabel B2 P1
-    06:10 weight T1 34000
-    """
-
-  output = """
-    06:00  LOAD B1 into T1 for L1, of plot P1
-    06:01  B2 of plot P7 waits for a trough
-    06:03  B2 is relabelled from plot P7 to plot P1
-    06:03  LOAD B2 into T1 for L1, of plot P1
-    06:10  L1 is withering in T1
-    06:10  L1 is booked: R1 at Fri 06:50, then D1 at Fri 09:20
-    """
-
-  expect_replay(log, output)
-}
-
-test "a relabelled basket keeps its arrival time and its place in the queue" with scenarios {
-  log = """
-    06:00 basket B1 P1 20000
-    06:01 basket B2 P2 14000
-    06:02 basket B3 P3 12000
-    06:05 relabel B2 P4
-    06:08 discard L1 mould
-    """
-
-  output = """
-    06:00  LOAD B1 into T1 for L1, of plot P1
-    06:01  B2 of plot P2 waits for a trough
-    06:02  B3 of plot P3 waits for a trough
-    06:05  B2 is relabelled from plot P2 to plot P4
-    06:08  L1 is discarded for mould: 20,000 g of leaf
-    06:08  LOAD B2 into T1 for L2, of plot P4
-    06:08  L2 is marked: queued for over 5m
-    """
-
-  expect_replay(log, output, short_queue_layout)
-}
-
-test "a relabelled basket that doesn't fit closes its new plot's trough" with scenarios {
-  log = """
-    06:00 basket B1 P1 50000
-    06:01 basket B2 P7 14000
-    06:03 relabel B2 P1
-    """
-
-  output = """
-    06:00  LOAD B1 into T1 for L1, of plot P1
-    06:01  B2 of plot P7 waits for a trough
-    06:03  B2 is relabelled from plot P7 to plot P1
-    06:03  L1 is withering in T1
-    06:03  L1 is booked: R1 at Fri 06:43, then D1 at Fri 09:13
-    """
-
-  expect_replay(log, output)
-}
-
-test "a relabelled trough stays open, for the new plot" with scenarios {
-  log = """
-    06:00 basket B1 P7 14000
-    06:01 basket B2 P1 12000
-    06:04 relabel B1 P1
-    06:05 basket B3 P7 9000
-    06:06 basket B4 P1 11000
-    06:10 weight T1 37000
-    """
-
-  output = """
-    06:00  LOAD B1 into T1 for L1, of plot P7
-    06:01  B2 of plot P1 waits for a trough
-    06:04  B1 is relabelled from plot P7 to plot P1
-    06:04  LOAD B2 into T1 for L1, of plot P1
-    06:05  B3 of plot P7 waits for a trough
-    06:06  LOAD B4 into T1 for L1, of plot P1
-    06:10  L1 is withering in T1
-    06:10  L1 is booked: R1 at Fri 06:50, then D1 at Fri 09:20
-    """
-
-  expect_replay(log, output)
-}
-
-test "a relabelled trough closes if the new plot already has one open" with scenarios {
-  log = """
-    06:00 basket B1 P7 14000
-    06:01 basket B2 P1 12000
-    06:04 relabel B1 P1
-    06:05 basket B3 P1 9000
-    06:11 weight T2 21000
-    """
-
-  output = """
-    06:00  LOAD B1 into T1 for L1, of plot P7
-    06:01  LOAD B2 into T2 for L2, of plot P1
-    06:04  B1 is relabelled from plot P7 to plot P1
-    06:04  L1 is withering in T1
-    06:04  L1 is booked: R1 at Fri 06:44, then D1 at Fri 09:14
-    06:05  LOAD B3 into T2 for L2, of plot P1
-    06:11  L2 is withering in T2
-    06:11  L2 is booked: R1 at Fri 07:14, then D1 at Fri 09:44
-    """
-
-  expect_replay(log, output, brief_layout(troughs: ["T1", "T2"]))
-}
-
-test "a lot is relabelled at any stage until it's finished" with scenarios {
-  log = """
-    06:00 basket B1 P7 40000
-    06:29 weight T1 22000
-    06:29 relabel B1 P2
-    06:30 weight T1 22000
-    07:00 rolled L1
-    07:30 relabel B1 P1
-    09:25 dried L1 9000
-    09:26 relabel B1 P7
-    """
-
-  output = """
-    06:00  LOAD B1 into T1 for L1, of plot P7
-    06:10  L1 is withering in T1
-    06:10  L1 is booked: R1 at Fri 06:50, then D1 at Fri 09:20
-    06:29  B1 is relabelled from plot P7 to plot P2
-    06:30  ROLL L1 from T1 on R1 at Fri 06:30, for D1 at Fri 09:00
-    07:00  L1 is resting from Fri 07:00
-    07:30  B1 is relabelled from plot P2 to plot P1
-    09:00  DRY L1 in D1 at Fri 09:00
-    09:25  L1 is finished: 40,000 g of leaf made 9,000 g
-    09:26  line 8 is refused: basket B1 isn't here
-    """
-
-  expect_replay(log, output)
-}
-
-test "the same plot changes nothing, and a basket that isn't here can't be relabelled"
-    with scenarios {
-  log = """
-    06:00 basket B1 P7 14000
-    06:01 basket B2 P2 12000
-    06:02 relabel B1 P7
-    06:02 relabel B2 P2
-    06:03 relabel B9 P1
-    06:04 reject B2
-    06:05 relabel B2 P7
-    06:06 basket B3 P7 9000
-    """
-
-  output = """
-    06:00  LOAD B1 into T1 for L1, of plot P7
-    06:01  B2 of plot P2 waits for a trough
-    06:03  line 5 is refused: basket B9 isn't here
-    06:04  B2 is rejected: 12,000 g of leaf
-    06:05  line 7 is refused: basket B2 isn't here
-    06:06  LOAD B3 into T1 for L1, of plot P7
-    """
-
-  expect_replay(log, output)
-}
-
-test "a relabelling doesn't hide a basket's long wait in a lot whose first had none"
-    with scenarios {
-  (report, headline, plot) = each(
-    ("relabel B2 P1", "B2 is relabelled from plot P7 to plot P1", "P1"),
-    ("relabel B1 P7", "B1 is relabelled from plot P1 to plot P7", "P7"),
-  )
-
-  log = """
-    06:00 basket B1 P1 20000
-    06:01 basket B2 P7 14000
-    06:07 {report}
-    """
-
-  output = """
-    06:00  LOAD B1 into T1 for L1, of plot P1
-    06:01  B2 of plot P7 waits for a trough
-    06:07  {headline}
-    06:07  LOAD B2 into T1 for L1, of plot {plot}
-    06:07  L1 is marked: queued for over 5m
-    """
-
-  expect_replay(log, output, short_queue_layout)
 }
 
 test "the worker takes a lot from the gate to its record" with scenarios {
@@ -1084,40 +639,6 @@ test "the status can be read whether or not the worker is running" with scenario
   })
 }
 
-test "a rejected basket is announced, and counted as discarded" with scenarios {
-  with_worker(process => {
-    fill_troughs_and_queue_one(12_000)
-    tell("reject B5")
-    expect process.stdout().ends_with("  B5 is rejected: 12,000 g of leaf\n")
-    expect status_lines().last()
-      == "P5        12,000       0        0         0     12,000         0"
-  })
-}
-
-test "a discarded lot has its record, is counted once, and gets no order after a restart"
-    with scenarios {
-  with_worker(process => {
-    roll_first_lot(process)
-    backup = saved_state()
-    tell("discard L1 mould")
-    filed = record_text_of("L1")
-    expect filed.contains(`"outcome": "discarded"`) and filed.contains(`"reason": "mould"`)
-
-    process.signal(:kill)
-    scenarios.wait(5m)
-    second = start_worker()
-    scenarios.wait(10m)
-    expect news_from(second) == ["L1 is discarded for mould: 10,000 g of leaf"]
-    expect read_file("f/records/L1.json") == filed
-    expect status_lines().last()
-      == "P1        10,000       0        0         0     10,000         0"
-
-    second.signal(:kill)
-    write_file("f/state", backup)
-    expect run_command("run f") == failure("the saved state is older than the record of L1")
-  })
-}
-
 test "whatever fails, an accepted report is kept, and a finished lot has its record"
     with scenarios {
   with_worker(process => {
@@ -1139,135 +660,5 @@ test "whatever fails, an accepted report is kept, and a finished lot has its rec
       "P1        10,000       0        0    10,000          0     2,300",
       "P2           700       0      700         0          0         0",
     ]
-  })
-}
-
-test "whatever fails, a change to a basket is kept, and a lot that's cut off has its record"
-    with scenarios {
-  with_worker(_ => {
-    fill_troughs_and_queue_one(1_400)
-    reports = ["correct B5 14000", "withdraw B1", "discard L5 mould"]
-    accepted = simulate(() => reports.map(report => send_until_answered(report)))
-
-    scenarios.power_loss()
-    _ = start_worker()
-    for index in 1..=2 {
-      exit_code = run_command("send f {reports[index]}").exit_code
-      expect exit_code == 3 or (exit_code == 0 and not accepted[index])
-    }
-
-    expect record_of("L1").outcome == :cancelled
-    record = record_of("L5")
-    changes = record.corrections.map(change => (change.old_grams, change.new_grams))
-    expect changes == [(some(1_400), some(14_000))] or (changes.is_empty() and not accepted[0])
-    grams = if changes.is_empty() { "1,400" } else { "14,000" }
-    status = status_lines().last_items(5).map(line => line.words().list().join(" "))
-    expect status[0] == "P1 0 0 0 0 0 0" and status[4] == "P5 {grams} 0 0 0 {grams} 0"
-  })
-}
-
-test "stations that mend and throw out the same leaf at once change it just once" with scenarios {
-  with_worker(process => {
-    fill_troughs_and_queue_one(1_400)
-    input = "correct B3 14000\nreject B5\nwithdraw B1\ndiscard L2 mould\n"
-    answers = tasks.map_index(4, _ => run_command("send f", input: input).stdout).join("")
-    expect answers.count("ok\n") == 7 and answers.count("refused: ") == 9
-    for news in ["B3 is corrected", "B5 is rejected", "L1 is cancelled", "L2 is discarded"] {
-      expect process.stdout().count(news) == 1
-    }
-  })
-}
-
-test "a correction that's made in the queue outlasts a restart, and isn't announced again"
-    with scenarios {
-  with_worker(process => {
-    fill_troughs_and_queue_one(1_400)
-    tell("correct B5 14000")
-    process.signal(:kill)
-    second = start_worker()
-    tell("withdraw B1")
-    expect news_from(second).last_items(3)
-      == ["B1 is withdrawn", "L1 is cancelled", "LOAD B5 into T1 for L5, of plot P5"]
-    expect not second.stdout().contains("corrected")
-
-    tell("withdraw B5")
-    record = json.parse(record_text_of("L5"))
-    expect record.at("outcome").text() == "cancelled"
-    changes = record.at("corrections").list(f: change => {
-      "{change.at("ticket").text()} {change.at("old_grams").int()} {change.at("new_grams").int()}"
-    })
-
-    expect changes == ["B5 1400 14000", "B5 14000 0"]
-  })
-}
-
-test "relabellings outlast a restart, move the grams in the status, and reach the record"
-    with scenarios {
-  with_worker(process => {
-    for plot in 1..=5 { tell("basket B{plot} P{plot} {plot}00") }
-    tell("relabel B5 P6")
-    tell("relabel B1 P2")
-    process.signal(:kill)
-    second = start_worker()
-    expect not second.stdout().contains("relabelled")
-    expect status_lines().last_items(6) == [
-      "P1             0       0        0         0          0         0",
-      "P2           300       0      300         0          0         0",
-      "P3           300       0      300         0          0         0",
-      "P4           400       0      400         0          0         0",
-      "P5             0       0        0         0          0         0",
-      "P6           500     500        0         0          0         0",
-    ]
-
-    for report in ["withdraw B1", "correct B5 550", "relabel B5 P7", "discard L5 mould"] {
-      tell(report)
-    }
-
-    record = json.parse(record_text_of("L5"))
-    expect record.at("plot").text() == "P7"
-      and record.at("baskets").item(0).at("plot").text() == "P7"
-    at = json.encode(record_of("L5").baskets[0].arrived)
-    expect json.encode(record.at("corrections").tree()).replace(at, "AT")
-      == [
-        `[{"ticket":"B5","at":AT,"old_plot":"P5","new_plot":"P6"}`,
-        `{"ticket":"B5","at":AT,"old_grams":500,"new_grams":550}`,
-        `{"ticket":"B5","at":AT,"old_plot":"P6","new_plot":"P7"}]`,
-      ].join(",")
-  })
-}
-
-test "whatever fails, a relabelling is kept, and moves its grams just once" with scenarios {
-  with_worker(_ => {
-    tell("basket B1 P7 1400")
-    is_accepted = simulate(() => send_until_answered("relabel B1 P1"))
-
-    scenarios.power_loss()
-    _ = start_worker()
-    if not is_accepted { tell("relabel B1 P1") }
-    tell("discard L1 mould")
-    expect record_of("L1").plot == "P1" and record_of("L1").corrections.size == 1
-    expect status_lines().last_items(2) == [
-      "P1         1,400       0        0         0      1,400         0",
-      "P7             0       0        0         0          0         0",
-    ]
-  })
-}
-
-test "stations that relabel one basket at once each find it as the last left it" with scenarios {
-  with_worker(process => {
-    tell("basket B1 P7 1400")
-    answers = tasks.map_index(6, index => run_command("send f relabel B1 P{index % 3}").stdout)
-    expect answers.all(answer => answer == "ok\n")
-    tell("discard L1 mould")
-
-    record = record_of("L1")
-    var plot = "P7"
-    for change in record.corrections {
-      expect change.old_plot == plot and change.new_plot != plot
-      plot = change.new_plot else panic("it's a relabelling")
-    }
-
-    expect record.plot == plot and record.corrections.size >= 3
-    expect process.stdout().count("B1 is relabelled") == record.corrections.size
   })
 }
