@@ -1,12 +1,8 @@
 // These tests run the real main on a simulated machine.
-import file_details
-import io
 import json
-import net
-import tasks
 import server/scenarios {
-  CommandResult, HostProcess, becomes_true, read_file, read_file_bytes, remove_file, run_command,
-  start_command, write_file,
+  CommandResult, HostProcess, becomes_true, read_file, read_file_bytes, run_command, start_command,
+  write_file,
 }
 import ./layout { Names, Recipe }
 import ./records { Record }
@@ -139,7 +135,7 @@ pub fn roll_first_lot(process: HostProcess) {
 
 // Leaves a new L1 at the start of its rest, having kept its timing so far. The clock is changed
 // just before the roller reports.
-fn rest_first_lot(process: HostProcess, clock_change: Duration = 0s) {
+pub fn rest_first_lot(process: HostProcess, clock_change: Duration = 0s) {
   roll_first_lot(process)
   scenarios.wait(2m)
   scenarios.move_clock(clock_change)
@@ -147,7 +143,7 @@ fn rest_first_lot(process: HostProcess, clock_change: Duration = 0s) {
 }
 
 // Takes L1 on from its rest, dries it for its recipe's time, and returns its record.
-fn finish_first_lot(process: HostProcess) -> Record {
+pub fn finish_first_lot(process: HostProcess) -> Record {
   wait_to_hear(process, "DRY L1")
   scenarios.wait(2m)
   tell("dried L1 2300")
@@ -233,259 +229,6 @@ test "a worker that's restarted repeats the orders that stand" with scenarios {
     process.signal(:term)
     expect process.wait_for_exit(1s) == 143
     expect start_worker().stdout().contains("ROLL L1")
-  })
-}
-
-test "stations that send at once are all answered, and each basket is taken once" with scenarios {
-  with_worker(process => {
-    _silent = start_command("send f")
-    baskets = List.filled_by(12, index => "basket B{index} P{index % 3} 1000\n").join("")
-    answers = tasks.map_index(4, _ => run_command("send f", input: baskets).stdout).join("")
-    expect answers.count("ok\n") == 12 and answers.count("is already here\n") == 36
-    for index in 0..12 { expect process.stdout().count("LOAD B{index} into") == 1 }
-  })
-}
-
-test "a refused report has its own exit code, and doesn't stop the ones after it" with scenarios {
-  with_worker(_ => {
-    expect run_command("send f", input: "weight T1 5\n\nbasket B1 P1 5\n")
-      == CommandResult { exit_code: 3, stdout: "refused: T1 is empty\nok\n" }
-  })
-}
-
-test "a station that dies halfway through a weight has sent no basket" with scenarios {
-  with_worker(process => {
-    expect run_command("send f", input: "basket B1 P1 14").exit_code == 3
-    expect process.stdout() == ""
-    tell("basket B1 P1 14000")
-  })
-}
-
-test "wherever a station's input is cut off, just its whole lines are taken" with scenarios {
-  input = "\u{feff}basket B1 P1 120\r\n\nbasket B2 P1 340\n".bytes
-  sent = input[..each(3..=input.size)]
-  with_worker(_ => {
-    answers = run_command("send f", input: sent).stdout
-    whole = [("120\r\n", 120), ("340\n", 340)].filter(((ending, _)) => sent.contains(ending))
-    expect answers.count("ok\n") == whole.size
-
-    status = status_lines()
-    received = status.first_where(line => line.starts_with("P1"))?.words().get(1) else "0"
-    expect received == "{whole.sum(((_, grams)) => grams)}"
-  })
-}
-
-test "a station that hangs up without reading has all ten of its baskets taken" with scenarios {
-  with_worker(process => {
-    scenarios.main_host().run_function(() => {
-      station = net.connect_at("f/socket")
-      station.add(List.filled_by(10, index => "basket B{index} P1 1000\n").join(""))
-    })
-
-    scenarios.wait(1s)
-    expect news_from(process)
-      == List.filled_by(10, index => "LOAD B{index} into T1 for L1, of plot P1")
-  })
-}
-
-test "an endless line ends only its own station" with scenarios {
-  with_worker(_ => {
-    expect run_command("send f", input: "x".repeat(5_000) + "\n").exit_code == 1
-    tell("basket B1 P1 5")
-  })
-}
-
-test "a second worker doesn't start" with scenarios {
-  with_worker(_ => {
-    expect run_command("run f") == failure("another worker is using f")
-    tell("basket B1 P1 5")
-  })
-}
-
-test "a worker whose folder is moved aside doesn't save over the next one's basket" with scenarios {
-  with_worker(_ => {
-    tell("basket A1 P1 5000")
-    scenarios.main_host().run_function(() => io.rename("f", "old"))
-    write_layout(quick_layout())
-    second = start_command("run f")
-    scenarios.wait(1s)
-    tell("basket B1 P7 14000")
-    second.signal(:term)
-    scenarios.wait(2m)
-    expect status_lines().last()
-      == "P7        14,000       0   14,000         0          0         0"
-  })
-}
-
-// Everything in a folder, with each file's bytes. A save that's under way has a hidden file there.
-fn contents_of(top: Path) -> List<(Text, List<u8>?)> {
-  scenarios.main_host().run_function(() => {
-    io.walk(top, _ => true).map(entry => {
-      (entry.name, read_file_bytes("{top.display()}/{entry.name}"))
-    })
-  })
-}
-
-test "whenever its folder is moved or removed, a worker leaves what takes its place alone"
-    with scenarios {
-  is_removed = each(false, true)
-  is_copy = each(false, true)
-
-  // Each sync takes a second. So this is before the report, or at any step of saving and filing it.
-  head_start: Duration? = each(none, some(each(0..6) * 1s + 500ms))
-  with_worker(first => {
-    tell("basket A1 P1 5000")
-    scenarios.set_disk_fault(:slow(1s), optional: true)
-    var sender: HostProcess? = none
-    if head_start is some(length) {
-      sender = start_command("send f discard L1 mould")
-      scenarios.wait(length)
-    }
-
-    files = contents_of("f").filter(((name, _)) => is_copy or name == "layout.json")
-    scenarios.main_host().run_function(() => {
-      io.rename("f", "old", durable: false)
-      if is_removed {
-        scenarios.set_disk_fault(:ok)
-        io.remove_tree("old", durable: false)
-      }
-    })
-
-    for (name, contents) in files {
-      if contents is some(bytes) { write_file("f/{name}", bytes) }
-    }
-
-    replacement = contents_of("f")
-    answer = (sender else start_command("send old discard L1 mould")).wait_for_exit(40s)
-    scenarios.wait(2m)
-    expect contents_of("f") == replacement
-    expect first.exit_code() == 1
-      and first.stderr().lines().last()
-        == "tealots: the folder f has been moved, removed or replaced"
-
-    // Whatever it did accept is in its own folder.
-    if answer == 0 and not is_removed {
-      expect read_file("old/records/L1.json") is not none
-      expect run_command("status old").stdout.lines().last()
-        == "P1         5,000       0        0         0      5,000         0"
-    }
-  })
-}
-
-test "a worker follows the links inside its folder" with scenarios {
-  with_worker(first => {
-    tell("basket B1 P1 5000")
-    first.signal(:kill)
-    scenarios.main_host().run_function(() => {
-      io.make_folders("f/season/records")
-      for name in ["layout.json", "state"] { io.rename("f/{name}", "f/season/{name}") }
-      top = io.Folder.open_to_edit("f")
-      for name in ["layout.json", "state", "records"] {
-        file_details.make_symlink_below(top, name, "season/{name}")
-      }
-    })
-
-    before = read_file_bytes("f/season/state")
-    _ = start_worker()
-    tell("discard L1 mould")
-    expect read_file("f/season/records/L1.json") is not none
-    expect read_file_bytes("f/season/state") != before
-  })
-}
-
-test "a worker that can't save stops, without accepting the report or giving an order"
-    with scenarios {
-  with_worker(process => {
-    scenarios.set_disk_fault(:full)
-    answer = run_command("send f basket B1 P1 5")
-    expect answer.exit_code == 1 and answer.stdout == ""
-    expect process.wait_for_exit(1s) == 1 and process.stdout() == ""
-  })
-}
-
-test "a worker doesn't start afresh over damaged or missing state" with scenarios {
-  with_worker(process => {
-    process.signal(:kill)
-    write_file("f/state", "nonsense")
-    expect run_command("run f") == failure("the saved state is damaged")
-    remove_file("f/state")
-    write_file("f/records/L1.json", "")
-    expect run_command("run f") == failure("there are records, but no saved state")
-  })
-}
-
-test "a worker doesn't start from a state in which one bit has changed" with scenarios {
-  with_worker(process => {
-    tell("basket TICKET-1 P1 10000")
-    process.signal(:kill)
-    write_file("f/state", saved_state().replace("TICKET-1", "TICKET-3"))
-    second = start_command("run f")
-    expect second.wait_for_exit(5s) == 1
-    expect second.stderr() == "tealots: the saved state is damaged\n"
-  })
-}
-
-test "a state is turned away whichever of its bytes is changed, and wherever it's cut"
-    with scenarios {
-  with_worker(process => {
-    roll_first_lot(process)
-    process.signal(:kill)
-    good = saved_state()
-    for at, byte in good {
-      for rest in [concat([[byte ^ 1], good[at + 1..]]), List<u8>()] {
-        write_file("f/state", concat([good[..at], rest]))
-        expect run_command("status f") == failure("the saved state is damaged")
-      }
-    }
-
-    write_file("f/state", good)
-    expect run_command("status f").exit_code == 0
-  })
-}
-
-test "a worker doesn't start from a backup that's older than a record" with scenarios {
-  with_worker(process => {
-    backup = saved_state()
-    rest_first_lot(process)
-    _ = finish_first_lot(process)
-    process.signal(:kill)
-    write_file("f/state", backup)
-    second = start_command("run f")
-    expect second.wait_for_exit(5s) == 1
-    expect second.stderr() == "tealots: the saved state is older than the record of L1\n"
-  })
-}
-
-test "a worker starts from any backup, unless a record has been filed since" with scenarios {
-  reports = [
-    "basket B1 P1 10000",
-    "basket B2 P2 10000",
-    "ready L2",
-    "rolled L2",
-    "dried L2 2300",
-    "ready L1",
-    "rolled L1",
-    "dried L1 2400",
-  ]
-
-  stopped_after = each(4, 5, 8)
-  backed_up_after = each(0..=stopped_after)
-  with_worker(process => {
-    var backup = saved_state(), has_filed_since = false
-    for index, report in reports[..stopped_after] {
-      scenarios.wait(4m)
-      tell(report)
-      if index < backed_up_after {
-        backup = saved_state()
-      } else if report.starts_with("dried") {
-        has_filed_since = true
-      }
-    }
-
-    process.signal(:kill)
-    write_file("f/state", backup)
-    write_file("f/records/L9.json.txt", "Somebody's notes aren't a record.")
-    expect start_command("run f").wait_for_exit(5s) == if has_filed_since { 1 } else { none }
   })
 }
 
@@ -636,29 +379,5 @@ test "the status can be read whether or not the worker is running" with scenario
     process.signal(:kill)
     expect run_command("status f") == running
     expect run_command("status g") == failure("no worker has run in that folder")
-  })
-}
-
-test "whatever fails, an accepted report is kept, and a finished lot has its record"
-    with scenarios {
-  with_worker(process => {
-    rest_first_lot(process)
-    wait_to_hear(process, "DRY L1")
-    reports = ["basket B2 P2 700", "dried L1 2300"]
-    accepted = simulate(() => reports.map(report => send_until_answered(report)))
-
-    scenarios.power_loss()
-    _ = start_worker()
-    for index, report in reports {
-      // If it was kept, it's refused now as a repeat.
-      exit_code = run_command("send f {report}").exit_code
-      expect exit_code == 3 or (exit_code == 0 and not accepted[index])
-    }
-
-    expect record_of("L1").weights.made_grams == 2_300
-    expect status_lines().last_items(2) == [
-      "P1        10,000       0        0    10,000          0     2,300",
-      "P2           700       0      700         0          0         0",
-    ]
   })
 }
