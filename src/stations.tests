@@ -217,7 +217,7 @@ test "a station that never reads has all its lines taken, however long it stays"
   })
 }
 
-test "one that the worker has given up answering can still report" with scenarios {
+test "a station that the worker has given up answering can still report" with scenarios {
   with_socket(worker => {
     var caller = Caller()
     caller.send("long\n")
@@ -228,7 +228,7 @@ test "one that the worker has given up answering can still report" with scenario
   })
 }
 
-test "one that's dropped for not reading has no more of its lines taken" with scenarios {
+test "a station that's dropped for not reading has no more of its lines taken" with scenarios {
   with_socket(worker => {
     var deaf = Caller()
     deaf.send("long\nsecond\n")
