@@ -33,7 +33,14 @@ pub fn brief_layout(
   Layout { troughs, trough_grams: 60_000, rollers, dryers, recipe }
 }
 
-fn dated(lines: Str) -> Text { lines.lines().map(line => "2027-01-08 {line}\n").join("") }
+// Puts the date before each line that has a time.
+fn dated(lines: Str) -> Text {
+  lines.lines()
+    .map(line => {
+      if line.is_blank() or line.starts_with("#") { "{line}\n" } else { "2027-01-08 {line}\n" }
+    })
+    .join("")
+}
 
 pub fn expect_replay(log: Str, output: Str, layout: Layout = brief_layout()) {
   with_tool(() => {
@@ -169,10 +176,22 @@ test "a replay stops at a line with no time, or one that goes back" with scenari
   })
 }
 
+test "a replay that stops has printed all that came before" with scenarios {
+  with_tool(() => {
+    write_file("day.log", dated("06:00 basket B1 P1 900\n05:59 basket B2 P1 800"))
+    expect run_command("replay layout.json day.log") == CommandResult {
+      ..failure("line 2: it's earlier than the line before"),
+      stdout: dated("06:00  LOAD B1 into T1 for L1, of plot P1"),
+    }
+  })
+}
+
 test "a bad layout is reported" with scenarios {
   with_tool(() => {
     write_file("layout.json", json.encode(brief_layout(dryers: ["D1", "D1"])))
     expect run_command("replay layout.json day.log") == failure(`"layout.json": D1 is named twice`)
+    write_file("layout.json", json.encode(brief_layout(rollers: ["R1"], dryers: ["R1"])))
+    expect run_command("replay layout.json day.log") == failure(`"layout.json": R1 is named twice`)
   })
 }
 

@@ -120,3 +120,34 @@ test "lifting a delay that a stuck dryer doesn't have does nothing" with scenari
 
   expect_replay(log, output)
 }
+
+test "rolled leaf follows the dryer that's free first, and isn't moved back for nothing"
+    with scenarios {
+  layout = brief_layout(dryers: ["D1", "D2"])
+  log = """
+    06:00 basket B1 P1 10000
+    06:29 weight T1 5500
+    06:30 weight T1 5500
+    06:40 delay D1 6000
+    06:45 delay D2 5000
+    06:50 delay D2 0
+    06:55 delay D1 0
+    07:00 rolled L1
+    09:25 dried L1 2200
+    """
+
+  output = """
+    06:00  LOAD B1 into T1 for L1, of plot P1
+    06:10  L1 is withering in T1
+    06:10  L1 is booked: R1 at Fri 06:50, then D1 at Fri 09:20
+    06:30  ROLL L1 from T1 on R1 at Fri 06:30, for D1 at Fri 09:00
+    06:40  L1 is rebooked: D2 at Fri 09:00
+    06:45  L1 is rebooked: D2 at 2027-01-11 18:05
+    06:50  L1 is rebooked: D2 at Fri 09:00
+    07:00  L1 is resting from Fri 07:00
+    09:00  DRY L1 in D2 at Fri 09:00
+    09:25  L1 is finished: 10,000 g of leaf made 2,200 g
+    """
+
+  expect_replay(log, output, layout)
+}

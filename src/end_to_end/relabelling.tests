@@ -264,3 +264,35 @@ test "stations that relabel one basket at once each find it as the last left it"
     expect process.stdout().count("B1 is relabelled") == record.corrections.size
   })
 }
+
+test "a basket that's relabelled into a lot shares it until it's withdrawn" with scenarios {
+  log = """
+    06:00 basket B1 P1 30000
+    06:01 basket B2 P7 14000
+    06:07 relabel B2 P1
+    06:08 relabel B2 P7
+    06:08 correct B2 30001
+    06:09 correct B2 30000
+    06:09 correct B1 30001
+    06:09 withdraw B2
+    06:09 relabel B1 P7
+    """
+
+  output = """
+    06:00  LOAD B1 into T1 for L1, of plot P1
+    06:01  B2 of plot P7 waits for a trough
+    06:07  B2 is relabelled from plot P7 to plot P1
+    06:07  LOAD B2 into T1 for L1, of plot P1
+    06:07  L1 is marked: queued for over 5m
+    06:08  line 4 is refused: basket B2 shares L1 with other baskets of plot P1, and a lot can't mix plots
+    06:08  B2 is corrected from 14,000 g to 30,001 g
+    06:08  L1 is marked: overloaded
+    06:09  B2 is corrected from 30,001 g to 30,000 g
+    06:09  B1 is corrected from 30,000 g to 30,001 g
+    06:09  L1 is marked: overloaded
+    06:09  B2 is withdrawn
+    06:09  B1 is relabelled from plot P1 to plot P7
+    """
+
+  expect_replay(log, output, short_queue_layout)
+}

@@ -52,3 +52,28 @@ test "a refused reading doesn't put off a silence, and each silence is announced
 
   expect_replay(log, output, layout)
 }
+
+test "a lot that stops losing weight loses its booking, and gets one when it loses more"
+    with scenarios {
+  layout = brief_layout(recipe: Recipe { ..brief_recipe, wither_max_minutes: 240 })
+  log = """
+    06:00 basket B1 P1 10000
+    06:20 weight T1 9000
+    06:50 weight T1 9000
+    07:20 weight T1 6000
+    07:21 ready L1
+    """
+
+  output = """
+    06:00  LOAD B1 into T1 for L1, of plot P1
+    06:10  L1 is withering in T1
+    06:10  L1 is booked: R1 at Fri 08:20, then D1 at Fri 10:50
+    06:50  L1 has lost its booking, since it isn't losing weight
+    07:20  L1 is booked: R1 at Fri 07:45, then D1 at Fri 10:15
+    07:21  ROLL L1 from T1 on R1 at Fri 07:21, for D1 at Fri 09:51
+    07:21  L1 is marked: called ready by hand
+    07:21  L1 is marked: withered to 6,000 g, not 5,500 g
+    """
+
+  expect_replay(log, output, layout)
+}
