@@ -110,3 +110,13 @@ test "whatever the clock does, a lot is marked unless its rest was really kept" 
     if change == 0m and later_change == 0m { expect record.missed_timing == (real_minutes > 4) }
   })
 }
+
+test "a finish that's repeated after a restart isn't dated by a clock that was set back"
+    with scenarios {
+  with_worker(process => {
+    rest_first_lot(process, clock_change: -1h)
+    _ = finish_first_lot(process)
+    process.signal(:kill)
+    expect start_worker().stdout().lines().last() == process.stdout().lines().last()
+  })
+}

@@ -151,3 +151,53 @@ test "rolled leaf follows the dryer that's free first, and isn't moved back for 
 
   expect_replay(log, output, layout)
 }
+
+test "an older lot's order into a late dryer is printed before the finish that freed it"
+    with scenarios {
+  recipe = Recipe { ..brief_recipe, wither_max_minutes: 100 }
+  layout = brief_layout(troughs: ["T1", "T2", "T3"], recipe: recipe)
+  log = """
+    06:00 basket B1 P1 10000
+    06:00 basket B2 P2 10000
+    06:00 basket B3 P3 10000
+    06:30 ready L2
+    07:00 rolled L2
+    07:00 ready L1
+    07:30 rolled L1
+    07:30 ready L3
+    08:00 rolled L3
+    09:40 dried L2 2200
+    """
+
+  output = """
+    06:00  LOAD B1 into T1 for L1, of plot P1
+    06:00  LOAD B2 into T2 for L2, of plot P2
+    06:00  LOAD B3 into T3 for L3, of plot P3
+    06:10  L1 is withering in T1
+    06:10  L1 is booked: R1 at Fri 07:10, then D1 at Fri 09:40
+    06:10  L2 is withering in T2
+    06:10  L2 is booked: R1 at Fri 07:40, then D1 at Fri 10:10
+    06:10  L3 is withering in T3
+    06:10  L3 is booked: R1 at Fri 08:10, then D1 at Fri 10:40
+    06:30  ROLL L2 from T2 on R1 at Fri 06:30, for D1 at Fri 09:00
+    06:30  L2 is marked: called ready by hand
+    06:30  L3 is rebooked: R1 at Fri 07:40, then D1 at Fri 10:10
+    07:00  L2 is resting from Fri 07:00
+    07:00  ROLL L1 from T1 on R1 at Fri 07:00, for D1 at Fri 09:30
+    07:00  L1 is marked: called ready by hand
+    07:30  L1 is resting from Fri 07:30
+    07:30  ROLL L3 from T3 on R1 at Fri 07:30, for D1 at Fri 10:00
+    07:30  L3 is marked: called ready by hand
+    08:00  L3 is resting from Fri 08:00
+    09:00  DRY L2 in D1 at Fri 09:00
+    09:26  D1 is overdue, and has to report its lot or a delay
+    09:34  L1 is rebooked: D1 at Fri 09:35
+    09:36  L2 is marked: drying for over 35m
+    09:39  L1 is rebooked: D1 at Fri 09:40
+    09:39  L3 is rebooked: D1 at Fri 10:05
+    09:40  DRY L1 in D1 at Fri 09:40
+    09:40  L2 is finished: 10,000 g of leaf made 2,200 g
+    """
+
+  expect_replay(log, output, layout)
+}
