@@ -4,7 +4,7 @@
 import ./bookings { Booking }
 import ./deviations
 import ./factory { Factory }
-import ./lots { CutOff, Lot, Stage }
+import ./lots { Ended, Lot, Stage }
 import ./units { show_day_time, show_grams, show_minutes }
 import ./withering { silence_minutes }
 
@@ -30,10 +30,7 @@ pub fn Announcer.news(edit self, factory: Factory) -> List<Text> {
   var lines = List<Text>()
 
   // These go first, since the rest follows from them.
-  for ended in factory.cut_off {
-    lines.push(describe_end(ended))
-    _ = @lots.swap_remove(ended.lot.number)
-  }
+  lines.append(factory.ended.filter_map(ended => describe_cut_off(ended)))
 
   for machine in factory.layout.rollers + factory.layout.dryers {
     if not factory.is_overdue(machine) {
@@ -43,10 +40,11 @@ pub fn Announcer.news(edit self, factory: Factory) -> List<Text> {
     }
   }
 
-  for lot in factory.lots {
+  for lot in lots_in_turn(factory) {
     @lots.get_or_insert(lot.number, Told {}).catch_up(lot, factory.now, edit lines)
-    if lot.stage is :finished { _ = @lots.swap_remove(lot.number) }
   }
+
+  for ended in factory.ended { _ = @lots.swap_remove(ended.lot.number) }
 
   for basket in factory.queue {
     if not @queued_tickets.has(basket.ticket) {
@@ -56,6 +54,20 @@ pub fn Announcer.news(edit self, factory: Factory) -> List<Text> {
 
   @queued_tickets = Set.of(factory.queue.map(basket => Text(basket.ticket)))
   lines
+}
+
+// Lots are told of in the order that they were opened. Finishing is a lot's last stage, so one that
+// has just done that still has its turn.
+fn lots_in_turn(factory: Factory) -> List<read Lot> {
+  var in_turn = List<read Lot>()
+  for lot in factory.lots { in_turn.push(lot) }
+  for ended in factory.ended {
+    if ended.ending is :finished {
+      in_turn.insert(in_turn.partition_point(lot => lot.number < ended.lot.number), ended.lot)
+    }
+  }
+
+  in_turn
 }
 
 fn Told.catch_up(edit self, lot: Lot, now: Moment, edit lines: List<Text>) {
@@ -123,9 +135,10 @@ fn describe_silence(lot: Lot) -> Text {
     + "check {lot.trough}'s scale, or call it ready"
 }
 
-fn describe_end(ended: CutOff) -> Text {
+fn describe_cut_off(ended: Ended) -> Text? {
   lot = ended.lot
-  match ended.cause {
+  match ended.ending {
+    :finished => none
     :discarded(reason) => {
       "{lot.label()} is discarded for {reason}: {show_grams(lot.fresh_grams)} of leaf"
     }

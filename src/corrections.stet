@@ -41,7 +41,8 @@ pub fn Factory.correct(edit self, ticket: Name, grams: Grams) -> Grams {
   // Just that basket changes, and the change is listed where the basket is.
   claim if succeeds and old @locate(ticket) is some(found) {
     spec was = (old self).basket_at(found)
-    result == was.grams and @has_entered(old self, was.plot, grams - was.grams, 0)
+    result == was.grams
+      and @has_entered(old self, was.plot, Account { received: grams - was.grams })
   }
 
   claim if succeeds and result != grams and old @locate(ticket) is some(:queued(position)) {
@@ -161,11 +162,11 @@ pub fn Factory.withdraw(edit self, ticket: Name) {
   claim if fails { identical(self, old self) }
   claim if succeeds and old @locate(ticket) is some(found) {
     spec was = (old self).basket_at(found)
-    @has_entered(old self, was.plot, -was.grams, 0)
+    @has_entered(old self, was.plot, Account { received: -was.grams })
   }
 
   claim if old @locate(ticket) is some(:queued(position)) {
-    @has_dequeued(old self, position) and @lots == old @lots and @cut_off == old @cut_off
+    @has_dequeued(old self, position) and @lots == old @lots and @ended == old @ended
   }
 
   // The change is listed in its lot, even if that's the end of the lot.
@@ -176,16 +177,10 @@ pub fn Factory.withdraw(edit self, ticket: Name) {
       and if was.baskets.size > 1 {
         @keeps_other_lots(old @lots, index)
           and @lots[index].is_reweighed(was, position, 0, @layout.trough_grams, @now)
-          and @cut_off == old @cut_off
+          and @ended == old @ended
       } else {
-        @has_cut_off(old self, index, :cancelled)
-          and @cut_off[@cut_off.size - 1].lot.is_reweighed(
-            was,
-            position,
-            0,
-            @layout.trough_grams,
-            @now,
-          )
+        @has_ended(old self, index, :cancelled)
+          and @ended[@ended.size - 1].lot.is_reweighed(was, position, 0, @layout.trough_grams, @now)
       }
   }
 
@@ -204,7 +199,7 @@ pub fn Factory.withdraw(edit self, ticket: Name) {
 
       @lots[index].withdraw(position, @layout.trough_grams, @now)
       if is_only {
-        @cut_off.push(CutOff { lot: @lots.remove(index), at: @now, cause: :cancelled })
+        @ended.push(Ended.cut_off(@lots.remove(index), @now, :cancelled))
       }
     }
   }

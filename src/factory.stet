@@ -1,15 +1,15 @@
 // All that's in the factory, and the only ways in which that can change.
-part machines, corrections, discards
+part machines, corrections, endings, old_states
 
 import bytes { Bytes }
 import ./bookings { Booking, Slot }
 import ./layout { Layout }
-import ./lots { Basket, Correction, CutOff, Lot, Stage }
+import ./lots { Basket, Correction, Ended, Ending, Lot, Stage }
 import ./units { Grams, Minutes, Name, minutes, show_grams }
 import ./withering
 
-// The grams of fresh leaf that a plot has sent, how many of them are in finished lots that have
-// left, the grams of tea that those lots made, and the grams of leaf that were thrown out.
+// The grams of fresh leaf that a plot has sent, how many of them were in lots that have finished,
+// the grams of tea that those lots made, and the grams of leaf that were thrown out.
 pub data Account { received: Int = 0, finished: Int = 0, made: Int = 0, discarded: Int = 0 }
 
 // Why a report wasn't accepted. It's sent back to whoever made it.
@@ -29,8 +29,9 @@ pub type Factory {
   pub readonly clock_lead: Duration = 0s,
   // Its time just before the clock last jumped, unless it has been at rest since.
   pub readonly jumped_at: Moment? = none,
-  // The lots that have ended early, until their records are filed. Their grams are accounted for.
-  pub readonly cut_off: List<CutOff> = [],
+  // The lots that have ended, however that was, until their records are filed. Their grams are
+  // already in their plots' accounts.
+  pub readonly ended: List<Ended> = [],
   // The changes to each queued basket, by its ticket. They go with it into its lot.
   pub readonly queued_corrections: Map<Text, List<Correction>> = Map(),
 }
@@ -50,37 +51,24 @@ pub type Factory {
     every plot, account in old @accounts { @accounts.get(plot)?.received == account.received }
   }
   // Only leaf's leaving changes what a plot has finished, made and discarded.
-  claim every method except [
-    receive,
-    correct,
-    relabel,
-    withdraw,
-    reject,
-    discard,
-    remove_finished,
-  ] { identical(@accounts, old @accounts) }
+  claim every method except [receive, correct, relabel, withdraw, reject, discard, end_drying] {
+    identical(@accounts, old @accounts)
+  }
   // No basket is lost, doubled or altered while it's in the factory.
-  claim every method except [
-    receive,
-    correct,
-    relabel,
-    withdraw,
-    reject,
-    discard,
-    remove_finished,
-  ] {
+  claim every method except [receive, correct, relabel, withdraw, reject, discard, end_drying] {
     every basket: Basket { @copies_of(basket) == old @copies_of(basket) }
   }
   // Nor is a change to a basket.
-  claim every method except [correct, relabel, withdraw, reject, discard, remove_finished] {
+  claim every method except [correct, relabel, withdraw, reject, discard, end_drying] {
     every change: Correction { @entries_of(change) == old @entries_of(change) }
   }
-  // A lot that's cut off is never among the lots again, and waits as it was for its record.
+  // A lot that has ended is never among the lots again, and waits as it was for its record.
+  claim every lot in @lots { lot.stage is not :finished }
   // allow(slow-guard): the worker files each one as soon as it's saved.
-  claim every ended in @cut_off {
+  claim every ended in @ended {
     ended.lot.number <= @lots_opened and every lot in @lots { lot.number != ended.lot.number }
   }
-  claim every method except [withdraw, discard, remove_finished] { @cut_off == old @cut_off }
+  claim every method except [withdraw, discard, end_drying, forget_ended] { @ended == old @ended }
   // No lot number is used twice. They rise, and a new one is above all that there have ever been.
   claim every lot in @lots { lot.number <= @lots_opened }
   // allow(slow-guard): there are about as many lots as troughs and machines.
@@ -104,7 +92,7 @@ pub type Factory {
       and if lot.stage is :drying { lot.dryer is some(dryer) and @layout.dryers.has(dryer) }
   }
   // Lots stay in the factory, keep their past and their recipes, and are timed by its clock.
-  claim every method except [correct, relabel, withdraw, discard, remove_finished] {
+  claim every method except [correct, relabel, withdraw, discard, end_drying] {
     @follows_from(old @lots)
   }
   // There's no other way into or out of a machine, and so no short cut to `finished`.
@@ -115,7 +103,6 @@ pub type Factory {
     end_drying,
     withdraw,
     discard,
-    remove_finished,
   ] {
     every index, lot in @lots {
       lot.is_in_trough() or (old @lots).get(index)?.stage == lot.stage
@@ -130,7 +117,11 @@ pub type Factory {
     }
   }
 
-pub Factory is Bytes { is_saved = true }
+pub Factory is Bytes {
+  is_saved = true
+  version = 2
+  fn upgrade(take old: FactoryV1) -> Factory { from_version_1(old) }
+}
 
 // It has all of these lots, in the same order, and any others have just been opened.
 spec fn Factory.follows_from(self, earlier: [Lot]) -> Bool {
@@ -172,13 +163,17 @@ spec fn Factory.has_dequeued(self, was: Factory, position: Size) -> Bool {
 }
 
 // The accounts are as they were, but for these additions to one plot's.
-spec fn Factory.has_entered(self, was: Factory, plot: Str, received: Int, discarded: Int) -> Bool {
+spec fn Factory.has_entered(self, was: Factory, plot: Str, added: Account) -> Bool {
   @accounts.size == was.accounts.size and every name, before in was.accounts {
     @accounts.get(name) is some(account)
-      and account.received == before.received + (if name == plot { received } else { 0 })
-      and account.discarded == before.discarded + (if name == plot { discarded } else { 0 })
-      and account.finished == before.finished
-      and account.made == before.made
+      and if name == plot {
+        account.received == before.received + added.received
+          and account.finished == before.finished + added.finished
+          and account.made == before.made + added.made
+          and account.discarded == before.discarded + added.discarded
+      } else {
+        account == before
+      }
   }
 }
 
@@ -222,9 +217,13 @@ pub fn Factory.refit(edit self, layout: Layout) {
   @layout = layout
 }
 
-// Whether there's nothing that time could change.
+// Whether there's nothing that time could change. A finish that a restart has yet to repeat counts,
+// so that it isn't dated by a clock that was set back.
 pub fn Factory.is_at_rest(self) -> Bool {
-  @lots.is_empty() and @queue.is_empty() and @delays.all((_, free_at) => free_at <= @now)
+  @lots.is_empty()
+    and @queue.is_empty()
+    and @delays.all((_, free_at) => free_at <= @now)
+    and not @ended.any(ended => ended.ending is :finished)
 }
 
 // Moves the clock on, and ends the filling and the withering that have had their time.
@@ -253,21 +252,13 @@ pub fn Factory.advance(edit self, now: Moment) {
 
 pub fn Factory.note_clock_lead(edit self, lead: Duration) { @clock_lead = lead }
 
-// Marks every lot that's being timed. A basket in the queue passes the mark to the lot that it
-// opens.
+// Marks every lot. A basket in the queue passes the mark to the lot that it opens.
 pub fn Factory.note_clock_jump(edit self) {
   claim @jumped_at == @now
-  claim every lot in @lots { lot.stage is :finished or lot.has_doubtful_times }
+  claim every lot in @lots { lot.has_doubtful_times }
 
   @jumped_at = @now
-  for index in 0..@lots.size {
-    if @lots[index].stage is not :finished { @lots[index].doubt_times() }
-  }
-}
-
-fn Factory.has_ticket(self, ticket: Str) -> Bool {
-  @queue.any(basket => basket.ticket == ticket)
-    or @lots.any(lot => lot.baskets.any(basket => basket.ticket == ticket))
+  for index in 0..@lots.size { @lots[index].doubt_times() }
 }
 
 // A basket is never split, so one trough has to hold it.
@@ -280,18 +271,16 @@ fn Factory.check_load(self, grams: Grams) {
 // A basket's position in the queue, or else its lot's position and its own in that lot.
 type Whereabouts = queued(position: Size) | loaded(index: Size, position: Size)
 
-// A finished lot's record is final, so its baskets are gone.
+// A lot's baskets leave with it, so one that has ended isn't searched.
 fn Factory.locate(self, ticket: Name) -> Whereabouts? {
   claim match result {
     some(:queued(position)) => @queue.get(position)?.ticket == ticket
     some(:loaded(index, position)) => {
-      @lots.get(index) is some(lot)
-        and lot.stage is not :finished
-        and lot.baskets.get(position)?.ticket == ticket
+      @lots.get(index) is some(lot) and lot.baskets.get(position)?.ticket == ticket
     }
     none => {
       (every basket in @queue { basket.ticket != ticket }) and every lot in @lots {
-        lot.stage is :finished or every basket in lot.baskets { basket.ticket != ticket }
+        every basket in lot.baskets { basket.ticket != ticket }
       }
     }
   }
@@ -301,7 +290,6 @@ fn Factory.locate(self, ticket: Name) -> Whereabouts? {
   }
 
   for index, lot in @lots {
-    if lot.stage is :finished { continue }
     if lot.baskets.find_where(basket => basket.ticket == ticket) is some(position) {
       return :loaded(index, position)
     }
@@ -316,7 +304,7 @@ fn Factory.find_basket(self, ticket: Name) -> Whereabouts {
 }
 
 pub fn Factory.receive(edit self, ticket: Name, plot: Name, grams: Grams) {
-  claim fails == old (@has_ticket(ticket) or grams > @layout.trough_grams)
+  claim fails == old (@locate(ticket) is not none or grams > @layout.trough_grams)
   claim if fails { identical(self, old self) }
   claim if succeeds {
     @queue == old @queue + [Basket { ticket, plot, grams, arrived: @now }]
@@ -335,7 +323,7 @@ pub fn Factory.receive(edit self, ticket: Name, plot: Name, grams: Grams) {
       and account.discarded == was.discarded
   }
 
-  if @has_ticket(ticket) { fail Refusal { reason: "basket {ticket} is already here" } }
+  if @locate(ticket) is not none { fail Refusal { reason: "basket {ticket} is already here" } }
   @check_load(grams)
   @accounts.get_or_insert(plot, Account {}).received += grams
   @queue.push(Basket { ticket, plot, grams, arrived: @now })

@@ -116,7 +116,6 @@ test "a lot is rolled, rested and dried, and its grams go to its plot's account"
   expect factory.start_drying(0)
   expect factory.end_drying(1, 10_001) fails Refusal { .. }
   factory.end_drying(1, 2_300)
-  factory.remove_finished()
   expect factory.lots.is_empty()
   expect factory.accounts.get("P1") == Account { received: 10_000, finished: 10_000, made: 2_300 }
 }

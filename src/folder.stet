@@ -39,7 +39,7 @@ pub fn Folder.load(self) -> Factory? {
 pub fn Folder.check_records(self, factory: Factory) {
   names = io.list_names("{@top}/records") catch io.Error { reason: :missing, .. } { return }
   for number in names.filter_map(name => lot_number(name)) {
-    is_unfinished = factory.lots.any(lot => lot.number == number and lot.stage is not :finished)
+    is_unfinished = factory.lots.any(lot => lot.number == number)
     if is_unfinished or number > factory.lots_opened {
       fail error.other("the saved state is older than the record of L{number}")
     }

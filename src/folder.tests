@@ -6,14 +6,15 @@ const first_state: [u8] = embed "golden/first.state"
 
 test "a state that the first version saved can still be read" {
   saved = decode_state(first_state) else panic("it can't be read")
+  expect saved.ended.map(ended => ended.lot.stage) == [:finished]
   expect saved.lots.map(lot => lot.stage)
-    == [:finished, :drying, :resting, :rolling, :ready, :withering, :filling]
+    == [:drying, :resting, :rolling, :ready, :withering, :filling]
   expect saved.queue.map(basket => basket.ticket) == ["B8"]
 }
 
 test "the leaf in that state can be put right and thrown out" {
   var saved = decode_state(first_state) else panic("it can't be read")
-  saved.remove_finished()
+  saved.forget_ended()
   for lot in copy saved.lots {
     _ = saved.correct(lot.baskets[0].ticket, 1)
     saved.discard(lot.number, "mould")
@@ -23,7 +24,7 @@ test "the leaf in that state can be put right and thrown out" {
   expect saved.accounts.all(
     (_, account) => account.received == account.finished + account.discarded
   )
-  expect saved.cut_off.size == 6 and decode_state(encode_state(saved)) == saved
+  expect saved.ended.size == 6 and decode_state(encode_state(saved)) == saved
 }
 
 // The last version whose corrections were all of weights saved this.

@@ -25,7 +25,8 @@ pub fn Basket.relabelling(self, new_plot: Name, now: Moment) -> Correction {
   Correction { ticket: @ticket, at: now, old_plot: @plot, new_plot }
 }
 
-// A lot goes through all of these, in order. `queued` is its first basket's wait for a trough.
+// A lot goes through these in order, and skips none, but it stops short if it's discarded or
+// cancelled. `queued` is its first basket's wait for a trough.
 pub type Stage = queued | filling | withering | ready | rolling | resting | drying | finished
 
 pub type Lot {
@@ -82,10 +83,27 @@ pub type Lot {
 
 pub Lot is Bytes
 
-// A lot that didn't finish, just as it was when it ended. Its last stage is the one that was cut
-// off.
-pub data CutOff { lot: Lot, at: Moment, cause: Cause }
-pub type Cause = discarded(reason: Name) | cancelled
+pub type Ending = finished | discarded(reason: Name) | cancelled
+
+// A lot that has left the factory, just as it was then. If it didn't finish, its last stage is the
+// one that was cut off.
+pub type Ended { pub readonly lot: Lot, pub readonly at: Moment, pub readonly ending: Ending }
+  claim (@ending is :finished) == (@lot.stage is :finished)
+  claim if @ending is :finished { @lot.began.last() == @at }
+
+pub Ended is Bytes
+
+pub fn Ended.finished(take lot: Lot) -> Ended {
+  proved require lot.stage is :finished
+
+  Ended { at: lot.since(), lot, ending: :finished }
+}
+
+pub fn Ended.cut_off(take lot: Lot, at: Moment, ending: Ending) -> Ended {
+  proved require lot.stage is not :finished and ending is not :finished
+
+  Ended { lot, at, ending }
+}
 
 pub fn Lot.new(number: Int, trough: Name, recipe: Recipe, first: Basket, now: Moment) -> Lot {
   Lot {
@@ -180,7 +198,6 @@ pub spec fn Lot.follows_from(self, was: Lot, now: Moment) -> Bool {
     and (if was.has_doubtful_times { @has_doubtful_times })
     and (if Int(was.stage) >= Int(Stage.rolling) { @roller == was.roller })
     and (if Int(was.stage) >= Int(Stage.drying) { @dryer == was.dryer })
-    and if was.stage is :finished { @made_grams == was.made_grams }
 }
 
 // It's `was`, except that the basket at this position now has this weight, or has gone if that's 0.
@@ -401,7 +418,7 @@ pub fn Lot.ready_estimate(self, now: Moment) -> Moment? {
 
 // Whether it's booked into a dryer for any part of this slot.
 pub fn Lot.counts_on(self, slot: Slot) -> Bool {
-  @stage is not :finished and @booking is some(booking) and booking.dry.clashes_with(slot)
+  @booking is some(booking) and booking.dry.clashes_with(slot)
 }
 
 // A new booking can't move a lot from a machine that it has gone into, or shorten its drying.

@@ -120,7 +120,7 @@ pub fn Factory.start_rolling(edit self, index: Size) -> Bool {
           @now <= lot.since() + lot.recipe.dry_minutes * 1m
             or (@delays.get(dryer) is some(free_at) and @now <= free_at)
         })
-          and if other != index and lot.stage is not :finished and lot.booking is some(theirs) {
+          and if other != index and lot.booking is some(theirs) {
             theirs.dry.machine != dryer
               or theirs.dry.until <= booking.dry.from
               or booking.dry.until <= theirs.dry.from
@@ -179,90 +179,4 @@ pub fn Factory.start_drying(edit self, index: Size) -> Bool {
   if booking.dry.from != @now or not @is_idle(booking.dry.machine) { return false }
   @lots[index].start_drying(booking.dry.machine, @now)
   true
-}
-
-pub fn Factory.end_drying(edit self, number: Int, made_grams: Grams) {
-  // A weight that a drying lot could have made is always taken, and no other is.
-  claim succeeds == any lot in old @lots {
-    lot.number == number and lot.stage is :drying and lot.could_make(made_grams)
-  }
-
-  claim if fails { identical(self, old self) }
-  claim if succeeds {
-    @has_moved(old @lots, number, :finished) and every lot in @lots {
-      if lot.number == number { lot.made_grams == made_grams }
-    }
-  }
-
-  index = @find_lot(number, :drying)
-  fresh_grams = @lots[index].fresh_grams
-  if made_grams > fresh_grams {
-    fail Refusal { reason: "L{number} was only {show_grams(fresh_grams)} when it was fresh" }
-  }
-
-  most_tea = @lots[index].most_tea()
-  if made_grams > most_tea {
-    fail Refusal {
-      reason: "L{number} can't make over {show_grams(most_tea)} of tea: check the weight",
-    }
-  }
-
-  least_tea = @lots[index].least_tea()
-  if made_grams < least_tea {
-    fail Refusal {
-      reason: "L{number} can't make under {show_grams(least_tea)} of tea: "
-        + "check the weight, or discard it",
-    }
-  }
-
-  @lots[index].end_drying(made_grams, @now)
-}
-
-spec fn unfinished(among: [Lot]) -> [Lot] { among.filter(lot => lot.stage is not :finished) }
-
-spec fn leaf_finished(among: [Lot], plot: Str) -> Int {
-  among.sum(lot => if lot.stage is :finished and lot.plot == plot { lot.fresh_grams } else { 0 })
-}
-
-spec fn tea_made(among: [Lot], plot: Str) -> Int {
-  among.sum(lot => {
-    if lot.stage is :finished and lot.plot == plot and lot.made_grams is some(made) {
-      made
-    } else {
-      0
-    }
-  })
-}
-
-// Moves the finished lots' grams to their plots' accounts, and forgets the lots that were cut off.
-// File the records of both first.
-pub fn Factory.remove_finished(edit self) {
-  // Just the finished lots leave.
-  claim @lots == unfinished(old @lots) and @queue == old @queue
-  claim identical(@queued_corrections, old @queued_corrections)
-
-  // Each plot is credited with the leaf and the tea of its own lots that left.
-  claim @accounts.size == old @accounts.size
-  claim every plot, was in old @accounts {
-    @accounts.get(plot) is some(account)
-      and account.finished == was.finished + leaf_finished(old @lots, plot)
-      and account.made == was.made + tea_made(old @lots, plot)
-      and account.discarded == was.discarded
-  }
-
-  @cut_off.clear()
-  while @lots.find_where(lot => lot.stage is :finished) is some(index) {
-    invariant unfinished(@lots) == unfinished(old @lots)
-    invariant every plot, was in old @accounts {
-      @accounts.get(plot) is some(account)
-        and account.finished + leaf_finished(@lots, plot)
-          == was.finished + leaf_finished(old @lots, plot)
-        and account.made + tea_made(@lots, plot) == was.made + tea_made(old @lots, plot)
-    }
-
-    lot = @lots.remove(index)
-    edit account = @accounts.get(lot.plot) else panic("every lot's plot has an account")
-    account.finished += lot.fresh_grams
-    account.made += lot.made_grams else panic("a finished lot has been weighed")
-  }
 }

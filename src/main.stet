@@ -72,10 +72,7 @@ fn replay_log(plant: Layout, path: Path) {
 }
 
 fn show_status(home: Folder) {
-  var saved = home.load() else fail error.other("no worker has run in that folder")
-
-  // A lot that has just finished is still in the saved state.
-  saved.remove_finished()
+  saved = home.load() else fail error.other("no worker has run in that folder")
   io.write_stdout(board.show(saved))
 }
 

@@ -2,7 +2,7 @@
 import json { Json }
 import ./deviations { Deviation }
 import ./layout { Recipe }
-import ./lots { Basket, Correction, CutOff, Lot, Stage }
+import ./lots { Basket, Correction, Ended, Lot, Stage }
 import ./units { Grams, LotGrams, Name }
 import ./withering { Reading }
 
@@ -59,87 +59,62 @@ spec fn shows_every_change(record: Record, lot: Lot) -> Bool {
     and record.deviations.has(:overloaded) == lot.is_overloaded
 }
 
-pub fn of(lot: Lot) -> Record {
-  require lot.stage is :finished
-
-  // It shows the lot's own label, recipe, places, weights and times.
-  claim result.lot == lot.label() and result.recipe == lot.recipe
-  claim result.trough == lot.trough and lot.roller == result.roller and lot.dryer == result.dryer
-  claim result.weights.fresh_grams == lot.fresh_grams
-    and lot.made_grams == result.weights.made_grams
-  claim result.timings.size == Int(Stage.finished) and every index, timing in result.timings {
-    Int(timing.stage) == index
-      and timing.began == lot.began[index]
-      and timing.ended == lot.began[index + 1]
-      and timing.minutes == minutes_in(lot, timing.stage)
-  }
-
-  // A lot that missed its timing is always marked, and so is one that may have. No other is.
-  claim result.missed_timing == (lot.has_doubtful_times or not kept_its_timing(lot))
-  claim result.deviations.has(:clock_jumped) == lot.has_doubtful_times
-  claim deviations.names_each_miss(result.deviations, lot, lot.since())
-
-  // The record is of one plot's baskets, and all of their grams are either tea or lost.
-  claim result.baskets == lot.baskets
-    and every basket in result.baskets { basket.plot == result.plot }
-  claim result.weights.made_grams + result.weights.lost_grams
-    == result.baskets.sum(basket => basket.grams)
-
-  claim result.outcome is :finished and result.reason is none
-  claim shows_every_change(result, lot)
-
-  made_grams = lot.made_grams else panic("a finished lot has been weighed")
-  write_up(lot, lot.began, made_grams, :finished)
-}
-
-pub fn of_cut_off(ended: CutOff) -> Record {
+pub fn of(ended: Ended) -> Record {
   spec lot = ended.lot
+  spec is_finished = ended.ending is :finished
 
-  // It shows the lot's own label, recipe, places and baskets, how it ended, and no tea.
+  // It shows the lot's own label, recipe, places, baskets and changes, and how it ended.
   claim result.lot == lot.label() and result.recipe == lot.recipe
   claim result.trough == lot.trough and lot.roller == result.roller and lot.dryer == result.dryer
-  claim result.baskets == lot.baskets
-    and result.plot == lot.plot
-    and shows_every_change(result, lot)
-  claim match ended.cause {
+  claim result.baskets == lot.baskets and result.plot == lot.plot
+  claim shows_every_change(result, lot)
+  claim match ended.ending {
+    :finished => result.outcome is :finished and result.reason is none
     :discarded(reason) => result.outcome is :discarded and result.reason == reason
     :cancelled => result.outcome is :cancelled and result.reason is none
   }
 
+  // The record is of one plot's baskets, and all of their grams are either tea or lost.
+  claim every basket in result.baskets { basket.plot == result.plot }
   claim result.weights.fresh_grams == lot.fresh_grams
-    and result.weights.made_grams == 0
-    and result.weights.lost_grams == lot.fresh_grams
+  claim if is_finished {
+    lot.made_grams == result.weights.made_grams
+  } else {
+    result.weights.made_grams == 0
+  }
+
+  claim result.weights.made_grams + result.weights.lost_grams
+    == result.baskets.sum(basket => basket.grams)
 
   // Its timings go up to the end.
-  claim result.timings.size == lot.began.size and every index, timing in result.timings {
+  claim result.timings.size == if is_finished { Int(Stage.finished) } else { lot.began.size }
+  claim every index, timing in result.timings {
     Int(timing.stage) == index
       and timing.began == lot.began[index]
       and timing.ended == (lot.began.get(index + 1) else ended.at)
       and timing.minutes == (timing.ended - timing.began) / 1m
   }
 
-  // It keeps the marks that it had then, so the stage that was cut off isn't too short.
+  // It keeps the marks that it had at the end, so a stage that was cut off isn't too short.
   claim deviations.names_each_miss(result.deviations, lot, ended.at)
   claim result.deviations.has(:clock_jumped) == lot.has_doubtful_times
   claim result.missed_timing
     == result.deviations.any(mark => mark is :too_short(_) | :too_long(_) | :clock_jumped)
 
-  times = ended.lot.began + [ended.at]
-  match ended.cause {
-    :discarded(reason) => write_up(ended.lot, times, 0, :discarded, reason)
-    :cancelled => write_up(ended.lot, times, 0, :cancelled)
+  // A lot that missed its timing is always marked, and so is one that may have. No other is.
+  claim if is_finished {
+    result.missed_timing == (lot.has_doubtful_times or not kept_its_timing(lot))
+  }
+
+  match ended.ending {
+    :finished => write_up(ended, :finished, ended.lot.made_grams else panic("it has been weighed"))
+    :discarded(reason) => write_up(ended, :discarded, 0, reason)
+    :cancelled => write_up(ended, :cancelled, 0)
   }
 }
 
-// `times` has when each of its stages began, and then when the lot ended.
-fn write_up(
-  lot: Lot,
-  times: [Moment],
-  made_grams: Int,
-  outcome: Outcome,
-  reason: Name? = none,
-) -> Record {
-  end = times[times.size - 1]
+fn write_up(ended: Ended, outcome: Outcome, made_grams: Int, reason: Name? = none) -> Record {
+  lot = ended.lot
   Record {
     lot: lot.label(),
     plot: lot.plot,
@@ -148,21 +123,26 @@ fn write_up(
     trough: lot.trough,
     roller: lot.roller,
     dryer: lot.dryer,
-    missed_timing: not deviations.of_timing(lot, end).is_empty(),
-    deviations: deviations.all(lot, end),
+    missed_timing: not deviations.of_timing(lot, ended.at).is_empty(),
+    deviations: deviations.all(lot, ended.at),
     weights: Weights {
       fresh_grams: lot.fresh_grams,
       withered_grams: lot.last_reading()?.grams,
       made_grams,
       lost_grams: lot.fresh_grams - made_grams,
     },
-    timings: List.filled_by(times.size - 1, index => {
-      (began, ended) = (times[index], times[index + 1])
-      Timing { stage: Stage.all[index], began, ended, minutes: (ended - began) / 1m }
-    }),
+    timings: timings(lot, ended.at),
     recipe: lot.recipe,
     baskets: lot.baskets,
     corrections: lot.corrections.sorted_by(correction => correction.at),
     readings: lot.readings,
   }
+}
+
+// Each stage that the lot began has a timing, apart from `finished`, which takes no time.
+fn timings(lot: Lot, end: Moment) -> List<Timing> {
+  List.filled_by(min(lot.began.size, Int(Stage.finished)), index => {
+    (began, ended) = (lot.began[index], lot.began.get(index + 1) else end)
+    Timing { stage: Stage.all[index], began, ended, minutes: (ended - began) / 1m }
+  })
 }

@@ -15,12 +15,14 @@ fn run_lot(rolling: Int = 30, resting: Int = 120, drying: Int = 25) -> Factory {
   factory
 }
 
+// The marks of the factory's only lot, whether or not it has ended.
 fn marks(factory: Factory) -> List<Text> {
-  deviations.all(factory.lots[0], factory.now).map(deviation => deviation.describe())
+  lot = factory.lots.first() else factory.ended[0].lot
+  deviations.all(lot, factory.now).map(deviation => deviation.describe())
 }
 
 test "a record has a lot's weights and timings" {
-  record = of(run_lot().lots[0])
+  record = of(run_lot().ended[0])
   expect record.outcome == :finished and record.reason is none
   expect not record.missed_timing and record.deviations.is_empty()
   expect record.weights
@@ -37,7 +39,7 @@ test "a stage is marked only once it's outside of the tolerance" {
 }
 
 test "a record says by how much a lot missed its timing" {
-  record = of(run_lot(resting: 200).lots[0])
+  record = of(run_lot(resting: 200).ended[0])
   expect record.missed_timing
   expect json.encode(record.deviations)
     == `[{"kind":"too_long","stage":"resting","minutes":200,"limit_minutes":130}]`
@@ -61,7 +63,7 @@ test "a lot is marked for a later basket's wait, for good, and keeps its times" 
   if each(false, true) { factory.withdraw("B1") }
   factory.discard(1, "mould")
 
-  record = of_cut_off(factory.cut_off[0])
+  record = of(factory.ended[0])
   expect record.timings.map(timing => timing.minutes) == [0, wait]
   expect record.missed_timing == (wait == 6)
   expect json.encode(record.deviations)
@@ -110,7 +112,7 @@ test "a discarded lot's record has its timings up to the end, and no tea" {
 
   // It's the same record however much later it's filed.
   factory.advance(factory.now + each(0h, 9h))
-  record = of_cut_off(factory.cut_off[0])
+  record = of(factory.ended[0])
   expect record.outcome == :discarded and record.reason == "oil-leak"
   expect record.roller == "R1" and record.dryer is none
   expect record.weights
@@ -127,10 +129,10 @@ test "the stage that was cut off is marked if it was too long, but not if it was
   rolling = each(0, 40, 41)
   factory.advance(evening + rolling * 1m)
   factory.discard(1, "mould")
-  expect of_cut_off(factory.cut_off[0]).missed_timing == (rolling == 41)
+  expect of(factory.ended[0]).missed_timing == (rolling == 41)
 }
 
-test "a finished lot can't be changed, even before it has left" {
+test "a finished lot can't be changed, even before its record is filed" {
   var factory = run_lot()
   expect factory.correct("B0", 9_000) fails Refusal { reason: "basket B0 isn't here" }
   expect factory.relabel("B0", each("P1", "P2")) fails Refusal { reason: "basket B0 isn't here" }
@@ -147,7 +149,7 @@ test "weight marks follow a correction, and an ignored reading stays in the reco
   expect marks(factory).is_empty() and factory.lots[0].most_tea() == 550
 
   factory.discard(1, "mould")
-  record = of_cut_off(factory.cut_off[0])
+  record = of(factory.ended[0])
   expect record.readings.size == 2 and record.weights.withered_grams is none
 }
 
@@ -165,7 +167,7 @@ test "a record lists the changes to its own baskets in order, even those made in
   factory.fill_troughs()
   _ = factory.correct("B2", 800)
   factory.discard(2, "mould")
-  expect of_cut_off(factory.cut_off[1]).corrections == [
+  expect of(factory.ended[1]).corrections == [
     Correction { ticket: "B2", at: dawn + 1m, old_grams: 300, new_grams: 900 },
     Correction { ticket: "B1", at: dawn + 2m, old_grams: 200, new_grams: 900 },
     Correction { ticket: "B2", at: dawn + 3m, old_grams: 900, new_grams: 800 },
@@ -183,7 +185,7 @@ test "a cancelled lot's record has its withdrawals, and keeps its wait for a tro
   factory.advance(dawn + 5h)
   factory.withdraw("B2")
 
-  record = of_cut_off(factory.cut_off[1])
+  record = of(factory.ended[1])
   expect record.outcome == :cancelled and record.reason is none and record.baskets.is_empty()
   expect record.weights
     == Weights { fresh_grams: 0, withered_grams: none, made_grams: 0, lost_grams: 0 }

@@ -57,5 +57,5 @@ fn Replay.wait_until(edit self, at: Moment, print: fn([u8]) fails io.Error) {
 
 fn Replay.announce(edit self, print: fn([u8]) fails io.Error) {
   for line in @announcer.news(@factory) { print("{show_time(@factory.now)}  {line}\n") }
-  @factory.remove_finished()
+  @factory.forget_ended()
 }

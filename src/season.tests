@@ -218,8 +218,7 @@ fn Floor.mend(edit self, mend: Mend) {
 fn Floor.inspect(edit self) {
   for line in @announcer.news(@factory) { @crew.hear(line, @factory.now) }
   expect @factory.lots.all(lot => lot.fresh_grams <= 50_000 or lot.is_overloaded)
-  finished = @factory.lots.filter(lot => lot.stage is :finished).map(lot => records.of(lot))
-  for record in finished + @factory.cut_off.map(ended => records.of_cut_off(ended)) {
+  for record in @factory.ended.map(ended => records.of(ended)) {
     @crew.check_record(record)
     for basket in record.baskets {
       expect @unrecorded.swap_remove(basket.ticket) == (record.plot, basket.grams)
@@ -231,7 +230,7 @@ fn Floor.inspect(edit self) {
   @crew.check_scales(@factory.now)
   @crew.check_open_troughs()
   @crew.check_machines(@factory.now)
-  @factory.remove_finished()
+  @factory.forget_ended()
   check_plan(@factory)
 }
 

@@ -21,7 +21,7 @@ type Worker { folder: LockedFolder, factory: Factory, announcer: Announcer, time
 pub fn run(home: Folder) {
   // There's no way round the rules on `tick` and `commit`.
   claim never uses Factory.advance except [Worker.tick]
-  claim never uses Factory.remove_finished except [Worker.commit]
+  claim never uses Factory.forget_ended except [Worker.commit]
   claim never uses LockedFolder.save except [Worker.commit]
   claim never uses LockedFolder.file_record except [Worker.commit]
   claim never uses Stdout except [Worker.commit]
@@ -120,30 +120,20 @@ fn Worker.commit(edit self, headline: Text? = none) {
   claim if succeeds { LockedFolder.save returned _ }
   claim before LockedFolder.save(_, saved) { identical(saved, old @factory) }
 
-  // No lot leaves until its own record has been filed.
-  claim before Factory.remove_finished(factory) {
-    every lot in factory.lots {
-      if lot.stage is :finished { LockedFolder.file_record(record: records.of(lot)) returned _ }
-    }
-  }
-
-  claim before Factory.remove_finished(factory) {
-    every ended in factory.cut_off {
-      LockedFolder.file_record(record: records.of_cut_off(ended)) returned _
+  // No lot is forgotten until its own record has been filed.
+  claim before Factory.forget_ended(factory) {
+    every ended in factory.ended {
+      LockedFolder.file_record(record: records.of(ended)) returned _
     }
   }
 
   @folder.save(@factory)
-  for lot in @factory.lots {
-    if lot.stage is :finished { @folder.file_record(records.of(lot)) }
-  }
-
-  for ended in @factory.cut_off { @folder.file_record(records.of_cut_off(ended)) }
+  for ended in @factory.ended { @folder.file_record(records.of(ended)) }
 
   now = show_time(@factory.now)
   if headline is some(line) { io.write_stdout("{now}  {line}\n") }
   for line in @announcer.news(@factory) { io.write_stdout("{now}  {line}\n") }
 
   // The saved state has these lots until the next save, by when their records are safe.
-  @factory.remove_finished()
+  @factory.forget_ended()
 }
