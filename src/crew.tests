@@ -1,7 +1,7 @@
 // The crew on the floor. They never see the worker's state. They follow its printed orders, keep
 // their own book of where each lot is and since when, and hold each record against that.
+import ./baskets { Basket, Correction }
 import ./layout { Layout, Recipe }
-import ./lots { Basket, Correction }
 import ./records { Outcome, Record }
 import ./reports { Report }
 import ./units { Name }

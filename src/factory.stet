@@ -2,9 +2,10 @@
 part machines, corrections, endings, old_states
 
 import bytes { Bytes }
+import ./baskets { Basket, Correction }
 import ./bookings { Booking, Slot }
 import ./layout { Layout }
-import ./lots { Basket, Correction, Ended, Ending, Lot, Stage }
+import ./lots { Ended, Ending, Lot, Stage }
 import ./units { Grams, Minutes, Name, minutes, show_grams }
 import ./withering
 

@@ -1,4 +1,4 @@
-import ./lots { Correction }
+import ./baskets { Correction }
 
 // The first version of the program saved this. Each claim that's added to a saved type is tested
 // as the state is read, so it mustn't turn this one away.

@@ -1,8 +1,9 @@
 // The record that's kept of each lot, however it ends.
 import json { Json }
+import ./baskets { Basket, Correction }
 import ./deviations { Deviation }
 import ./layout { Recipe }
-import ./lots { Basket, Correction, Ended, Lot, Stage }
+import ./lots { Ended, Lot, Stage }
 import ./units { Grams, LotGrams, Name }
 import ./withering { Reading }
 
