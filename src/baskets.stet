@@ -1,10 +1,48 @@
 // A basket of fresh leaf, and the changes that put one right.
+import bytes { Bytes }
 import ./units { Grams, Name }
 
 pub data Basket { ticket: Name, plot: Name, grams: Grams, arrived: Moment }
 
-// A change to either a basket's weight or its plot. `new_grams` is 0 if it was withdrawn.
-pub data Correction {
+pub type Change =
+  | reweighed(old_grams: Grams, new_grams: Grams)
+  | relabelled(old_plot: Name, new_plot: Name)
+  | withdrawn(old_grams: Grams)
+
+pub data Correction { ticket: Name, at: Moment, change: Change }
+
+pub Correction is Bytes {
+  version = 2
+  fn upgrade(take old: FlatCorrection) -> Correction { old.unflatten() }
+}
+
+pub fn Basket.correction(self, change: Change, now: Moment) -> Correction {
+  Correction { ticket: @ticket, at: now, change }
+}
+
+// The list has one more entry, which says that this ticket's basket had this change now.
+pub spec fn lists_change(
+  list: [Correction],
+  earlier: [Correction],
+  ticket: Name,
+  change: Change,
+  now: Moment,
+) -> Bool {
+  list.last() is some(last)
+    and list == earlier + [last]
+    and (last.ticket, last.at, last.change) == (ticket, now, change)
+}
+
+// They're the same items, except perhaps for the one at this position.
+pub spec fn differs_only_at<T: Exact + Equal>(items: [T], earlier: [T], position: Size) -> Bool {
+  position < items.size
+    and items.size == earlier.size
+    and every index, was in earlier { index == position or items[index] == was }
+}
+
+// A Correction as a record lists it, and as version 1 of the state saved it. It has either both
+// weights or both plots, and a withdrawn basket's new weight is 0.
+pub data FlatCorrection {
   ticket: Name,
   at: Moment,
   old_grams: Grams? = none,
@@ -12,11 +50,37 @@ pub data Correction {
   old_plot: Name? = none,
   new_plot: Name? = none,
 }
+  where match (old_grams, new_grams, old_plot, new_plot) {
+    (some(_), some(grams), none, none) => grams == 0 or Grams.of(grams) is not none
+    (none, none, some(_), some(_)) => true
+    else => false
+  }
 
-pub fn Basket.correction(self, new_grams: Int, now: Moment) -> Correction {
-  Correction { ticket: @ticket, at: now, old_grams: @grams, new_grams }
+pub FlatCorrection is Bytes
+
+pub fn Correction.flatten(self) -> FlatCorrection {
+  claim result.unflatten() == self
+  claim (result.ticket, result.at) == (@ticket, @at) and match @change {
+    :reweighed(was, grams) => result.old_grams == was and result.new_grams == grams
+    :relabelled(was, plot) => result.old_plot == was and result.new_plot == plot
+    :withdrawn(was) => result.old_grams == was and result.new_grams == 0
+  }
+
+  (ticket, at) = (@ticket, @at)
+  match @change {
+    :reweighed(old_grams, new_grams) => FlatCorrection { ticket, at, old_grams, new_grams }
+    :relabelled(old_plot, new_plot) => FlatCorrection { ticket, at, old_plot, new_plot }
+    :withdrawn(old_grams) => FlatCorrection { ticket, at, old_grams, new_grams: 0 }
+  }
 }
 
-pub fn Basket.relabelling(self, new_plot: Name, now: Moment) -> Correction {
-  Correction { ticket: @ticket, at: now, old_plot: @plot, new_plot }
+fn FlatCorrection.unflatten(self) -> Correction {
+  change: Change = match (@old_grams, @new_grams, @old_plot, @new_plot) {
+    (some(old_grams), some(0), _, _) => :withdrawn(old_grams)
+    (some(old_grams), some(new_grams), _, _) => :reweighed(old_grams, new_grams)
+    (_, _, some(old_plot), some(new_plot)) => :relabelled(old_plot, new_plot)
+    else => panic("it has both weights or both plots")
+  }
+
+  Correction { ticket: @ticket, at: @at, change }
 }

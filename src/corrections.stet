@@ -8,12 +8,6 @@ fn Factory.basket_at(self, found: Whereabouts) -> Basket {
   }
 }
 
-// Of these lots, only the one at `index` has changed.
-spec fn Factory.keeps_other_lots(self, earlier: [Lot], index: Size) -> Bool {
-  @lots.size == earlier.size
-    and every other, was in earlier { other == index or @lots[other] == was }
-}
-
 // The accounts are as they were, but that this basket's grams count as received from another plot,
 // which may be new.
 spec fn Factory.has_transferred(self, was: Factory, basket: Basket, plot: Name) -> Bool {
@@ -46,12 +40,14 @@ pub fn Factory.correct(edit self, ticket: Name, grams: Grams) -> Grams {
   }
 
   claim if succeeds and result != grams and old @locate(ticket) is some(:queued(position)) {
-    lots.is_corrected(@queue, old @queue, position, grams)
-      and lots.lists_change(
+    spec was = old @queue[position]
+    differs_only_at(@queue, old @queue, position)
+      and @queue[position] == Basket { ..was, grams }
+      and lists_change(
         @changes_in_queue(ticket),
         (old self).changes_in_queue(ticket),
-        old @queue[position],
-        grams,
+        ticket,
+        :reweighed(was.grams, grams),
         @now,
       )
       and @keeps_changes_in_queue(old self, ticket)
@@ -59,7 +55,7 @@ pub fn Factory.correct(edit self, ticket: Name, grams: Grams) -> Grams {
   }
 
   claim if succeeds and result != grams and old @locate(ticket) is some(:loaded(index, position)) {
-    @keeps_other_lots(old @lots, index)
+    differs_only_at(@lots, old @lots, index)
       and @lots[index].is_reweighed(old @lots[index], position, grams, @layout.trough_grams, @now)
       and @queue == old @queue
       and identical(@queued_corrections, old @queued_corrections)
@@ -73,7 +69,8 @@ pub fn Factory.correct(edit self, ticket: Name, grams: Grams) -> Grams {
   match found {
     :queued(position) => {
       @queue[position].grams = grams
-      @queued_corrections.get_or_insert(ticket, []).push(basket.correction(grams, @now))
+      @queued_corrections.get_or_insert(ticket, [])
+        .push(basket.correction(:reweighed(basket.grams, grams), @now))
     }
     :loaded(index, position) => @lots[index].correct(position, grams, @layout.trough_grams, @now)
   }
@@ -99,12 +96,14 @@ pub fn Factory.relabel(edit self, ticket: Name, plot: Name) -> Name {
 
   // Just that basket changes, and the change is listed where the basket is.
   claim if succeeds and result != plot and old @locate(ticket) is some(:queued(position)) {
-    lots.has_new_plot(@queue, old @queue, position, plot)
-      and lots.lists_new_plot(
+    spec was = old @queue[position]
+    differs_only_at(@queue, old @queue, position)
+      and @queue[position] == Basket { ..was, plot }
+      and lists_change(
         @changes_in_queue(ticket),
         (old self).changes_in_queue(ticket),
-        old @queue[position],
-        plot,
+        ticket,
+        :relabelled(was.plot, plot),
         @now,
       )
       and @keeps_changes_in_queue(old self, ticket)
@@ -115,7 +114,7 @@ pub fn Factory.relabel(edit self, ticket: Name, plot: Name) -> Name {
     spec was = old @lots[index]
     spec closes = was.stage is :filling
       and any lot in old @lots { lot.stage is :filling and lot.plot == plot }
-    @keeps_other_lots(old @lots, index)
+    differs_only_at(@lots, old @lots, index)
       and @lots[index].is_relabelled(was, plot, closes, @now)
       and @queue == old @queue
       and identical(@queued_corrections, old @queued_corrections)
@@ -128,7 +127,8 @@ pub fn Factory.relabel(edit self, ticket: Name, plot: Name) -> Name {
   match found {
     :queued(position) => {
       @queue[position].plot = plot
-      @queued_corrections.get_or_insert(ticket, []).push(basket.relabelling(plot, @now))
+      @queued_corrections.get_or_insert(ticket, [])
+        .push(basket.correction(:relabelled(basket.plot, plot), @now))
     }
     :loaded(index, _) => {
       // The others can't change, and leaf from different plots never shares a lot.
@@ -175,12 +175,14 @@ pub fn Factory.withdraw(edit self, ticket: Name) {
     @queue == old @queue
       and identical(@queued_corrections, old @queued_corrections)
       and if was.baskets.size > 1 {
-        @keeps_other_lots(old @lots, index)
-          and @lots[index].is_reweighed(was, position, 0, @layout.trough_grams, @now)
+        differs_only_at(@lots, old @lots, index)
+          and @lots[index].is_withdrawn_from(was, position, @layout.trough_grams, @now)
           and @ended == old @ended
       } else {
         @has_ended(old self, index, :cancelled)
-          and @ended[@ended.size - 1].lot.is_reweighed(was, position, 0, @layout.trough_grams, @now)
+          and @ended[@ended.size - 1].lot.is_withdrawn_from(
+            was, position, @layout.trough_grams, @now,
+          )
       }
   }
 

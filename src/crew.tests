@@ -1,6 +1,6 @@
 // The crew on the floor. They never see the worker's state. They follow its printed orders, keep
 // their own book of where each lot is and since when, and hold each record against that.
-import ./baskets { Basket, Correction }
+import ./baskets { Basket, FlatCorrection }
 import ./layout { Layout, Recipe }
 import ./records { Outcome, Record }
 import ./reports { Report }
@@ -10,7 +10,7 @@ pub type Crew {
   layout: Layout,
   waiting: Map<Text, Basket> = Map(),
   // The changes to each basket that's waiting.
-  changes: Map<Text, List<Correction>> = Map(),
+  changes: Map<Text, List<FlatCorrection>> = Map(),
   book: Map<Text, Entry> = Map(),
   recorded: Set<Text> = Set(),
   free_at: Map<Text, Moment> = Map(),
@@ -26,7 +26,7 @@ type Entry {
   plot: Text,
   recipe: Recipe,
   baskets: List<Basket> = [],
-  changes: List<Correction> = [],
+  changes: List<FlatCorrection> = [],
   // Its trough, roller and dryer so far, and the one that it's in.
   route: List<Text> = [],
   place: Text? = none,
@@ -133,7 +133,7 @@ pub fn Crew.expects_ok(self, report: Report) -> Bool {
 fn Crew.reweigh(edit self, ticket: Name, grams: Int, now: Moment) {
   if @waiting.get(ticket) is some(basket) {
     if grams == basket.grams { return }
-    change = Correction { ticket, at: now, old_grams: basket.grams, new_grams: grams }
+    change = FlatCorrection { ticket, at: now, old_grams: basket.grams, new_grams: grams }
     @changes.get_or_insert(ticket, []).push(change)
     @received.get_or_insert(basket.plot, 0) += grams - basket.grams
     if grams == 0 {
@@ -150,7 +150,7 @@ fn Crew.reweigh(edit self, ticket: Name, grams: Int, now: Moment) {
   position = entry.baskets.find_where(basket => basket.ticket == ticket) else panic("it has it")
   was = entry.baskets[position].grams
   if grams == was { return }
-  entry.changes.push(Correction { ticket, at: now, old_grams: was, new_grams: grams })
+  entry.changes.push(FlatCorrection { ticket, at: now, old_grams: was, new_grams: grams })
   entry.last_weighed = now
   if grams == 0 {
     _ = entry.baskets.remove(position)
@@ -173,7 +173,7 @@ fn Crew.relabel(edit self, ticket: Name, plot: Name, now: Moment) {
   @received.get_or_insert(plot, 0) += was.grams
   @new_plot = plot
 
-  change = Correction { ticket, at: now, old_plot: was.plot, new_plot: plot }
+  change = FlatCorrection { ticket, at: now, old_plot: was.plot, new_plot: plot }
   if label is some(lot) {
     edit entry = @entry(lot)
     entry.plot = plot

@@ -127,16 +127,17 @@ pub fn all(lot: Lot, now: Moment) -> List<Deviation> {
   of_timing(lot, now) + of_withering(lot)
 }
 
-// Putting a basket right never takes a timing mark away.
-pub proof fn marks_outlast_a_change(
+// Correcting or withdrawing a basket never takes a timing mark away.
+pub proof fn marks_outlast_a_new_weight(
   lot: Lot,
   was: Lot,
   position: Size,
-  grams: Int,
+  grams: Grams,
   trough_grams: Grams,
   now: Moment,
 ) {
   require lot.is_reweighed(was, position, grams, trough_grams, now)
+    or lot.is_withdrawn_from(was, position, trough_grams, now)
   claim every mark in of_timing(was, now) { of_timing(lot, now).has(mark) }
 }
 

@@ -2,7 +2,7 @@
 part machines, corrections, endings, old_states
 
 import bytes { Bytes }
-import ./baskets { Basket, Correction }
+import ./baskets { Basket, Correction, differs_only_at, lists_change }
 import ./bookings { Booking, Slot }
 import ./layout { Layout }
 import ./lots { Ended, Ending, Lot, Stage }

@@ -36,11 +36,11 @@ test "a state with corrections from before relabelling keeps them, and can be re
   saved.fill_troughs()
   at = saved.now
   expect saved.lots[0].corrections == [
-    Correction { ticket: "B1", at, old_grams: 1_400, new_grams: 14_000 },
-    Correction { ticket: "B2", at, old_grams: 900, new_grams: 0 },
-    Correction { ticket: "B1", at, old_plot: "P7", new_plot: "P1" },
-    Correction { ticket: "B3", at, old_grams: 1_200, new_grams: 12_000 },
-    Correction { ticket: "B3", at, old_plot: "P2", new_plot: "P1" },
+    Correction { ticket: "B1", at, change: :reweighed(1_400, 14_000) },
+    Correction { ticket: "B2", at, change: :withdrawn(900) },
+    Correction { ticket: "B1", at, change: :relabelled("P7", "P1") },
+    Correction { ticket: "B3", at, change: :reweighed(1_200, 12_000) },
+    Correction { ticket: "B3", at, change: :relabelled("P2", "P1") },
   ]
   expect decode_state(encode_state(saved)) == saved
 }

@@ -2,7 +2,7 @@
 part lots/booking, lots/changes, lots/ending, lots/history, lots/scale, lots/tea
 
 import bytes { Bytes }
-import ./baskets { Basket, Correction }
+import ./baskets { Basket, Correction, differs_only_at, lists_change }
 import ./bookings { Booking, Slot }
 import ./layout { Recipe }
 import ./units { Grams, LotGrams, Name, minutes }

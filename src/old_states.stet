@@ -50,13 +50,6 @@ pub FactoryV1 is Bytes
 data CutOff { lot: Lot, at: Moment, cause: Cause }
 type Cause = discarded(reason: Name) | cancelled
 
-fn Cause.ending(self) -> Ending {
-  match self {
-    :discarded(reason) => :discarded(reason)
-    :cancelled => :cancelled
-  }
-}
-
 // Every state that was saved passes this. No lot was cut off once it had finished, and the sums are
 // nowhere near overflowing.
 fn can_upgrade(among: [Lot], accounts: Map<Text, Account>, cut_off: [CutOff]) -> Bool {
@@ -95,7 +88,11 @@ fn from_version_1(saved: FactoryV1) -> Factory {
   }
 
   var accounts = saved.accounts, lots = saved.lots
-  var ended = saved.cut_off.map(cut => Ended.cut_off(cut.lot, cut.at, cut.cause.ending()))
+  var ended = saved.cut_off.map(cut => {
+    ending: Ending = if cut.cause is :discarded(reason) { :discarded(reason) } else { :cancelled }
+    Ended.cut_off(cut.lot, cut.at, ending)
+  })
+
   while lots.find_where(lot => lot.stage is :finished) is some(index) {
     invariant unfinished(lots) == unfinished(saved.lots)
     invariant every gone in ended {

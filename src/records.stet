@@ -1,6 +1,6 @@
 // The record that's kept of each lot, however it ends.
 import json { Json }
-import ./baskets { Basket, Correction }
+import ./baskets { Basket, FlatCorrection }
 import ./deviations { Deviation }
 import ./layout { Recipe }
 import ./lots { Ended, Lot, Stage }
@@ -21,7 +21,7 @@ pub data Record {
   timings: List<Timing>,
   recipe: Recipe,
   baskets: List<Basket>,
-  corrections: List<Correction>,
+  corrections: List<FlatCorrection>,
   readings: List<Reading>,
 }
 
@@ -55,7 +55,7 @@ spec fn kept_its_timing(lot: Lot) -> Bool {
 
 // It has each change to the lot's baskets, and each reading, even if that's ignored.
 spec fn shows_every_change(record: Record, lot: Lot) -> Bool {
-  is_permutation(record.corrections, lot.corrections)
+  is_permutation(record.corrections, lot.corrections.map(correction => correction.flatten()))
     and record.readings == lot.readings
     and record.deviations.has(:overloaded) == lot.is_overloaded
 }
@@ -135,7 +135,7 @@ fn write_up(ended: Ended, outcome: Outcome, made_grams: Int, reason: Name? = non
     timings: timings(lot, ended.at),
     recipe: lot.recipe,
     baskets: lot.baskets,
-    corrections: lot.corrections.sorted_by(correction => correction.at),
+    corrections: lot.corrections.map(correction => correction.flatten()).sorted_by(flat => flat.at),
     readings: lot.readings,
   }
 }

@@ -168,9 +168,9 @@ test "a record lists the changes to its own baskets in order, even those made in
   _ = factory.correct("B2", 800)
   factory.discard(2, "mould")
   expect of(factory.ended[1]).corrections == [
-    Correction { ticket: "B2", at: dawn + 1m, old_grams: 300, new_grams: 900 },
-    Correction { ticket: "B1", at: dawn + 2m, old_grams: 200, new_grams: 900 },
-    Correction { ticket: "B2", at: dawn + 3m, old_grams: 900, new_grams: 800 },
+    FlatCorrection { ticket: "B2", at: dawn + 1m, old_grams: 300, new_grams: 900 },
+    FlatCorrection { ticket: "B1", at: dawn + 2m, old_grams: 200, new_grams: 900 },
+    FlatCorrection { ticket: "B2", at: dawn + 3m, old_grams: 900, new_grams: 800 },
   ]
 }
 
@@ -192,7 +192,7 @@ test "a cancelled lot's record has its withdrawals, and keeps its wait for a tro
   expect record.timings.map(timing => timing.minutes) == [180, 90, 30]
   expect record.deviations.map(deviation => deviation.describe()) == ["queued for over 2h00m"]
   expect record.corrections == [
-    Correction { ticket: "B1", at: dawn + 3h, old_grams: 200, new_grams: 0 },
-    Correction { ticket: "B2", at: dawn + 5h, old_grams: 300, new_grams: 0 },
+    FlatCorrection { ticket: "B1", at: dawn + 3h, old_grams: 200, new_grams: 0 },
+    FlatCorrection { ticket: "B2", at: dawn + 5h, old_grams: 300, new_grams: 0 },
   ]
 }
