@@ -46,13 +46,14 @@ pub fn Announcer.news(edit self, factory: Factory) -> List<Text> {
 
   for ended in factory.ended { _ = @lots.swap_remove(ended.lot.number) }
 
-  for basket in factory.queue {
+  for queued in factory.queue {
+    basket = queued.basket
     if not @queued_tickets.has(basket.ticket) {
       lines.push("{basket.ticket} of plot {basket.plot} waits for a trough")
     }
   }
 
-  @queued_tickets = Set.of(factory.queue.map(basket => Text(basket.ticket)))
+  @queued_tickets = Set.of(factory.queue.map(queued => Text(queued.basket.ticket)))
   lines
 }
 

@@ -20,6 +20,45 @@ pub fn Basket.correction(self, change: Change, now: Moment) -> Correction {
   Correction { ticket: @ticket, at: now, change }
 }
 
+// A basket that's waiting for a trough, with the changes made to it there. They join its lot too.
+pub data Queued { basket: Basket, corrections: List<Correction> = [] }
+
+// It's `was`, except that it has this weight, and that the change is listed.
+pub spec fn Queued.is_reweighed(self, was: Queued, grams: Grams, now: Moment) -> Bool {
+  before = was.basket
+  @basket == Basket { ..before, grams }
+    and lists_change(
+      @corrections,
+      was.corrections,
+      before.ticket,
+      :reweighed(before.grams, grams),
+      now,
+    )
+}
+
+// It's `was`, except that it's of this plot, and that the change is listed.
+pub spec fn Queued.is_relabelled(self, was: Queued, plot: Name, now: Moment) -> Bool {
+  before = was.basket
+  @basket == Basket { ..before, plot }
+    and lists_change(
+      @corrections,
+      was.corrections,
+      before.ticket,
+      :relabelled(before.plot, plot),
+      now,
+    )
+}
+
+pub fn Queued.correct(edit self, grams: Grams, now: Moment) {
+  @corrections.push(@basket.correction(:reweighed(@basket.grams, grams), now))
+  @basket.grams = grams
+}
+
+pub fn Queued.relabel(edit self, plot: Name, now: Moment) {
+  @corrections.push(@basket.correction(:relabelled(@basket.plot, plot), now))
+  @basket.plot = plot
+}
+
 // The list has one more entry, which says that this ticket's basket had this change now.
 pub spec fn lists_change(
   list: [Correction],

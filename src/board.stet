@@ -63,7 +63,12 @@ fn plot_table(factory: Factory) -> List<Text> {
   ]
   for plot in factory.accounts.keys().sorted() {
     account = factory.accounts.get(plot) else panic("it's one of the keys")
-    queued = factory.queue.sum(basket => if basket.plot == plot { Int(basket.grams) } else { 0 })
+    queued = factory.queue.sum(entry => if entry.basket.plot == plot {
+      Int(entry.basket.grams)
+    } else {
+      0
+    })
+
     in_lots = factory.lots.sum(lot => if lot.plot == plot { Int(lot.fresh_grams) } else { 0 })
     grams = [account.received, queued, in_lots, account.finished, account.discarded, account.made]
     rows.push([plot] + grams.map(amount => amount.with_commas()))

@@ -3,7 +3,7 @@ part of factory
 
 fn Factory.basket_at(self, found: Whereabouts) -> Basket {
   match found {
-    :queued(position) => @queue[position]
+    :queued(position) => @queue[position].basket
     :loaded(index, position) => @lots[index].baskets[position]
   }
 }
@@ -40,17 +40,8 @@ pub fn Factory.correct(edit self, ticket: Name, grams: Grams) -> Grams {
   }
 
   claim if succeeds and result != grams and old @locate(ticket) is some(:queued(position)) {
-    spec was = old @queue[position]
     differs_only_at(@queue, old @queue, position)
-      and @queue[position] == Basket { ..was, grams }
-      and lists_change(
-        @changes_in_queue(ticket),
-        (old self).changes_in_queue(ticket),
-        ticket,
-        :reweighed(was.grams, grams),
-        @now,
-      )
-      and @keeps_changes_in_queue(old self, ticket)
+      and @queue[position].is_reweighed(old @queue[position], grams, @now)
       and @lots == old @lots
   }
 
@@ -58,7 +49,6 @@ pub fn Factory.correct(edit self, ticket: Name, grams: Grams) -> Grams {
     differs_only_at(@lots, old @lots, index)
       and @lots[index].is_reweighed(old @lots[index], position, grams, @layout.trough_grams, @now)
       and @queue == old @queue
-      and identical(@queued_corrections, old @queued_corrections)
   }
 
   found = @find_basket(ticket)
@@ -67,11 +57,7 @@ pub fn Factory.correct(edit self, ticket: Name, grams: Grams) -> Grams {
   @check_load(grams)
 
   match found {
-    :queued(position) => {
-      @queue[position].grams = grams
-      @queued_corrections.get_or_insert(ticket, [])
-        .push(basket.correction(:reweighed(basket.grams, grams), @now))
-    }
+    :queued(position) => @queue[position].correct(grams, @now)
     :loaded(index, position) => @lots[index].correct(position, grams, @layout.trough_grams, @now)
   }
 
@@ -96,17 +82,8 @@ pub fn Factory.relabel(edit self, ticket: Name, plot: Name) -> Name {
 
   // Just that basket changes, and the change is listed where the basket is.
   claim if succeeds and result != plot and old @locate(ticket) is some(:queued(position)) {
-    spec was = old @queue[position]
     differs_only_at(@queue, old @queue, position)
-      and @queue[position] == Basket { ..was, plot }
-      and lists_change(
-        @changes_in_queue(ticket),
-        (old self).changes_in_queue(ticket),
-        ticket,
-        :relabelled(was.plot, plot),
-        @now,
-      )
-      and @keeps_changes_in_queue(old self, ticket)
+      and @queue[position].is_relabelled(old @queue[position], plot, @now)
       and @lots == old @lots
   }
 
@@ -117,7 +94,6 @@ pub fn Factory.relabel(edit self, ticket: Name, plot: Name) -> Name {
     differs_only_at(@lots, old @lots, index)
       and @lots[index].is_relabelled(was, plot, closes, @now)
       and @queue == old @queue
-      and identical(@queued_corrections, old @queued_corrections)
   }
 
   found = @find_basket(ticket)
@@ -125,11 +101,7 @@ pub fn Factory.relabel(edit self, ticket: Name, plot: Name) -> Name {
   if plot == basket.plot { return plot }
 
   match found {
-    :queued(position) => {
-      @queue[position].plot = plot
-      @queued_corrections.get_or_insert(ticket, [])
-        .push(basket.correction(:relabelled(basket.plot, plot), @now))
-    }
+    :queued(position) => @queue[position].relabel(plot, @now)
     :loaded(index, _) => {
       // The others can't change, and leaf from different plots never shares a lot.
       if @lots[index].baskets.size > 1 {
@@ -173,7 +145,6 @@ pub fn Factory.withdraw(edit self, ticket: Name) {
   claim if succeeds and old @locate(ticket) is some(:loaded(index, position)) {
     spec was = old @lots[index]
     @queue == old @queue
-      and identical(@queued_corrections, old @queued_corrections)
       and if was.baskets.size > 1 {
         differs_only_at(@lots, old @lots, index)
           and @lots[index].is_withdrawn_from(was, position, @layout.trough_grams, @now)
@@ -189,10 +160,7 @@ pub fn Factory.withdraw(edit self, ticket: Name) {
   found = @find_basket(ticket)
   basket = @basket_at(found)
   match found {
-    :queued(position) => {
-      _ = @queue.remove(position)
-      _ = @queued_corrections.swap_remove(ticket)
-    }
+    :queued(position) => _ = @queue.remove(position)
     :loaded(index, position) => {
       is_only = @lots[index].baskets.size == 1
       if is_only and not @lots[index].is_in_trough() {

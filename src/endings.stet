@@ -19,7 +19,7 @@ pub fn Factory.end_drying(edit self, number: Int, made_grams: Grams) {
   }
 
   claim if fails { identical(self, old self) }
-  claim @queue == old @queue and identical(@queued_corrections, old @queued_corrections)
+  claim @queue == old @queue
 
   // Just that lot leaves, with its past as it was, and its own plot has its leaf and its tea.
   claim if succeeds {
@@ -72,7 +72,7 @@ pub fn Factory.reject(edit self, ticket: Name) -> Grams {
   claim succeeds == old (@locate(ticket) is some(:queued(_)))
   claim if fails { identical(self, old self) }
   claim if succeeds and old @locate(ticket) is some(:queued(position)) {
-    spec was = old @queue[position]
+    spec was = old @queue[position].basket
     result == was.grams
       and @has_dequeued(old self, position)
       and @has_entered(old self, was.plot, Account { discarded: was.grams })
@@ -86,8 +86,7 @@ pub fn Factory.reject(edit self, ticket: Name) -> Grams {
     }
   }
 
-  basket = @queue.remove(position)
-  _ = @queued_corrections.swap_remove(ticket)
+  basket = @queue.remove(position).basket
   edit account = @accounts.get(basket.plot) else panic("every basket's plot has an account")
   account.discarded += basket.grams
   basket.grams
@@ -97,7 +96,7 @@ pub fn Factory.reject(edit self, ticket: Name) -> Grams {
 pub fn Factory.discard(edit self, number: Int, reason: Name) {
   claim succeeds == any lot in old @lots { lot.number == number }
   claim if fails { identical(self, old self) }
-  claim @queue == old @queue and identical(@queued_corrections, old @queued_corrections)
+  claim @queue == old @queue
   claim if succeeds {
     every index, was in old @lots {
       if was.number == number {

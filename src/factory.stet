@@ -2,7 +2,7 @@
 part machines, corrections, endings, old_states
 
 import bytes { Bytes }
-import ./baskets { Basket, Correction, differs_only_at, lists_change }
+import ./baskets { Basket, Correction, Queued, differs_only_at }
 import ./bookings { Booking, Slot }
 import ./layout { Layout }
 import ./lots { Ended, Ending, Lot, Stage }
@@ -20,7 +20,7 @@ pub type Factory {
   pub readonly layout: Layout,
   pub readonly now: Moment,
   // The baskets that are waiting for a trough, oldest first.
-  pub readonly queue: List<Basket> = [],
+  pub readonly queue: List<Queued> = [],
   pub readonly lots: List<Lot> = [],
   pub readonly accounts: Map<Text, Account> = Map(),
   pub readonly lots_opened: Int = 0,
@@ -33,8 +33,6 @@ pub type Factory {
   // The lots that have ended, however that was, until their records are filed. Their grams are
   // already in their plots' accounts.
   pub readonly ended: List<Ended> = [],
-  // The changes to each queued basket, by its ticket. They go with it into its lot.
-  pub readonly queued_corrections: Map<Text, List<Correction>> = Map(),
 }
   // Every gram that a plot sent is in the queue, in a lot, finished or discarded.
   // allow(slow-guard): an estate has few plots, and only the worker writes this state.
@@ -42,10 +40,10 @@ pub type Factory {
     account.received
       == account.finished
         + account.discarded
-        + @queue.sum(basket => if basket.plot == plot { basket.grams } else { 0 })
+        + @queue.sum(queued => if queued.basket.plot == plot { queued.basket.grams } else { 0 })
         + @lots.sum(lot => if lot.plot == plot { lot.fresh_grams } else { 0 })
   }
-  claim every basket in @queue { @accounts.has(basket.plot) }
+  claim every queued in @queue { @accounts.has(queued.basket.plot) }
   claim every lot in @lots { @accounts.has(lot.plot) }
   // Only a basket's arrival, correction, relabelling or withdrawal changes what a plot has sent.
   claim every method except [receive, correct, relabel, withdraw] {
@@ -136,31 +134,17 @@ spec fn Factory.follows_from(self, earlier: [Lot]) -> Bool {
 }
 
 spec fn Factory.copies_of(self, basket: Basket) -> Int {
-  @queue.count_of(basket) + @lots.sum(lot => lot.baskets.count_of(basket))
+  @queue.count(queued => queued.basket == basket) + @lots.sum(lot => lot.baskets.count_of(basket))
 }
 
 spec fn Factory.entries_of(self, change: Correction) -> Int {
-  @queued_corrections.values().sum(changes => changes.count_of(change))
+  @queue.sum(queued => queued.corrections.count_of(change))
     + @lots.sum(lot => lot.corrections.count_of(change))
 }
 
-spec fn Factory.changes_in_queue(self, ticket: Str) -> [Correction] {
-  if @queued_corrections.get(ticket) is some(changes) { changes } else { [] }
-}
-
-// Every other ticket's changes are as they were.
-spec fn Factory.keeps_changes_in_queue(self, was: Factory, ticket: Str) -> Bool {
-  every other: Text {
-    other == ticket or @queued_corrections.get(other) == was.queued_corrections.get(other)
-  }
-}
-
-// The queued basket at this position has left the queue, and left no changes for its ticket.
+// Just the basket at this position has left the queue.
 spec fn Factory.has_dequeued(self, was: Factory, position: Size) -> Bool {
-  position < was.queue.size
-    and @queue == was.queue[..position] + was.queue[position + 1..]
-    and not @queued_corrections.has(was.queue[position].ticket)
-    and @keeps_changes_in_queue(was, was.queue[position].ticket)
+  position < was.queue.size and @queue == was.queue[..position] + was.queue[position + 1..]
 }
 
 // The accounts are as they were, but for these additions to one plot's.
@@ -211,8 +195,8 @@ pub fn Factory.refit(edit self, layout: Layout) {
     }
   }
 
-  if @queue.first_where(basket => basket.grams > layout.trough_grams) is some(basket) {
-    fail Refusal { reason: "the layout's troughs are too small for basket {basket.ticket}" }
+  if @queue.first_where(queued => queued.basket.grams > layout.trough_grams) is some(queued) {
+    fail Refusal { reason: "the layout's troughs are too small for basket {queued.basket.ticket}" }
   }
 
   @layout = layout
@@ -275,18 +259,18 @@ type Whereabouts = queued(position: Size) | loaded(index: Size, position: Size)
 // A lot's baskets leave with it, so one that has ended isn't searched.
 fn Factory.locate(self, ticket: Name) -> Whereabouts? {
   claim match result {
-    some(:queued(position)) => @queue.get(position)?.ticket == ticket
+    some(:queued(position)) => @queue.get(position)?.basket.ticket == ticket
     some(:loaded(index, position)) => {
       @lots.get(index) is some(lot) and lot.baskets.get(position)?.ticket == ticket
     }
     none => {
-      (every basket in @queue { basket.ticket != ticket }) and every lot in @lots {
+      (every queued in @queue { queued.basket.ticket != ticket }) and every lot in @lots {
         every basket in lot.baskets { basket.ticket != ticket }
       }
     }
   }
 
-  if @queue.find_where(basket => basket.ticket == ticket) is some(position) {
+  if @queue.find_where(queued => queued.basket.ticket == ticket) is some(position) {
     return :queued(position)
   }
 
@@ -308,7 +292,7 @@ pub fn Factory.receive(edit self, ticket: Name, plot: Name, grams: Grams) {
   claim fails == old (@locate(ticket) is not none or grams > @layout.trough_grams)
   claim if fails { identical(self, old self) }
   claim if succeeds {
-    @queue == old @queue + [Basket { ticket, plot, grams, arrived: @now }]
+    @queue == old @queue + [Queued { basket: Basket { ticket, plot, grams, arrived: @now } }]
       and @accounts.get(plot)?.received == ((old @accounts).get(plot)?.received else 0) + grams
   }
 
@@ -327,7 +311,7 @@ pub fn Factory.receive(edit self, ticket: Name, plot: Name, grams: Grams) {
   if @locate(ticket) is not none { fail Refusal { reason: "basket {ticket} is already here" } }
   @check_load(grams)
   @accounts.get_or_insert(plot, Account {}).received += grams
-  @queue.push(Basket { ticket, plot, grams, arrived: @now })
+  @queue.push(Queued { basket: Basket { ticket, plot, grams, arrived: @now } })
 }
 
 // Puts as many of the queued baskets in troughs as it can, oldest first.
@@ -350,15 +334,13 @@ fn Factory.place(edit self, position: Size) -> Bool {
   claim if result {
     spec moved = old @queue[position]
     @has_dequeued(old self, position) and any lot in @lots {
-      lot.baskets.last() == moved
-        and lot.corrections.ends_with((old self).changes_in_queue(moved.ticket))
+      lot.baskets.last() == moved.basket and lot.corrections.ends_with(moved.corrections)
     }
   }
 
-  basket = @queue[position]
-  if @open_lot(basket.plot) is some(open) {
-    if @lots[open].add(basket, @layout.trough_grams, @now) {
-      @lots[open].inherit(@queued_corrections.swap_remove(basket.ticket) else [])
+  queued = @queue[position]
+  if @open_lot(queued.basket.plot) is some(open) {
+    if @lots[open].add(queued, @layout.trough_grams, @now) {
       _ = @queue.remove(position)
       return true
     }
@@ -368,9 +350,8 @@ fn Factory.place(edit self, position: Size) -> Bool {
 
   trough = @free_trough() else return false
   @lots_opened += 1
-  var lot = Lot.new(@lots_opened, trough, @layout.recipe, basket, @now)
-  if @jumped_at is some(jump) and basket.arrived <= jump { lot.doubt_times() }
-  lot.inherit(@queued_corrections.swap_remove(basket.ticket) else [])
+  var lot = Lot.new(@lots_opened, trough, @layout.recipe, queued, @now)
+  if @jumped_at is some(jump) and queued.basket.arrived <= jump { lot.doubt_times() }
   @lots.push(lot)
   _ = @queue.remove(position)
   true

@@ -18,7 +18,7 @@ test "a basket that doesn't fit closes its plot's trough, and opens the next" {
 test "a basket waits if no trough is free, and doesn't hold up other plots" {
   factory = with_baskets([("P1", 1_000), ("P2", 1_000), ("P3", 500), ("P1", 1_000)])
   expect factory.contents() == ["T1 P1 2000 filling", "T2 P2 1000 filling"]
-  expect factory.queue.map(basket => basket.ticket) == ["B2"]
+  expect factory.queue.map(queued => queued.basket.ticket) == ["B2"]
   expect factory.accounts.get("P3") == Account { received: 500 }
 }
 

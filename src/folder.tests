@@ -9,7 +9,7 @@ test "a state that the first version saved can still be read" {
   expect saved.ended.map(ended => ended.lot.stage) == [:finished]
   expect saved.lots.map(lot => lot.stage)
     == [:drying, :resting, :rolling, :ready, :withering, :filling]
-  expect saved.queue.map(basket => basket.ticket) == ["B8"]
+  expect saved.queue.map(queued => queued.basket.ticket) == ["B8"]
 }
 
 test "the leaf in that state can be put right and thrown out" {

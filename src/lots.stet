@@ -2,7 +2,7 @@
 part lots/booking, lots/changes, lots/ending, lots/history, lots/scale, lots/tea
 
 import bytes { Bytes }
-import ./baskets { Basket, Correction, differs_only_at, lists_change }
+import ./baskets { Basket, Correction, Queued, differs_only_at, lists_change }
 import ./bookings { Booking, Slot }
 import ./layout { Recipe }
 import ./units { Grams, LotGrams, Name, minutes }
@@ -66,7 +66,8 @@ pub type Lot {
 
 pub Lot is Bytes
 
-pub fn Lot.new(number: Int, trough: Name, recipe: Recipe, first: Basket, now: Moment) -> Lot {
+pub fn Lot.new(number: Int, trough: Name, recipe: Recipe, queued: Queued, now: Moment) -> Lot {
+  first = queued.basket
   Lot {
     number,
     plot: first.plot,
@@ -76,6 +77,7 @@ pub fn Lot.new(number: Int, trough: Name, recipe: Recipe, first: Basket, now: Mo
     fresh_grams: first.grams,
     stage: :filling,
     began: [first.arrived, now],
+    corrections: queued.corrections,
   }
 }
 
@@ -106,18 +108,17 @@ pub fn Lot.is_in_machine(self, machine: Name) -> Bool {
 }
 
 // Returns false if the basket doesn't fit.
-pub fn Lot.add(edit self, basket: Basket, trough_grams: Grams, now: Moment) -> Bool {
-  proved require @stage is :filling and basket.plot == @plot
+pub fn Lot.add(edit self, queued: Queued, trough_grams: Grams, now: Moment) -> Bool {
+  proved require @stage is :filling and queued.basket.plot == @plot
 
+  basket = queued.basket
   if @fresh_grams + basket.grams > trough_grams { return false }
   @baskets.push(basket)
+  @corrections.extend(queued.corrections)
   @fresh_grams += basket.grams
   @later_wait = max(@later_wait, now - basket.arrived)
   true
 }
-
-// Takes over the changes that were made to a basket while it was queued.
-pub fn Lot.inherit(edit self, corrections: [Correction]) { @corrections.extend(corrections) }
 
 pub fn Lot.doubt_times(edit self) { @has_doubtful_times = true }
 

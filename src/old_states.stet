@@ -2,6 +2,7 @@
 part of factory
 
 // A finished lot stayed in `lots` until its record was filed, and only then reached its account.
+// The changes to queued baskets were kept by ticket.
 type FactoryV1 {
   layout: Layout,
   now: Moment,
@@ -122,7 +123,9 @@ fn from_version_1(saved: FactoryV1) -> Factory {
   Factory {
     layout: saved.layout,
     now: saved.now,
-    queue: saved.queue,
+    queue: saved.queue.map(basket => {
+      Queued { basket, corrections: saved.queued_corrections.get(basket.ticket) else [] }
+    }),
     lots,
     accounts,
     lots_opened: saved.lots_opened,
@@ -130,6 +133,5 @@ fn from_version_1(saved: FactoryV1) -> Factory {
     clock_lead: saved.clock_lead,
     jumped_at: saved.jumped_at,
     ended,
-    queued_corrections: saved.queued_corrections,
   }
 }
