@@ -1,11 +1,13 @@
 // Tells the floor what to do and what has changed, by comparing the factory with what it last said.
 // Orders begin with a word in capitals. A new Announcer has said nothing, so after a restart it
 // repeats the orders that still stand.
+import ./baskets { Queued }
 import ./bookings { Booking }
 import ./deviations
 import ./factory { Factory }
 import ./lots { Ended, Lot, Stage }
-import ./units { show_day_time, show_grams, show_minutes }
+import ./reports { Amendment }
+import ./units { show_day_time, show_grams, show_minutes, show_time }
 import ./withering { silence_minutes }
 
 pub type Announcer {
@@ -25,13 +27,34 @@ type Told {
 
 pub fn Announcer.new() -> Announcer { Announcer {} }
 
+// Prints what a report did to a basket, if anything, and then all else that's new.
+pub fn Announcer.announce<E>(
+  edit self,
+  factory: Factory,
+  amendment: Amendment?,
+  print: fn([u8]) fails E,
+) {
+  if amendment is some(made) { print(stamped(describe_amendment(made), factory.now)) }
+  for line in @news(factory) { print(stamped(line, factory.now)) }
+}
+
+pub fn stamped(line: Str, now: Moment) -> Text { "{show_time(now)}  {line}\n" }
+
 // Returns a line for each thing that's new since the last call.
 pub fn Announcer.news(edit self, factory: Factory) -> List<Text> {
-  var lines = List<Text>()
-
   // These go first, since the rest follows from them.
-  lines.append(factory.ended.filter_map(ended => describe_cut_off(ended)))
+  var lines = factory.ended.filter_map(ended => describe_cut_off(ended))
+  @tell_overdue_machines(factory, edit lines)
+  for lot in lots_in_turn(factory) {
+    @lots.get_or_insert(lot.number, Told {}).catch_up(lot, factory.now, edit lines)
+  }
 
+  @tell_queue(factory.queue, edit lines)
+  for ended in factory.ended { _ = @lots.swap_remove(ended.lot.number) }
+  lines
+}
+
+fn Announcer.tell_overdue_machines(edit self, factory: Factory, edit lines: List<Text>) {
   for machine in factory.layout.rollers + factory.layout.dryers {
     if not factory.is_overdue(machine) {
       @overdue_machines.swap_remove(machine)
@@ -39,22 +62,21 @@ pub fn Announcer.news(edit self, factory: Factory) -> List<Text> {
       lines.push("{machine} is overdue, and has to report its lot or a delay")
     }
   }
+}
 
-  for lot in lots_in_turn(factory) {
-    @lots.get_or_insert(lot.number, Told {}).catch_up(lot, factory.now, edit lines)
-  }
-
-  for ended in factory.ended { _ = @lots.swap_remove(ended.lot.number) }
-
-  for queued in factory.queue {
+fn Announcer.tell_queue(edit self, queue: [Queued], edit lines: List<Text>) {
+  for queued in queue {
     basket = queued.basket
     if not @queued_tickets.has(basket.ticket) {
+      @queued_tickets.add(basket.ticket)
       lines.push("{basket.ticket} of plot {basket.plot} waits for a trough")
     }
   }
 
-  @queued_tickets = Set.of(factory.queue.map(queued => Text(queued.basket.ticket)))
-  lines
+  // A ticket that has left the queue is news again if it comes back.
+  if @queued_tickets.size != queue.size {
+    @queued_tickets = Set.of(queue.map(queued => Text(queued.basket.ticket)))
+  }
 }
 
 // Lots are told of in the order that they were opened. Finishing is a lot's last stage, so one that
@@ -72,6 +94,14 @@ fn lots_in_turn(factory: Factory) -> List<read Lot> {
 }
 
 fn Told.catch_up(edit self, lot: Lot, now: Moment, edit lines: List<Text>) {
+  @tell_loading(lot, edit lines)
+  @tell_stage(lot, now, edit lines)
+  @tell_marks(lot, now, edit lines)
+  @tell_silence(lot, now, edit lines)
+  if not @is_rebooking_held_back(lot) { @tell_booking(lot, now, edit lines) }
+}
+
+fn Told.tell_loading(edit self, lot: Lot, edit lines: List<Text>) {
   if lot.is_in_trough() and lot.baskets.size > @basket_count {
     tickets = lot.baskets[@basket_count..].map(basket => basket.ticket).join(", ")
     lines.push("LOAD {tickets} into {lot.trough} for {lot.label()}, of plot {lot.plot}")
@@ -79,29 +109,54 @@ fn Told.catch_up(edit self, lot: Lot, now: Moment, edit lines: List<Text>) {
 
   // A withdrawal lowers this. It never comes with a loading, as no basket waits for an open lot.
   @basket_count = lot.baskets.size
+}
 
-  if lot.stage != @stage {
-    lines.push(describe_stage(lot, now))
-    @stage = lot.stage
+fn Told.tell_stage(edit self, lot: Lot, now: Moment, edit lines: List<Text>) {
+  if lot.stage == @stage { return }
+  lines.push(describe_stage(lot, now))
+  @stage = lot.stage
 
-    // The order to roll names the dryer.
-    if lot.stage is :rolling { @booking = lot.booking }
-  }
+  // The order to roll names the dryer.
+  if lot.stage is :rolling { @booking = lot.booking }
+}
 
-  // A correction can take a mark away, and it's news again if it comes back.
+// A correction can take a mark away, and it's news again if it comes back.
+fn Told.tell_marks(edit self, lot: Lot, now: Moment, edit lines: List<Text>) {
   marks = deviations.all(lot, now).map(deviation => deviation.describe())
   @marks.retain(mark => marks.has(mark))
   for mark in marks {
     if @marks.add(mark) { lines.push("{lot.label()} is marked: {mark}") }
   }
+}
 
+// Each silence is told once, as it begins.
+fn Told.tell_silence(edit self, lot: Lot, now: Moment, edit lines: List<Text>) {
   is_silent = lot.is_silent(now)
   if is_silent and not @is_silent { lines.push(describe_silence(lot)) }
   @is_silent = is_silent
+}
 
-  if booking_news(lot, @booking, now) is some(line) {
-    lines.push("{lot.label()} {line}")
-    @booking = lot.booking
+// While a silence lasts, a booking that moves is only a guess. Getting or losing one is still news.
+fn Told.is_rebooking_held_back(self, lot: Lot) -> Bool {
+  @is_silent and @booking is not none and lot.booking is not none
+}
+
+fn Told.tell_booking(edit self, lot: Lot, now: Moment, edit lines: List<Text>) {
+  line = booking_news(lot, @booking, now) else return
+  lines.push("{lot.label()} {line}")
+  @booking = lot.booking
+}
+
+fn describe_amendment(amendment: Amendment) -> Text {
+  match amendment {
+    :changed(ticket, :reweighed(was, grams)) => {
+      "{ticket} is corrected from {show_grams(was)} to {show_grams(grams)}"
+    }
+    :changed(ticket, :relabelled(was, plot)) => {
+      "{ticket} is relabelled from plot {was} to plot {plot}"
+    }
+    :changed(ticket, :withdrawn(_)) => "{ticket} is withdrawn"
+    :rejected(ticket, grams) => "{ticket} is rejected: {show_grams(grams)} of leaf"
   }
 }
 
@@ -164,10 +219,8 @@ fn booking_news(lot: Lot, told: Booking?, now: Moment) -> Text? {
 }
 
 // Estimates move with every reading. The further off a lot's next step is, the more it has to move
-// before anyone needs to hear of it, and the machines don't matter while it's withering. With a
-// silent scale, it's only a guess.
+// before anyone needs to hear of it, and the machines don't matter while it's withering.
 fn is_worth_telling(lot: Lot, told: Booking, booking: Booking, now: Moment) -> Bool {
-  if lot.is_silent(now) { return false }
   (was, next) = if lot.is_in_trough() { (told.roll, booking.roll) } else { (told.dry, booking.dry) }
   moved = (next.from - was.from).abs()
   if lot.stage is :withering { return moved >= max(30m, (next.from - now) / 10) }

@@ -1,30 +1,6 @@
 // Puts right a basket that was keyed in wrongly, whether it's queued or in a lot.
 part of factory
 
-fn Factory.basket_at(self, found: Whereabouts) -> Basket {
-  match found {
-    :queued(position) => @queue[position].basket
-    :loaded(index, position) => @lots[index].baskets[position]
-  }
-}
-
-// The accounts are as they were, but that this basket's grams count as received from another plot,
-// which may be new.
-spec fn Factory.has_transferred(self, was: Factory, basket: Basket, plot: Name) -> Bool {
-  every name: Text {
-    if name == basket.plot or name == plot {
-      spec before = was.accounts.get(name) else Account {}
-      @accounts.get(name) is some(account)
-        and account.received
-          == before.received + (if name == plot { basket.grams } else { -basket.grams })
-        and (account.finished, account.made, account.discarded)
-          == (before.finished, before.made, before.discarded)
-    } else {
-      @accounts.get(name) == was.accounts.get(name)
-    }
-  }
-}
-
 // Gives a basket its true weight, and returns the one that it had.
 pub fn Factory.correct(edit self, ticket: Name, grams: Grams) -> Grams {
   claim succeeds
@@ -61,8 +37,7 @@ pub fn Factory.correct(edit self, ticket: Name, grams: Grams) -> Grams {
     :loaded(index, position) => @lots[index].correct(position, grams, @layout.trough_grams, @now)
   }
 
-  edit account = @accounts.get(basket.plot) else panic("every basket's plot has an account")
-  account.received += grams - basket.grams
+  account_of(edit @accounts, basket.plot).received += grams - basket.grams
   basket.grams
 }
 
@@ -116,14 +91,14 @@ pub fn Factory.relabel(edit self, ticket: Name, plot: Name) -> Name {
     }
   }
 
-  edit account = @accounts.get(basket.plot) else panic("every basket's plot has an account")
-  account.received -= basket.grams
+  account_of(edit @accounts, basket.plot).received -= basket.grams
   @accounts.get_or_insert(plot, Account {}).received += basket.grams
   basket.plot
 }
 
-// Takes a basket that never came off the books. A lot that's left with none is cancelled.
-pub fn Factory.withdraw(edit self, ticket: Name) {
+// Takes a basket that never came off the books, and returns the weight that it had. A lot that's
+// left with none is cancelled.
+pub fn Factory.withdraw(edit self, ticket: Name) -> Grams {
   claim succeeds == match old @locate(ticket) {
     some(:queued(_)) => true
     some(:loaded(index, _)) =>
@@ -134,7 +109,7 @@ pub fn Factory.withdraw(edit self, ticket: Name) {
   claim if fails { identical(self, old self) }
   claim if succeeds and old @locate(ticket) is some(found) {
     spec was = (old self).basket_at(found)
-    @has_entered(old self, was.plot, Account { received: -was.grams })
+    result == was.grams and @has_entered(old self, was.plot, Account { received: -was.grams })
   }
 
   claim if old @locate(ticket) is some(:queued(position)) {
@@ -174,6 +149,6 @@ pub fn Factory.withdraw(edit self, ticket: Name) {
     }
   }
 
-  edit account = @accounts.get(basket.plot) else panic("every basket's plot has an account")
-  account.received -= basket.grams
+  account_of(edit @accounts, basket.plot).received -= basket.grams
+  basket.grams
 }

@@ -61,7 +61,7 @@ pub fn Factory.end_drying(edit self, number: Int, made_grams: Grams) {
 
   var lot = @lots.remove(index)
   lot.end_drying(made_grams, @now)
-  edit account = @accounts.get(lot.plot) else panic("every lot's plot has an account")
+  edit account = account_of(edit @accounts, lot.plot)
   account.finished += lot.fresh_grams
   account.made += made_grams
   @ended.push(Ended.finished(lot))
@@ -87,8 +87,7 @@ pub fn Factory.reject(edit self, ticket: Name) -> Grams {
   }
 
   basket = @queue.remove(position).basket
-  edit account = @accounts.get(basket.plot) else panic("every basket's plot has an account")
-  account.discarded += basket.grams
+  account_of(edit @accounts, basket.plot).discarded += basket.grams
   basket.grams
 }
 
@@ -111,8 +110,7 @@ pub fn Factory.discard(edit self, number: Int, reason: Name) {
     else fail Refusal { reason: "L{number} isn't in the factory" }
 
   lot = @lots.remove(index)
-  edit account = @accounts.get(lot.plot) else panic("every lot's plot has an account")
-  account.discarded += lot.fresh_grams
+  account_of(edit @accounts, lot.plot).discarded += lot.fresh_grams
   @ended.push(Ended.cut_off(lot, @now, :discarded(reason)))
 }
 

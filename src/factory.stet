@@ -1,5 +1,5 @@
 // All that's in the factory, and the only ways in which that can change.
-part machines, corrections, endings, old_states
+part accounts, corrections, endings, machines, old_states
 
 import bytes { Bytes }
 import ./baskets { Basket, Correction, Queued, differs_only_at }
@@ -8,10 +8,6 @@ import ./layout { Layout }
 import ./lots { Ended, Ending, Lot, Stage }
 import ./units { Grams, Minutes, Name, minutes, show_grams }
 import ./withering
-
-// The grams of fresh leaf that a plot has sent, how many of them were in lots that have finished,
-// the grams of tea that those lots made, and the grams of leaf that were thrown out.
-pub data Account { received: Int = 0, finished: Int = 0, made: Int = 0, discarded: Int = 0 }
 
 // Why a report wasn't accepted. It's sent back to whoever made it.
 pub data Refusal { reason: Text }
@@ -147,21 +143,6 @@ spec fn Factory.has_dequeued(self, was: Factory, position: Size) -> Bool {
   position < was.queue.size and @queue == was.queue[..position] + was.queue[position + 1..]
 }
 
-// The accounts are as they were, but for these additions to one plot's.
-spec fn Factory.has_entered(self, was: Factory, plot: Str, added: Account) -> Bool {
-  @accounts.size == was.accounts.size and every name, before in was.accounts {
-    @accounts.get(name) is some(account)
-      and if name == plot {
-        account.received == before.received + added.received
-          and account.finished == before.finished + added.finished
-          and account.made == before.made + added.made
-          and account.discarded == before.discarded + added.discarded
-      } else {
-        account == before
-      }
-  }
-}
-
 spec fn Factory.has_lot_at(self, number: Int, stage: Stage) -> Bool {
   any lot in @lots { lot.number == number and lot.stage == stage }
 }
@@ -286,6 +267,13 @@ fn Factory.locate(self, ticket: Name) -> Whereabouts? {
 // Finds the basket that a report names.
 fn Factory.find_basket(self, ticket: Name) -> Whereabouts {
   @locate(ticket) else fail Refusal { reason: "basket {ticket} isn't here" }
+}
+
+fn Factory.basket_at(self, found: Whereabouts) -> Basket {
+  match found {
+    :queued(position) => @queue[position].basket
+    :loaded(index, position) => @lots[index].baskets[position]
+  }
 }
 
 pub fn Factory.receive(edit self, ticket: Name, plot: Name, grams: Grams) {

@@ -281,13 +281,13 @@ test "an ignored reading isn't replaced, but one minute's readings never make a 
 test "a new layout doesn't make a lot overloaded, and only a change to its baskets lifts that" {
   var factory = with_baskets([("P1", 20_000), ("P1", 20_000), ("P1", 5_000)])
   factory.refit(Layout { ..small_layout(), trough_grams: 30_000 })
-  factory.withdraw("B2")
+  _ = factory.withdraw("B2")
   _ = factory.correct("B1", 19_000)
   expect not factory.lots[0].is_overloaded
   _ = factory.correct("B1", 19_001)
   factory.refit(small_layout())
   expect factory.lots[0].is_overloaded
-  factory.withdraw("B1")
+  _ = factory.withdraw("B1")
   expect not factory.lots[0].is_overloaded
 }
 
@@ -301,7 +301,7 @@ test "a basket that shares its lot can't be relabelled until the others are with
 
   expect factory.relabel("B1", "P7") == "P7" and factory == before
 
-  factory.withdraw("B0")
+  _ = factory.withdraw("B0")
   expect factory.relabel("B1", "P1") == "P7" and factory.lots[0].plot == "P1"
   expect factory.accounts.get("P7") == Account {}
   expect factory.accounts.get("P1") == Account { received: 700 }

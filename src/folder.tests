@@ -20,7 +20,7 @@ test "the leaf in that state can be put right and thrown out" {
     saved.discard(lot.number, "mould")
   }
 
-  saved.withdraw("B8")
+  _ = saved.withdraw("B8")
   expect saved.accounts.all(
     (_, account) => account.received == account.finished + account.discarded
   )

@@ -114,7 +114,7 @@ fn from_version_1(saved: FactoryV1) -> Factory {
     }
 
     lot = lots.remove(index)
-    edit account = accounts.get(lot.plot) else panic("every lot's plot has an account")
+    edit account = account_of(edit accounts, lot.plot)
     account.finished += lot.fresh_grams
     account.made += lot.made_grams else panic("a finished lot has been weighed")
     ended.push(Ended.finished(lot))

@@ -60,7 +60,7 @@ test "a lot is marked for a later basket's wait, for good, and keeps its times" 
   factory.advance(dawn + wait * 1m)
   factory.receive("B2", "P1", 300)
   factory.fill_troughs()
-  if each(false, true) { factory.withdraw("B1") }
+  if each(false, true) { _ = factory.withdraw("B1") }
   factory.discard(1, "mould")
 
   record = of(factory.ended[0])
@@ -181,9 +181,9 @@ test "a cancelled lot's record has its withdrawals, and keeps its wait for a tro
   factory.advance(dawn + 3h)
   factory.discard(1, "mould")
   factory.fill_troughs()
-  factory.withdraw("B1")
+  _ = factory.withdraw("B1")
   factory.advance(dawn + 5h)
-  factory.withdraw("B2")
+  _ = factory.withdraw("B2")
 
   record = of(factory.ended[1])
   expect record.outcome == :cancelled and record.reason is none and record.baskets.is_empty()

@@ -1,12 +1,12 @@
 // Runs a log of reports through the factory without waiting, and saves nothing.
 import io
 import zone
-import ./announcer { Announcer }
+import ./announcer { Announcer, stamped }
 import ./factory { Factory, Refusal }
 import ./layout { Layout }
 import ./planner
-import ./reports
-import ./units { estate_offset, show_time }
+import ./reports { Amendment }
+import ./units { estate_offset }
 
 pub data BadLine { number: Int, reason: Text }
 
@@ -30,13 +30,12 @@ pub fn run(layout: Layout, log: Str, print: fn([u8]) fails io.Error) {
     }
 
     current.wait_until(at, print)
-    headline = reports.apply(edit current.factory, reports.parse(report)) catch Refusal(refusal) {
-      print("{show_time(at)}  line {index + 1} is refused: {refusal.reason}\n")
+    amendment = reports.apply(edit current.factory, reports.parse(report)) catch Refusal(refusal) {
+      print(stamped("line {index + 1} is refused: {refusal.reason}", at))
       none
     }
 
-    if headline is some(text) { print("{show_time(at)}  {text}\n") }
-    current.announce(print)
+    current.announce(amendment, print)
   }
 }
 
@@ -51,11 +50,11 @@ fn Replay.wait_until(edit self, at: Moment, print: fn([u8]) fails io.Error) {
   while @factory.now < at {
     @factory.advance(if @factory.is_at_rest() { at } else { @factory.now + 1m })
     planner.settle(edit @factory)
-    @announce(print)
+    @announce(none, print)
   }
 }
 
-fn Replay.announce(edit self, print: fn([u8]) fails io.Error) {
-  for line in @announcer.news(@factory) { print("{show_time(@factory.now)}  {line}\n") }
+fn Replay.announce(edit self, amendment: Amendment?, print: fn([u8]) fails io.Error) {
+  @announcer.announce(@factory, amendment, print)
   @factory.forget_ended()
 }

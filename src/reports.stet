@@ -1,7 +1,8 @@
 // The lines that the gate, the scales, the machines and the crew send to the worker.
+import ./baskets { Change }
 import ./factory { Factory, Refusal }
 import ./planner
-import ./units { Grams, Minutes, Name, show_grams }
+import ./units { Grams, Minutes, Name }
 
 // A machine names the lot that it has finished, so that sending that twice can't end the next one.
 pub type Report =
@@ -16,6 +17,9 @@ pub type Report =
   | withdraw(ticket: Name)
   | reject(ticket: Name)
   | discard(lot: Int, reason: Name)
+
+// What a report did to one basket. The factory may keep no trace of it to be announced from.
+pub type Amendment = changed(ticket: Name, change: Change) | rejected(ticket: Name, grams: Grams)
 
 const forms = "basket TICKET PLOT GRAMS, weight TROUGH GRAMS, ready LOT, rolled LOT, "
   + "dried LOT GRAMS, delay MACHINE MINUTES, correct TICKET GRAMS, relabel TICKET PLOT, "
@@ -59,8 +63,7 @@ fn lot_of(word: Str) -> Int {
 }
 
 // Acts on a report, and on all that follows from it. One that's refused changes nothing.
-// If it changed a basket, this returns the line that says so, to go before the Announcer's news.
-pub fn apply(edit factory: Factory, report: Report) -> Text? {
+pub fn apply(edit factory: Factory, report: Report) -> Amendment? {
   claim if fails { identical(factory, old factory) }
 
   // Leaf only comes in, or leaves a machine, when a report says so, and just as it says.
@@ -109,7 +112,7 @@ pub fn apply(edit factory: Factory, report: Report) -> Text? {
     }
   }
 
-  var headline: Text? = none
+  var amendment: Amendment? = none
   match report {
     :basket(ticket, plot, grams) => factory.receive(ticket, plot, grams)
     :weight(trough, grams) => factory.weigh(trough, grams)
@@ -119,27 +122,17 @@ pub fn apply(edit factory: Factory, report: Report) -> Text? {
     :delay(machine, length) => factory.delay(machine, length)
     :correct(ticket, grams) => {
       was = factory.correct(ticket, grams)
-      if was != grams {
-        headline = "{ticket} is corrected from {show_grams(was)} to {show_grams(grams)}"
-      }
+      if was != grams { amendment = :changed(ticket, :reweighed(was, grams)) }
     }
     :relabel(ticket, plot) => {
       was = factory.relabel(ticket, plot)
-      if was != plot {
-        headline = "{ticket} is relabelled from plot {was} to plot {plot}"
-      }
+      if was != plot { amendment = :changed(ticket, :relabelled(was, plot)) }
     }
-    :withdraw(ticket) => {
-      factory.withdraw(ticket)
-      headline = "{ticket} is withdrawn"
-    }
-    :reject(ticket) => {
-      grams = factory.reject(ticket)
-      headline = "{ticket} is rejected: {show_grams(grams)} of leaf"
-    }
+    :withdraw(ticket) => amendment = :changed(ticket, :withdrawn(factory.withdraw(ticket)))
+    :reject(ticket) => amendment = :rejected(ticket, factory.reject(ticket))
     :discard(lot, reason) => factory.discard(lot, reason)
   }
 
   planner.settle(edit factory)
-  headline
+  amendment
 }

@@ -10,10 +10,9 @@ import ./factory { Factory, Refusal }
 import ./folder { Folder, LockedFolder }
 import ./planner
 import ./records
-import ./reports
+import ./reports { Amendment }
 import ./stations { Desk }
 import ./timekeeper { Timekeeper }
-import ./units { show_time }
 
 type Worker { folder: LockedFolder, factory: Factory, announcer: Announcer, timekeeper: Timekeeper }
 
@@ -105,15 +104,15 @@ fn Worker.answer(edit self, line: [u8]) -> Text {
 
   now = @read_clock()
   if now.round_down(1m) != @factory.now { @tick() }
-  headline = reports.apply(edit @factory, reports.parse(line)) catch Refusal(refusal) {
+  amendment = reports.apply(edit @factory, reports.parse(line)) catch Refusal(refusal) {
     return stations.refused(refusal.reason)
   }
 
-  @commit(headline)
+  @commit(amendment)
   stations.accepted
 }
 
-fn Worker.commit(edit self, headline: Text? = none) {
+fn Worker.commit(edit self, amendment: Amendment? = none) {
   // No order is given, and no record is filed, that a crash could take back.
   claim before io.write_stdout(_) { LockedFolder.save returned _ }
   claim before LockedFolder.file_record(_, _) { LockedFolder.save returned _ }
@@ -130,9 +129,7 @@ fn Worker.commit(edit self, headline: Text? = none) {
   @folder.save(@factory)
   for ended in @factory.ended { @folder.file_record(records.of(ended)) }
 
-  now = show_time(@factory.now)
-  if headline is some(line) { io.write_stdout("{now}  {line}\n") }
-  for line in @announcer.news(@factory) { io.write_stdout("{now}  {line}\n") }
+  @announcer.announce(@factory, amendment, line => io.write_stdout(line))
 
   // The saved state has these lots until the next save, by when their records are safe.
   @factory.forget_ended()
