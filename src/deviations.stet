@@ -1,5 +1,7 @@
-// How a lot has strayed from its recipe. This is worked out from the lot's own times and weights
-// whenever it's needed, so there's no mark that a step could forget to set.
+// How a lot has strayed from its recipe. The marks for a stage's length and for the withered weight
+// are worked out from the lot's times and readings whenever they're needed. The other three come
+// from flags that the lot stores, since nothing else would show afterwards that it was called ready
+// by hand, that the clock jumped, or that a correction overloaded it.
 import json { Json }
 import ./layout { Recipe }
 import ./lots { Lot, Stage }
@@ -32,50 +34,46 @@ fn allowed_minutes(stage: Stage, recipe: Recipe) -> (Int, Int)? {
   }
 }
 
-// A stage that's still going on is marked as soon as it has taken too long.
-fn of_stage(lot: Lot, stage: Stage, now: Moment) -> Deviation? {
-  (fewest, most) = try allowed_minutes(stage, lot.recipe)
-  began = try lot.began.get(Int(stage))
-  ended = lot.began.get(Int(stage) + 1)
-  minutes = ((ended else now) - began) / 1m
-  if minutes > most {
-    return :too_long(Miss { stage, minutes, limit_minutes: most })
-  }
-
-  if ended is none or minutes >= fewest { return none }
-  :too_short(Miss { stage, minutes, limit_minutes: fewest })
+// The minutes that count against a stage's upper limit. A lot has one wait for a trough to be
+// marked for: its first basket's if that was too long, and otherwise the longest of the others'.
+fn longest_minutes(lot: Lot, stage: Stage, minutes: Int, most: Int) -> Int {
+  if stage is :queued and minutes <= most { lot.later_wait / 1m } else { minutes }
 }
 
-// After a relabelling, a basket that has waited too long can join a lot whose first didn't.
-fn of_later_wait(lot: Lot, now: Moment) -> Deviation? {
-  (minutes, most) = (lot.later_wait / 1m, lot.recipe.queue_minutes)
-  if minutes <= most or of_stage(lot, :queued, now) is some(:too_long(_)) { return none }
-  :too_long(Miss { stage: :queued, minutes, limit_minutes: most })
+// A stage that's still going on is marked as soon as it has taken too long.
+fn of_stage(lot: Lot, stage: Stage, now: Moment) -> List<Deviation> {
+  (fewest, most) = allowed_minutes(stage, lot.recipe) else return []
+  began = lot.began.get(Int(stage)) else return []
+  ended = lot.began.get(Int(stage) + 1)
+  minutes = ((ended else now) - began) / 1m
+  longest = longest_minutes(lot, stage, minutes, most)
+
+  var found = List<Deviation>()
+  if longest > most {
+    found.push(:too_long(Miss { stage, minutes: longest, limit_minutes: most }))
+  }
+
+  if ended is not none and minutes < fewest {
+    found.push(:too_short(Miss { stage, minutes, limit_minutes: fewest }))
+  }
+
+  found
 }
 
 pub fn of_timing(lot: Lot, now: Moment) -> List<Deviation> {
-  var found = Stage.all.filter_map(stage => of_stage(lot, stage, now))
-  if of_later_wait(lot, now) is some(mark) { found.insert(0, mark) }
+  var found = Stage.all.flat_map(stage => of_stage(lot, stage, now))
   if lot.has_doubtful_times { found.push(:clock_jumped) }
   found
 }
 
-fn of_withering(lot: Lot) -> List<Deviation> {
-  var found = List<Deviation>()
-  if lot.is_ready_by_hand { found.push(:ready_by_hand) }
-  if not lot.is_in_trough() and lot.last_reading() is some(last) {
-    target_centigrams = lot.fresh_grams * lot.recipe.wither_percent
-    error_centigrams = (last.grams * 100 - target_centigrams).abs()
-    if error_centigrams > lot.fresh_grams * lot.recipe.wither_tolerance_percent {
-      found.push(:off_target(WitherMiss {
-        grams: last.grams,
-        target_grams: target_centigrams / 100,
-      }))
-    }
-  }
-
-  if lot.is_overloaded { found.push(:overloaded) }
-  found
+// Leaf is only judged by its weight once it has left its trough.
+fn of_withered_weight(lot: Lot) -> Deviation? {
+  if lot.is_in_trough() { return none }
+  last = try lot.last_reading()
+  target_centigrams = lot.fresh_grams * lot.recipe.wither_percent
+  error_centigrams = (last.grams * 100 - target_centigrams).abs()
+  if error_centigrams <= lot.fresh_grams * lot.recipe.wither_tolerance_percent { return none }
+  :off_target(WitherMiss { grams: last.grams, target_grams: target_centigrams / 100 })
 }
 
 spec fn is_overrun(stage: Stage, minutes: Int, lot: Lot) -> Bool {
@@ -124,7 +122,11 @@ pub fn all(lot: Lot, now: Moment) -> List<Deviation> {
   claim result.has(:clock_jumped) == lot.has_doubtful_times
   claim result.has(:overloaded) == lot.is_overloaded
 
-  of_timing(lot, now) + of_withering(lot)
+  var found = of_timing(lot, now)
+  if lot.is_ready_by_hand { found.push(:ready_by_hand) }
+  if of_withered_weight(lot) is some(mark) { found.push(mark) }
+  if lot.is_overloaded { found.push(:overloaded) }
+  found
 }
 
 // Correcting or withdrawing a basket never takes a timing mark away.
