@@ -208,14 +208,14 @@ fn booking_news(lot: Lot, told: Booking?, now: Moment) -> Text? {
     return if told is none { none } else { "has lost its booking, since it isn't losing weight" }
   }
 
-  slots = if lot.is_in_trough() {
-    "{booking.roll.show(now)}, then {booking.dry.show(now)}"
-  } else {
-    booking.dry.show(now)
-  }
+  before = told else return "is booked: {describe_slots(lot, booking, now)}"
+  if not is_worth_telling(lot, before, booking, now) { return none }
+  "is rebooked: {describe_slots(lot, booking, now)}"
+}
 
-  before = told else return "is booked: {slots}"
-  if is_worth_telling(lot, before, booking, now) { "is rebooked: {slots}" } else { none }
+fn describe_slots(lot: Lot, booking: Booking, now: Moment) -> Text {
+  dryer = booking.dry.show(now)
+  if lot.is_in_trough() { "{booking.roll.show(now)}, then {dryer}" } else { dryer }
 }
 
 // Estimates move with every reading. The further off a lot's next step is, the more it has to move
