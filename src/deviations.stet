@@ -61,6 +61,8 @@ fn of_stage(lot: Lot, stage: Stage, now: Moment) -> List<Deviation> {
 }
 
 pub fn of_timing(lot: Lot, now: Moment) -> List<Deviation> {
+  claim names_each_miss(result, lot, now)
+
   var found = Stage.all.flat_map(stage => of_stage(lot, stage, now))
   if lot.has_doubtful_times { found.push(:clock_jumped) }
   found
