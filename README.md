@@ -1,17 +1,46 @@
 # Tea Leaf Lots
 
-`tealots` is the worker for a research estate's tea factory. It groups arriving baskets into troughs
-by trial plot, follows their withering through scale readings, books a roller and a dryer with the
-prescribed rest between them, and rebooks when a machine reports a delay. Each lot gets a record of
-its weights, timings and deviations, however it ends.
+`tealots` runs the floor of a research estate's tea factory. It groups arriving baskets of leaf into
+lots by trial plot, and follows each lot's withering through scale readings. It books a roller and a
+dryer with the prescribed rest between them, and rebooks when a machine reports a delay. Each lot
+gets a record of its weights, timings and deviations.
 
-## Try it
+## One lot, from basket to tea
 
-`stet build` writes the program to tmp/main. This replays a day in which both dryers fail:
+examples/lot.log has the reports for one lot. A basket arrives, its trough is weighed as it withers,
+and then the roller and the dryer each say that they're done.
 
-    tmp/main replay examples/layout.json examples/day.log
+    2027-01-08 07:00 basket B1 P7 14000
+    2027-01-08 10:30 weight T1 12100
+    2027-01-08 12:30 weight T1 10600
+    2027-01-08 14:30 weight T1 9400
+    2027-01-08 16:30 weight T1 8400
+    2027-01-08 18:30 weight T1 7650
+    2027-01-08 18:40 weight T1 7600
+    2027-01-08 19:10 rolled L1
+    2027-01-08 21:35 dried L1 3200
 
-And this runs the real worker, in a folder of its own:
+These commands build the program and replay that log:
+
+    stet build
+    tmp/main replay examples/layout.json examples/lot.log
+
+The replay prints what the crew would be told, in Sri Lankan time. Orders are in capitals.
+
+    2027-01-08 07:00  LOAD B1 into T1 for L1, of plot P7
+    2027-01-08 08:30  L1 is withering in T1
+    2027-01-08 08:30  L1 is booked: R1 at Fri 23:30, then D1 at Sat 02:00
+    2027-01-08 12:30  L1 is rebooked: R1 at Fri 18:30, then D1 at Fri 21:00
+    2027-01-08 18:40  ROLL L1 from T1 on R1 at Fri 18:40, for D1 at Fri 21:10
+    2027-01-08 19:10  L1 is resting from Fri 19:10
+    2027-01-08 21:10  DRY L1 in D1 at Fri 21:10
+    2027-01-08 21:35  L1 is finished: 14,000 g of leaf made 3,200 g
+
+examples/day.log is a harder day, in which the scales are seldom read and both dryers fail.
+
+## Running the worker
+
+The real worker runs in a folder of its own, and takes reports as they happen:
 
     mkdir -p data && cp examples/layout.json data/
     tmp/main run data &
@@ -20,33 +49,13 @@ And this runs the real worker, in a folder of its own:
     tmp/main status data
     kill $!
 
-The worker prints its orders (`LOAD`, `ROLL` and `DRY`), bookings and marks as they happen, in Sri
-Lankan time. It saves every change, so it can be stopped at any point. When it starts again, it
-repeats the orders that still stand. A lot's record is in data/records/, as L1.json and so on, with
-its times in UTC. Its `outcome` is `finished`, `discarded` (with a `reason`) or `cancelled`, and its
-`corrections` list each change to its baskets, even those that were made in the queue.
+It saves every change, so it can be stopped at any point, and it repeats the orders that still stand
+when it starts again. It files each lot's record in data/records/, with times in UTC, whether the
+lot was `finished`, `discarded` or `cancelled`.
 
-If a withering lot has had no reading for over two hours, the worker says so once, and prints no
-rebookings for it until that's over. Check its scale, or call it `ready` when it has withered.
-
-Stop the worker before you move its folder. If the folder is moved, removed or replaced while it
-runs, it leaves the new one alone, and within a minute says why and exits with 1.
-
-## Reports
-
-Each station runs `send`, which reads lines from standard input if it's given no report, or writes
-lines to the Unix socket data/socket. The answer is `ok`, or `refused:` and why. `send` exits with 3
-if a report was refused, and with 1 if there was no answer. A station that hangs up without reading
-still has each of its whole lines taken or refused, once and in order.
-
-There's room for 512 stations at once, under the usual limit of 1,024 open files. When a new one
-finds no room, the worker hangs up on the station that has been silent longest, and notes that on
-standard error. That one has to have been silent for 10 seconds, and until then the new one waits.
-While there's room, nobody is dropped.
-
-So a flood of connections is cleared at 512 every 10 seconds. Behind more than about 1,000 waiting
-ones, `send` may give up after its 30 seconds, and its report is then still taken when its turn
-comes. Behind 4,096, the most that Linux usually queues, that's 80 seconds.
+Each station runs `send`, which reads standard input if it's given no report, or writes lines to the
+Unix socket data/socket. The answer is `ok`, or `refused:` and why. `send` exits with 3 if a report
+was refused, and with 1 if there was no answer.
 
 | Report | Meaning |
 |-|-|
@@ -60,60 +69,13 @@ comes. Behind 4,096, the most that Linux usually queues, that's 80 seconds.
 | `relabel B2 P1` | Basket B2 really came from plot P1. |
 | `withdraw B2` | Basket B2 never came. |
 | `reject B3` | Basket B3 was thrown out while it was queued. |
-| `discard L1 mould` | All of L1 was thrown out. The reason is written like a name. |
-
-A lot can't make more tea than its last reading or its target weight, whichever is greater, or than
-its fresh weight. Nor can it make less than a twentieth of its fresh weight, rounded up to a whole
-gram. A `dried` outside those limits is refused, and the lot stays in its dryer. If it really made
-less, `discard` it. Any weight within them is taken, and is final.
-
-A basket can be corrected or withdrawn while it's queued, or in a lot at any stage. The lot's
-target, estimate, bookings, weight marks and tea limits follow its new fresh weight.
-- A reading that would be refused at the new weight is ignored while that's so, and stays in the
-  record.
-- A withering lot that now counts as withered is ready from that minute. A ready lot stays ready,
-  and a closed trough stays closed.
-- A lot that's corrected to over a trough's load is marked `overloaded`, until a correction or a
-  withdrawal brings it back. No one basket can be corrected to over that load.
-- Withdrawing a lot's only basket cancels the lot. Once rolling has begun, it has to be discarded.
-
-A basket can be relabelled while it's queued, or alone in a lot at any stage. Its grams move to the
-new plot in `status`, and its lot's `corrections` give the `old_plot` and the `new_plot`.
-- A queued basket keeps its arrival time and its place, and is loaded like any of its new plot.
-- A loaded basket stays where it is, and its lot carries on under the new plot, with its number,
-  times, readings and marks. A trough that's still filling stays open for that plot, unless the plot
-  already has one open, and then it closes now.
-- **A basket that shares its lot is refused,** since a lot never mixes plots.
-- **Any basket's long wait marks its lot.** So if one that has waited over `queue_minutes` then joins
-  an open lot, that lot is marked. It carries on, and the crew has nothing to send. If the leaf has
-  spoiled, `reject` the basket while it's queued, and don't relabel it.
-
-When a basket that shares its lot has the wrong plot, the crew goes by where its leaf is:
-- If it hasn't been tipped in yet, `withdraw` it, and send its `basket` again with the right plot.
-  Its wait then counts from that report.
-- If all of the lot is from one other plot, and its trough is still filling, `withdraw` all but one
-  basket, `relabel` that one, and send the others again. If that plot has another trough open, this
-  one closes, so move their leaf as the `LOAD` orders say.
-- If two plots' leaf has been mixed, `discard` the lot, as in `discard L1 mixed`. Any lot that's left
-  to finish counts for the plot in its record, which shows no doubt.
-
-A lot can be discarded at any stage. Its trough or machine and its bookings are free at once, though
-a machine's delay stands. A discarded or cancelled lot keeps its timing marks, but the stage that
-was cut off isn't marked as too short. `status` counts rejected baskets and discarded lots as
-`Discarded`. The tickets of withdrawn, rejected and discarded baskets can be used again.
-
-**A filed record is final, tea weight included.** Once a lot has ended, no report can change it.
-
-**A report acts on whichever basket has its ticket when it's taken,** even if it was sent late. So
-crews shouldn't reuse a ticket on the same day.
-
-**A basket that's withdrawn or rejected from the queue gets no record.** It's only in what the
-worker printed, and a rejected one is in its plot's totals.
+| `discard L1 mould` | All of L1 was thrown out. The reason is one word. |
 
 ## The layout
 
-layout.json names the `troughs`, `rollers` and `dryers`, and gives `trough_grams`, the most leaf in
-one lot. It's read when the worker starts. Its `recipe` may change any of these:
+The worker reads layout.json when it starts. That names the `troughs`, `rollers` and `dryers`, and
+gives `trough_grams`, the most leaf in one lot. Its `recipe` may change any of these settings. A lot
+that goes outside them is marked, and carries on.
 
 | Setting | Default | Meaning |
 |-|-|-|
@@ -126,139 +88,120 @@ one lot. It's read when the worker starts. Its `recipe` may change any of these:
 | `roll_minutes`, `rest_minutes`, `dry_minutes` | 30, 120, 25 | How long those stages take |
 | `tolerance_minutes` | 10 | How far rolling and drying may be from their times, and how far the rest may run over |
 
-A lot that goes outside these limits is marked, and carries on. So is one whose times may be wrong
-because the clock jumped. NOTES.md has the finer rules.
+## What the crew does about each slip
+
+NOTES.md has the finer rules behind these.
+
+- **If a basket's weight is wrong,** `correct` it, at any stage. No basket can be corrected to over
+  a trough's load, but its lot can, and is then marked `overloaded`.
+- **If a basket never came,** `withdraw` it. Withdrawing a lot's only basket cancels the lot, but
+  once rolling has begun, that lot has to be discarded instead.
+- **If a basket has the wrong plot,** `relabel` it while it's queued, or alone in its lot. A long
+  wait in the queue marks the lot that it joins, and the crew has nothing to send about that.
+- **If that basket shares its lot,** `relabel` is refused, so go by where its leaf is:
+  - If it hasn't been tipped in yet, `withdraw` it, and send its `basket` again with the right plot.
+    Its wait then counts from that report.
+  - If the whole lot is from one other plot, and is still filling, `withdraw` all but one basket,
+    `relabel` that one, and send the others again. Then move their leaf as any `LOAD` orders say.
+  - If two plots' leaf has been mixed, `discard` the lot. If it's left to finish, it counts for the
+    plot in its record, which shows no doubt.
+- **If leaf has spoiled,** `reject` a queued basket rather than relabel it, or `discard` a lot at
+  any stage.
+- **If a scale is silent** for over two hours while its lot withers, the worker says so once, and
+  prints no rebookings for that lot meanwhile. Check the scale, or send `ready` once it has
+  withered.
+- **If a weight of tea is refused,** the lot stays in its dryer, so check the weight and send it
+  again. Tea can't be over the greater of the lot's last reading and its target weight, or over its
+  fresh weight. Nor can it be under a twentieth of its fresh weight, rounded up. If it really is,
+  `discard` the lot.
 
 ## Limits
 
+- **A filed record is final,** even if its weight of tea was wrong.
+- **A `discard` can't be undone,** and other leaf may be ordered into that lot's place at once. Nor
+  can a `relabel` that loads its basket with others.
 - **A lot can't be moved out of a failed machine,** even if another is idle. It stays there until
   it's reported `rolled` or `dried`, or is discarded.
-- **A `discard` can't be undone,** and other leaf may be ordered into that lot's place at once.
-- **Wet leaf can be left to be rolled** by two false low readings, or by a correction after its lot
-  is ready, since a ready lot stays ready.
-- **A clock that's put forward and then put right misdates lots** until the factory is empty.
-- **The worker waits if nobody reads its output,** and answers no reports meanwhile.
-- **`send` needs `--` before a name that begins with `-`,** as in `send data -- basket -7 P1 900`.
-
-## What it can't detect
-
-- **A clock that's changed while the worker is down,** and left past the last save, looks just like
-  downtime. It can cut a rest short or hide an overrun, with no mark. Only change the clock while
-  the worker is running.
-- **A backup of the state with no record filed since** looks just like the latest state. The worker
+- **A lot may be rolled while another roller is overdue,** and then lose its dryer to that roller's
+  lot. It's marked if it rests too long.
+- **Wet leaf can be rolled** after two false low readings, or after a late correction, since a ready
+  lot stays ready.
+- **A ticket is free again once its leaf has left,** and a `basket` that's sent again then counts
+  twice. A late report acts on whichever basket has its ticket, so don't reuse one on the same day.
+- **A basket that's withdrawn or rejected from the queue gets no record.** It's only in what the
+  worker printed, and a rejected one is in its plot's totals.
+- **Only change the clock while the worker is running,** so that it can mark the lots whose times
+  may be wrong. A change while it's down can look like downtime, and cut a rest short or hide an
+  overrun with no mark.
+- **A clock that's put forward and then put right misdates lots** until the factory is empty, and
+  later lots aren't marked for it. After a clock has gone back, each restart marks every lot until
+  then.
+- **A roller that finishes while the worker is down** lengthens the rest, with no mark if it reports
+  within the tolerance.
+- **A backup of the state with no record filed since** looks like the latest state. The worker
   starts from it, and the reports that came after it are lost.
+- **Stop the worker before you move its folder.** If that's moved, removed or replaced, the worker
+  leaves the new one alone, and within a minute says why and exits with 1.
+- **The worker won't start** if its folder's name begins with `@` or is about 100 bytes or more, or
+  if layout.json or records is a link that leads out of the folder.
+- **The worker waits if nobody reads its output,** and answers no reports meanwhile.
+- **There's room for 512 stations,** under the usual limit of 1,024 open files. Beyond that, a new
+  one waits until another has been silent for 10 seconds, and takes its place. Behind about 1,000
+  waiting ones, `send` may give up after its 30 seconds, though its report is still taken later.
+- **`send` needs `--` before a name that begins with `-`,** as in `send data -- basket -7 P1 900`.
 
 ## What's proved
 
-A rule about a report covers that report's own change. The worker then loads troughs, rebooks and
-starts lots, under the other rules here. Which baskets it loads is only tested, and so is closing a
-trough when the next basket doesn't fit. Nothing here shows that a lot is ever started, or that the
-floor obeys an order.
+`stet prove` proves these rules for every input. A rule about a report covers that report's own
+change, and not the loading and booking that follow it. Nothing here shows that a lot is ever
+started, or that the floor obeys an order.
 
-**Plots and grams**
-- A lot only ever holds baskets from one plot, and so does its record.
-- No basket is lost, doubled or altered between its arrival and its lot's leaving, except as a
-  report says. For each plot, the grams received equal the grams that are queued, in lots, finished
-  or discarded. Only a basket's arrival, correction, relabelling or withdrawal changes the grams
-  received.
-- A lot only finishes when a `dried` report names it, and otherwise only leaves if it's discarded or
-  loses its only basket. A plot's finished grams and tea made only change when a finished lot
-  leaves, by just the leaf and the tea of its own lots.
-
-**Putting right and throwing out**
-- `correct`, `withdraw`, `reject` and `discard` are each taken exactly when the rules above allow.
-  Each changes just the basket or the lot that it names, and moves just those grams in its own
-  plot's account. Correcting to the same weight changes nothing.
-- `relabel` is taken exactly when its basket is queued, is alone in an unfinished lot, or is in one
-  that already has that plot. It gives that basket and its lot the new plot, changes no weight, and
-  moves just that basket's grams between the two plots. Giving the same plot changes nothing.
-- A lot's record lists each change to its baskets, even one made in the queue, with the ticket, the
-  time, and the old and new grams or plot.
-- A change to a basket rewrites no time, and removes no timing mark or reading. It can move a lot on
-  in only two ways. A new weight can make a withering lot ready from that minute. And relabelling an
-  open trough closes it if the new plot already has one open.
-- A lot is marked `overloaded` just when a correction raises it to over a trough's load, and stays
-  so until a correction or a withdrawal leaves it within that load. That loading never overfills a
-  trough is only tested.
-- A discarded or cancelled lot is never booked or started again. That nothing more is printed for it
-  is only tested.
-
-**Machines**
-- A lot starts rolling only with a dryer booked for the very end of its rest. That dryer is in the
-  layout, and isn't delayed past then, due to be still drying another lot, or booked by another for
-  any of that time.
-- Nor is that dryer overdue with another lot. A `delay` of 0 leaves a machine with no delay, and so
-  overdue just if it has kept a lot past its recipe's time.
-- Once a lot is rolling, it always has a dryer booked. A delay, a new layout, or any lot's early or
-  late machine can still move that booking.
-- Drying never starts before the rest is over, counting in whole minutes of the factory's time.
-- No two lots are in the same trough, roller or dryer, and each of those is in the layout. No lot
-  goes into a machine that's delayed, and a delay stands until it's over or is replaced.
-- A `ROLL` order names the roller that the lot's record will show, and a `DRY` order the dryer.
-
-**Timing**
-- Each stage is timed from when it began, and the wait for a trough from the first basket's arrival.
-  A lot's times and recipe never change afterwards.
-- Two stages begin even while the worker is down. Withering begins when the filling time runs out,
-  at the latest. A lot that its scale makes ready is ready from its last reading or the end of its
-  shortest wither, whichever is later.
-- A lot's timing marks name exactly the stages that have run over so far, or that ended too soon.
-  Its wait for a trough has run over if any of its baskets waited too long. The minutes that a mark
-  gives are only tested.
-- When the running worker sees the clock jump, every unfinished lot is marked `clock_jumped`, for
-  good. Marking lots for a jump that it finds as it starts is only tested.
-- A record has its lot's timing marks, `clock_jumped` included, and says `missed_timing` exactly
-  when there is one.
-
-**Records and reports**
-- No lot number is used twice, so long as the saved state is kept. Refusing an older copy that would
-  replace a record is only tested.
-- The worker files a lot's record before that lot leaves. The record has the lot's own number,
-  baskets, recipe, places, times, outcome and tea, and its tea and loss add up to its baskets'
-  weight. That goes for a discarded or cancelled lot too, whose timings run up to its end.
-- `ready` is always taken for a withering lot, and `rolled` for a rolling one. `dried` is taken for
-  a drying lot exactly when its tea is within both limits given under Reports. So a yield of 20% to
-  30% is always taken, and never once it has lost its last digit.
-- A refused report changes nothing. Only a report can lift a delay early. That only a report starts
-  a delay, adds a reading or calls a lot ready by hand isn't proved.
-- The state is saved between taking a report and saying `ok`, and before any order is printed. The
-  bytes that are saved always read back as the same state. Passing the answer on to the station is
-  only tested.
-- A run only saves files through the one folder that it opened, and only once it has taken the
-  lock. Stopping when that folder is moved, removed or replaced is only tested.
-
-**Stations**
-- A station is only chosen to be dropped when there's no room, and it has been silent longest, for
-  10 seconds or more. A new one is only made to wait until there's such a station. Timing the
-  silences, hanging up and taking the new station on are only tested.
+- **Plots never mix.** A lot only holds baskets from one plot, and so does its record.
+- **Every gram is accounted for.** Each plot's grams received equal those that are queued, in lots,
+  finished or discarded. No basket is lost, doubled or altered, except as a report says.
+- **Slips are put right exactly.** `correct`, `relabel`, `withdraw`, `reject` and `discard` are each
+  taken just when the rules allow, and change just the leaf that they name. A change to a basket is
+  listed in its lot's record, rewrites no time, and removes no timing mark or reading. Only a
+  correction that raises a lot to over a trough's load marks it `overloaded`.
+- **Rolling starts only with a dryer booked for the very end of the rest.** That dryer isn't
+  overdue, delayed past then, or due to have another lot then. The booking can still move, but it's
+  never taken away, and drying never starts before the rest is over.
+- **No two lots share a trough, roller or dryer,** and none goes into a machine that's delayed or
+  isn't in the layout. A delay stands until it's over or a report replaces it. Each `ROLL` and `DRY`
+  order names the machine that the record will show.
+- **A lot that missed its timing is always marked.** Its marks name exactly the stages that ran over
+  or ended too soon, and its times and recipe are never rewritten. Every lot is also marked when the
+  running worker sees the clock jump.
+- **A lot only finishes when `dried` names it,** and that's taken exactly when the lot is drying and
+  its tea is within the limits. So a yield of 20% to 30% is always taken, and never once it has lost
+  its last digit. `ready` is always taken for a withering lot, and `rolled` for a rolling one.
+- **A lot that has ended is never booked or started again,** and the worker doesn't forget it until
+  its record is filed. That has the lot's own baskets, recipe, places, times, marks, outcome and
+  tea. No lot number is used twice, so long as the saved state is kept.
+- **A refused report changes nothing.** The state is saved before the worker says `ok` or prints an
+  order, and its bytes read back as the same state. A run only saves through the folder that it
+  locked.
+- **A station is only chosen to be dropped when there's no room,** and it has been silent longest,
+  for 10 seconds or more.
 
 ## What's only tested
 
-- That a scale's readings are taken and kept, the estimates of readiness, when a lot counts as
-  withered, and the marks for a lot's withered weight and for calling it ready by hand.
-- The planner: that bookings never overlap, that every lot gets through, and that rolled leaf never
-  waits if the machines keep their times. These are tried on generated runs of a small factory,
-  which have several recipes. For the first two, they also have edited layouts and hours of
-  downtime.
-- That every order and timing mark is announced, that no plot has two troughs open, and that only a
-  relabelling brings in a basket that has waited longer than its lot's first. In those runs, a crew
-  that hears only the announcements checks each record against its own book. Some runs also have
-  corrections, relabellings, withdrawals, rejections and discards.
-- That each silent scale and overdue machine is announced in its first minute, and that a silent lot
-  gets no `is rebooked` line. The same crew checks those.
-- Reading reports, a record's JSON, and the rest of what's printed.
-- That when the clock is changed, either the factory's time stays true or its leaf is marked, queued
-  leaf included. The arithmetic is proved, but not all of the worker's use of it. The change that it
-  can't detect is left out.
-- That accepted reports and records survive kills, power cuts and disk faults, in simulation.
-- That states from the first version and from before `relabel` can still be read, and that a damaged
-  one is turned away.
-- Several stations at once, more than there's room for, and ones that hang up early, in simulation
-  and on real sockets.
+`stet test --scripts` runs the tests. Those of each rule as a user sees it are in src/end_to_end/.
 
-## What's checked as it runs
+- Generated runs of a small factory test that loading never overfills a trough or opens two for one
+  plot, that bookings never overlap, that every lot gets through, and that rolled leaf never waits
+  if the machines keep their times.
+- In those runs, a crew hears only the announcements, and checks each record against its own book.
+  That tests that every order, timing mark, silent scale and overdue machine is announced.
+- Plain tests cover reading reports, keeping readings, estimating readiness, the marks for withered
+  weight and for `ready`, the minutes in a mark, a record's JSON and the rest of what's printed.
+- Simulations test that accepted reports and records survive kills, power cuts and disk faults, that
+  a changed clock leaves times true or lots marked, and that the worker stops if its folder moves.
+- States from earlier versions are tested to open, and damaged or outdated ones to be turned away.
+- Stations that send at once, hang up early or find no room are tested in simulation and on real
+  sockets.
 
-Each time that the saved state is read, it's checked against its checksum and the rules on plots,
-grams, lot numbers, places and bookings. One that fails them counts as damaged. Each start that the
-planner proposes is checked against the rules on machines, and the lot waits if it fails them. The
-worker would stop rather than move the factory's time back while there's leaf in it.
+Three things are checked as the program runs. Each state that's read is checked against its checksum
+and the rules on plots, grams, lot numbers, places and bookings. Each start that the planner
+proposes is checked against the rules on machines. And the worker would stop rather than move its
+time back while there's leaf in the factory.

@@ -3,7 +3,9 @@
 2027-01-08 07:10 basket B2 P9 12000
 2027-01-08 07:40 basket B3 P7 16000
 
-# The scales follow the withering. One of them has a fault at 15:00.
+# The scales are only read every three hours or more. The worker calls a scale silent after two, so
+# it says that for both troughs at 11:01, 14:01 and 20:01, and for T1 at 17:01. T2's scale has a
+# fault at 15:00, and that reading is refused, so its silence from 14:01 lasts until 18:00.
 2027-01-08 09:00 weight T1 29400
 2027-01-08 09:00 weight T2 11800
 2027-01-08 12:00 weight T1 25400

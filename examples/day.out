@@ -11,7 +11,7 @@
 2027-01-08 13:44  L2 is rebooked: R1 at Fri 23:04, then D1 at Sat 01:34
 2027-01-08 14:01  L1 has had no reading for over 2h00m: check T1's scale, or call it ready
 2027-01-08 14:01  L2 has had no reading for over 2h00m: check T2's scale, or call it ready
-2027-01-08 15:00  line 12 is refused: 12,000 g of leaf can't weigh 12 g: check the scale
+2027-01-08 15:00  line 14 is refused: 12,000 g of leaf can't weigh 12 g: check the scale
 2027-01-08 17:01  L1 has had no reading for over 2h00m: check T1's scale, or call it ready
 2027-01-08 20:01  L1 has had no reading for over 2h00m: check T1's scale, or call it ready
 2027-01-08 20:01  L2 has had no reading for over 2h00m: check T2's scale, or call it ready

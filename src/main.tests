@@ -8,6 +8,8 @@ import server/scenarios {
 import ./layout { Names, Recipe }
 import ./records { Record }
 
+const readme: [u8] = embed "../README.md"
+const readme_log: [u8] = embed "../examples/lot.log"
 const example_layout: [u8] = embed "../examples/layout.json"
 const example_log: [u8] = embed "../examples/day.log"
 const example_output: [u8] = embed "../examples/day.out"
@@ -156,6 +158,20 @@ pub fn finish_first_lot(process: HostProcess) -> Record {
   scenarios.wait(2m)
   tell("dried L1 2300")
   record_of("L1")
+}
+
+// A whole block of indented lines, as README.md shows a file or an output.
+fn as_block(text: Str) -> Text {
+  "\n\n" + text.lines().map(line => "    {line}\n").join("") + "\n"
+}
+
+test "README.md shows its example's log, and just what that prints" with scenarios {
+  with_tool(() => {
+    write_file("lot.log", readme_log)
+    replayed = run_command("replay layout.json lot.log")
+    expect replayed.exit_code == 0 and readme.contains(as_block(replayed.stdout))
+    expect readme.contains(as_block(readme_log.utf8_lossy()))
+  })
 }
 
 test "the example day is replayed" with scenarios {
